@@ -1,0 +1,91 @@
+// Cells, and a rectangle that holds a value for each of them.
+
+// x counts columns from the left, and y counts rows from the top. Both start at 0.
+pub data Cell { x: Int, y: Int }
+
+Cell is Ordered
+
+pub fn Cell.new(x: Int, y: Int) -> Cell { Cell { x, y } }
+
+// The eight cells around this one, clockwise from the one on its right.
+pub inline fn Cell.neighbors(self) -> [Cell; 8] {
+  [
+    Cell(@x + 1, @y),
+    Cell(@x + 1, @y + 1),
+    Cell(@x, @y + 1),
+    Cell(@x - 1, @y + 1),
+    Cell(@x - 1, @y),
+    Cell(@x - 1, @y - 1),
+    Cell(@x, @y - 1),
+    Cell(@x + 1, @y - 1),
+  ]
+}
+
+// A grid's width or height. The limit keeps the geometry of any two cells well inside an Int.
+pub type Side = Int where 0 <= it < 1 << 24
+
+// `values` has the top row first.
+pub type Grid<T: Plain> {
+  pub readonly width: Side,
+  pub readonly height: Side,
+  pub readonly values: List<T>,
+} where values.size == width * height
+
+pub fn Grid.filled(width: Side, height: Side, value: T) -> Grid<T> {
+  claim result.width == width and result.height == height
+  claim every cell: Cell {
+    if result.has(cell) { identical(result.at(cell), value) }
+  }
+
+  Grid { width, height, values: List.filled(width * height, value) }
+}
+
+pub fn Grid.has(self, cell: Cell) -> Bool { 0 <= cell.x < @width and 0 <= cell.y < @height }
+
+pub fn Grid.at(self, cell: Cell) -> T {
+  require @has(cell)
+
+  @values[cell.y * @width + cell.x]
+}
+
+pub fn Grid.set(edit self, cell: Cell, value: T) {
+  require @has(cell)
+  claim @width == old @width and @height == old @height
+  claim identical(@at(cell), value)
+  claim every other: Cell {
+    if @has(other) and other != cell { identical(@at(other), (old self).at(other)) }
+  }
+
+  @values[cell.y * @width + cell.x] = value
+}
+
+pub fn Grid.has_shape_of<T: Plain, U: Plain>(self, other: Grid<U>) -> Bool {
+  @width == other.width and @height == other.height
+}
+
+pub fn Grid.combine<T: Plain, U: Plain, V: Plain>(
+  self,
+  other: Grid<U>,
+  f: pure fn(T, U) -> V,
+) -> Grid<V> {
+  require @has_shape_of(other)
+  claim result.has_shape_of(self)
+  claim every cell: Cell {
+    if @has(cell) { identical(result.at(cell), f(@at(cell), other.at(cell))) }
+  }
+
+  values = List.filled_by(@values.size, i => f(@values[i], other.values[i]))
+  Grid { width: @width, height: @height, values }
+}
+
+// The cells whose values pass the test, row by row.
+pub fn Grid.cells_where(self, test: fn(T) -> Bool) -> List<Cell> {
+  var cells = List<Cell>()
+  for y in 0..@height {
+    for x in 0..@width {
+      if test(@at(Cell(x, y))) { cells.push(Cell(x, y)) }
+    }
+  }
+
+  cells
+}
