@@ -21,6 +21,11 @@ pub inline fn Cell.neighbors(self) -> [Cell; 8] {
   ]
 }
 
+// How far this cell is from the line through a and b, times the distance between those two.
+pub fn Cell.offset_from_line(self, a: Cell, b: Cell) -> Int {
+  ((@x - a.x) * (b.y - a.y) - (@y - a.y) * (b.x - a.x)).abs()
+}
+
 // A grid's width or height. The limit keeps the geometry of any two cells well inside an Int.
 pub type Side = Int where 0 <= it < 1 << 24
 

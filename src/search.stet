@@ -1,0 +1,129 @@
+// Finds cheapest routes to one cell, the hub, by Dijkstra's algorithm. A search goes only as far as
+// the route that was asked for, and the next route carries on from there.
+import ./grid { Cell, Grid }
+import ./ground { Ground }
+
+part proofs/search
+
+const unreached = -1
+
+data Visit { cost: Int, cell: Cell }
+
+fn is_cheaper(a: Visit, b: Visit) -> Bool { a.cost < b.cost }
+
+// `costs` has the least cost from the hub that's been found so far.
+pub type Search { pub readonly hub: Cell, costs: Grid<Int>, queue: Heap<Visit> }
+
+pub fn Search.new(ground: Ground, hub: Cell) -> Search {
+  claim result.hub == hub and result.is_of(ground)
+
+  var costs = Grid.filled(ground.efforts.width, ground.efforts.height, unreached)
+  var queue = Heap<Visit>()
+  if ground.is_open(hub) {
+    costs.set(hub, 0)
+    queue.push(Visit { cost: 0, cell: hub }, is_cheaper)
+  }
+
+  Search { hub, costs, queue }
+}
+
+// Returns a cheapest route from `start` to the hub, or none if there's no way through.
+pub fn Search.route_from(edit self, ground: Ground, start: Cell) -> List<Cell>? {
+  proved require @is_of(ground)
+  claim @hub == old @hub and @is_of(ground)
+  claim ground.is_best(result, start, @hub)
+
+  if not ground.is_open(start) { return none }
+  @extend_to(ground, start)
+  proof no_walk_is_cheaper(self, ground, start)
+  if @costs.at(start) == unreached { none } else { @trace(ground, start) }
+}
+
+// Searches until the cost of `goal` can't get any lower.
+fn Search.extend_to(edit self, ground: Ground, goal: Cell) {
+  proved require @is_of(ground) and @costs.has(goal)
+  claim @hub == old @hub and @is_of(ground) and @is_final(goal)
+
+  while @queue.peek() is some(next) {
+    invariant @hub == old @hub and @is_of(ground)
+
+    if @costs.at(goal) != unreached and @costs.at(goal) <= next.cost { break }
+    @visit_next(ground)
+  }
+}
+
+fn Search.visit_next(edit self, ground: Ground) {
+  proved require @is_of(ground) and @queue.size > 0
+  claim @hub == old @hub and @is_of(ground)
+
+  visit = @queue.pop(is_cheaper) else panic("the queue isn't empty")
+  if visit.cost > @costs.at(visit.cell) { return }  // A cheaper way here was found since.
+
+  neighbors = visit.cell.neighbors()
+  for at, neighbor in neighbors {
+    invariant @hub == old @hub and @is_sound(ground) and @cost(visit.cell) == visit.cost
+    invariant every cell: Cell { cell == visit.cell or @is_handled(ground, cell) }
+    invariant every i in 0..at { @is_tried(ground, visit.cell, neighbors[i]) }
+
+    @try_step(ground, visit.cell, neighbor)
+  }
+}
+
+inline fn Search.try_step(edit self, ground: Ground, from: Cell, to: Cell) {
+  proved require @is_sound(ground) and @cost(from) >= 0
+  claim @hub == old @hub and @is_sound(ground) and @cost(from) == (old self).cost(from)
+  claim @is_tried(ground, from, to)
+  claim every cell: Cell {
+    if (old self).is_tried(ground, from, cell) { @is_tried(ground, from, cell) }
+  }
+
+  claim every cell: Cell {
+    if (old self).is_handled(ground, cell) { @is_handled(ground, cell) }
+  }
+
+  if not ground.can_step(from, to) { return }
+  cost = @costs.at(from) + ground.step_cost(from, to)
+  if @costs.at(to) == unreached or cost < @costs.at(to) {
+    @costs.set(to, cost)
+    @queue.push(Visit { cost, cell: to }, is_cheaper)
+  }
+}
+
+// Follows the costs down from `start` to the hub.
+fn Search.trace(self, ground: Ground, start: Cell) -> List<Cell> {
+  proved require @is_sound(ground) and @cost(start) >= 0
+  claim ground.is_walk(result, start, @hub) and ground.walk_price(result) <= @cost(start)
+
+  var route: List<Cell> = [start], here = start
+  while here != @hub {
+    invariant ground.is_walk(route, start, here) and @cost(here) >= 0
+    invariant ground.walk_price(route) + @cost(here) <= @cost(start)
+    decreases @cost(here)
+
+    here = @step_toward_hub(ground, start, here)
+    route.push(here)
+  }
+
+  route
+}
+
+// On even ground, many routes tie. Taking the step that's nearest to the straight line gives the
+// one that a person would walk, where any fixed order of directions would give a dogleg.
+fn Search.step_toward_hub(self, ground: Ground, start: Cell, here: Cell) -> Cell {
+  proved require @is_sound(ground) and @cost(here) >= 0 and here != @hub
+  claim @leads_back(ground, here, result)
+
+  steps = here.neighbors().filter(next => {
+    ground.can_step(here, next)
+      and @costs.at(next) != unreached
+      and @costs.at(next) + ground.step_cost(here, next) <= @costs.at(here)
+  })
+
+  steps.min_by(next => next.offset_from_line(start, @hub))
+    else panic("a neighbor gave here its cost")
+}
+
+// Whether this is a search of that ground, at a point between two visits.
+pub spec fn Search.is_of(self, ground: Ground) -> Bool {
+  @is_sound(ground) and every cell: Cell { @is_handled(ground, cell) }
+}

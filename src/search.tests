@@ -1,0 +1,52 @@
+import ./drawings { ground_of }
+
+fn route_on(drawing: Str, start: Cell, hub: Cell) -> List<(Int, Int)>? {
+  ground = ground_of(drawing)
+  var search = Search.new(ground, hub)
+  route = try search.route_from(ground, start)
+  route.map(cell => (cell.x, cell.y))
+}
+
+test "of the routes that tie, a walker takes the straightest" {
+  route = route_on(".......\n.......\n.......", Cell(0, 0), Cell(6, 2))
+  expect route == [(0, 0), (1, 0), (2, 1), (3, 1), (4, 1), (5, 2), (6, 2)]
+}
+
+test "a walker goes around an obstacle's corners" {
+  expect route_on(".#.\n...", Cell(0, 0), Cell(2, 0)) == [(0, 0), (0, 1), (1, 1), (2, 1), (2, 0)]
+}
+
+test "a walker makes a detour for easier ground only if it pays" {
+  expect route_on(".....\n.111.", Cell(0, 0), Cell(4, 0))
+    == [(0, 0), (1, 1), (2, 1), (3, 1), (4, 0)]
+  expect route_on(".....\n.888.", Cell(0, 0), Cell(4, 0))
+    == [(0, 0), (1, 0), (2, 0), (3, 0), (4, 0)]
+}
+
+test "there's no route through a diagonal fence, or to or from an obstacle" {
+  fence = "..#\n.#.\n#.."
+  expect route_on(fence, Cell(0, 0), Cell(2, 2)) is none
+  expect route_on(fence, Cell(0, 0), Cell(1, 1)) is none
+  expect route_on(fence, Cell(1, 1), Cell(0, 0)) is none
+  expect route_on(fence, Cell(1, 1), Cell(1, 1)) is none
+}
+
+test "a route from the hub itself has one cell" {
+  expect route_on("..", Cell(1, 0), Cell(1, 0)) == [(1, 0)]
+}
+
+test "a route doesn't depend on which others were asked for first" (
+  efforts: [u8; 20],
+  picks: List<u8>,
+) {
+  var ground = Ground { efforts: Grid<u32>.filled(5, 4, 0) }
+  cells = ground.efforts.cells_where(_ => true)
+  for at, cell in cells { ground.efforts.set(cell, u32((Int(efforts[at]) + 1) % 5)) }
+
+  var resumed = Search.new(ground, Cell(1, 1))
+  for pick in picks {
+    start = cells[Int(pick) % cells.size]
+    var fresh = Search.new(ground, Cell(1, 1))
+    expect resumed.route_from(ground, start) == fresh.route_from(ground, start)
+  }
+}
