@@ -1,0 +1,90 @@
+// What a caller supplies, and the checks on it.
+import ./grid { Cell, Grid, Side }
+import ./rules { Rules, Wear }
+
+pub type Walkers = Int where 0 <= it < 1 << 32
+
+// `from` and `to` are positions in the park's destinations. The walkers go in every round.
+pub data Trip { from: Int, to: Int, walkers: Walkers = 1 }
+
+Trip is Ordered
+
+pub data Park {
+  width: Side,
+  height: Side,
+  obstacles: List<Cell> = [],
+  destinations: List<Cell>,
+  trips: List<Trip>,
+
+  // The wear to start from, such as an earlier run's. Without it, the park is all fresh grass.
+  wear: Grid<Wear>? = none,
+}
+
+pub type Problem =
+  | obstacle_outside(Cell)
+  | destination_outside(Cell)
+  | unknown_destination(Trip)
+  | wear_of_wrong_size
+  | wear_over_limit
+
+Problem is Shown {
+  fn text(self) -> Text {
+    match self {
+      :obstacle_outside(cell) => "the obstacle at ({cell.x}, {cell.y}) is outside the park"
+      :destination_outside(cell) => "the destination at ({cell.x}, {cell.y}) is outside the park"
+      :unknown_destination(trip) =>
+        "the trip from {trip.from} to {trip.to} names a destination that isn't listed"
+      :wear_of_wrong_size => "the starting wear isn't the same size as the park"
+      :wear_over_limit => "the starting wear has a cell that's over max_wear"
+    }
+  }
+}
+
+pub fn Park.has(self, cell: Cell) -> Bool { 0 <= cell.x < @width and 0 <= cell.y < @height }
+
+pub fn Park.check(self, rules: Rules) fails Problem {
+  claim succeeds == @is_valid(rules)
+
+  for cell in @obstacles {
+    if not @has(cell) { fail :obstacle_outside(cell) }
+  }
+
+  for cell in @destinations {
+    if not @has(cell) { fail :destination_outside(cell) }
+  }
+
+  for trip in @trips {
+    if not (0 <= trip.from < @destinations.size and 0 <= trip.to < @destinations.size) {
+      fail :unknown_destination(trip)
+    }
+  }
+
+  if @wear is some(wear) {
+    if wear.width != @width or wear.height != @height { fail :wear_of_wrong_size }
+    if wear.values.any(level => level > rules.max_wear) { fail :wear_over_limit }
+  }
+}
+
+pub spec fn Park.is_valid(self, rules: Rules) -> Bool {
+  (every cell in @obstacles { @has(cell) })
+    and (every cell in @destinations { @has(cell) })
+    and (every trip in @trips {
+      0 <= trip.from < @destinations.size and 0 <= trip.to < @destinations.size
+    })
+    and if @wear is some(wear) {
+      wear.width == @width and wear.height == @height and rules.allows(wear)
+    } else {
+      true
+    }
+}
+
+pub fn blocked_cells(width: Side, height: Side, obstacles: [Cell]) -> Grid<Bool> {
+  claim result.width == width and result.height == height
+  claim every cell: Cell {
+    if result.has(cell) { result.at(cell) == obstacles.has(cell) }
+  }
+
+  var is_blocked = Grid.filled(width, height, false)
+  for cell in obstacles { is_blocked.set(cell, true) }
+  is_blocked
+}
