@@ -1,12 +1,30 @@
 // The ground as a walker finds it: which steps can be taken, and what they cost.
 import ./grid { Cell, Grid }
 
+part proofs/ground
+
 // What it takes to cross a cell. An obstacle has 0.
 pub type Effort = u32
 
 // 99/70 is the square root of 2, to within one part in 10,000.
 pub const straight_length = 70
 pub const diagonal_length = 99
+
+// A completed route lists every cell that's walked on, including both ends.
+pub type Route = completed(List<Cell>) | unreachable
+
+pub fn Route.reversed(self) -> Route {
+  claim every ground: Ground, from: Cell, to: Cell {
+    if ground.is_best(self, from, to) { ground.is_best(result, to, from) }
+  } by {
+    reversed_best(ground, self, result, from, to)
+  }
+
+  match self {
+    :completed(cells) => :completed(cells.reversed())
+    :unreachable => :unreachable
+  }
+}
 
 pub data Ground { efforts: Grid<Effort> }
 
@@ -78,9 +96,9 @@ pub spec fn Ground.walk_price(self, cells: [Cell]) -> Int {
   @walk_price(cells[..cells.size - 1]) + @price(cells[cells.size - 2], cells[cells.size - 1])
 }
 
-// A route is a walk that no other walk beats, and there's no route only if there's no walk.
-pub spec fn Ground.is_best(self, route: List<Cell>?, from: Cell, to: Cell) -> Bool {
-  if route is some(cells) {
+// A route is a walk that no other walk beats, and a trip is unreachable only if there's no walk.
+pub spec fn Ground.is_best(self, route: Route, from: Cell, to: Cell) -> Bool {
+  if route is :completed(cells) {
     @is_walk(cells, from, to) and every other: List<Cell> {
       if @is_walk(other, from, to) { @walk_price(cells) <= @walk_price(other) }
     }

@@ -1,7 +1,7 @@
 // Finds cheapest routes to one cell, the hub, by Dijkstra's algorithm. A search goes only as far as
 // the route that was asked for, and the next route carries on from there.
 import ./grid { Cell, Grid }
-import ./ground { Ground }
+import ./ground { Ground, Route }
 
 part proofs/search
 
@@ -27,16 +27,16 @@ pub fn Search.new(ground: Ground, hub: Cell) -> Search {
   Search { hub, costs, queue }
 }
 
-// Returns a cheapest route from `start` to the hub, or none if there's no way through.
-pub fn Search.route_from(edit self, ground: Ground, start: Cell) -> List<Cell>? {
+// Returns a cheapest route from `start` to the hub.
+pub fn Search.route_from(edit self, ground: Ground, start: Cell) -> Route {
   proved require @is_of(ground)
   claim @hub == old @hub and @is_of(ground)
   claim ground.is_best(result, start, @hub)
 
-  if not ground.is_open(start) { return none }
+  if not ground.is_open(start) { return :unreachable }
   @extend_to(ground, start)
   proof no_walk_is_cheaper(self, ground, start)
-  if @costs.at(start) == unreached { none } else { @trace(ground, start) }
+  if @costs.at(start) == unreached { :unreachable } else { :completed(@trace(ground, start)) }
 }
 
 // Searches until the cost of `goal` can't get any lower.

@@ -3,8 +3,8 @@ import ./drawings { ground_of }
 fn route_on(drawing: Str, start: Cell, hub: Cell) -> List<(Int, Int)>? {
   ground = ground_of(drawing)
   var search = Search.new(ground, hub)
-  route = try search.route_from(ground, start)
-  route.map(cell => (cell.x, cell.y))
+  :completed(cells) = search.route_from(ground, start) else return none
+  cells.map(cell => (cell.x, cell.y))
 }
 
 test "of the routes that tie, a walker takes the straightest" {

@@ -1,0 +1,47 @@
+// Why a cheapest route is still one when it's walked backward.
+part of ground
+
+proof fn price_from_the_front(ground: Ground, cells: [Cell]) {
+  require cells.size >= 2
+  claim ground.walk_price(cells) == ground.price(cells[0], cells[1]) + ground.walk_price(cells[1..])
+
+  if cells.size > 2 { price_from_the_front(ground, cells[..cells.size - 1]) }
+}
+
+proof fn reversed_price(ground: Ground, cells: [Cell]) {
+  claim ground.walk_price(cells.reversed()) == ground.walk_price(cells)
+
+  if cells.size >= 2 {
+    price_from_the_front(ground, cells)
+    reversed_price(ground, cells[1..])
+    prove cells.reversed()[..cells.size - 1] == cells[1..].reversed()
+  }
+}
+
+proof fn reversed_walk(ground: Ground, cells: [Cell], from: Cell, to: Cell) {
+  require ground.is_walk(cells, from, to)
+  claim ground.is_walk(cells.reversed(), to, from)
+  claim ground.walk_price(cells.reversed()) == ground.walk_price(cells) by {
+    reversed_price(ground, cells)
+  }
+}
+
+proof fn reversed_best(ground: Ground, route: Route, back: Route, from: Cell, to: Cell) {
+  require ground.is_best(route, from, to)
+  require if route is :completed(cells) {
+    back is :completed(turned) and turned == cells.reversed()
+  } else {
+    back is :unreachable
+  }
+
+  claim ground.is_best(back, to, from)
+
+  if route is :completed(cells) { reversed_walk(ground, cells, from, to) }
+  prove every other: List<Cell> {
+    if ground.is_walk(other, to, from) {
+      route is :completed(cells) and ground.walk_price(cells) <= ground.walk_price(other)
+    }
+  } by {
+    reversed_walk(ground, other, to, from)
+  }
+}
