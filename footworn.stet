@@ -3,8 +3,127 @@
 pub module
 
 import ./src/grid
-
-pub type Side = grid.Side
+import ./src/ground as grounds { Ground }
+import ./src/lawn { Lawn }
+import ./src/park as parks
+import ./src/routes { Routes, legs_of }
+import ./src/rules as rule_book { ground_for }
 
 pub type Cell = grid.Cell
 pub type Grid<T: Plain> = grid.Grid<T>
+pub type Side = grid.Side
+
+pub type Park = parks.Park
+pub type Trip = parks.Trip
+pub type Walkers = parks.Walkers
+pub type Problem = parks.Problem
+
+pub type Rules = rule_book.Rules
+pub type Wear = rule_book.Wear
+pub type PositiveWear = rule_book.PositiveWear
+pub type Cost = rule_book.Cost
+
+pub type Route = grounds.Route
+pub type Outcome = lawn.Outcome
+pub type RoundCount = lawn.RoundCount
+
+pub data Growth {
+  outcome: Outcome,
+  rounds: RoundCount,
+
+  // The wear that the last round left.
+  wear: Grid<Wear>,
+
+  // How many walkers crossed each cell in the last round.
+  traffic: Grid<Int>,
+
+  // The route that each of the park's trips took in the last round, in the order of the trips.
+  routes: List<Route>,
+}
+
+// Sends out the park's walkers, round after round, until their routes have settled or `max_rounds`
+// have been walked.
+pub fn grow(park: Park, rules: Rules = Rules {}, max_rounds: RoundCount = 1_000) -> Growth
+    fails Problem {
+  claim succeeds == park.is_valid(rules)
+  claim if succeeds {
+    result.wear.width == park.width and result.wear.height == park.height
+  }
+
+  claim if succeeds {
+    every level in result.wear.values { 0 <= level <= rules.max_wear }
+  }
+
+  // Each trip gets around the park's obstacles if it can, and is unreachable if it can't.
+  claim if succeeds {
+    any ground: Ground {
+      is_layout_of(park, ground) and are_best(result.routes, park, ground)
+    }
+  }
+
+  // The wear that the last round began with is known to the caller in these two cases.
+  claim if succeeds and result.rounds == 1 {
+    are_best(result.routes, park, ground_for(rules, park.blocked_cells(), park.starting_wear()))
+  }
+
+  claim if succeeds and result.outcome is :settled {
+    are_best(result.routes, park, ground_for(rules, park.blocked_cells(), result.wear))
+  }
+
+  park.check(rules)
+  run = lawn_of(park, rules).run(park.starting_wear(), max_rounds)
+  routes = routes_of_trips(park, run.last.routes)
+  spec ground = ground_for(rules, park.blocked_cells(), run.before)
+  prove run.last.routes.are_best(ground)
+  prove is_layout_of(park, ground)
+  prove are_best(routes, park, ground)
+
+  Growth {
+    outcome: run.outcome,
+    rounds: run.rounds,
+    wear: run.last.wear,
+    traffic: run.last.traffic,
+    routes,
+  }
+}
+
+// The trips are sorted, so nothing that happens on the lawn can depend on their order.
+fn lawn_of(park: Park, rules: Rules) -> Lawn {
+  proved require park.is_valid(rules)
+  claim every trip in park.trips {
+    any leg in result.legs {
+      leg.joins(park.destinations[trip.from], park.destinations[trip.to])
+    }
+  }
+
+  Lawn {
+    rules,
+    is_blocked: park.blocked_cells(),
+    legs: legs_of(park.destinations, park.trips.sorted()),
+  }
+}
+
+fn routes_of_trips(park: Park, routes: Routes) -> List<Route> {
+  proved require every trip in park.trips {
+    park.lists(trip) and routes.joins(park.destinations[trip.from], park.destinations[trip.to])
+  }
+
+  claim every ground: Ground {
+    if routes.are_best(ground) { are_best(result, park, ground) }
+  }
+
+  park.trips.map(trip => routes.between(park.destinations[trip.from], park.destinations[trip.to]))
+}
+
+spec fn is_layout_of(park: Park, ground: Ground) -> Bool {
+  every cell: Cell {
+    (ground.effort(cell) > 0) == (park.has(cell) and not park.obstacles.has(cell))
+  }
+}
+
+spec fn are_best(routes: [Route], park: Park, ground: Ground) -> Bool {
+  routes.size == park.trips.size and every i, trip in park.trips {
+    park.lists(trip)
+      and ground.is_best(routes[i], park.destinations[trip.from], park.destinations[trip.to])
+  }
+}

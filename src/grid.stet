@@ -8,7 +8,7 @@ Cell is Ordered
 pub fn Cell.new(x: Int, y: Int) -> Cell { Cell { x, y } }
 
 // The eight cells around this one, clockwise from the one on its right.
-pub inline fn Cell.neighbors(self) -> [Cell; 8] {
+internal inline fn Cell.neighbors(self) -> [Cell; 8] {
   [
     Cell(@x + 1, @y),
     Cell(@x + 1, @y + 1),
@@ -22,7 +22,7 @@ pub inline fn Cell.neighbors(self) -> [Cell; 8] {
 }
 
 // How far this cell is from the line through a and b, times the distance between those two.
-pub fn Cell.offset_from_line(self, a: Cell, b: Cell) -> Int {
+internal fn Cell.offset_from_line(self, a: Cell, b: Cell) -> Int {
   ((@x - a.x) * (b.y - a.y) - (@y - a.y) * (b.x - a.x)).abs()
 }
 
@@ -68,7 +68,7 @@ pub fn Grid.has_shape_of<T: Plain, U: Plain>(self, other: Grid<U>) -> Bool {
   @width == other.width and @height == other.height
 }
 
-pub fn Grid.combine<T: Plain, U: Plain, V: Plain>(
+internal fn Grid.combine<T: Plain, U: Plain, V: Plain>(
   self,
   other: Grid<U>,
   f: pure fn(T, U) -> V,

@@ -13,7 +13,7 @@ pub const diagonal_length = 99
 // A completed route lists every cell that's walked on, including both ends.
 pub type Route = completed(List<Cell>) | unreachable
 
-pub fn Route.reversed(self) -> Route {
+internal fn Route.reversed(self) -> Route {
   claim every ground: Ground, from: Cell, to: Cell {
     if ground.is_best(self, from, to) { ground.is_best(result, to, from) }
   } by {
@@ -98,6 +98,8 @@ pub spec fn Ground.walk_price(self, cells: [Cell]) -> Int {
 
 // A route is a walk that no other walk beats, and a trip is unreachable only if there's no walk.
 pub spec fn Ground.is_best(self, route: Route, from: Cell, to: Cell) -> Bool {
+  opaque
+
   if route is :completed(cells) {
     @is_walk(cells, from, to) and every other: List<Cell> {
       if @is_walk(other, from, to) { @walk_price(cells) <= @walk_price(other) }

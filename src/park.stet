@@ -42,6 +42,11 @@ Problem is Shown {
 
 pub fn Park.has(self, cell: Cell) -> Bool { 0 <= cell.x < @width and 0 <= cell.y < @height }
 
+// Whether both of the trip's ends are among the park's destinations.
+pub fn Park.lists(self, trip: Trip) -> Bool {
+  0 <= trip.from < @destinations.size and 0 <= trip.to < @destinations.size
+}
+
 pub fn Park.check(self, rules: Rules) fails Problem {
   claim succeeds == @is_valid(rules)
 
@@ -54,9 +59,7 @@ pub fn Park.check(self, rules: Rules) fails Problem {
   }
 
   for trip in @trips {
-    if not (0 <= trip.from < @destinations.size and 0 <= trip.to < @destinations.size) {
-      fail :unknown_destination(trip)
-    }
+    if not @lists(trip) { fail :unknown_destination(trip) }
   }
 
   if @wear is some(wear) {
@@ -65,26 +68,26 @@ pub fn Park.check(self, rules: Rules) fails Problem {
   }
 }
 
+pub fn Park.blocked_cells(self) -> Grid<Bool> {
+  claim result.width == @width and result.height == @height
+  claim every cell: Cell {
+    if @has(cell) { result.at(cell) == @obstacles.has(cell) }
+  }
+
+  var is_blocked = Grid.filled(@width, @height, false)
+  for cell in @obstacles { is_blocked.set(cell, true) }
+  is_blocked
+}
+
+pub fn Park.starting_wear(self) -> Grid<Wear> { @wear else Grid<Wear>.filled(@width, @height, 0) }
+
 pub spec fn Park.is_valid(self, rules: Rules) -> Bool {
   (every cell in @obstacles { @has(cell) })
     and (every cell in @destinations { @has(cell) })
-    and (every trip in @trips {
-      0 <= trip.from < @destinations.size and 0 <= trip.to < @destinations.size
-    })
+    and (every trip in @trips { @lists(trip) })
     and if @wear is some(wear) {
       wear.width == @width and wear.height == @height and rules.allows(wear)
     } else {
       true
     }
-}
-
-pub fn blocked_cells(width: Side, height: Side, obstacles: [Cell]) -> Grid<Bool> {
-  claim result.width == width and result.height == height
-  claim every cell: Cell {
-    if result.has(cell) { result.at(cell) == obstacles.has(cell) }
-  }
-
-  var is_blocked = Grid.filled(width, height, false)
-  for cell in obstacles { is_blocked.set(cell, true) }
-  is_blocked
 }

@@ -34,4 +34,6 @@ test "the starting wear has to fit the park and the rules" {
 }
 
 expect "{Problem.obstacle_outside(Cell(3, 0))}" == "the obstacle at (3, 0) is outside the park"
-expect blocked_cells(2, 2, [Cell(1, 0)]).values == [false, true, false, false]
+
+expect Park { ..lawn(), obstacles: [Cell(1, 0)] }.blocked_cells().cells_where(b => b)
+  == [Cell(1, 0)]

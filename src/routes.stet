@@ -61,7 +61,7 @@ pub fn Routes.find(ground: Ground, legs: [Leg]) -> Routes {
 
 // The route of a leg that joins these cells, starting at `from`.
 pub fn Routes.between(self, from: Cell, to: Cell) -> Route {
-  proved require @by_ends.has((from, to)) or @by_ends.has((to, from))
+  proved require @joins(from, to)
   claim every ground: Ground {
     if @are_best(ground) { ground.is_best(result, from, to) }
   }
@@ -103,6 +103,10 @@ fn add_walkers(edit traffic: Grid<Int>, cells: [Cell], walkers: Walkers) {
 }
 
 pub spec fn Routes.has(self, leg: Leg) -> Bool { @by_ends.has((leg.start, leg.hub)) }
+
+pub spec fn Routes.joins(self, a: Cell, b: Cell) -> Bool {
+  @by_ends.has((a, b)) or @by_ends.has((b, a))
+}
 
 pub spec fn Routes.are_best(self, ground: Ground) -> Bool {
   every ends, route in @by_ends { ground.is_best(route, ends.0, ends.1) }

@@ -25,7 +25,8 @@ pub data Rules {
   path_cost: Cost = 25,
 }
 
-pub fn Rules.next_wear(self, wear: Wear, walkers: Size) -> Wear {
+internal fn Rules.next_wear(self, wear: Wear, walkers: Int) -> Wear {
+  require walkers >= 0
   claim result == @wear_after(wear, walkers)
 
   // Wear stays within its limits, walking never mends a cell, and rest never harms one.
@@ -40,7 +41,7 @@ pub fn Rules.next_wear(self, wear: Wear, walkers: Size) -> Wear {
 }
 
 // A cell's cost, times `max_wear` so that nothing is rounded.
-pub fn Rules.effort(self, wear: Wear) -> Effort {
+internal fn Rules.effort(self, wear: Wear) -> Effort {
   require wear <= @max_wear
   claim result == @grass_cost * @max_wear - (@grass_cost - @path_cost) * wear
 
@@ -50,13 +51,13 @@ pub fn Rules.effort(self, wear: Wear) -> Effort {
   Effort(@grass_cost * (@max_wear - wear) + @path_cost * wear)
 }
 
-pub fn Rules.ground(self, is_blocked: Grid<Bool>, wear: Grid<Wear>) -> Ground {
+pub fn ground_for(rules: Rules, is_blocked: Grid<Bool>, wear: Grid<Wear>) -> Ground {
   require is_blocked.has_shape_of(wear)
-  proved require @allows(wear)
+  proved require rules.allows(wear)
   claim result.efforts.has_shape_of(wear)
   claim every cell: Cell {
     if wear.has(cell) {
-      result.effort(cell) == if is_blocked.at(cell) { 0 } else { @effort(wear.at(cell)) }
+      result.effort(cell) == if is_blocked.at(cell) { 0 } else { rules.effort(wear.at(cell)) }
     }
   }
 
@@ -64,7 +65,7 @@ pub fn Rules.ground(self, is_blocked: Grid<Bool>, wear: Grid<Wear>) -> Ground {
     efforts: is_blocked.combine(wear, (blocked, level) => if blocked {
       Effort(0)
     } else {
-      @effort(level)
+      rules.effort(level)
     }),
   }
 }

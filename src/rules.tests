@@ -14,7 +14,7 @@ test "worn ground takes less effort, and an obstacle has none" {
   wear.set(Cell(1, 0), 1)
   wear.set(Cell(2, 0), 2)
   is_blocked.set(Cell(3, 0), true)
-  expect Rules { max_wear: 2 }.ground(is_blocked, wear).efforts.values == [200, 125, 50, 0]
+  expect ground_for(Rules { max_wear: 2 }, is_blocked, wear).efforts.values == [200, 125, 50, 0]
 }
 
 test "the largest rules fit" {

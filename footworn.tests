@@ -1,0 +1,52 @@
+fn park_of(width: Side, height: Side, places: [(Int, Int)], trips: [(Int, Int, Walkers)]) -> Park {
+  Park {
+    width,
+    height,
+    destinations: places.map(((x, y)) => Cell(x, y)),
+    trips: trips.map(((from, to, walkers)) => Trip { from, to, walkers }),
+  }
+}
+
+test "one walker wears a path bare, and then it has settled" {
+  growth = grow(park_of(3, 2, [(0, 0), (2, 0)], [(0, 1, 1)]))
+  expect growth.wear.values == [255, 255, 255, 0, 0, 0]
+  expect growth.traffic.values == [1, 1, 1, 0, 0, 0]
+  expect growth.routes == [Route.completed([Cell(0, 0), Cell(1, 0), Cell(2, 0)])]
+
+  // It takes 64 rounds to reach the limit, and one more to see that nothing changes.
+  expect growth.outcome == :settled and growth.rounds == 65
+}
+
+test "a run that's cut short says so, and can be carried on" {
+  park = park_of(3, 2, [(0, 0), (2, 0)], [(0, 1, 1)])
+  first = grow(park, max_rounds: 10)
+  expect first.outcome == :unsettled and first.rounds == 10 and first.wear.at(Cell(1, 0)) == 40
+  rest = grow(Park { ..park, wear: first.wear })
+  expect rest.rounds == 55 and rest.wear == grow(park).wear
+}
+
+test "a quiet path joins a busy one nearby, and grows over" {
+  park = park_of(20, 4, [(0, 0), (19, 0), (0, 3), (19, 3)], [(0, 1, 20), (2, 3, 1)])
+  expect grow(park, max_rounds: 1).wear.at(Cell(10, 3)) == 4
+  growth = grow(park)
+  expect growth.traffic.at(Cell(10, 0)) == 21 and growth.wear.at(Cell(10, 3)) == 0
+}
+
+test "a trip that's walled off is reported, and the others still go" {
+  park = park_of(4, 1, [(0, 0), (1, 0), (2, 0), (3, 0)], [(0, 2, 1), (3, 2, 1), (2, 1, 1)])
+  growth = grow(Park { ..park, obstacles: [Cell(1, 0)] })
+  expect growth.routes == [Route.unreachable, :completed([Cell(3, 0), Cell(2, 0)]), :unreachable]
+  expect growth.wear.values == [0, 0, 255, 255]
+}
+
+test "a trip with no walkers has a route, but leaves no mark" {
+  growth = grow(park_of(2, 1, [(0, 0), (1, 0)], [(0, 1, 0)]))
+  expect growth.routes[0] is :completed(_) and growth.wear.values == [0, 0]
+}
+
+test "an empty park settles at once" {
+  growth = grow(park_of(0, 0, [], []))
+  expect growth.outcome == :settled and growth.rounds == 1
+}
+
+expect grow(park_of(2, 2, [(0, 0)], [(0, 1, 1)])) fails :unknown_destination(_)

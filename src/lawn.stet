@@ -1,0 +1,81 @@
+// Walks round after round, until the wear stops changing.
+import ./grid { Cell, Grid }
+import ./routes { Leg, Routes }
+import ./rules { Rules, Wear, ground_for }
+
+// Everything that stays the same from one round to the next.
+pub data Lawn { rules: Rules, is_blocked: Grid<Bool>, legs: List<Leg> }
+
+// `wear` is what the round left behind.
+pub data Round { routes: Routes, traffic: Grid<Int>, wear: Grid<Wear> }
+
+pub type RoundCount = Int where it >= 1
+
+pub type Outcome =
+  | settled    // The last round changed no wear, so every later one would be the same.
+  | unsettled  // The rounds ran out first.
+
+// `before` is the wear that the last round began with.
+pub data Run { before: Grid<Wear>, last: Round, rounds: RoundCount, outcome: Outcome }
+
+pub fn Lawn.walk(self, wear: Grid<Wear>) -> Round {
+  proved require @fits(wear)
+  claim @fits(result.wear) and @is_round(wear, result)
+
+  ground = ground_for(@rules, @is_blocked, wear)
+  routes = Routes.find(ground, @legs)
+  traffic = routes.traffic(ground, @legs)
+  Round {
+    routes,
+    traffic,
+    wear: wear.combine(traffic, (level, walkers) => @rules.next_wear(level, walkers)),
+  }
+}
+
+// Routes can stay the same for many rounds and then change, once some other path is worn enough. So
+// they only count as settled when the wear has stopped changing too.
+pub fn Lawn.run(self, take start: Grid<Wear>, max_rounds: RoundCount) -> Run {
+  proved require @fits(start)
+  claim @fits(result.before) and @fits(result.last.wear) and @is_round(result.before, result.last)
+  claim result.rounds <= max_rounds
+  claim if result.rounds == 1 { result.before == old start }
+  claim (result.outcome is :settled) == (result.last.wear == result.before)
+  claim if result.outcome is :unsettled { result.rounds == max_rounds }
+
+  var wear = start, rounds = 1
+  loop {
+    invariant @fits(wear) and 1 <= rounds <= max_rounds
+    invariant if rounds == 1 { wear == old start }
+    decreases max_rounds - rounds
+
+    last = @walk(wear)
+    if last.wear == wear { return Run { before: wear, last, rounds, outcome: :settled } }
+    if rounds == max_rounds {
+      return Run { before: wear, last, rounds, outcome: :unsettled }
+    }
+
+    wear = take last.wear
+    rounds += 1
+  }
+}
+
+pub spec fn Lawn.fits(self, wear: Grid<Wear>) -> Bool {
+  @is_blocked.has_shape_of(wear) and @rules.allows(wear)
+}
+
+// Every leg took a cheapest route over the ground as it was before, and each cell's wear then
+// changed by the number of walkers who crossed it.
+pub spec fn Lawn.is_round(self, before: Grid<Wear>, round: Round) -> Bool {
+  require @fits(before)
+
+  round.routes.are_best(ground_for(@rules, @is_blocked, before))
+    and (every leg in @legs { round.routes.has(leg) })
+    and round.wear.has_shape_of(before)
+    and round.traffic.has_shape_of(before)
+    and every cell: Cell {
+      if before.has(cell) {
+        round.traffic.at(cell) == round.routes.walkers_at(@legs, cell)
+          and round.wear.at(cell) == @rules.wear_after(before.at(cell), round.traffic.at(cell))
+      }
+    }
+}
