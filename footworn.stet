@@ -108,6 +108,11 @@ fn routes_of_trips(park: Park, routes: Routes) -> List<Route> {
     park.lists(trip) and routes.joins(park.destinations[trip.from], park.destinations[trip.to])
   }
 
+  claim result.size == park.trips.size
+  claim every i, trip in park.trips {
+    result[i] == routes.between(park.destinations[trip.from], park.destinations[trip.to])
+  }
+
   claim every ground: Ground {
     if routes.are_best(ground) { are_best(result, park, ground) }
   }

@@ -1,0 +1,99 @@
+// Compares the package with a slow model, which uses none of its code.
+import footworn { Cell, Grid, Park, Rules, Wear, grow }
+import random
+import ./parks { is_open, is_step, random_park }
+
+fn wear_at(park: Park, cell: Cell) -> Int {
+  if park.wear is some(wear) { wear.at(cell) } else { 0 }
+}
+
+fn cell_cost(park: Park, rules: Rules, cell: Cell) -> Int {
+  rules.grass_cost * rules.max_wear + (rules.path_cost - rules.grass_cost) * wear_at(park, cell)
+}
+
+fn step_cost(park: Park, rules: Rules, a: Cell, b: Cell) -> Int {
+  length = if a.x != b.x and a.y != b.y { 99 } else { 70 }
+  length * (cell_cost(park, rules, a) + cell_cost(park, rules, b))
+}
+
+// Tries every step again and again, until none of them helps.
+fn least_cost(park: Park, rules: Rules, from: Cell, to: Cell) -> Int? {
+  var costs = Map<Cell, Int>()
+  if is_open(park, from) { costs[from] = 0 }
+  loop {
+    before = copy costs
+    for cell, cost in before {
+      for i in 0..9 {
+        next = Cell(cell.x + i % 3 - 1, cell.y + i / 3 - 1)
+        if not is_step(park, cell, next) { continue }
+        total = cost + step_cost(park, rules, cell, next)
+        costs[next] = min(costs.get(next) else total, total)
+      }
+    }
+
+    if costs == before { return costs.get(to) }
+  }
+}
+
+test "a round takes cheapest routes, wears the cells on them and mends the rest" (seed: u32) {
+  (park, rules) = random_park(seed)
+  growth = grow(park, rules, max_rounds: 1)
+  var walkers = Map<Cell, Int>()
+  for i, trip in park.trips {
+    from = park.destinations[trip.from]
+    to = park.destinations[trip.to]
+    least = least_cost(park, rules, from, to)
+    match growth.routes[i] {
+      :unreachable => expect least is none
+      :completed(cells) => {
+        expect cells.first() == from and cells.last() == to
+        var cost = 0
+        for at in 1..cells.size {
+          expect is_step(park, cells[at - 1], cells[at])
+          cost += step_cost(park, rules, cells[at - 1], cells[at])
+        }
+
+        expect least == cost
+        for cell in cells { walkers.get_or_insert(cell, 0) += trip.walkers }
+      }
+    }
+  }
+
+  for cell in growth.wear.cells_where(_ => true) {
+    count = walkers.get(cell) else 0
+    change = if count > 0 { count * rules.wear_per_walker } else { -rules.regrowth }
+    expect growth.traffic.at(cell) == count
+    expect growth.wear.at(cell) == (wear_at(park, cell) + change).clamp(0, rules.max_wear)
+  }
+}
+
+test "a run is single rounds, which stop when the wear first repeats" (seed: u32) {
+  (park, rules) = random_park(seed)
+  growth = grow(park, rules, max_rounds: 30)
+  var history = [park.wear else Grid<Wear>.filled(park.width, park.height, 0)].map(wear => wear)
+  for round in 1..=30 {
+    step = grow(Park { ..park, wear: history[round - 1] }, rules, max_rounds: 1)
+    earlier = history.find(step.wear)
+    if earlier is none and round < 30 {
+      history.push(step.wear)
+      continue
+    }
+
+    expect growth.rounds == round and growth.wear == step.wear and growth.routes == step.routes
+    expect growth.outcome == if earlier is none { :unsettled } else { :settled }
+    return
+  }
+}
+
+test "shuffling the trips, or walking them the other way, changes nothing" (seed: u32) {
+  (park, rules) = random_park(seed)
+  var rng = random.new(u64(seed) + 1), other = copy park
+  rng.shuffle(edit other.trips)
+  for edit trip in other.trips {
+    if rng.below(2) == 0 { swap(edit trip.from, edit trip.to) }
+  }
+
+  a = grow(park, rules, max_rounds: 30)
+  b = grow(other, rules, max_rounds: 30)
+  expect a.wear == b.wear and a.traffic == b.traffic and a.outcome == b.outcome
+}

@@ -1,0 +1,48 @@
+// Turns generated values into small, crowded parks.
+import footworn { Cell, Grid, Park, Rules, Trip, Wear }
+import random
+
+// A whole park comes from one seed, since generated lists are mostly too short to fill one.
+pub fn random_park(seed: u32) -> (Park, Rules) {
+  var rng = random.new(u64(seed))
+  width = 1 + rng.below(10)
+  height = 1 + rng.below(8)
+  rules = Rules {
+    max_wear: 1 + rng.below(12),
+    wear_per_walker: 1 + rng.below(3),
+    regrowth: rng.below(5),
+    grass_cost: 1 + rng.below(8),
+    path_cost: 1 + rng.below(2),
+  }
+
+  var park = Park { width, height, destinations: [], trips: [] }
+  for _ in 0..rng.below(1 + width * height / 3) {
+    park.obstacles.push(Cell(rng.below(width), rng.below(height)))
+  }
+
+  for _ in 0..1 + rng.below(7) {
+    park.destinations.push(Cell(rng.below(width), rng.below(height)))
+  }
+
+  places = park.destinations.size
+  for _ in 0..rng.below(10) {
+    park.trips.push(Trip { from: rng.below(places), to: rng.below(places), walkers: rng.below(5) })
+  }
+
+  if rng.below(2) == 0 {
+    var wear = Grid<Wear>.filled(width, height, 0)
+    for cell in wear.cells_where(_ => true) { wear.set(cell, rng.below(rules.max_wear + 1)) }
+    park.wear = wear
+  }
+
+  (park, rules)
+}
+
+pub fn is_open(park: Park, cell: Cell) -> Bool {
+  0 <= cell.x < park.width and 0 <= cell.y < park.height and not park.obstacles.has(cell)
+}
+
+pub fn is_step(park: Park, a: Cell, b: Cell) -> Bool {
+  max((a.x - b.x).abs(), (a.y - b.y).abs()) == 1
+    and [a, b, Cell(a.x, b.y), Cell(b.x, a.y)].all(cell => is_open(park, cell))
+}
