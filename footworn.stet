@@ -9,6 +9,8 @@ import ./src/park as parks
 import ./src/routes { Routes, legs_of }
 import ./src/rules as rule_book { ground_for }
 
+part src/proofs/order
+
 pub type Cell = grid.Cell
 pub type Grid<T: Plain> = grid.Grid<T>
 pub type Side = grid.Side
@@ -41,8 +43,9 @@ pub data Growth {
   routes: List<Route>,
 }
 
-// Sends out the park's walkers, round after round, until their routes have settled or `max_rounds`
-// have been walked.
+// Sends out the park's walkers, round after round, until their routes have settled, or keep
+// alternating, or `max_rounds` have been walked. An alternation is confirmed by walking one more
+// period of it on a copy of the ground, and those rounds aren't counted.
 pub fn grow(park: Park, rules: Rules = Rules {}, max_rounds: RoundCount = 1_000) -> Growth
     fails Problem {
   claim succeeds == park.is_valid(rules)
@@ -110,7 +113,7 @@ fn routes_of_trips(park: Park, routes: Routes) -> List<Route> {
 
   claim result.size == park.trips.size
   claim every i, trip in park.trips {
-    result[i] == routes.between(park.destinations[trip.from], park.destinations[trip.to])
+    routes.gives(result[i], park.destinations[trip.from], park.destinations[trip.to])
   }
 
   claim every ground: Ground {

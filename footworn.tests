@@ -32,6 +32,15 @@ test "a quiet path joins a busy one nearby, and grows over" {
   expect growth.traffic.at(Cell(10, 0)) == 21 and growth.wear.at(Cell(10, 3)) == 0
 }
 
+test "walkers who avoid mud keep changing sides around a tree" {
+  park = Park { ..park_of(3, 3, [(0, 1), (2, 1)], [(0, 1, 1)]), obstacles: [Cell(1, 1)] }
+  rules = Rules { max_wear: 1, mud_cost: 200 }
+  growth = grow(park, rules)
+  expect growth.outcome == :alternating(2) and growth.rounds == 3
+  expect grow(park, rules, max_rounds: 2).routes != growth.routes
+  expect grow(park, rules, max_rounds: 1).routes == growth.routes
+}
+
 test "a trip that's walled off is reported, and the others still go" {
   park = park_of(4, 1, [(0, 0), (1, 0), (2, 0), (3, 0)], [(0, 2, 1), (3, 2, 1), (2, 1, 1)])
   growth = grow(Park { ..park, obstacles: [Cell(1, 0)] })

@@ -14,6 +14,7 @@ pub const diagonal_length = 99
 pub type Route = completed(List<Cell>) | unreachable
 
 internal fn Route.reversed(self) -> Route {
+  claim result.is_reverse_of(self)
   claim every ground: Ground, from: Cell, to: Cell {
     if ground.is_best(self, from, to) { ground.is_best(result, to, from) }
   } by {
@@ -61,6 +62,13 @@ pub inline fn Ground.step_cost(self, from: Cell, to: Cell) -> Int {
 }
 
 // The claims about routes are written in these terms.
+
+internal spec fn Route.is_reverse_of(self, other: Route) -> Bool {
+  match other {
+    :completed(cells) => self is :completed(turned) and turned == cells.reversed()
+    :unreachable => self is :unreachable
+  }
+}
 
 pub spec fn Ground.effort(self, cell: Cell) -> Int {
   if @efforts.has(cell) { @efforts.at(cell) } else { 0 }

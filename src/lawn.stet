@@ -1,4 +1,5 @@
-// Walks round after round, until the wear stops changing.
+// Walks round after round, until the wear repeats.
+import splitmix
 import ./grid { Cell, Grid }
 import ./routes { Leg, Routes }
 import ./rules { Rules, Wear, ground_for }
@@ -12,8 +13,9 @@ pub data Round { routes: Routes, traffic: Grid<Int>, wear: Grid<Wear> }
 pub type RoundCount = Int where it >= 1
 
 pub type Outcome =
-  | settled    // The last round changed no wear, so every later one would be the same.
-  | unsettled  // The rounds ran out first.
+  | settled           // The last round changed no wear, so every later one would be the same.
+  | alternating(Int)  // The same wear, and so the same routes, come back after this many rounds.
+  | unsettled         // The rounds ran out first.
 
 // `before` is the wear that the last round began with.
 pub data Run { before: Grid<Wear>, last: Round, rounds: RoundCount, outcome: Outcome }
@@ -42,6 +44,13 @@ pub fn Lawn.run(self, take start: Grid<Wear>, max_rounds: RoundCount) -> Run {
   claim (result.outcome is :settled) == (result.last.wear == result.before)
   claim if result.outcome is :unsettled { result.rounds == max_rounds }
 
+  claim if result.outcome is :alternating(period) {
+    period >= 2 and any limit: Int { @period_of(result.last.wear, limit) == period }
+  }
+
+  // Keeping each round's whole grid would take too much memory, so a fingerprint suggests a period,
+  // and walking it confirms it.
+  var last_seen = Map.of_pairs([(fingerprint(start), 0)])
   var wear = start, rounds = 1
   loop {
     invariant @fits(wear) and 1 <= rounds <= max_rounds
@@ -50,6 +59,13 @@ pub fn Lawn.run(self, take start: Grid<Wear>, max_rounds: RoundCount) -> Run {
 
     last = @walk(wear)
     if last.wear == wear { return Run { before: wear, last, rounds, outcome: :settled } }
+    print = fingerprint(last.wear)
+    if last_seen.get(print) is some(earlier)
+        and @period_of(last.wear, rounds - earlier) is some(period) {
+      return Run { before: wear, last, rounds, outcome: :alternating(period) }
+    }
+
+    last_seen[print] = rounds
     if rounds == max_rounds {
       return Run { before: wear, last, rounds, outcome: :unsettled }
     }
@@ -57,6 +73,30 @@ pub fn Lawn.run(self, take start: Grid<Wear>, max_rounds: RoundCount) -> Run {
     wear = take last.wear
     rounds += 1
   }
+}
+
+// After how many rounds this wear first comes back, if that's at least 2 and at most `limit`.
+fn Lawn.period_of(self, start: Grid<Wear>, limit: Int) -> Int? {
+  proved require @fits(start)
+  claim if result is some(period) { 2 <= period <= limit }
+
+  var wear = copy start
+  for rounds in 1..=limit {
+    invariant @fits(wear)
+
+    wear = @walk(wear).wear
+    if wear == start {
+      return if rounds > 1 { rounds } else { none }
+    }
+  }
+
+  none
+}
+
+fn fingerprint(wear: Grid<Wear>) -> u64 {
+  var hash = u64(0)
+  for level in wear.values { hash = splitmix.mix(hash ^ u64(level)) +% 1 }
+  hash
 }
 
 pub spec fn Lawn.fits(self, wear: Grid<Wear>) -> Bool {

@@ -62,6 +62,7 @@ pub fn Routes.find(ground: Ground, legs: [Leg]) -> Routes {
 // The route of a leg that joins these cells, starting at `from`.
 pub fn Routes.between(self, from: Cell, to: Cell) -> Route {
   proved require @joins(from, to)
+  claim @gives(result, from, to)
   claim every ground: Ground {
     if @are_best(ground) { ground.is_best(result, from, to) }
   }
@@ -106,6 +107,11 @@ pub spec fn Routes.has(self, leg: Leg) -> Bool { @by_ends.has((leg.start, leg.hu
 
 pub spec fn Routes.joins(self, a: Cell, b: Cell) -> Bool {
   @by_ends.has((a, b)) or @by_ends.has((b, a))
+}
+
+pub spec fn Routes.gives(self, route: Route, from: Cell, to: Cell) -> Bool {
+  if @by_ends.get((from, to)) is some(there) { return route == there }
+  @by_ends.get((to, from)) is some(back) and route.is_reverse_of(back)
 }
 
 pub spec fn Routes.are_best(self, ground: Ground) -> Bool {

@@ -23,6 +23,10 @@ pub data Rules {
   // `max_wear`. So by default a walker would go four times as far to stay on a bare path.
   grass_cost: Cost = 100,
   path_cost: Cost = 25,
+
+  // If this is set, it's the cost of a cell that's at `max_wear`. A high one drives walkers off a
+  // path until it has recovered a little, so their routes may keep alternating.
+  mud_cost: Cost? = none,
 }
 
 internal fn Rules.next_wear(self, wear: Wear, walkers: Int) -> Wear {
@@ -43,11 +47,17 @@ internal fn Rules.next_wear(self, wear: Wear, walkers: Int) -> Wear {
 // A cell's cost, times `max_wear` so that nothing is rounded.
 internal fn Rules.effort(self, wear: Wear) -> Effort {
   require wear <= @max_wear
-  claim result == @grass_cost * @max_wear - (@grass_cost - @path_cost) * wear
+  claim result
+    == if wear == @max_wear and @mud_cost is some(mud) {
+      mud * @max_wear
+    } else {
+      @grass_cost * @max_wear - (@grass_cost - @path_cost) * wear
+    }
 
   // No amount of wear turns a cell into an obstacle.
   claim result > 0
 
+  if wear == @max_wear and @mud_cost is some(mud) { return Effort(mud * @max_wear) }
   Effort(@grass_cost * (@max_wear - wear) + @path_cost * wear)
 }
 
@@ -84,5 +94,6 @@ pub spec fn Rules.allows(self, wear: Grid<Wear>) -> Bool {
 
 pub proof fn trodden_ground_is_preferred(rules: Rules, less: Wear, more: Wear) {
   require rules.path_cost < rules.grass_cost, less < more <= rules.max_wear
+  require rules.mud_cost is none or more < rules.max_wear
   claim rules.effort(more) < rules.effort(less)
 }

@@ -17,6 +17,11 @@ test "worn ground takes less effort, and an obstacle has none" {
   expect ground_for(Rules { max_wear: 2 }, is_blocked, wear).efforts.values == [200, 125, 50, 0]
 }
 
+test "only a cell at the limit is mud" {
+  rules = Rules { max_wear: 2, mud_cost: 300 }
+  expect rules.effort(1) == 125 and rules.effort(2) == 600
+}
+
 test "the largest rules fit" {
   rules = Rules { max_wear: 65_535, wear_per_walker: 65_535, grass_cost: 10_000 }
   expect rules.effort(0) == 655_350_000

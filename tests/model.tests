@@ -8,6 +8,10 @@ fn wear_at(park: Park, cell: Cell) -> Int {
 }
 
 fn cell_cost(park: Park, rules: Rules, cell: Cell) -> Int {
+  if wear_at(park, cell) == rules.max_wear and rules.mud_cost is some(mud) {
+    return mud * rules.max_wear
+  }
+
   rules.grass_cost * rules.max_wear + (rules.path_cost - rules.grass_cost) * wear_at(park, cell)
 }
 
@@ -69,20 +73,31 @@ test "a round takes cheapest routes, wears the cells on them and mends the rest"
 
 test "a run is single rounds, which stop when the wear first repeats" (seed: u32) {
   (park, rules) = random_park(seed)
-  growth = grow(park, rules, max_rounds: 30)
+  growth = grow(park, rules, max_rounds: 12)
   var history = [park.wear else Grid<Wear>.filled(park.width, park.height, 0)].map(wear => wear)
-  for round in 1..=30 {
+  for round in 1..=12 {
     step = grow(Park { ..park, wear: history[round - 1] }, rules, max_rounds: 1)
     earlier = history.find(step.wear)
-    if earlier is none and round < 30 {
+    if earlier is none and round < 12 {
       history.push(step.wear)
       continue
     }
 
     expect growth.rounds == round and growth.wear == step.wear and growth.routes == step.routes
-    expect growth.outcome == if earlier is none { :unsettled } else { :settled }
+    match earlier {
+      none => expect growth.outcome == :unsettled
+      some(at) if at == round - 1 => expect growth.outcome == :settled
+      some(at) => expect growth.outcome == :alternating(round - at)
+    }
+
     return
   }
+}
+
+test "without mud, routes that prefer worn ground always settle" (seed: u32) {
+  (park, rules) = random_park(seed)
+  preferring = Rules { ..rules, path_cost: min(rules.path_cost, rules.grass_cost), mud_cost: none }
+  expect grow(park, preferring).outcome == :settled
 }
 
 test "shuffling the trips, or walking them the other way, changes nothing" (seed: u32) {

@@ -13,6 +13,7 @@ pub fn random_park(seed: u32) -> (Park, Rules) {
     regrowth: rng.below(5),
     grass_cost: 1 + rng.below(8),
     path_cost: 1 + rng.below(2),
+    mud_cost: if rng.below(3) == 0 { 1 + rng.below(20) } else { none },
   }
 
   var park = Park { width, height, destinations: [], trips: [] }

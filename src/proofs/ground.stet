@@ -28,12 +28,7 @@ proof fn reversed_walk(ground: Ground, cells: [Cell], from: Cell, to: Cell) {
 
 proof fn reversed_best(ground: Ground, route: Route, back: Route, from: Cell, to: Cell) {
   require ground.is_best(route, from, to)
-  require if route is :completed(cells) {
-    back is :completed(turned) and turned == cells.reversed()
-  } else {
-    back is :unreachable
-  }
-
+  require back.is_reverse_of(route)
   claim ground.is_best(back, to, from)
 
   if route is :completed(cells) { reversed_walk(ground, cells, from, to) }
