@@ -14,3 +14,29 @@ pub fn ground_of(drawing: Str) -> Ground {
 
   Ground { efforts }
 }
+
+// A drawing of trails, in which D is a destination, and o and O have one and two walkers.
+pub data Sketch {
+  ground: Ground,
+  survives: Grid<Bool>,
+  traffic: Grid<Int>,
+  destinations: List<Cell>,
+}
+
+pub fn sketch_of(drawing: Str) -> Sketch {
+  ground = ground_of(drawing)
+  var traffic = Grid.filled(ground.efforts.width, ground.efforts.height, 0)
+  var destinations = List<Cell>()
+  for y, row in drawing.lines() {
+    for x, mark in row.bytes {
+      if mark is 'o' | 'O' | 'D' {
+        traffic.set(Cell(x, y), if mark == 'O' { 2 } else { 1 })
+      }
+
+      if mark == 'D' { destinations.push(Cell(x, y)) }
+    }
+  }
+
+  survives = traffic.combine(traffic, (walkers, _) => walkers > 0)
+  Sketch { ground, survives, traffic, destinations }
+}

@@ -21,6 +21,11 @@ internal inline fn Cell.neighbors(self) -> [Cell; 8] {
   ]
 }
 
+// The four cells that share a side with this one.
+internal fn Cell.sides(self) -> [Cell; 4] {
+  [Cell(@x + 1, @y), Cell(@x, @y + 1), Cell(@x - 1, @y), Cell(@x, @y - 1)]
+}
+
 // How far this cell is from the line through a and b, times the distance between those two.
 internal fn Cell.offset_from_line(self, a: Cell, b: Cell) -> Int {
   ((@x - a.x) * (b.y - a.y) - (@y - a.y) * (b.x - a.x)).abs()
