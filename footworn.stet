@@ -4,7 +4,8 @@ pub module
 
 import ./src/grid
 import ./src/ground as grounds { Ground }
-import ./src/lawn { Lawn }
+import ./src/lawn { Lawn, Run }
+import ./src/network as networks { network_of }
 import ./src/park as parks
 import ./src/routes { Routes, legs_of }
 import ./src/rules as rule_book { ground_for }
@@ -29,6 +30,11 @@ pub type Route = grounds.Route
 pub type Outcome = lawn.Outcome
 pub type RoundCount = lawn.RoundCount
 
+pub type Network = networks.Network
+pub type Node = networks.Node
+pub type NodeKind = networks.NodeKind
+pub type Trail = networks.Trail
+
 pub data Growth {
   outcome: Outcome,
   rounds: RoundCount,
@@ -41,6 +47,9 @@ pub data Growth {
 
   // The route that each of the park's trips took in the last round, in the order of the trips.
   routes: List<Route>,
+
+  // The paths that were walked in the last round, or are still at least half worn.
+  network: Network,
 }
 
 // Sends out the park's walkers, round after round, until their routes have settled, or keep
@@ -73,15 +82,22 @@ pub fn grow(park: Park, rules: Rules = Rules {}, max_rounds: RoundCount = 1_000)
     are_best(result.routes, park, ground_for(rules, park.blocked_cells(), result.wear))
   }
 
+  // The trips reach the run only through `lawn_of`, which is why their order never matters.
+  claim if succeeds
+      and lawn_of(park, rules).run(park.starting_wear(), max_rounds) returns same_run {
+    reports(result, park, same_run)
+  }
+
   park.check(rules)
   run = lawn_of(park, rules).run(park.starting_wear(), max_rounds)
   routes = routes_of_trips(park, run.last.routes)
-  spec ground = ground_for(rules, park.blocked_cells(), run.before)
+  ground = ground_for(rules, park.blocked_cells(), run.before)
   prove run.last.routes.are_best(ground)
   prove is_layout_of(park, ground)
   prove are_best(routes, park, ground)
 
   Growth {
+    network: network_of(ground, run.last.wear, rules.max_wear, run.last.traffic, park.destinations),
     outcome: run.outcome,
     rounds: run.rounds,
     wear: run.last.wear,
@@ -134,4 +150,20 @@ spec fn are_best(routes: [Route], park: Park, ground: Ground) -> Bool {
     park.lists(trip)
       and ground.is_best(routes[i], park.destinations[trip.from], park.destinations[trip.to])
   }
+}
+
+spec fn reports(growth: Growth, park: Park, run: Run) -> Bool {
+  growth.outcome == run.outcome
+    and growth.rounds == run.rounds
+    and growth.wear == run.last.wear
+    and growth.traffic == run.last.traffic
+    and growth.routes.size == park.trips.size
+    and every i, trip in park.trips {
+      park.lists(trip)
+        and run.last.routes.gives(
+          growth.routes[i],
+          park.destinations[trip.from],
+          park.destinations[trip.to],
+        )
+    }
 }

@@ -42,6 +42,8 @@ pub fn Skeleton.links(self, cell: Cell) -> List<Cell> {
   })
 }
 
+pub fn Skeleton.is_fork(self, cell: Cell) -> Bool { @links(cell).size >= 3 }
+
 fn Skeleton.flood(edit self, survives: Grid<Bool>, destinations: [Cell]) {
   var pending = destinations.filter(cell => @ground.is_open(cell))
   while pending.pop() is some(cell) {

@@ -18,9 +18,11 @@ fn order_of_trips_never_matters(
 
   // Both calls take their routes from this one run.
   run = lawn_of(park, rules).run(park.starting_wear(), max_rounds)
-  a_routes = routes_of_trips(park, run.last.routes)
-  b_routes = routes_of_trips(shuffled, run.last.routes)
-  prove a.routes == a_routes and b.routes == b_routes
+  other_run = lawn_of(shuffled, rules).run(shuffled.starting_wear(), max_rounds)
+  prove identical(run, other_run)
+  prove reports(a, park, run)
+  prove reports(b, shuffled, run)
+  prove a.network == b.network
   proof_only(are_alike(a, park.trips, b, trips))
 }
 
@@ -29,6 +31,7 @@ spec fn are_alike(a: Growth, a_trips: [Trip], b: Growth, b_trips: [Trip]) -> Boo
     and a.rounds == b.rounds
     and a.wear == b.wear
     and a.traffic == b.traffic
+    and a.network == b.network
     and a.routes.size == a_trips.size
     and b.routes.size == b_trips.size
     and every i, one in a_trips {

@@ -1,0 +1,142 @@
+// Turns the surviving paths into a graph of trails between destinations and junctions.
+import ./corners { corners_of }
+import ./grid { Cell, Grid }
+import ./ground { Ground }
+import ./rules { Wear }
+import ./skeleton { Skeleton }
+
+pub type NodeKind = destination | junction
+
+pub data Node { cell: Cell, kind: NodeKind }
+
+pub data Trail {
+  // Positions in the network's nodes. They're the same for a loop.
+  from: Int,
+  to: Int,
+
+  // Every step from one node to the other, including both.
+  cells: List<Cell>,
+
+  // The few of those cells that are enough to draw it with straight lines, including both ends.
+  corners: List<Cell>,
+
+  // The medians over its cells, of their wear and of how many walked there in the last round.
+  wear: Wear,
+  walkers: Int,
+}
+
+pub data Network {
+  nodes: List<Node>,
+  trails: List<Trail>,
+
+  // The node of each of the park's destinations. Those on the same cell share one.
+  destination_nodes: List<Int>,
+}
+
+// `by_cell` also has the forks that were merged into a node beside them.
+data Nodes { list: List<Node> = [], by_cell: Map<Cell, Int> = Map() }
+
+pub fn network_of(
+  ground: Ground,
+  wear: Grid<Wear>,
+  max_wear: Wear,
+  traffic: Grid<Int>,
+  destinations: [Cell],
+) -> Network {
+  survives = wear.combine(traffic, (level, walkers) => walkers > 0 or 2 * level >= max_wear)
+  skeleton = Skeleton.new(ground, survives, traffic, destinations)
+  nodes = find_nodes(skeleton, traffic, destinations)
+  trails = find_walks(skeleton, nodes).map(cells => Trail {
+    from: nodes.by_cell[cells[0]],
+    to: nodes.by_cell[cells[cells.size - 1]],
+    corners: corners_of(ground, cells),
+    wear: median(cells.map(cell => wear.at(cell))),
+    walkers: median(cells.map(cell => traffic.at(cell))),
+    cells,
+  })
+
+  Network {
+    trails,
+    destination_nodes: destinations.map(cell => nodes.by_cell[cell]),
+    nodes: nodes.list,
+  }
+}
+
+// One crossing often forks at several cells side by side, and those become one node: a destination
+// if there's one among them, and otherwise the busiest.
+fn find_nodes(skeleton: Skeleton, traffic: Grid<Int>, destinations: [Cell]) -> Nodes {
+  var nodes = Nodes {}
+  for cell in destinations { _ = nodes.add(Node { cell, kind: :destination }) }
+  for cell in destinations {
+    if skeleton.has(cell) { nodes.merge_forks_into(skeleton, cell) }
+  }
+
+  forks = skeleton.cells().filter(cell => skeleton.is_fork(cell))
+  for cell in forks.sorted_by(cell => -traffic.at(cell)) {
+    if nodes.add(Node { cell, kind: :junction }) { nodes.merge_forks_into(skeleton, cell) }
+  }
+
+  nodes
+}
+
+// Returns false if the node's cell already belongs to one.
+fn Nodes.add(edit self, node: Node) -> Bool {
+  if @by_cell.has(node.cell) { return false }
+  @by_cell[node.cell] = @list.size
+  @list.push(node)
+  true
+}
+
+fn Nodes.merge_forks_into(edit self, skeleton: Skeleton, center: Cell) {
+  for cell in skeleton.around(center) {
+    if skeleton.is_fork(cell) and not @by_cell.has(cell) { @by_cell[cell] = @by_cell[center] }
+  }
+}
+
+fn Nodes.center_of(self, cell: Cell) -> Cell { @list[@by_cell[cell]].cell }
+
+// The cells of each trail, from one node's own cell to another's.
+fn find_walks(skeleton: Skeleton, nodes: Nodes) -> List<List<Cell>> {
+  var walks = List<List<Cell>>(), arrivals = Set<(Cell, Cell)>()
+  for start, _ in nodes.by_cell {
+    if not skeleton.has(start) { continue }
+    for next in skeleton.links(start) {
+      if arrivals.has((next, start)) { continue }  // It's been followed from its other end.
+      cells = follow(skeleton, nodes, start, next)
+      end = cells[cells.size - 1]
+      arrivals.add((cells[cells.size - 2], end))
+
+      from = nodes.center_of(start)
+      to = nodes.center_of(end)
+      is_inside_node = from == to and cells.all(cell => cell == from or from.neighbors().has(cell))
+      if not is_inside_node { walks.push(with_ends(from, cells, to)) }
+    }
+  }
+
+  walks
+}
+
+fn with_ends(from: Cell, take cells: List<Cell>, to: Cell) -> List<Cell> {
+  if cells.first() != from { cells.insert(0, from) }
+  if cells.last() != to { cells.push(to) }
+  cells
+}
+
+// Follows a trail from its first step until it meets a node.
+fn follow(skeleton: Skeleton, nodes: Nodes, start: Cell, next: Cell) -> List<Cell> {
+  var cells: List<Cell> = [start, next], here = next
+  while not nodes.by_cell.has(here) {
+    previous = cells[cells.size - 2]
+    here = skeleton.links(here).first_where(cell => cell != previous)
+      else panic("thinning leaves no dead ends")
+    cells.push(here)
+  }
+
+  cells
+}
+
+// Of two values in the middle, this is the lower.
+fn median<T: Ordered + Plain>(take values: List<T>) -> T {
+  values.sort()
+  values[(values.size - 1) / 2]
+}
