@@ -3,10 +3,10 @@ import footworn { Cell, Grid, Park, Rules, Trip, Wear }
 import random
 
 // A whole park comes from one seed, since generated lists are mostly too short to fill one.
-pub fn random_park(seed: u32) -> (Park, Rules) {
+pub fn random_park(seed: u32, min_side: Int = 1) -> (Park, Rules) {
   var rng = random.new(u64(seed))
-  width = 1 + rng.below(10)
-  height = 1 + rng.below(8)
+  width = min_side + rng.below(10)
+  height = min_side + rng.below(8)
   rules = Rules {
     max_wear: 1 + rng.below(12),
     wear_per_walker: 1 + rng.below(3),
