@@ -1,0 +1,65 @@
+// Grows parks that are far larger than the other tests', and prints how long each one takes.
+import footworn { Cell, Grid, Growth, Park, Rules, Trip, Wear, grow }
+import random
+
+fn timed(name: Str, park: Park, rules: Rules = Rules {}) -> Growth {
+  start = Clock.monotonic()
+  growth = grow(park, rules)
+  took = Clock.monotonic() - start
+  Console.print("{name}: {growth.rounds} rounds, {growth.network.trails.size} trails, {took}")
+  if growth.outcome != :settled { panic("{name} didn't settle") }
+  if growth.routes.any(route => route is :unreachable) { panic("{name} lost a trip") }
+  growth
+}
+
+fn scattered(side: Int, count: Int) -> List<Cell> {
+  var rng = random.new(1)
+  List.filled_by(count, _ => Cell(rng.below(side), rng.below(side)))
+}
+
+fn campus(side: Int) -> Park {
+  var trips = List<Trip>()
+  for to in 0..10 {
+    for from in 0..to { trips.push(Trip { from, to, walkers: 1 + from }) }
+  }
+
+  Park { width: side, height: side, destinations: scattered(side, 10), trips }
+}
+
+// Each house sends a walker to each of the first three places.
+fn village(side: Int, houses: Int) -> Park {
+  trips = List.filled_by(houses * 3, i => Trip { from: 3 + i / 3, to: i % 3 })
+  Park { width: side, height: side, destinations: scattered(side, 3 + houses), trips }
+}
+
+// One corridor that winds through every other row. `side` has to be odd.
+fn maze(side: Int) -> Park {
+  var obstacles = List<Cell>()
+  for y in 1..side by 2 {
+    for x in 0..side - 1 {
+      obstacles.push(Cell(if y % 4 == 1 { x } else { x + 1 }, y))
+    }
+  }
+
+  destinations: List<Cell> = [Cell(0, 0), Cell(side - 1, side - 1)]
+  Park {
+    width: side,
+    height: side,
+    obstacles,
+    destinations,
+    trips: [Trip { from: 0, to: 1, walkers: 64 }],
+  }
+}
+
+fn main() {
+  side = if Env.args() is [arg] { arg.to_int() else panic("give a side, in cells") } else { 200 }
+  _ = timed("campus", campus(side))
+  _ = timed("village", village(side, 500))
+  if timed("maze", maze(side / 2 * 2 + 1)).network.trails.size != 1 {
+    panic("a maze has one trail")
+  }
+
+  // All of this park has to be thinned.
+  bare = Park { ..campus(side), wear: Grid<Wear>.filled(side, side, 255) }
+  _ = timed("bare ground", bare, Rules { regrowth: 0 })
+}
