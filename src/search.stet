@@ -32,6 +32,7 @@ pub fn Search.route_from(edit self, ground: Ground, start: Cell) -> Route {
   proved require @is_of(ground)
   claim @hub == old @hub and @is_of(ground)
   claim ground.is_best(result, start, @hub)
+  claim terminates
 
   if not ground.is_open(start) { return :unreachable }
   @extend_to(ground, start)
@@ -46,6 +47,7 @@ fn Search.extend_to(edit self, ground: Ground, goal: Cell) {
 
   while @queue.peek() is some(next) {
     invariant @hub == old @hub and @is_of(ground)
+    decreases (@unreached_count(), @total_cost(), @queue.size)
 
     if @costs.at(goal) != unreached and @costs.at(goal) <= next.cost { break }
     @visit_next(ground)
@@ -55,6 +57,7 @@ fn Search.extend_to(edit self, ground: Ground, goal: Cell) {
 fn Search.visit_next(edit self, ground: Ground) {
   proved require @is_of(ground) and @queue.size > 0
   claim @hub == old @hub and @is_of(ground)
+  claim @has_gained_on(old self, old @queue.size - 1)
 
   visit = @queue.pop(is_cheaper) else panic("the queue isn't empty")
   if visit.cost > @costs.at(visit.cell) { return }  // A cheaper way here was found since.
@@ -63,6 +66,7 @@ fn Search.visit_next(edit self, ground: Ground) {
   for at, neighbor in neighbors {
     invariant @hub == old @hub and @is_sound(ground) and @cost(visit.cell) == visit.cost
     invariant every cell: Cell { cell == visit.cell or @is_handled(ground, cell) }
+    invariant @has_gained_on(old self, old @queue.size - 1)
     invariant every i in 0..at { @is_tried(ground, visit.cell, neighbors[i]) }
 
     @try_step(ground, visit.cell, neighbor)
@@ -73,6 +77,7 @@ inline fn Search.try_step(edit self, ground: Ground, from: Cell, to: Cell) {
   proved require @is_sound(ground) and @cost(from) >= 0
   claim @hub == old @hub and @is_sound(ground) and @cost(from) == (old self).cost(from)
   claim @is_tried(ground, from, to)
+  claim @has_gained_on(old self, old @queue.size)
   claim every cell: Cell {
     if (old self).is_tried(ground, from, cell) { @is_tried(ground, from, cell) }
   }
@@ -119,6 +124,7 @@ fn Search.step_toward_hub(self, ground: Ground, start: Cell, here: Cell) -> Cell
       and @costs.at(next) + ground.step_cost(here, next) <= @costs.at(here)
   })
 
+  prove steps.size > 0  // So the panic below can't happen.
   steps.min_by(next => next.offset_from_line(start, @hub))
     else panic("a neighbor gave here its cost")
 }

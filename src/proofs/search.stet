@@ -44,6 +44,24 @@ spec fn Search.is_final(self, goal: Cell) -> Bool {
   every visit in @queue.items() { 0 <= @cost(goal) <= visit.cost }
 }
 
+spec fn Search.unreached_count(self) -> Int { @costs.values.count(cost => cost == unreached) }
+
+spec fn Search.total_cost(self) -> Int {
+  claim result >= 0
+
+  @costs.values.sum(cost => max(cost, 0))
+}
+
+// A search ends because each visit reaches a new cell, or lowers a cost, or shortens the queue.
+spec fn Search.has_gained_on(self, earlier: Search, queue_size: Int) -> Bool {
+  if @unreached_count() != earlier.unreached_count() {
+    return @unreached_count() < earlier.unreached_count()
+  }
+
+  if @total_cost() != earlier.total_cost() { return @total_cost() < earlier.total_cost() }
+  @queue.size <= queue_size
+}
+
 proof fn no_walk_is_cheaper(search: Search, ground: Ground, goal: Cell) {
   require search.is_of(ground) and search.is_final(goal)
   claim every walk: List<Cell> {
