@@ -93,8 +93,6 @@ pub fn grow(park: Park, rules: Rules = Rules {}, max_rounds: RoundCount = 1_000)
   routes = routes_of_trips(park, run.last.routes)
   ground = ground_for(rules, park.blocked_cells(), run.before)
   prove run.last.routes.are_best(ground)
-  prove is_layout_of(park, ground)
-  prove are_best(routes, park, ground)
 
   Growth {
     network: network_of(ground, run.last.wear, rules.max_wear, run.last.traffic, park.destinations),

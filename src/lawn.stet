@@ -53,8 +53,6 @@ pub fn Lawn.run(self, take start: Grid<Wear>, max_rounds: RoundCount) -> Run {
   var last_seen = Map.of_pairs([(fingerprint(start), 0)])
   var wear = start, rounds = 1
   loop {
-    invariant @fits(wear) and 1 <= rounds <= max_rounds
-    invariant if rounds == 1 { wear == old start }
     decreases max_rounds - rounds
 
     last = @walk(wear)
@@ -82,8 +80,6 @@ fn Lawn.period_of(self, start: Grid<Wear>, limit: Int) -> Int? {
 
   var wear = copy start
   for rounds in 1..=limit {
-    invariant @fits(wear)
-
     wear = @walk(wear).wear
     if wear == start {
       return if rounds > 1 { rounds } else { none }

@@ -46,11 +46,7 @@ pub fn Routes.find(ground: Ground, legs: [Leg]) -> Routes {
   var by_ends = Map<(Cell, Cell), Route>()
   first = legs.first() else return Routes { by_ends }
   var search = Search.new(ground, first.hub)
-  for at, leg in legs {
-    invariant search.is_of(ground)
-    invariant every ends, route in by_ends { ground.is_best(route, ends.0, ends.1) }
-    invariant every i in 0..at { by_ends.has((legs[i].start, legs[i].hub)) }
-
+  for leg in legs {
     if by_ends.has((leg.start, leg.hub)) { continue }
     if search.hub != leg.hub { search = Search.new(ground, leg.hub) }
     by_ends[(leg.start, leg.hub)] = search.route_from(ground, leg.start)

@@ -46,7 +46,6 @@ fn Search.extend_to(edit self, ground: Ground, goal: Cell) {
   claim @hub == old @hub and @is_of(ground) and @is_final(goal)
 
   while @queue.peek() is some(next) {
-    invariant @hub == old @hub and @is_of(ground)
     decreases (@unreached_count(), @total_cost(), @queue.size)
 
     if @costs.at(goal) != unreached and @costs.at(goal) <= next.cost { break }

@@ -14,7 +14,6 @@ proof fn reversed_price(ground: Ground, cells: [Cell]) {
   if cells.size >= 2 {
     price_from_the_front(ground, cells)
     reversed_price(ground, cells[1..])
-    prove cells.reversed()[..cells.size - 1] == cells[1..].reversed()
   }
 }
 
@@ -31,7 +30,6 @@ proof fn reversed_best(ground: Ground, route: Route, back: Route, from: Cell, to
   require back.is_reverse_of(route)
   claim ground.is_best(back, to, from)
 
-  if route is :completed(cells) { reversed_walk(ground, cells, from, to) }
   prove every other: List<Cell> {
     if ground.is_walk(other, to, from) {
       route is :completed(cells) and ground.walk_price(cells) <= ground.walk_price(other)

@@ -88,6 +88,7 @@ proof fn walk_is_no_cheaper(search: Search, ground: Ground, goal: Cell, walk: [C
   if at > 0 and search.is_tried(ground, walk[at], walk[at - 1]) {
     walk_is_no_cheaper(search, ground, goal, walk, at - 1)
   } else {
+    // This is the goal, or else it's still in the queue, and so costs no less than the goal.
     prove search.is_handled(ground, walk[at])
   }
 }
