@@ -1,5 +1,5 @@
 // Compares the package with a slow model, which uses none of its code.
-import footworn { Cell, Grid, Park, Rules, Wear, grow }
+import footworn { Cell, Grid, Growth, Park, Rules, Wear, grow }
 import random
 import ./parks { is_open, is_step, random_park }
 
@@ -102,13 +102,24 @@ test "without mud, routes that prefer worn ground always settle" (seed: u32) {
 
 test "shuffling the trips, or walking them the other way, changes nothing" (seed: u32) {
   (park, rules) = random_park(seed)
-  var rng = random.new(u64(seed) + 1), other = copy park
-  rng.shuffle(edit other.trips)
-  for edit trip in other.trips {
+  var rng = random.new(u64(seed) + 1), order = List.filled_by(park.trips.size, i => i)
+  rng.shuffle(edit order)
+  var trips = order.map(i => park.trips[i])
+  for edit trip in trips {
     if rng.below(2) == 0 { swap(edit trip.from, edit trip.to) }
   }
 
-  a = grow(park, rules, max_rounds: 30)
-  b = grow(other, rules, max_rounds: 30)
-  expect a.wear == b.wear and a.traffic == b.traffic and a.outcome == b.outcome
+  // Routes tie most in the first round, before anyone has worn a path.
+  for max_rounds in [1, 30] {
+    a = grow(park, rules, max_rounds)
+    b = grow(Park { ..park, trips }, rules, max_rounds)
+    expect a == Growth { ..b, routes: a.routes }
+    for now, was in order {
+      if trips[now] != park.trips[was] and a.routes[was] is :completed(cells) {
+        expect b.routes[now] == :completed(cells.reversed())
+      } else {
+        expect b.routes[now] == a.routes[was]
+      }
+    }
+  }
 }
