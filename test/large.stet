@@ -1,6 +1,8 @@
-// Grows parks that are far larger than the other tests', and prints how long each one takes.
+// Grows parks that are far larger than the other tests', checks their graphs, and prints how long
+// each one takes.
 import footworn { Cell, Grid, Growth, Park, Rules, Trip, Wear, grow }
 import random
+import ./survey { Survey }
 
 fn timed(name: Str, park: Park, rules: Rules = Rules {}) -> Growth {
   start = Clock.monotonic()
@@ -9,7 +11,13 @@ fn timed(name: Str, park: Park, rules: Rules = Rules {}) -> Growth {
   Console.print("{name}: {growth.rounds} rounds, {growth.network.trails.size} trails, {took}")
   if growth.outcome != :settled { panic("{name} didn't settle") }
   if growth.routes.any(route => route is :unreachable) { panic("{name} lost a trip") }
+  check_graph(name, park, rules, growth)
   growth
+}
+
+fn check_graph(name: Str, park: Park, rules: Rules, growth: Growth) {
+  broken = Survey(park, rules, growth).broken_rules()
+  if not broken.is_empty() { panic("{name} breaks {broken}") }
 }
 
 fn scattered(side: Int, count: Int) -> List<Cell> {

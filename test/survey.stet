@@ -1,0 +1,165 @@
+// The rules of the graph, as checks that share no code with the package and suit a park of any
+// size.
+import footworn { Cell, Growth, Park, Rules, Trail }
+
+pub type Survey { park: Park, growth: Growth, obstacles: Set<Cell>, surviving: Set<Cell> }
+
+pub fn Survey.new(park: Park, rules: Rules, growth: Growth) -> Survey {
+  obstacles = Set.of(park.obstacles)
+  surviving = growth.wear.cells_where(_ => true).filter(cell => {
+    not obstacles.has(cell)
+      and (growth.traffic.at(cell) > 0 or growth.wear.at(cell) * 2 >= rules.max_wear)
+  })
+
+  Survey { park, growth, obstacles, surviving: Set.of(surviving) }
+}
+
+pub fn Survey.broken_rules(self) -> List<Text> {
+  checks = [
+    ("joins_walked_trips", @joins_walked_trips()),
+    ("joins_what_survives", @joins_what_survives()),
+    ("has_right_nodes", @has_right_nodes()),
+    ("has_right_trails", @has_right_trails()),
+    ("lists_trails_once", @lists_trails_once()),
+  ]
+
+  checks.filter(((_, holds)) => not holds).map(((name, _)) => "{name}")
+}
+
+pub fn Survey.joins_walked_trips(self) -> Bool {
+  pieces = @destination_pieces()
+  for i, trip in @park.trips {
+    are_joined = pieces[trip.from] == pieces[trip.to]
+    if @growth.routes[i] is :unreachable {
+      if are_joined and @park.destinations[trip.from] != @park.destinations[trip.to] {
+        return false
+      }
+    } else if trip.walkers > 0 and not are_joined {
+      return false
+    }
+  }
+
+  true
+}
+
+pub fn Survey.joins_what_survives(self) -> Bool {
+  patches = @patches()
+  @destination_pieces() == @park.destinations.map(cell => patches[cell])
+}
+
+// Each destination has a node, and three or more trails meet at each junction.
+pub fn Survey.has_right_nodes(self) -> Bool {
+  network = @growth.network
+  for i, node in network.nodes {
+    ends = network.trails.sum(trail => Int(trail.from == i) + Int(trail.to == i))
+    if node.kind is :junction and ends < 3 { return false }
+    if (node.kind is :destination) != @park.destinations.has(node.cell) { return false }
+  }
+
+  network.destination_nodes.map(i => network.nodes[i].cell) == @park.destinations
+    and Set.of(network.nodes.map(node => node.cell)).size == network.nodes.size
+}
+
+// A trail is a walk on surviving ground, and its lines stay near it and off obstacles.
+pub fn Survey.has_right_trails(self) -> Bool {
+  @growth.network.trails.all(trail => {
+    from = @growth.network.nodes[trail.from].cell
+    to = @growth.network.nodes[trail.to].cell
+    trail.cells.first() == from
+      and trail.cells.last() == to
+      and trail.corners.first() == from
+      and trail.corners.last() == to
+      and trail.cells.all(cell => @surviving.has(cell) and is_near_a_line(trail, cell))
+      and pairs(trail.cells).all(((a, b)) => @is_step(a, b))
+      and pairs(trail.corners).all(((a, b)) => not @park.obstacles.any(cell => touches(a, b, cell)))
+  })
+}
+
+pub fn Survey.lists_trails_once(self) -> Bool {
+  var seen = Set<List<Cell>>()
+  for trail in @growth.network.trails {
+    if seen.has(trail.cells) or seen.has(trail.cells.reversed()) { return false }
+    seen.add(trail.cells)
+  }
+
+  true
+}
+
+// For each destination, the first one that trails join it to.
+fn Survey.destination_pieces(self) -> List<Int> {
+  network = @growth.network
+  var links = network.nodes.map(_ => List<Int>())
+  for trail in network.trails {
+    links[trail.from].push(trail.to)
+    links[trail.to].push(trail.from)
+  }
+
+  pieces = pieces_from(network.destination_nodes, node => links[node])
+  network.destination_nodes.map(node => pieces[node])
+}
+
+// For each cell that surviving ground joins to a destination, the first such destination.
+fn Survey.patches(self) -> Map<Cell, Int> {
+  pieces_from(@park.destinations, cell => {
+    around(cell)
+      .filter(next => @surviving.has(cell) and @surviving.has(next) and @is_step(cell, next))
+  })
+}
+
+fn Survey.is_step(self, a: Cell, b: Cell) -> Bool {
+  max((a.x - b.x).abs(), (a.y - b.y).abs()) == 1
+    and [a, b, Cell(a.x, b.y), Cell(b.x, a.y)].all(
+      cell => @park.has(cell) and not @obstacles.has(cell)
+    )
+}
+
+// Everything that can be reached from the starts, with the position of the first that reaches it.
+fn pieces_from<T: Key + Plain>(starts: [T], links: fn(T) -> List<T>) -> Map<T, Int> {
+  var pieces = Map<T, Int>()
+  for at, start in starts {
+    var pending: List<T> = [start]
+    while pending.pop() is some(here) {
+      if pieces.has(here) { continue }
+      pieces[here] = at
+      pending.append(links(here))
+    }
+  }
+
+  pieces
+}
+
+fn around(cell: Cell) -> List<Cell> {
+  [0, 1, 2, 3, 5, 6, 7, 8].map(i => Cell(cell.x + i % 3 - 1, cell.y + i / 3 - 1))
+}
+
+fn pairs(cells: [Cell]) -> List<(Cell, Cell)> {
+  List.filled_by(cells.size - 1, i => (cells[i], cells[i + 1]))
+}
+
+// Whether a line touches a cell's square, even at a corner.
+fn touches(a: Cell, b: Cell, cell: Cell) -> Bool {
+  sides = [(-1, -1), (-1, 1), (1, -1), (1, 1)].map(((dx, dy)) => {
+    (2 * (cell.x - a.x) + dx) * (b.y - a.y) - (2 * (cell.y - a.y) + dy) * (b.x - a.x)
+  })
+
+  min(a.x, b.x) <= cell.x <= max(a.x, b.x)
+    and min(a.y, b.y) <= cell.y <= max(a.y, b.y)
+    and sides.any(side => side <= 0)
+    and sides.any(side => side >= 0)
+}
+
+fn is_near_a_line(trail: Trail, cell: Cell) -> Bool {
+  for i in 1..trail.corners.size {
+    a = trail.corners[i - 1]
+    b = trail.corners[i]
+    dx = F64(b.x - a.x)
+    dy = F64(b.y - a.y)
+    along =
+      ((F64(cell.x - a.x) * dx + F64(cell.y - a.y) * dy) / (dx * dx + dy * dy)).clamp(0.0, 1.0)
+    if (F64(a.x - cell.x) + along * dx).hypot(F64(a.y - cell.y) + along * dy) < 1.000001 {
+      return true
+    }
+  }
+
+  false
+}
