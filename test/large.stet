@@ -59,6 +59,19 @@ fn maze(side: Int) -> Park {
   }
 }
 
+// Random obstacles and wear, of a density that depends on the seed, leave hundreds of loops.
+fn thicket(side: Int, seed: u64) -> Park {
+  var rng = random.new(seed), park = campus(side), wear = Grid<Wear>.filled(side, side, 0)
+  blocked_percent = rng.below(25)
+  worn_percent = 20 + rng.below(80)
+  for cell in wear.cells_where(_ => true) {
+    if rng.below(100) < blocked_percent { park.obstacles.push(cell) }
+    if rng.below(100) < worn_percent { wear.set(cell, 200 + rng.below(56)) }
+  }
+
+  Park { ..park, wear }
+}
+
 fn main() {
   side = if Env.args() is [arg] { arg.to_int() else panic("give a side, in cells") } else { 200 }
   _ = timed("campus", campus(side))
@@ -70,4 +83,9 @@ fn main() {
   // All of this park has to be thinned.
   bare = Park { ..campus(side), wear: Grid<Wear>.filled(side, side, 255) }
   _ = timed("bare ground", bare, Rules { regrowth: 0 })
+
+  for seed in 0..100 {
+    park = thicket(20 + seed, u64(seed))
+    check_graph("thicket {seed}", park, Rules {}, grow(park, max_rounds: 1 + seed % 6))
+  }
 }

@@ -18,6 +18,9 @@ pub fn Survey.broken_rules(self) -> List<Text> {
   checks = [
     ("joins_walked_trips", @joins_walked_trips()),
     ("joins_what_survives", @joins_what_survives()),
+    ("keeps_every_way_around", @keeps_every_way_around()),
+    ("follows_narrow_paths", @follows_narrow_paths()),
+    ("has_medians", @has_medians()),
     ("has_right_nodes", @has_right_nodes()),
     ("has_right_trails", @has_right_trails()),
     ("lists_trails_once", @lists_trails_once()),
@@ -45,6 +48,56 @@ pub fn Survey.joins_walked_trips(self) -> Bool {
 pub fn Survey.joins_what_survives(self) -> Bool {
   patches = @patches()
   @destination_pieces() == @park.destinations.map(cell => patches[cell])
+}
+
+// The trails divide the grass and the obstacles into the same fields as the paths do. So if walkers
+// pass on both sides of a pond, so do trails, however wide the paths are.
+pub fn Survey.keeps_every_way_around(self) -> Bool {
+  paths = Set.of(@patches().keys()).intersection(@surviving)
+  trail_cells = @trail_cells()
+  steps = Set.of(@growth.network.trails.flat_map(trail => pairs(trail.cells)))
+  grass = @growth.wear.cells_where(_ => true).filter(cell => not paths.has(cell)) + [Cell(-1, -1)]
+  by_paths = @fields(grass, paths, (a, b) => paths.has(a) and paths.has(b) and @is_step(a, b))
+  by_trails = @fields(grass, trail_cells, (a, b) => steps.has((a, b)) or steps.has((b, a)))
+  grass.all(cell => by_paths[cell] == by_trails[cell])
+}
+
+// Where a walked path is one cell wide, there's no choice of where its trail goes. But a node takes
+// in the forks around it, and the corners that lie between.
+pub fn Survey.follows_narrow_paths(self) -> Bool {
+  var covered = @trail_cells()
+  for trail in @growth.network.trails {
+    cells = trail.cells
+    for (node, next) in [(cells[0], cells[1]), (cells[cells.size - 1], cells[cells.size - 2])] {
+      covered.extend([Cell(node.x, next.y), Cell(next.x, node.y)])
+    }
+  }
+
+  for i, trip in @park.trips {
+    :completed(cells) = @growth.routes[i] else continue
+    for at in 1..cells.size - 1 {
+      is_narrow = not @is_wide(cells[at - 1], cells[at], cells[at + 1])
+      if trip.walkers > 0 and is_narrow and not covered.has(cells[at]) { return false }
+    }
+  }
+
+  true
+}
+
+// A route's path is wide at a cell that's in a square of four, or that only sidesteps another.
+fn Survey.is_wide(self, previous: Cell, cell: Cell, next: Cell) -> Bool {
+  around(cell).any(other => {
+    [other, Cell(cell.x, other.y), Cell(other.x, cell.y)].all(near => @surviving.has(near))
+      and (not are_side_by_side(cell, other)
+        or (are_side_by_side(previous, other) and are_side_by_side(next, other)))
+  })
+}
+
+pub fn Survey.has_medians(self) -> Bool {
+  @growth.network.trails.all(trail => {
+    is_median(trail.wear, trail.cells.map(cell => Int(@growth.wear.at(cell))))
+      and is_median(trail.walkers, trail.cells.map(cell => @growth.traffic.at(cell)))
+  })
 }
 
 // Each destination has a node, and three or more trails meet at each junction.
@@ -106,6 +159,26 @@ fn Survey.patches(self) -> Map<Cell, Int> {
   })
 }
 
+fn Survey.trail_cells(self) -> Set<Cell> {
+  Set.of(@growth.network.trails.flat_map(trail => trail.cells))
+}
+
+// The pieces that a fence cuts the park into, along with a margin of one cell all around it.
+// `is_rail` says whether the fence runs between two cells that meet at a corner.
+fn Survey.fields(
+  self,
+  starts: [Cell],
+  fence: Set<Cell>,
+  is_rail: fn(Cell, Cell) -> Bool,
+) -> Map<Cell, Int> {
+  pieces_from(starts, cell => around(cell).filter(next => {
+    -1 <= next.x <= @park.width
+      and -1 <= next.y <= @park.height
+      and not fence.has(next)
+      and not is_rail(Cell(cell.x, next.y), Cell(next.x, cell.y))
+  }))
+}
+
 fn Survey.is_step(self, a: Cell, b: Cell) -> Bool {
   max((a.x - b.x).abs(), (a.y - b.y).abs()) == 1
     and [a, b, Cell(a.x, b.y), Cell(b.x, a.y)].all(
@@ -132,8 +205,16 @@ fn around(cell: Cell) -> List<Cell> {
   [0, 1, 2, 3, 5, 6, 7, 8].map(i => Cell(cell.x + i % 3 - 1, cell.y + i / 3 - 1))
 }
 
+fn are_side_by_side(a: Cell, b: Cell) -> Bool { (a.x - b.x).abs() + (a.y - b.y).abs() <= 1 }
+
 fn pairs(cells: [Cell]) -> List<(Cell, Cell)> {
   List.filled_by(cells.size - 1, i => (cells[i], cells[i + 1]))
+}
+
+fn is_median(middle: Int, values: [Int]) -> Bool {
+  2 * values.count(value => value < middle)
+    < values.size
+    <= 2 * values.count(value => value <= middle)
 }
 
 // Whether a line touches a cell's square, even at a corner.

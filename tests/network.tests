@@ -1,6 +1,6 @@
 // Checks the graph's rules on generated parks. Half of them start with random wear, which leaves
 // far more tangled ground than walkers do.
-import footworn { grow }
+import footworn { Cell, Park, Rules, Trip, grow }
 import ../test/survey { Survey }
 import ./parks { random_park }
 
@@ -15,6 +15,45 @@ test "the graph joins the ends of every trip that was walked" (seed: u32) {
 
 test "the graph joins just the destinations that surviving ground joins" (seed: u32) {
   expect grown(seed).joins_what_survives()
+}
+
+test "every way around a pond or a patch of grass has a trail" (seed: u32) {
+  expect grown(seed).keeps_every_way_around()
+}
+
+test "a narrow path that was walked has a trail on it" (seed: u32) {
+  expect grown(seed).follows_narrow_paths()
+}
+
+test "a walker's step around one muddy cell leaves no trail of its own" {
+  expect grown(196_611).broken_rules().is_empty()
+}
+
+test "a trail cuts the corner between a destination and a fork that's merged into it" {
+  expect grown(640).broken_rules().is_empty()
+}
+
+test "two trips that pass a pond on different sides both leave a trail" {
+  park = Park {
+    width: 9,
+    height: 5,
+    obstacles: List.filled_by(15, i => Cell(2 + i % 5, 1 + i / 5)),
+    destinations: [Cell(0, 0), Cell(8, 0), Cell(8, 4), Cell(0, 4)],
+    trips: List.filled_by(4, i => Trip { from: i, to: (i + 1) % 4 }),
+  }
+
+  var growth = grow(park)
+  expect growth.network.trails.size == 4
+  expect Survey(park, Rules {}, growth).broken_rules().is_empty()
+
+  // Without one of them, the destinations are all still joined. The survey has to notice anyway.
+  growth.network.trails.remove(each(0..4))
+  expect Survey(park, Rules {}, growth).broken_rules()
+    == ["keeps_every_way_around", "follows_narrow_paths"]
+}
+
+test "a trail's wear and walkers are the medians over its cells" (seed: u32) {
+  expect grown(seed).has_medians()
 }
 
 test "each destination has a node, and three or more trails meet at each junction" (seed: u32) {
