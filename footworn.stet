@@ -4,10 +4,12 @@ pub module
 
 import ./src/grid
 import ./src/ground as grounds { Ground }
-import ./src/lawn { Lawn, Run }
+import ./src/lawn as lawns { Lawn, Run }
 import ./src/network as networks { network_of }
 import ./src/park as parks
-import ./src/routes { Routes, legs_of }
+import ./src/routes {
+  Routes, crossings, leg_of, legs_carry_the_walkers, legs_ignore_order, legs_match_trips, legs_of,
+}
 import ./src/rules as rule_book { ground_for }
 
 part src/proofs/order
@@ -27,8 +29,8 @@ pub type PositiveWear = rule_book.PositiveWear
 pub type Cost = rule_book.Cost
 
 pub type Route = grounds.Route
-pub type Outcome = lawn.Outcome
-pub type RoundCount = lawn.RoundCount
+pub type Outcome = lawns.Outcome
+pub type RoundCount = lawns.RoundCount
 
 pub type Network = networks.Network
 pub type Node = networks.Node
@@ -73,6 +75,15 @@ pub fn grow(park: Park, rules: Rules = Rules {}, max_rounds: RoundCount = 1_000)
     }
   }
 
+  // Traffic is the walkers of the park's own trips, on the routes that are returned.
+  claim if succeeds {
+    result.traffic.has_shape_of(result.wear) and every cell: Cell {
+      if park.has(cell) {
+        result.traffic.at(cell) == crossings(park.trips, result.routes, cell)
+      }
+    }
+  }
+
   // The wear that the last round began with is known to the caller in these two cases.
   claim if succeeds and result.rounds == 1 {
     are_best(result.routes, park, ground_for(rules, park.blocked_cells(), park.starting_wear()))
@@ -89,10 +100,17 @@ pub fn grow(park: Park, rules: Rules = Rules {}, max_rounds: RoundCount = 1_000)
   }
 
   park.check(rules)
-  run = lawn_of(park, rules).run(park.starting_wear(), max_rounds)
+  lawn = lawn_of(park, rules)
+  run = lawn.run(park.starting_wear(), max_rounds)
+  proof legs_match_trips(park, lawn.legs)
   routes = routes_of_trips(park, run.last.routes)
   ground = ground_for(rules, park.blocked_cells(), run.before)
   prove run.last.routes.are_best(ground)
+  prove every cell: Cell {
+    run.last.routes.walkers_at(lawn.legs, cell) == crossings(park.trips, routes, cell)
+  } by {
+    legs_carry_the_walkers(park, lawn.legs, run.last.routes, routes, cell)
+  }
 
   Growth {
     network: network_of(ground, run.last.wear, rules.max_wear, run.last.traffic, park.destinations),
@@ -104,20 +122,11 @@ pub fn grow(park: Park, rules: Rules = Rules {}, max_rounds: RoundCount = 1_000)
   }
 }
 
-// The trips are sorted, so nothing that happens on the lawn can depend on their order.
 fn lawn_of(park: Park, rules: Rules) -> Lawn {
   proved require park.is_valid(rules)
-  claim every trip in park.trips {
-    any leg in result.legs {
-      leg.joins(park.destinations[trip.from], park.destinations[trip.to])
-    }
-  }
+  claim result.legs == park.trips.map(trip => leg_of(park.destinations, park.trips, trip)).sorted()
 
-  Lawn {
-    rules,
-    is_blocked: park.blocked_cells(),
-    legs: legs_of(park.destinations, park.trips.sorted()),
-  }
+  Lawn { rules, is_blocked: park.blocked_cells(), legs: legs_of(park.destinations, park.trips) }
 }
 
 fn routes_of_trips(park: Park, routes: Routes) -> List<Route> {
@@ -125,11 +134,7 @@ fn routes_of_trips(park: Park, routes: Routes) -> List<Route> {
     park.lists(trip) and routes.joins(park.destinations[trip.from], park.destinations[trip.to])
   }
 
-  claim result.size == park.trips.size
-  claim every i, trip in park.trips {
-    routes.gives(result[i], park.destinations[trip.from], park.destinations[trip.to])
-  }
-
+  claim routes.gives_all(result, park)
   claim every ground: Ground {
     if routes.are_best(ground) { are_best(result, park, ground) }
   }
@@ -155,13 +160,5 @@ spec fn reports(growth: Growth, park: Park, run: Run) -> Bool {
     and growth.rounds == run.rounds
     and growth.wear == run.last.wear
     and growth.traffic == run.last.traffic
-    and growth.routes.size == park.trips.size
-    and every i, trip in park.trips {
-      park.lists(trip)
-        and run.last.routes.gives(
-          growth.routes[i],
-          park.destinations[trip.from],
-          park.destinations[trip.to],
-        )
-    }
+    and run.last.routes.gives_all(growth.routes, park)
 }

@@ -70,6 +70,10 @@ internal spec fn Route.is_reverse_of(self, other: Route) -> Bool {
   }
 }
 
+internal spec fn Route.crossings(self, walkers: Int, cell: Cell) -> Int {
+  if self is :completed(cells) { walkers * cells.count_of(cell) } else { 0 }
+}
+
 pub spec fn Ground.effort(self, cell: Cell) -> Int {
   if @efforts.has(cell) { @efforts.at(cell) } else { 0 }
 }

@@ -105,7 +105,7 @@ pub spec fn Lawn.is_round(self, before: Grid<Wear>, round: Round) -> Bool {
   require @fits(before)
 
   round.routes.are_best(ground_for(@rules, @is_blocked, before))
-    and (every leg in @legs { round.routes.has(leg) })
+    and round.routes.are_for(@legs)
     and round.wear.has_shape_of(before)
     and round.traffic.has_shape_of(before)
     and every cell: Cell {

@@ -1,20 +1,28 @@
 // Routes all of a round's trips over one piece of ground.
 import ./grid { Cell, Grid }
 import ./ground { Ground, Route }
-import ./park { Trip, Walkers }
+import ./park { Park, Trip, Walkers }
 import ./search { Search }
+
+part proofs/routes
 
 // A trip, turned so that it ends at the busier of its two destinations. Legs that share a hub share
 // one search, and a trip there and a trip back can't wear two paths by breaking a tie differently.
 pub data Leg { hub: Cell, start: Cell, walkers: Walkers }
 
+Leg is Ordered
+
+// There's one leg for each trip. They're sorted, which puts those that share a hub together, and
+// leaves no trace of the trips' order.
 pub fn legs_of(destinations: [Cell], trips: [Trip]) -> List<Leg> {
-  claim every trip in trips {
-    any leg in result { leg.joins(destinations[trip.from], destinations[trip.to]) }
-  }
+  claim result == trips.map(trip => leg_of(destinations, trips, trip)).sorted()
 
   var trip_counts = Map<Cell, Int>()
-  for trip in trips {
+  for at, trip in trips {
+    invariant every cell: Cell {
+      (trip_counts.get(cell) else 0) == trip_count(destinations, trips[..at], cell)
+    }
+
     trip_counts.increment(destinations[trip.from])
     trip_counts.increment(destinations[trip.to])
   }
@@ -29,7 +37,39 @@ pub fn legs_of(destinations: [Cell], trips: [Trip]) -> List<Leg> {
     }
   })
 
-  legs.sorted_by(leg => leg.hub)
+  prove every i, trip in trips { legs[i] == leg_of(destinations, trips, trip) }
+  prove legs == trips.map(trip => leg_of(destinations, trips, trip))
+  legs.sorted()
+}
+
+pub spec fn leg_of(destinations: [Cell], trips: [Trip], trip: Trip) -> Leg {
+  from = place(destinations, trip.from)
+  to = place(destinations, trip.to)
+  if (trip_count(destinations, trips, from), from) > (trip_count(destinations, trips, to), to) {
+    Leg { hub: from, start: to, walkers: trip.walkers }
+  } else {
+    Leg { hub: to, start: from, walkers: trip.walkers }
+  }
+}
+
+spec fn trip_count(destinations: [Cell], trips: [Trip], cell: Cell) -> Int {
+  trips.sum(
+    trip => Int(place(destinations, trip.from) == cell) + Int(place(destinations, trip.to) == cell)
+  )
+}
+
+// A sum needs a value for every trip, even one that a valid park can't have.
+pub spec fn place(destinations: [Cell], at: Int) -> Cell {
+  destinations.get(at) else Cell { x: 0, y: 0 }
+}
+
+// No two legs go opposite ways between the same cells.
+pub spec fn are_one_way(legs: [Leg]) -> Bool {
+  every a in legs {
+    every b in legs {
+      if a.joins(b.start, b.hub) { a.hub == b.hub }
+    }
+  }
 }
 
 pub spec fn Leg.joins(self, a: Cell, b: Cell) -> Bool {
@@ -41,7 +81,7 @@ pub type Routes { by_ends: Map<(Cell, Cell), Route> }
 
 pub fn Routes.find(ground: Ground, legs: [Leg]) -> Routes {
   claim result.are_best(ground)
-  claim every leg in legs { result.has(leg) }
+  claim result.are_for(legs)
 
   var by_ends = Map<(Cell, Cell), Route>()
   first = legs.first() else return Routes { by_ends }
@@ -101,6 +141,12 @@ fn add_walkers(edit traffic: Grid<Int>, cells: [Cell], walkers: Walkers) {
 
 pub spec fn Routes.has(self, leg: Leg) -> Bool { @by_ends.has((leg.start, leg.hub)) }
 
+pub spec fn Routes.are_for(self, legs: [Leg]) -> Bool {
+  (every leg in legs { @has(leg) }) and every ends, _ in @by_ends {
+    any leg in legs { ends == (leg.start, leg.hub) }
+  }
+}
+
 pub spec fn Routes.joins(self, a: Cell, b: Cell) -> Bool {
   @by_ends.has((a, b)) or @by_ends.has((b, a))
 }
@@ -115,11 +161,27 @@ pub spec fn Routes.are_best(self, ground: Ground) -> Bool {
 }
 
 pub spec fn Routes.walkers_at(self, legs: [Leg], cell: Cell) -> Int {
-  legs.sum(leg => {
-    if @by_ends.get((leg.start, leg.hub)) is some(:completed(cells)) {
-      leg.walkers * cells.count_of(cell)
-    } else {
-      0
-    }
-  })
+  legs.sum(leg => @walkers_of(leg, cell))
+}
+
+spec fn Routes.walkers_of(self, leg: Leg, cell: Cell) -> Int {
+  if @by_ends.get((leg.start, leg.hub)) is some(route) {
+    route.crossings(leg.walkers, cell)
+  } else {
+    0
+  }
+}
+
+// Whether these are the routes of the park's trips, in their order.
+pub spec fn Routes.gives_all(self, routes: [Route], park: Park) -> Bool {
+  routes.size == park.trips.size and every i, trip in park.trips {
+    park.lists(trip) and @gives(routes[i], park.destinations[trip.from], park.destinations[trip.to])
+  }
+}
+
+// How many walkers cross a cell, if each trip takes the route that's at its position.
+pub spec fn crossings(trips: [Trip], routes: [Route], cell: Cell) -> Int {
+  require routes.size == trips.size
+
+  range_list(0, trips.size).sum(i => routes[i].crossings(trips[i].walkers, cell))
 }

@@ -12,7 +12,7 @@ fn order_of_trips_never_matters(
   claim succeeds and result
 
   shuffled = Park { ..park, trips }
-  prove park.trips.sorted() == trips.sorted()
+  proof legs_ignore_order(park.destinations, park.trips, trips)
   a = grow(park, rules, max_rounds)
   b = grow(shuffled, rules, max_rounds)
 
