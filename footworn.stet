@@ -6,10 +6,8 @@ import ./src/grid
 import ./src/ground as grounds { Ground }
 import ./src/lawn as lawns { Lawn, Run }
 import ./src/network as networks { network_of }
-import ./src/park as parks
-import ./src/routes {
-  Routes, crossings, leg_of, legs_carry_the_walkers, legs_ignore_order, legs_match_trips, legs_of,
-}
+import ./src/park as parks { are_same_trips }
+import ./src/routes as routing { Routes, crossings, leg_of, legs_of }
 import ./src/rules as rule_book { ground_for }
 
 part src/proofs/order
@@ -97,19 +95,26 @@ pub fn grow(park: Park, rules: Rules = Rules {}, max_rounds: RoundCount = 1_000)
   claim if succeeds
       and lawn_of(park, rules).run(park.starting_wear(), max_rounds) returns same_run {
     reports(result, park, same_run)
+      and result.network == network_of(
+        ground_for(rules, park.blocked_cells(), same_run.before),
+        result.wear,
+        rules.max_wear,
+        result.traffic,
+        park.destinations,
+      )
   }
 
   park.check(rules)
   lawn = lawn_of(park, rules)
   run = lawn.run(park.starting_wear(), max_rounds)
-  proof legs_match_trips(park, lawn.legs)
+  proof routing.legs_match_trips(park, lawn.legs)
   routes = routes_of_trips(park, run.last.routes)
   ground = ground_for(rules, park.blocked_cells(), run.before)
   prove run.last.routes.are_best(ground)
   prove every cell: Cell {
     run.last.routes.walkers_at(lawn.legs, cell) == crossings(park.trips, routes, cell)
   } by {
-    legs_carry_the_walkers(park, lawn.legs, run.last.routes, routes, cell)
+    routing.legs_carry_the_walkers(park, lawn.legs, run.last.routes, routes, cell)
   }
 
   Growth {

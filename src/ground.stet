@@ -63,7 +63,7 @@ pub inline fn Ground.step_cost(self, from: Cell, to: Cell) -> Int {
 
 // The claims about routes are written in these terms.
 
-internal spec fn Route.is_reverse_of(self, other: Route) -> Bool {
+pub spec fn Route.is_reverse_of(self, other: Route) -> Bool {
   match other {
     :completed(cells) => self is :completed(turned) and turned == cells.reversed()
     :unreachable => self is :unreachable

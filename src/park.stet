@@ -91,3 +91,18 @@ pub spec fn Park.is_valid(self, rules: Rules) -> Bool {
       true
     }
 }
+
+pub spec fn Park.ends(self, trip: Trip) -> (Cell, Cell) {
+  require @lists(trip)
+
+  (@destinations[trip.from], @destinations[trip.to])
+}
+
+// The same trips, in any order, and each in either direction.
+pub spec fn are_same_trips(a: [Trip], b: [Trip]) -> Bool {
+  is_permutation(a.map(trip => trip.undirected()), b.map(trip => trip.undirected()))
+}
+
+pub spec fn Trip.undirected(self) -> Trip {
+  if @from <= @to { self } else { Trip { from: @to, to: @from, walkers: @walkers } }
+}

@@ -1,7 +1,7 @@
 // Routes all of a round's trips over one piece of ground.
 import ./grid { Cell, Grid }
 import ./ground { Ground, Route }
-import ./park { Park, Trip, Walkers }
+import ./park { Park, Trip, Walkers, are_same_trips }
 import ./search { Search }
 
 part proofs/routes

@@ -55,15 +55,39 @@ proof fn leg_carries_its_walkers(
 }
 
 pub proof fn legs_ignore_order(destinations: [Cell], a: [Trip], b: [Trip]) {
-  require is_permutation(a, b)
+  require are_same_trips(a, b)
   claim a.map(trip => leg_of(destinations, a, trip)).sorted()
     == b.map(trip => leg_of(destinations, b, trip)).sorted()
 
+  spec plain_a = a.map(trip => trip.undirected())
+  spec plain_b = b.map(trip => trip.undirected())
+  legs_ignore_direction(destinations, a)
+  legs_ignore_direction(destinations, b)
   prove every cell: Cell {
-    trip_count(destinations, a, cell) == trip_count(destinations, b, cell)
+    trip_count(destinations, plain_a, cell) == trip_count(destinations, plain_b, cell)
   }
 
-  prove b.map(trip => leg_of(destinations, a, trip)) == b.map(trip => leg_of(destinations, b, trip))
+  prove plain_b.map(trip => leg_of(destinations, plain_a, trip))
+    == plain_b.map(trip => leg_of(destinations, plain_b, trip))
+  permutation_map(plain_a, plain_b, trip => leg_of(destinations, plain_a, trip))
+}
 
-  permutation_map(a, b, trip => leg_of(destinations, a, trip))
+proof fn legs_ignore_direction(destinations: [Cell], trips: [Trip]) {
+  spec plain = trips.map(trip => trip.undirected())
+  claim trips.map(trip => leg_of(destinations, trips, trip))
+    == plain.map(trip => leg_of(destinations, plain, trip))
+
+  prove every cell: Cell {
+    trip_count(destinations, trips, cell) == trip_count(destinations, plain, cell)
+  }
+
+  prove every trip in trips {
+    leg_of(destinations, trips, trip) == leg_of(destinations, plain, trip.undirected())
+  }
+}
+
+pub proof fn routes_agree(legs: [Leg], found: Routes, a: Route, b: Route, from: Cell, to: Cell) {
+  require are_one_way(legs) and found.are_for(legs) and found.gives(a, from, to)
+  claim if found.gives(b, from, to) { b == a }
+  claim if found.gives(b, to, from) and from != to { b.is_reverse_of(a) }
 }
