@@ -10,7 +10,7 @@ import ./src/park as parks { are_same_trips }
 import ./src/routes as routing { Routes, crossings, leg_of, legs_of }
 import ./src/rules as rule_book { ground_for }
 
-part src/proofs/order
+part src/proofs/order, src/proofs/outcome
 
 pub type Cell = grid.Cell
 pub type Grid<T: Plain> = grid.Grid<T>
@@ -89,6 +89,19 @@ pub fn grow(park: Park, rules: Rules = Rules {}, max_rounds: RoundCount = 1_000)
 
   claim if succeeds and result.outcome is :settled {
     are_best(result.routes, park, ground_for(rules, park.blocked_cells(), result.wear))
+  }
+
+  // The wear is what that many rounds leave, each of which starts from the last one's wear.
+  claim if succeeds {
+    lawn_of(park, rules).wear_after(park.starting_wear(), result.rounds) == result.wear
+  }
+
+  claim if succeeds {
+    result.rounds <= max_rounds and match result.outcome {
+      :settled => lawn_of(park, rules).has_period(result.wear, 1)
+      :alternating(period) => period >= 2 and lawn_of(park, rules).has_period(result.wear, period)
+      :unsettled => result.rounds == max_rounds
+    }
   }
 
   // The trips reach the run only through `lawn_of`, which is why their order never matters.

@@ -4,6 +4,8 @@ import ./grid { Cell, Grid }
 import ./routes { Leg, Routes }
 import ./rules { Rules, Wear, ground_for }
 
+part proofs/lawn
+
 // Everything that stays the same from one round to the next.
 pub data Lawn { rules: Rules, is_blocked: Grid<Bool>, legs: List<Leg> }
 
@@ -44,8 +46,16 @@ pub fn Lawn.run(self, take start: Grid<Wear>, max_rounds: RoundCount) -> Run {
   claim (result.outcome is :settled) == (result.last.wear == result.before)
   claim if result.outcome is :unsettled { result.rounds == max_rounds }
 
+  // Each round starts from the wear that the one before it left.
+  claim @wear_after(old start, result.rounds - 1) == result.before
+  claim @wear_after(old start, result.rounds) == result.last.wear
+  claim @round_from(result.before) is some(round) and identical(round, result.last)
+
+  // It doesn't carry on once a round has changed nothing.
+  claim every n in 1..result.rounds { @wear_after(old start, n) != @wear_after(old start, n - 1) }
+
   claim if result.outcome is :alternating(period) {
-    period >= 2 and any limit: Int { @period_of(result.last.wear, limit) == period }
+    period >= 2 and @has_period(result.last.wear, period)
   }
 
   // Keeping each round's whole grid would take too much memory, so a fingerprint suggests a period,
@@ -53,6 +63,8 @@ pub fn Lawn.run(self, take start: Grid<Wear>, max_rounds: RoundCount) -> Run {
   var last_seen = Map.of_pairs([(fingerprint(start), 0)])
   var wear = start, rounds = 1
   loop {
+    invariant @fits(wear) and @wear_after(old start, rounds - 1) == wear
+    invariant every n in 1..rounds { @wear_after(old start, n) != @wear_after(old start, n - 1) }
     decreases max_rounds - rounds
 
     last = @walk(wear)
@@ -76,13 +88,20 @@ pub fn Lawn.run(self, take start: Grid<Wear>, max_rounds: RoundCount) -> Run {
 // After how many rounds this wear first comes back, if that's at least 2 and at most `limit`.
 fn Lawn.period_of(self, start: Grid<Wear>, limit: Int) -> Int? {
   proved require @fits(start)
-  claim if result is some(period) { 2 <= period <= limit }
+  claim if result is some(period) { 2 <= period <= limit and @has_period(start, period) }
+  claim if result is none {
+    every period in 2..=limit { not @has_period(start, period) }
+  }
 
   var wear = copy start
-  for rounds in 1..=limit {
+  for done in 0..limit {
+    invariant @fits(wear) and @wear_after(start, done) == wear
+    invariant every n in 1..=done { @wear_after(start, n) != start }
+
     wear = @walk(wear).wear
     if wear == start {
-      return if rounds > 1 { rounds } else { none }
+      prove @wear_after(start, done + 1) == start
+      return if done > 0 { done + 1 } else { none }
     }
   }
 
@@ -97,6 +116,28 @@ fn fingerprint(wear: Grid<Wear>) -> u64 {
 
 pub spec fn Lawn.fits(self, wear: Grid<Wear>) -> Bool {
   @is_blocked.has_shape_of(wear) and @rules.allows(wear)
+}
+
+// The wear that's left after this many rounds. It's none only if one of them doesn't return.
+pub spec fn Lawn.wear_after(self, start: Grid<Wear>, rounds: Int) -> Grid<Wear>? {
+  if rounds <= 0 { return start }
+  wear = try @wear_after(start, rounds - 1)
+  if not @fits(wear) { return none }
+  (try @round_from(wear)).wear
+}
+
+// This lets a claim call `walk` any number of times. To a proof, it's none if that doesn't return.
+pub fn Lawn.round_from(self, wear: Grid<Wear>) -> Round? {
+  proved require @fits(wear)
+
+  @walk(wear)
+}
+
+// The wear comes back after just this many rounds, and no sooner.
+pub spec fn Lawn.has_period(self, wear: Grid<Wear>, period: Int) -> Bool {
+  period >= 1
+    and @wear_after(wear, period) == wear
+    and every n in 1..period { @wear_after(wear, n) != wear }
 }
 
 // Every leg took a cheapest route over the ground as it was before, and each cell's wear then

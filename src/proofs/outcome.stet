@@ -1,0 +1,59 @@
+// Laws about carrying on from a result, by calling `grow` again with its wear.
+part of footworn
+
+fn settled_routes_stay_settled(
+  park: Park,
+  rules: Rules,
+  max_rounds: RoundCount,
+  more_rounds: RoundCount,
+) -> ProofOnly<Bool> {
+  proved require park.is_valid(rules)
+  claim succeeds and result
+
+  a = grow(park, rules, max_rounds)
+  if a.outcome is not :settled { return proof_only(true) }
+  worn = Park { ..park, wear: copy a.wear }
+  b = grow(worn, rules, more_rounds)
+
+  // The second call walks the first one's last round again.
+  lawn = lawn_of(park, rules)
+  worn_lawn = lawn_of(worn, rules)
+  prove identical(lawn, worn_lawn)
+  run = lawn.run(park.starting_wear(), max_rounds)
+  next_run = worn_lawn.run(worn.starting_wear(), more_rounds)
+  prove reports(a, park, run)
+  prove reports(b, worn, next_run)
+  prove lawn.wear_after(a.wear, 0) == a.wear and lawn.wear_after(a.wear, 1) == a.wear
+  prove next_run.rounds == 1
+  prove identical(next_run.last, run.last)
+  prove b.network == a.network
+  prove every i in 0..a.routes.size { b.routes[i] == a.routes[i] }
+  proof_only(b == Growth { ..a, rounds: 1 })
+}
+
+fn alternating_routes_keep_alternating(
+  park: Park,
+  rules: Rules,
+  max_rounds: RoundCount,
+  more_rounds: RoundCount,
+) -> ProofOnly<Bool> {
+  proved require park.is_valid(rules)
+  claim succeeds and result
+
+  a = grow(park, rules, max_rounds)
+  :alternating(period) = a.outcome else return proof_only(true)
+  worn = Park { ..park, wear: copy a.wear }
+  b = grow(worn, rules, more_rounds)
+
+  lawn = lawn_of(park, rules)
+  worn_lawn = lawn_of(worn, rules)
+  prove identical(lawn, worn_lawn)
+  prove lawn.has_period(a.wear, period)
+  prove lawn.wear_after(a.wear, b.rounds) == b.wear
+  proof lawns.period_lasts(lawn, a.wear, period, b.rounds)
+  proof lawns.wear_comes_back_each_period(lawn, a.wear, period, b.rounds)
+  proof_only(
+    (b.outcome == a.outcome or b.outcome is :unsettled)
+      and (b.wear == a.wear) == (b.rounds % period == 0)
+  )
+}
