@@ -4,7 +4,7 @@ pub module
 
 import ./src/grid
 import ./src/ground as grounds { Ground }
-import ./src/lawn as lawns { Lawn, Run }
+import ./src/lawn as lawns { Lawn, Round, Run }
 import ./src/network as networks { network_of }
 import ./src/park as parks { are_same_trips }
 import ./src/routes as routing { Routes, crossings, leg_of, legs_of }
@@ -108,13 +108,8 @@ pub fn grow(park: Park, rules: Rules = Rules {}, max_rounds: RoundCount = 1_000)
   claim if succeeds
       and lawn_of(park, rules).run(park.starting_wear(), max_rounds) returns same_run {
     reports(result, park, same_run)
-      and result.network == network_of(
-        ground_for(rules, park.blocked_cells(), same_run.before),
-        result.wear,
-        rules.max_wear,
-        result.traffic,
-        park.destinations,
-      )
+      and result.network
+        == network_after(lawn_of(park, rules), same_run.before, same_run.last, park.destinations)
   }
 
   park.check(rules)
@@ -122,7 +117,7 @@ pub fn grow(park: Park, rules: Rules = Rules {}, max_rounds: RoundCount = 1_000)
   run = lawn.run(park.starting_wear(), max_rounds)
   proof routing.legs_match_trips(park, lawn.legs)
   routes = routes_of_trips(park, run.last.routes)
-  ground = ground_for(rules, park.blocked_cells(), run.before)
+  spec ground = ground_for(rules, park.blocked_cells(), run.before)
   prove run.last.routes.are_best(ground)
   prove every cell: Cell {
     run.last.routes.walkers_at(lawn.legs, cell) == crossings(park.trips, routes, cell)
@@ -131,7 +126,7 @@ pub fn grow(park: Park, rules: Rules = Rules {}, max_rounds: RoundCount = 1_000)
   }
 
   Growth {
-    network: network_of(ground, run.last.wear, rules.max_wear, run.last.traffic, park.destinations),
+    network: network_after(lawn, run.before, run.last, park.destinations),
     outcome: run.outcome,
     rounds: run.rounds,
     wear: run.last.wear,
@@ -158,6 +153,13 @@ fn routes_of_trips(park: Park, routes: Routes) -> List<Route> {
   }
 
   park.trips.map(trip => routes.between(park.destinations[trip.from], park.destinations[trip.to]))
+}
+
+fn network_after(lawn: Lawn, before: Grid<Wear>, round: Round, destinations: [Cell]) -> Network {
+  proved require lawn.fits(before)
+
+  ground = ground_for(lawn.rules, lawn.is_blocked, before)
+  network_of(ground, round.wear, lawn.rules.max_wear, round.traffic, destinations)
 }
 
 spec fn is_layout_of(park: Park, ground: Ground) -> Bool {

@@ -22,13 +22,27 @@ internal inline fn Cell.neighbors(self) -> [Cell; 8] {
 }
 
 // The four cells that share a side with this one.
-internal fn Cell.sides(self) -> [Cell; 4] {
+internal inline fn Cell.sides(self) -> [Cell; 4] {
   [Cell(@x + 1, @y), Cell(@x, @y + 1), Cell(@x - 1, @y), Cell(@x, @y - 1)]
 }
 
 // How far this cell is from the line through a and b, times the distance between those two.
-internal fn Cell.offset_from_line(self, a: Cell, b: Cell) -> Int {
-  ((@x - a.x) * (b.y - a.y) - (@y - a.y) * (b.x - a.x)).abs()
+internal inline fn Cell.offset_from_line(self, a: Cell, b: Cell) -> Int {
+  @minus(a).cross(b.minus(a)).abs()
+}
+
+// The way from one cell of a grid to another.
+internal data Offset { x: Span, y: Span }
+internal type Span = Int where -(1 << 24) < it < 1 << 24
+
+internal inline fn Cell.minus(self, other: Cell) -> Offset {
+  Offset { x: @x - other.x, y: @y - other.y }
+}
+
+internal fn Offset.cross(self, other: Offset) -> Int {
+  claim -(1 << 49) < result < 1 << 49
+
+  @x * other.y - @y * other.x
 }
 
 // A grid's width or height. The limit keeps the geometry of any two cells well inside an Int.
@@ -73,7 +87,7 @@ pub fn Grid.has_shape_of<T: Plain, U: Plain>(self, other: Grid<U>) -> Bool {
   @width == other.width and @height == other.height
 }
 
-internal fn Grid.combine<T: Plain, U: Plain, V: Plain>(
+internal inline fn Grid.combine<T: Plain, U: Plain, V: Plain>(
   self,
   other: Grid<U>,
   f: pure fn(T, U) -> V,

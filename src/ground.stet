@@ -3,8 +3,14 @@ import ./grid { Cell, Grid }
 
 part proofs/ground
 
+// The highest cost, times the highest `max_wear`.
+pub const max_effort = 10_000 * 65_535
+
 // What it takes to cross a cell. An obstacle has 0.
-pub type Effort = u32
+pub type Effort = u32 where it <= max_effort
+
+// On a grid that has no more cells than this, the cost of any route fits in an Int.
+pub const max_safe_cells = 70_000_000
 
 // 99/70 is the square root of 2, to within one part in 10,000.
 pub const straight_length = 70

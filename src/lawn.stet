@@ -1,8 +1,9 @@
 // Walks round after round, until the wear repeats.
 import splitmix
 import ./grid { Cell, Grid }
-import ./routes { Leg, Routes }
+import ./routes { Leg, Routes, traffic_overflows }
 import ./rules { Rules, Wear, ground_for }
+import ./search { cost_overflows }
 
 part proofs/lawn
 
@@ -25,6 +26,7 @@ pub data Run { before: Grid<Wear>, last: Round, rounds: RoundCount, outcome: Out
 pub fn Lawn.walk(self, wear: Grid<Wear>) -> Round {
   proved require @fits(wear)
   claim @fits(result.wear) and @is_round(wear, result)
+  claim never panics except [cost_overflows, traffic_overflows]
 
   ground = ground_for(@rules, @is_blocked, wear)
   routes = Routes.find(ground, @legs)
@@ -41,6 +43,8 @@ pub fn Lawn.walk(self, wear: Grid<Wear>) -> Round {
 pub fn Lawn.run(self, take start: Grid<Wear>, max_rounds: RoundCount) -> Run {
   proved require @fits(start)
   claim @fits(result.before) and @fits(result.last.wear) and @is_round(result.before, result.last)
+  claim terminates
+  claim never panics except [cost_overflows, traffic_overflows]
   claim result.rounds <= max_rounds
   claim if result.rounds == 1 { result.before == old start }
   claim (result.outcome is :settled) == (result.last.wear == result.before)
@@ -65,6 +69,7 @@ pub fn Lawn.run(self, take start: Grid<Wear>, max_rounds: RoundCount) -> Run {
   loop {
     invariant @fits(wear) and @wear_after(old start, rounds - 1) == wear
     invariant every n in 1..rounds { @wear_after(old start, n) != @wear_after(old start, n - 1) }
+    invariant every _, earlier in last_seen { earlier >= 0 }
     decreases max_rounds - rounds
 
     last = @walk(wear)

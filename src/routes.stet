@@ -15,6 +15,11 @@ Leg is Ordered
 // There's one leg for each trip. They're sorted, which puts those that share a hub together, and
 // leaves no trace of the trips' order.
 pub fn legs_of(destinations: [Cell], trips: [Trip]) -> List<Leg> {
+  proved require every trip in trips {
+    0 <= trip.from < destinations.size and 0 <= trip.to < destinations.size
+  }
+
+  claim never panics
   claim result == trips.map(trip => leg_of(destinations, trips, trip)).sorted()
 
   var trip_counts = Map<Cell, Int>()
@@ -109,7 +114,10 @@ pub fn Routes.between(self, from: Cell, to: Cell) -> Route {
 
 // How many walkers cross each cell.
 pub fn Routes.traffic(self, ground: Ground, legs: [Leg]) -> Grid<Int> {
+  proved require @are_best(ground) and @are_for(legs)
+  claim never panics except [traffic_overflows]
   claim result.has_shape_of(ground.efforts)
+  claim every walkers in result.values { walkers >= 0 }
   claim every cell: Cell {
     if result.has(cell) { result.at(cell) == @walkers_at(legs, cell) }
   }
@@ -129,6 +137,9 @@ pub fn Routes.traffic(self, ground: Ground, legs: [Leg]) -> Grid<Int> {
 }
 
 fn add_walkers(edit traffic: Grid<Int>, cells: [Cell], walkers: Walkers) {
+  proved require every cell in cells { traffic.has(cell) }
+  proved require every count in traffic.values { count >= 0 }
+  claim every count in traffic.values { count >= 0 }
   claim traffic.has_shape_of(old traffic)
   claim every cell: Cell {
     if traffic.has(cell) {
@@ -136,8 +147,13 @@ fn add_walkers(edit traffic: Grid<Int>, cells: [Cell], walkers: Walkers) {
     }
   }
 
-  for cell in cells { traffic.set(cell, traffic.at(cell) + walkers) }
+  for cell in cells {
+    traffic.set(cell, traffic.at(cell).checked_add(walkers) else traffic_overflows())
+  }
 }
+
+// It takes more than 2^31 trips to get here.
+pub fn traffic_overflows() -> never { panic("a cell's walkers don't fit in an Int") }
 
 pub spec fn Routes.has(self, leg: Leg) -> Bool { @by_ends.has((leg.start, leg.hub)) }
 

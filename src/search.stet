@@ -1,7 +1,7 @@
 // Finds cheapest routes to one cell, the hub, by Dijkstra's algorithm. A search goes only as far as
 // the route that was asked for, and the next route carries on from there.
 import ./grid { Cell, Grid }
-import ./ground { Ground, Route }
+import ./ground { Ground, Route, diagonal_length, max_effort, max_safe_cells }
 
 part proofs/search
 
@@ -33,6 +33,8 @@ pub fn Search.route_from(edit self, ground: Ground, start: Cell) -> Route {
   claim @hub == old @hub and @is_of(ground)
   claim ground.is_best(result, start, @hub)
   claim terminates
+  claim never panics except [cost_overflows]
+  claim before cost_overflows() { ground.efforts.values.size > max_safe_cells }
 
   if not ground.is_open(start) { return :unreachable }
   @extend_to(ground, start)
@@ -58,7 +60,7 @@ fn Search.visit_next(edit self, ground: Ground) {
   claim @hub == old @hub and @is_of(ground)
   claim @has_gained_on(old self, old @queue.size - 1)
 
-  visit = @queue.pop(is_cheaper) else panic("the queue isn't empty")
+  visit = @queue.pop(is_cheaper) else never
   if visit.cost > @costs.at(visit.cell) { return }  // A cheaper way here was found since.
 
   neighbors = visit.cell.neighbors()
@@ -76,6 +78,7 @@ inline fn Search.try_step(edit self, ground: Ground, from: Cell, to: Cell) {
   proved require @is_sound(ground) and @cost(from) >= 0
   claim @hub == old @hub and @is_sound(ground) and @cost(from) == (old self).cost(from)
   claim @is_tried(ground, from, to)
+  claim before cost_overflows() { ground.efforts.values.size > max_safe_cells }
   claim @has_gained_on(old self, old @queue.size)
   claim every cell: Cell {
     if (old self).is_tried(ground, from, cell) { @is_tried(ground, from, cell) }
@@ -86,12 +89,14 @@ inline fn Search.try_step(edit self, ground: Ground, from: Cell, to: Cell) {
   }
 
   if not ground.can_step(from, to) { return }
-  cost = @costs.at(from) + ground.step_cost(from, to)
+  cost = @costs.at(from).checked_add(ground.step_cost(from, to)) else cost_overflows()
   if @costs.at(to) == unreached or cost < @costs.at(to) {
     @costs.set(to, cost)
     @queue.push(Visit { cost, cell: to }, is_cheaper)
   }
 }
+
+pub fn cost_overflows() -> never { panic("a route's cost doesn't fit in an Int") }
 
 // Follows the costs down from `start` to the hub.
 fn Search.trace(self, ground: Ground, start: Cell) -> List<Cell> {
@@ -114,18 +119,17 @@ fn Search.trace(self, ground: Ground, start: Cell) -> List<Cell> {
 // On even ground, many routes tie. Taking the step that's nearest to the straight line gives the
 // one that a person would walk, where any fixed order of directions would give a dogleg.
 fn Search.step_toward_hub(self, ground: Ground, start: Cell, here: Cell) -> Cell {
-  proved require @is_sound(ground) and @cost(here) >= 0 and here != @hub
+  proved require @is_sound(ground) and @cost(start) >= 0 and @cost(here) >= 0 and here != @hub
   claim @leads_back(ground, here, result)
 
   steps = here.neighbors().filter(next => {
     ground.can_step(here, next)
       and @costs.at(next) != unreached
-      and @costs.at(next) + ground.step_cost(here, next) <= @costs.at(here)
+      and @costs.at(next) <= @costs.at(here) - ground.step_cost(here, next)
   })
 
-  prove steps.size > 0  // So the panic below can't happen.
-  steps.min_by(next => next.offset_from_line(start, @hub))
-    else panic("a neighbor gave here its cost")
+  prove steps.size > 0  // A neighbor gave this cell its cost.
+  steps.min_by(next => next.offset_from_line(start, @hub)) else never
 }
 
 // Whether this is a search of that ground, at a point between two visits.

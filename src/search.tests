@@ -1,4 +1,5 @@
 import ./drawings { ground_of }
+import ./ground { Effort }
 
 fn route_on(drawing: Str, start: Cell, hub: Cell) -> List<(Int, Int)>? {
   ground = ground_of(drawing)
@@ -39,7 +40,7 @@ test "a route doesn't depend on which others were asked for first" (
   efforts: [u8; 20],
   picks: List<u8>,
 ) {
-  var ground = Ground { efforts: Grid<u32>.filled(5, 4, 0) }
+  var ground = Ground { efforts: Grid<Effort>.filled(5, 4, 0) }
   cells = ground.efforts.cells_where(_ => true)
   for at, cell in cells { ground.efforts.set(cell, u32((Int(efforts[at]) + 1) % 5)) }
 

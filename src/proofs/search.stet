@@ -14,7 +14,12 @@ spec fn Search.leads_back(self, ground: Ground, here: Cell, next: Cell) -> Bool 
 // Each cost is backed by a way to the hub, and the queue is in order.
 spec fn Search.is_sound(self, ground: Ground) -> Bool {
   @costs.has_shape_of(ground.efforts)
-    and (if ground.effort(@hub) > 0 { @cost(@hub) == 0 } else { true })
+    and (if ground.effort(@hub) > 0 {
+      @cost(@hub) == 0
+    } else {
+      every cell: Cell { @cost(cell) == unreached }
+    })
+    and @has_bounded_costs()
     and (every cell: Cell {
       @cost(cell) == unreached or (@cost(cell) >= 0 and ground.effort(cell) > 0)
     })
@@ -25,6 +30,12 @@ spec fn Search.is_sound(self, ground: Ground) -> Bool {
     })
     and is_heap(@queue.items(), is_cheaper)
     and every visit in @queue.items() { 0 <= @cost(visit.cell) <= visit.cost }
+}
+
+// Each cell that's reached adds at most one step to the dearest route.
+spec fn Search.has_bounded_costs(self) -> Bool {
+  reached = @costs.values.size - @unreached_count()
+  every cell: Cell { @cost(cell) <= reached * (diagonal_length * 2 * max_effort) }
 }
 
 // This step can't lower the cost of `to`.
