@@ -156,7 +156,7 @@ fn routes_of_trips(park: Park, routes: Routes) -> List<Route> {
 }
 
 fn network_after(lawn: Lawn, before: Grid<Wear>, round: Round, destinations: [Cell]) -> Network {
-  proved require lawn.fits(before)
+  proved require lawn.fits(before) and lawn.is_round(before, round)
 
   ground = ground_for(lawn.rules, lawn.is_blocked, before)
   network_of(ground, round.wear, lawn.rules.max_wear, round.traffic, destinations)

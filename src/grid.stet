@@ -21,6 +21,10 @@ internal inline fn Cell.neighbors(self) -> [Cell; 8] {
   ]
 }
 
+internal spec fn Cell.is_beside(self, other: Cell) -> Bool {
+  self != other and -1 <= @x - other.x <= 1 and -1 <= @y - other.y <= 1
+}
+
 // The four cells that share a side with this one.
 internal inline fn Cell.sides(self) -> [Cell; 4] {
   [Cell(@x + 1, @y), Cell(@x, @y + 1), Cell(@x - 1, @y), Cell(@x, @y - 1)]
@@ -104,9 +108,19 @@ internal inline fn Grid.combine<T: Plain, U: Plain, V: Plain>(
 
 // The cells whose values pass the test, row by row.
 pub fn Grid.cells_where(self, test: fn(T) -> Bool) -> List<Cell> {
+  claim every cell: Cell { result.has(cell) == (@has(cell) and test(@at(cell))) }
+
   var cells = List<Cell>()
   for y in 0..@height {
+    invariant every cell: Cell {
+      cells.has(cell) == (@has(cell) and cell.y < y and test(@at(cell)))
+    }
+
     for x in 0..@width {
+      invariant every cell: Cell {
+        cells.has(cell) == (@has(cell) and (cell.y, cell.x) < (y, x) and test(@at(cell)))
+      }
+
       if test(@at(Cell(x, y))) { cells.push(Cell(x, y)) }
     }
   }

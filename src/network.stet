@@ -5,6 +5,8 @@ import ./ground { Ground }
 import ./rules { Wear }
 import ./skeleton { Skeleton }
 
+part proofs/network
+
 pub type NodeKind = destination | junction
 
 pub data Node { cell: Cell, kind: NodeKind }
@@ -43,6 +45,8 @@ pub fn network_of(
   traffic: Grid<Int>,
   destinations: [Cell],
 ) -> Network {
+  proved require wear.has_shape_of(ground.efforts) and traffic.has_shape_of(ground.efforts)
+
   survives = wear.combine(traffic, (level, walkers) => walkers > 0 or 2 * level >= max_wear)
   skeleton = Skeleton.new(ground, survives, traffic, destinations)
   nodes = find_nodes(skeleton, traffic, destinations)
@@ -65,14 +69,36 @@ pub fn network_of(
 // One crossing often forks at several cells side by side, and those become one node: a destination
 // if there's one among them, and otherwise the busiest.
 fn find_nodes(skeleton: Skeleton, traffic: Grid<Int>, destinations: [Cell]) -> Nodes {
+  proved require every cell: Cell {
+    if skeleton.has(cell) { traffic.has(cell) }
+  }
+
+  proved require every cell: Cell {
+    if skeleton.is_dead_end(cell) { destinations.has(cell) }
+  }
+
+  claim result.are_on(skeleton) and result.end_every_trail(skeleton)
+  claim every cell in destinations { result.is_center(cell) }
+
   var nodes = Nodes {}
-  for cell in destinations { _ = nodes.add(Node { cell, kind: :destination }) }
+  for at, cell in destinations {
+    invariant nodes.are_on(skeleton) and every added, _ in nodes.by_cell { nodes.is_center(added) }
+    invariant every i in 0..at { nodes.by_cell.has(destinations[i]) }
+
+    _ = nodes.add(Node { cell, kind: :destination })
+  }
+
   for cell in destinations {
+    invariant nodes.are_on(skeleton) and every place in destinations { nodes.is_center(place) }
+
     if skeleton.has(cell) { nodes.merge_forks_into(skeleton, cell) }
   }
 
-  forks = skeleton.cells().filter(cell => skeleton.is_fork(cell))
-  for cell in forks.sorted_by(cell => -traffic.at(cell)) {
+  busiest_first = skeleton.forks().sorted_by(cell => -traffic.at(cell))
+  for at, cell in busiest_first {
+    invariant nodes.are_on(skeleton) and every place in destinations { nodes.is_center(place) }
+    invariant every i in 0..at { nodes.by_cell.has(busiest_first[i]) }
+
     if nodes.add(Node { cell, kind: :junction }) { nodes.merge_forks_into(skeleton, cell) }
   }
 
@@ -88,7 +114,12 @@ fn Nodes.add(edit self, node: Node) -> Bool {
 }
 
 fn Nodes.merge_forks_into(edit self, skeleton: Skeleton, center: Cell) {
+  proved require skeleton.has(center) and @are_on(skeleton) and @is_center(center)
+  claim @are_on(skeleton) and @include(old self)
+
   for cell in skeleton.around(center) {
+    invariant @are_on(skeleton) and @include(old self)
+
     if skeleton.is_fork(cell) and not @by_cell.has(cell) { @by_cell[cell] = @by_cell[center] }
   }
 }
@@ -97,6 +128,8 @@ fn Nodes.center_of(self, cell: Cell) -> Cell { @list[@by_cell[cell]].cell }
 
 // The cells of each trail, from one node's own cell to another's.
 fn find_walks(skeleton: Skeleton, nodes: Nodes) -> List<List<Cell>> {
+  proved require nodes.are_on(skeleton) and nodes.end_every_trail(skeleton)
+
   var walks = List<List<Cell>>(), arrivals = Set<(Cell, Cell)>()
   for start, _ in nodes.by_cell {
     if not skeleton.has(start) { continue }
@@ -124,11 +157,25 @@ fn with_ends(from: Cell, take cells: List<Cell>, to: Cell) -> List<Cell> {
 
 // Follows a trail from its first step until it meets a node.
 fn follow(skeleton: Skeleton, nodes: Nodes, start: Cell, next: Cell) -> List<Cell> {
+  proved require nodes.end_every_trail(skeleton)
+  proved require nodes.by_cell.has(start) and skeleton.is_link(start, next)
+  claim is_stretch(skeleton, nodes, result) and result[0] == start and result[1] == next
+  claim nodes.by_cell.has(result[result.size - 1])
+  claim never panics
+  claim terminates
+
   var cells: List<Cell> = [start, next], here = next
   while not nodes.by_cell.has(here) {
-    previous = cells[cells.size - 2]
-    here = skeleton.links(here).first_where(cell => cell != previous)
-      else panic("thinning leaves no dead ends")
+    invariant is_stretch(skeleton, nodes, cells) and cells[0] == start and cells[1] == next
+    invariant here == cells[cells.size - 1] and are_distinct(cells, cells.size - 1)
+    invariant cells.size - 1 <= skeleton.ground.efforts.values.size by {
+      stretch_fits_the_grid(skeleton, nodes, cells)
+    }
+
+    decreases skeleton.ground.efforts.values.size - (cells.size - 1)
+
+    proof stretch_never_meets_itself(skeleton, nodes, cells)
+    here = skeleton.link_after(cells[cells.size - 2], here)
     cells.push(here)
   }
 

@@ -2,7 +2,9 @@
 import ./grid { Cell, Grid }
 import ./ground { Ground }
 
-pub type Skeleton { ground: Ground, is_trail: Grid<Bool> }
+part proofs/skeleton
+
+pub type Skeleton { pub readonly ground: Ground, is_trail: Grid<Bool> }
 
 // Cells are taken away in this order. `layer` counts inward from the edge of the worn ground, so
 // that what's left of an evenly used patch is its middle.
@@ -17,6 +19,19 @@ pub fn Skeleton.new(
   traffic: Grid<Int>,
   destinations: [Cell],
 ) -> Skeleton {
+  proved require survives.has_shape_of(ground.efforts) and traffic.has_shape_of(ground.efforts)
+  claim result.ground == ground
+  claim every cell: Cell {
+    if result.has(cell) { ground.effort(cell) > 0 and survives.at(cell) }
+  }
+
+  claim every cell: Cell {
+    if result.is_dead_end(cell) { destinations.has(cell) }
+  }
+
+  claim never panics
+  claim terminates
+
   var skeleton = Skeleton { ground, is_trail: Grid.filled(survives.width, survives.height, false) }
   skeleton.flood(survives, destinations)
   skeleton.thin(traffic, Set.of(destinations))
@@ -25,16 +40,30 @@ pub fn Skeleton.new(
 
 pub fn Skeleton.has(self, cell: Cell) -> Bool { @is_trail.has(cell) and @is_trail.at(cell) }
 
-pub fn Skeleton.cells(self) -> List<Cell> { @is_trail.cells_where(is_trail => is_trail) }
+fn Skeleton.cells(self) -> List<Cell> {
+  claim every cell: Cell { result.has(cell) == @has(cell) }
+
+  @is_trail.cells_where(is_trail => is_trail)
+}
 
 // The trail cells that are one step away.
 pub fn Skeleton.around(self, cell: Cell) -> List<Cell> {
+  proved require @has(cell)
+  claim every next: Cell { result.has(next) == @is_step(cell, next) }
+  claim result.all_distinct(next => next)
+  claim never panics
+
   cell.neighbors().filter(next => @has(next) and @ground.can_step(cell, next))
 }
 
 // The cells that a trail goes on to. A diagonal doesn't count if the trail also goes around that
 // corner, or every bend would be a little triangle.
 pub fn Skeleton.links(self, cell: Cell) -> List<Cell> {
+  proved require @has(cell)
+  claim every next: Cell { result.has(next) == @is_link(cell, next) }
+  claim result.all_distinct(next => next)
+  claim never panics
+
   @around(cell).filter(next => {
     next.x == cell.x
       or next.y == cell.y
@@ -42,11 +71,60 @@ pub fn Skeleton.links(self, cell: Cell) -> List<Cell> {
   })
 }
 
-pub fn Skeleton.is_fork(self, cell: Cell) -> Bool { @links(cell).size >= 3 }
+// Where a trail goes next, if it doesn't turn back.
+pub fn Skeleton.link_after(self, previous: Cell, cell: Cell) -> Cell {
+  proved require @has(cell) and not @is_dead_end(cell)
+  claim @is_link(cell, result) and result != previous
+  claim never panics
+
+  links = @links(cell)
+  prove any next: Cell { links.has(next) and next != previous }
+  links.first_where(next => next != previous) else never
+}
+
+pub fn Skeleton.is_fork(self, cell: Cell) -> Bool {
+  proved require @has(cell)
+  claim result or @has_two_links_at_most(cell)
+
+  @links(cell).size >= 3
+}
+
+pub fn Skeleton.forks(self) -> List<Cell> {
+  claim every cell in result { @has(cell) }
+  claim every cell: Cell { result.has(cell) or @has_two_links_at_most(cell) }
+
+  cells = @cells()
+  var forks = List<Cell>()
+  for at, cell in cells {
+    invariant every fork in forks { @has(fork) }
+    invariant every i in 0..at { forks.has(cells[i]) or @has_two_links_at_most(cells[i]) }
+
+    if @is_fork(cell) { forks.push(cell) }
+  }
+
+  forks
+}
 
 fn Skeleton.flood(edit self, survives: Grid<Bool>, destinations: [Cell]) {
+  proved require survives.has_shape_of(@ground.efforts) and @is_trail.has_shape_of(survives)
+  proved require every cell: Cell { not @has(cell) }
+  claim @ground == old @ground and @is_trail.has_shape_of(survives)
+  claim every cell: Cell {
+    if @has(cell) { @ground.effort(cell) > 0 and survives.at(cell) }
+  }
+
+  claim never panics
+
   var pending = destinations.filter(cell => @ground.is_open(cell))
   while pending.pop() is some(cell) {
+    invariant @ground == old @ground and @is_trail.has_shape_of(survives)
+    invariant every waiting in pending { @ground.effort(waiting) > 0 }
+    invariant every done: Cell {
+      if @has(done) { @ground.effort(done) > 0 and survives.at(done) }
+    }
+
+    decreases (@is_trail.values.size - @size(), pending.size)
+
     if @has(cell) or not survives.at(cell) { continue }
     @is_trail.set(cell, true)
     pending.extend(cell.neighbors().filter(next => @ground.can_step(cell, next) and not @has(next)))
@@ -54,20 +132,99 @@ fn Skeleton.flood(edit self, survives: Grid<Bool>, destinations: [Cell]) {
 }
 
 fn Skeleton.thin(edit self, traffic: Grid<Int>, destinations: Set<Cell>) {
-  edge = @cells().filter(cell => @is_spare(cell))
-  var queue =
-    Heap.of(edge.map(cell => Candidate { traffic: traffic.at(cell), layer: 0, cell }), comes_first)
+  proved require traffic.has_shape_of(@is_trail)
+  claim @is_part_of(old self)
+  claim every cell: Cell {
+    if @is_dead_end(cell) { destinations.has(cell) }
+  }
+
+  claim never panics
+
+  var queue = @first_candidates(traffic)
   while queue.pop(comes_first) is some(candidate) {
+    invariant @is_part_of(old self) and @bounds_layers(queue.items())
+    invariant every end: Cell {
+      if @is_dead_end(end) { destinations.has(end) or is_queued(queue.items(), end) }
+    }
+
+    decreases (@size(), queue.size)
+
     cell = candidate.cell
     if not @has(cell) or destinations.has(cell) or not @is_spare(cell) { continue }
-    @is_trail.set(cell, false)
-    for next in cell.neighbors() {
-      if @has(next) {
-        queue.push(
-          Candidate { traffic: traffic.at(next), layer: candidate.layer + 1, cell: next },
-          comes_first,
-        )
-      }
+    @remove(cell)
+    @queue_neighbors(edit queue, traffic, candidate)
+  }
+}
+
+fn Skeleton.first_candidates(self, traffic: Grid<Int>) -> Heap<Candidate> {
+  proved require traffic.has_shape_of(@is_trail)
+  claim @bounds_layers(result.items())
+  claim every end: Cell {
+    if @is_dead_end(end) { is_queued(result.items(), end) }
+  }
+
+  claim never panics
+
+  cells = @cells()
+  var candidates = List<Candidate>()
+  for at, cell in cells {
+    invariant @bounds_layers(candidates)
+    invariant every i in 0..at {
+      if @is_dead_end(cells[i]) { is_queued(candidates, cells[i]) }
+    }
+
+    if @is_spare(cell) {
+      candidates.push(Candidate { traffic: traffic.at(cell), layer: 0, cell })
+    }
+  }
+
+  Heap.of(candidates, comes_first)
+}
+
+fn Skeleton.remove(edit self, cell: Cell) {
+  proved require @has(cell)
+  claim @is_part_of(old self) and @size() < (old self).size()
+  claim every other: Cell { @has(other) == ((old self).has(other) and other != cell) }
+  claim every end: Cell {
+    if @is_dead_end(end) {
+      end != cell and ((old self).is_dead_end(end) or end.is_beside(cell))
+    }
+  }
+
+  @is_trail.set(cell, false)
+}
+
+// Taking a cell away can only make those around it spare.
+fn Skeleton.queue_neighbors(
+  self,
+  edit queue: Heap<Candidate>,
+  traffic: Grid<Int>,
+  gone: Candidate,
+) {
+  proved require traffic.has_shape_of(@is_trail) and traffic.has(gone.cell)
+  proved require @bounds_layers(queue.items()) and gone.layer + @size() < @is_trail.values.size
+  claim @bounds_layers(queue.items())
+  claim every cell: Cell {
+    if is_queued((old queue).items(), cell) or (@has(cell) and cell.is_beside(gone.cell)) {
+      is_queued(queue.items(), cell)
+    }
+  }
+
+  claim never panics
+
+  neighbors = gone.cell.neighbors()
+  for at, cell in neighbors {
+    invariant @bounds_layers(queue.items())
+    invariant every other: Cell {
+      if is_queued((old queue).items(), other) { is_queued(queue.items(), other) }
+    }
+
+    invariant every i in 0..at {
+      if @has(neighbors[i]) { is_queued(queue.items(), neighbors[i]) }
+    }
+
+    if @has(cell) {
+      queue.push(Candidate { traffic: traffic.at(cell), layer: gone.layer + 1, cell }, comes_first)
     }
   }
 }
@@ -77,6 +234,10 @@ fn comes_first(a: Candidate, b: Candidate) -> Bool { a < b }
 // A cell is spare if it's a dead end, or if it's at the side of a wide trail that's still in one
 // piece without it.
 fn Skeleton.is_spare(self, cell: Cell) -> Bool {
+  proved require @has(cell)
+  claim if @is_dead_end(cell) { result }
+  claim never panics
+
   if @links(cell).size <= 1 { return true }
 
   is_wide = [1, 3, 5, 7].any(corner => {
@@ -89,11 +250,38 @@ fn Skeleton.is_spare(self, cell: Cell) -> Bool {
 
 // Whether a walker could visit all of these cells without leaving them.
 fn Skeleton.are_connected(self, take cells: List<Cell>) -> Bool {
+  claim never panics
+
   var pending: List<Cell> = [cells.pop() else return true]
   while pending.pop() is some(cell) {
+    decreases pending.size + cells.size
+
     pending.extend(cells.filter(next => @ground.can_step(cell, next)))
     cells.retain(next => not @ground.can_step(cell, next))
   }
 
   cells.is_empty()
+}
+
+pub spec fn Skeleton.is_step(self, a: Cell, b: Cell) -> Bool {
+  @has(a) and @has(b) and @ground.is_step(a, b)
+}
+
+pub spec fn Skeleton.is_link(self, a: Cell, b: Cell) -> Bool {
+  @is_step(a, b)
+    and (a.x == b.x
+      or a.y == b.y
+      or not (@has(Cell { x: a.x, y: b.y }) or @has(Cell { x: b.x, y: a.y })))
+}
+
+pub spec fn Skeleton.is_dead_end(self, cell: Cell) -> Bool {
+  @has(cell) and every a: Cell, b: Cell {
+    if @is_link(cell, a) and @is_link(cell, b) { a == b }
+  }
+}
+
+pub spec fn Skeleton.has_two_links_at_most(self, cell: Cell) -> Bool {
+  every a: Cell, b: Cell, c: Cell {
+    if @is_link(cell, a) and @is_link(cell, b) and @is_link(cell, c) { a == b or b == c or a == c }
+  }
 }
