@@ -3,7 +3,7 @@
 pub module
 
 import ./src/grid
-import ./src/ground as grounds { Ground }
+import ./src/ground as grounds
 import ./src/lawn as lawns { Lawn, Round, Run }
 import ./src/network as networks { network_of }
 import ./src/park as parks { are_same_trips }
@@ -11,6 +11,10 @@ import ./src/routes as routing { Routes, crossings, leg_of, legs_of }
 import ./src/rules as rule_book { ground_for }
 
 part src/proofs/order, src/proofs/outcome
+
+pub type Effort = grounds.Effort
+
+pub type Ground = grounds.Ground
 
 pub type Cell = grid.Cell
 pub type Grid<T: Plain> = grid.Grid<T>
@@ -66,12 +70,17 @@ pub fn grow(park: Park, rules: Rules = Rules {}, max_rounds: RoundCount = 1_000)
     every level in result.wear.values { 0 <= level <= rules.max_wear }
   }
 
-  // Each trip gets around the park's obstacles if it can, and is unreachable if it can't.
+  // Each trip gets around the park's obstacles if it can, and is unreachable if it can't. Each
+  // trail goes around them too, and so do the lines between its corners.
   claim if succeeds {
     any ground: Ground {
-      is_layout_of(park, ground) and are_best(result.routes, park, ground)
+      is_layout_of(park, ground)
+        and are_best(result.routes, park, ground)
+        and every trail in result.network.trails { result.network.is_trail(ground, trail) }
     }
   }
+
+  claim if succeeds { result.network.has_nodes_at(park.destinations) }
 
   // Traffic is the walkers of the park's own trips, on the routes that are returned.
   claim if succeeds {

@@ -2,6 +2,8 @@
 import ./grid { Cell }
 import ./ground { Ground }
 
+part proofs/corners
+
 // How far a cell may be from the line that stands for it, in cells.
 const tolerance = 1.0
 
@@ -9,9 +11,24 @@ const tolerance = 1.0
 // touches an obstacle.
 pub fn corners_of(ground: Ground, cells: [Cell]) -> List<Cell> {
   require cells.size >= 2
+  proved require ground.is_walk(cells, cells[0], cells[cells.size - 1])
+  claim are_corners(ground, result, cells)
+  claim never panics
+  claim terminates
 
   var corners: List<Cell> = [cells[0]], from = 0, targets: List<Int> = [cells.size - 1]
   while targets.last() is some(to) {
+    invariant 0 <= from < cells.size and (targets.first() else from) == cells.size - 1
+    invariant every target in targets { from < target < cells.size }
+    invariant every j in 0..targets.size {
+      every i in 0..j { targets[j] < targets[i] }
+    }
+
+    invariant corners.first() == cells[0] and corners.last() == cells[from]
+    invariant every corner in corners { cells.has(corner) }
+    invariant every i in 1..corners.size { is_clear_line(ground, corners[i - 1], corners[i]) }
+    decreases (cells.size - from, targets.last() else 0)
+
     if needed_corner(ground, cells[from..to + 1]) is some(at) {
       targets.push(from + at)
     } else {
@@ -26,6 +43,16 @@ pub fn corners_of(ground: Ground, cells: [Cell]) -> List<Cell> {
 
 // Where to split a walk, unless one line will do for all of it.
 fn needed_corner(ground: Ground, cells: [Cell]) -> Int? {
+  proved require cells.size >= 2 and ground.is_walk(cells, cells[0], cells[cells.size - 1])
+  claim if result is some(at) {
+    0 < at < cells.size - 1
+  } else {
+    is_clear_line(ground, cells[0], cells[cells.size - 1])
+  }
+
+  claim never panics
+
+  prove every cell in cells { ground.effort(cell) > 0 }
   first = cells[0]
   last = cells[cells.size - 1]
   farthest =
@@ -36,28 +63,98 @@ fn needed_corner(ground: Ground, cells: [Cell]) -> Int? {
 
 // The line stops at a and b.
 fn distance_to_line(cell: Cell, a: Cell, b: Cell) -> F64 {
-  if (cell.x - a.x) * (b.x - a.x) + (cell.y - a.y) * (b.y - a.y) <= 0 { return distance(cell, a) }
-  if (cell.x - b.x) * (a.x - b.x) + (cell.y - b.y) * (a.y - b.y) <= 0 { return distance(cell, b) }
+  if cell.minus(a).dot(b.minus(a)) <= 0 { return distance(cell, a) }
+  if cell.minus(b).dot(a.minus(b)) <= 0 { return distance(cell, b) }
   F64(cell.offset_from_line(a, b)) / distance(a, b)
 }
 
-fn distance(a: Cell, b: Cell) -> F64 { F64((a.x - b.x).pow(2) + (a.y - b.y).pow(2)).sqrt() }
+fn distance(a: Cell, b: Cell) -> F64 { F64(a.minus(b).dot(a.minus(b))).sqrt() }
 
 // Steps through each cell that the line between two cells' centers passes through.
 fn is_clear(ground: Ground, from: Cell, to: Cell) -> Bool {
-  across = (to.x - from.x).abs()
-  down = (to.y - from.y).abs()
+  proved require ground.effort(from) > 0 and ground.effort(to) > 0
+  claim if result { is_clear_line(ground, from, to) }
+  claim never panics
+
   var here = from
   while here != to {
-    // These compare when the line next leaves its column, and its row. They tie at a corner.
-    leaves_column = (2 * (here.x - from.x).abs() + 1) * down
-    leaves_row = (2 * (here.y - from.y).abs() + 1) * across
-    var next = here
-    if leaves_column <= leaves_row { next.x += (to.x - from.x).sign() }
-    if leaves_row <= leaves_column { next.y += (to.y - from.y).sign() }
+    invariant is_crossed(from, to, here)
+    invariant every cell: Cell {
+      if touches(from, to, cell) and steps(from, cell) <= steps(from, here) {
+        ground.effort(cell) > 0
+      }
+    }
+
+    decreases steps(here, to)
+
+    next = next_on_line(from, to, here)
     if not ground.can_step(here, next) { return false }
     here = next
   }
 
   true
+}
+
+fn next_on_line(from: Cell, to: Cell, here: Cell) -> Cell {
+  proved require from.fits_a_grid()
+    and to.fits_a_grid()
+    and is_crossed(from, to, here)
+    and here != to
+  claim is_crossed(from, to, result) and steps(result, to) < steps(here, to)
+  claim every cell: Cell {
+    if touches(from, to, cell) and steps(from, here) < steps(from, cell) <= steps(from, result) {
+      is_between(here, result, cell)
+    }
+  }
+
+  claim never panics
+
+  line = to.minus(from)
+  done = here.minus(from)
+
+  // These compare when the line next leaves its column, and its row. They tie at a corner.
+  leaves_column = (2 * done.x.abs() + 1) * line.y.abs()
+  leaves_row = (2 * done.y.abs() + 1) * line.x.abs()
+  var next = here
+  if leaves_column <= leaves_row { next.x += line.x.sign() }
+  if leaves_row <= leaves_column { next.y += line.y.sign() }
+  proof step_follows_line(from, to, here, next, leaves_column - leaves_row)
+  next
+}
+
+// They run from one end of the walk to the other, by lines that touch no obstacle.
+pub spec fn are_corners(ground: Ground, corners: [Cell], cells: [Cell]) -> Bool {
+  corners.first() == cells.first()
+    and corners.last() == cells.last()
+    and (every corner in corners { cells.has(corner) })
+    and every i in 1..corners.size { is_clear_line(ground, corners[i - 1], corners[i]) }
+}
+
+spec fn is_clear_line(ground: Ground, a: Cell, b: Cell) -> Bool {
+  opaque
+
+  every cell: Cell {
+    if touches(a, b, cell) { ground.effort(cell) > 0 }
+  }
+}
+
+// Whether the line between two cells' centers touches a cell's square, even at a corner.
+spec fn touches(a: Cell, b: Cell, cell: Cell) -> Bool {
+  is_between(a, b, cell) and 2 * offset(a, b, cell) <= steps(a, b)
+}
+
+spec fn is_between(a: Cell, b: Cell, cell: Cell) -> Bool {
+  min(a.x, b.x) <= cell.x <= max(a.x, b.x) and min(a.y, b.y) <= cell.y <= max(a.y, b.y)
+}
+
+spec fn offset(a: Cell, b: Cell, cell: Cell) -> Int {
+  opaque
+
+  gap((cell.x - a.x) * (b.y - a.y), (cell.y - a.y) * (b.x - a.x))
+}
+
+spec fn steps(a: Cell, b: Cell) -> Int { gap(a.x, b.x) + gap(a.y, b.y) }
+
+spec fn gap(a: Int, b: Int) -> Int {
+  if a < b { b - a } else { a - b }
 }

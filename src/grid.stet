@@ -49,8 +49,12 @@ internal fn Offset.cross(self, other: Offset) -> Int {
   @x * other.y - @y * other.x
 }
 
+internal fn Offset.dot(self, other: Offset) -> Int { @x * other.x + @y * other.y }
+
 // A grid's width or height. The limit keeps the geometry of any two cells well inside an Int.
 pub type Side = Int where 0 <= it < 1 << 24
+
+internal spec fn Cell.fits_a_grid(self) -> Bool { 0 <= @x < 1 << 24 and 0 <= @y < 1 << 24 }
 
 // `values` has the top row first.
 pub type Grid<T: Plain> {

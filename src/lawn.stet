@@ -154,6 +154,7 @@ pub spec fn Lawn.is_round(self, before: Grid<Wear>, round: Round) -> Bool {
     and round.routes.are_for(@legs)
     and round.wear.has_shape_of(before)
     and round.traffic.has_shape_of(before)
+    and (every walkers in round.traffic.values { walkers >= 0 })
     and every cell: Cell {
       if before.has(cell) {
         round.traffic.at(cell) == round.routes.walkers_at(@legs, cell)

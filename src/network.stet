@@ -1,5 +1,5 @@
 // Turns the surviving paths into a graph of trails between destinations and junctions.
-import ./corners { corners_of }
+import ./corners { are_corners, corners_of }
 import ./grid { Cell, Grid }
 import ./ground { Ground }
 import ./rules { Wear }
@@ -38,6 +38,9 @@ pub data Network {
 // `by_cell` also has the forks that were merged into a node beside them.
 data Nodes { list: List<Node> = [], by_cell: Map<Cell, Int> = Map() }
 
+// `arrivals` has the last step of each trail that's been followed.
+data Walks { list: List<List<Cell>> = [], arrivals: Set<(Cell, Cell)> = Set() }
+
 pub fn network_of(
   ground: Ground,
   wear: Grid<Wear>,
@@ -46,23 +49,52 @@ pub fn network_of(
   destinations: [Cell],
 ) -> Network {
   proved require wear.has_shape_of(ground.efforts) and traffic.has_shape_of(ground.efforts)
+  proved require every walkers in traffic.values { walkers >= 0 }
+  claim result.has_nodes_at(destinations)
+  claim every trail in result.trails { result.is_trail(ground, trail) }
+  claim every trail in result.trails {
+    every cell in trail.cells {
+      wear.has(cell) and (traffic.at(cell) > 0 or 2 * wear.at(cell) >= max_wear)
+    }
+  }
+
+  claim never panics
+  claim terminates
 
   survives = wear.combine(traffic, (level, walkers) => walkers > 0 or 2 * level >= max_wear)
   skeleton = Skeleton.new(ground, survives, traffic, destinations)
   nodes = find_nodes(skeleton, traffic, destinations)
-  trails = find_walks(skeleton, nodes).map(cells => Trail {
+  trails =
+    find_walks(skeleton, nodes).map(cells => trail_along(cells, nodes, ground, wear, traffic))
+  Network {
+    trails,
+    destination_nodes: destinations.map(cell => nodes.by_cell[cell]),
+    nodes: nodes.list,
+  }
+}
+
+fn trail_along(
+  cells: [Cell],
+  nodes: Nodes,
+  ground: Ground,
+  wear: Grid<Wear>,
+  traffic: Grid<Int>,
+) -> Trail {
+  proved require wear.has_shape_of(ground.efforts) and traffic.has_shape_of(ground.efforts)
+  proved require cells.size >= 2 and ground.is_walk(cells, cells[0], cells[cells.size - 1])
+  proved require nodes.by_cell.has(cells[0]) and nodes.by_cell.has(cells[cells.size - 1])
+  claim result.cells == cells and are_corners(ground, result.corners, cells)
+  claim result.from == nodes.by_cell[cells[0]] and result.to == nodes.by_cell[cells[cells.size - 1]]
+  claim never panics
+
+  prove every cell in cells { ground.effort(cell) > 0 }
+  Trail {
     from: nodes.by_cell[cells[0]],
     to: nodes.by_cell[cells[cells.size - 1]],
     corners: corners_of(ground, cells),
     wear: median(cells.map(cell => wear.at(cell))),
     walkers: median(cells.map(cell => traffic.at(cell))),
     cells,
-  })
-
-  Network {
-    trails,
-    destination_nodes: destinations.map(cell => nodes.by_cell[cell]),
-    nodes: nodes.list,
   }
 }
 
@@ -77,6 +109,8 @@ fn find_nodes(skeleton: Skeleton, traffic: Grid<Int>, destinations: [Cell]) -> N
     if skeleton.is_dead_end(cell) { destinations.has(cell) }
   }
 
+  proved require every walkers in traffic.values { walkers >= 0 }
+  claim never panics
   claim result.are_on(skeleton) and result.end_every_trail(skeleton)
   claim every cell in destinations { result.is_center(cell) }
 
@@ -129,27 +163,59 @@ fn Nodes.center_of(self, cell: Cell) -> Cell { @list[@by_cell[cell]].cell }
 // The cells of each trail, from one node's own cell to another's.
 fn find_walks(skeleton: Skeleton, nodes: Nodes) -> List<List<Cell>> {
   proved require nodes.are_on(skeleton) and nodes.end_every_trail(skeleton)
+  claim every cells in result { is_between_nodes(skeleton, nodes, cells) }
+  claim never panics
 
-  var walks = List<List<Cell>>(), arrivals = Set<(Cell, Cell)>()
+  var walks = Walks {}
   for start, _ in nodes.by_cell {
-    if not skeleton.has(start) { continue }
-    for next in skeleton.links(start) {
-      if arrivals.has((next, start)) { continue }  // It's been followed from its other end.
-      cells = follow(skeleton, nodes, start, next)
-      end = cells[cells.size - 1]
-      arrivals.add((cells[cells.size - 2], end))
+    invariant walks.are_on(skeleton, nodes)
 
-      from = nodes.center_of(start)
-      to = nodes.center_of(end)
-      is_inside_node = from == to and cells.all(cell => cell == from or from.neighbors().has(cell))
-      if not is_inside_node { walks.push(with_ends(from, cells, to)) }
-    }
+    if skeleton.has(start) { walks.add_all_from(skeleton, nodes, start) }
   }
 
-  walks
+  walks.list
+}
+
+fn Walks.add_all_from(edit self, skeleton: Skeleton, nodes: Nodes, start: Cell) {
+  proved require nodes.are_on(skeleton) and nodes.end_every_trail(skeleton)
+  proved require @are_on(skeleton, nodes) and nodes.by_cell.has(start) and skeleton.has(start)
+  claim @are_on(skeleton, nodes)
+  claim never panics
+
+  for next in skeleton.links(start) {
+    invariant @are_on(skeleton, nodes)
+
+    if @arrivals.has((next, start)) { continue }  // It's been followed from its other end.
+    @add(skeleton, nodes, start, next)
+  }
+}
+
+fn Walks.add(edit self, skeleton: Skeleton, nodes: Nodes, start: Cell, next: Cell) {
+  proved require nodes.are_on(skeleton) and nodes.end_every_trail(skeleton)
+  proved require @are_on(skeleton, nodes)
+    and nodes.by_cell.has(start)
+    and skeleton.is_link(start, next)
+  claim @are_on(skeleton, nodes)
+  claim never panics
+
+  cells = follow(skeleton, nodes, start, next)
+  end = cells[cells.size - 1]
+  @arrivals.add((cells[cells.size - 2], end))
+
+  from = nodes.center_of(start)
+  to = nodes.center_of(end)
+  is_inside_node = from == to and cells.all(cell => cell == from or from.neighbors().has(cell))
+  if is_inside_node { return }
+  spec stretch = cells
+  walk = with_ends(from, cells, to)
+  proof ends_reach_the_nodes(skeleton, nodes, stretch, walk)
+  @list.push(walk)
 }
 
 fn with_ends(from: Cell, take cells: List<Cell>, to: Cell) -> List<Cell> {
+  proved require cells.size > 0
+  claim result == extended(from, old cells, to)
+
   if cells.first() != from { cells.insert(0, from) }
   if cells.last() != to { cells.push(to) }
   cells
@@ -184,6 +250,22 @@ fn follow(skeleton: Skeleton, nodes: Nodes, start: Cell, next: Cell) -> List<Cel
 
 // Of two values in the middle, this is the lower.
 fn median<T: Ordered + Plain>(take values: List<T>) -> T {
+  require values.size > 0
+
   values.sort()
   values[(values.size - 1) / 2]
+}
+
+pub spec fn Network.has_nodes_at(self, destinations: [Cell]) -> Bool {
+  @destination_nodes.size == destinations.size and every i, node in @destination_nodes {
+    0 <= node < @nodes.size and @nodes[node].cell == destinations[i]
+  }
+}
+
+// It's a walk from one of its nodes to the other, and none of its lines touches an obstacle.
+pub spec fn Network.is_trail(self, ground: Ground, trail: Trail) -> Bool {
+  0 <= trail.from < @nodes.size
+    and 0 <= trail.to < @nodes.size
+    and ground.is_walk(trail.cells, @nodes[trail.from].cell, @nodes[trail.to].cell)
+    and are_corners(ground, trail.corners, trail.cells)
 }

@@ -74,3 +74,37 @@ proof fn stretch_fits_the_grid(skeleton: Skeleton, nodes: Nodes, cells: [Cell]) 
   prove every i, cell in passed { skeleton.is_link(cell, cells[i + 1]) and area.has(cell) }
   pigeonhole_in_range(passed, cell => cell.y * area.width + cell.x, 0, area.values.size)
 }
+
+spec fn is_between_nodes(skeleton: Skeleton, nodes: Nodes, cells: [Cell]) -> Bool {
+  opaque
+
+  cells.size >= 2
+    and nodes.is_center(cells[0])
+    and nodes.is_center(cells[cells.size - 1])
+    and skeleton.ground.is_walk(cells, cells[0], cells[cells.size - 1])
+    and every cell in cells { skeleton.has(cell) }
+}
+
+spec fn Walks.are_on(self, skeleton: Skeleton, nodes: Nodes) -> Bool {
+  every cells in @list { is_between_nodes(skeleton, nodes, cells) }
+}
+
+spec fn Nodes.center(self, cell: Cell) -> Cell {
+  if @by_cell.get(cell) is some(at) and 0 <= at < @list.size { @list[at].cell } else { cell }
+}
+
+spec fn extended(from: Cell, cells: [Cell], to: Cell) -> [Cell] {
+  begun = if cells.first() == from { cells } else { [from] + cells }
+  if cells.last() == to { begun } else { begun + [to] }
+}
+
+proof fn ends_reach_the_nodes(skeleton: Skeleton, nodes: Nodes, cells: [Cell], walk: [Cell]) {
+  require nodes.are_on(skeleton) and is_stretch(skeleton, nodes, cells)
+  require nodes.by_cell.has(cells[cells.size - 1])
+  require walk == extended(nodes.center(cells[0]), cells, nodes.center(cells[cells.size - 1]))
+  claim is_between_nodes(skeleton, nodes, walk)
+  claim walk.first() == nodes.center(cells[0])
+    and walk.last() == nodes.center(cells[cells.size - 1])
+
+  prove every i in 1..walk.size { skeleton.is_step(walk[i - 1], walk[i]) }
+}
