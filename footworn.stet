@@ -2,13 +2,17 @@
 
 pub module
 
+must only panic explicitly
+must terminate
+
 import ./src/grid
 import ./src/ground as grounds
 import ./src/lawn as lawns { Lawn, Round, Run }
 import ./src/network as networks { network_of }
 import ./src/park as parks { are_same_trips }
-import ./src/routes as routing { Routes, crossings, leg_of, legs_of }
+import ./src/routes as routing { Routes, crossings, leg_of, legs_of, traffic_overflows }
 import ./src/rules as rule_book { ground_for }
+import ./src/search { cost_overflows }
 
 part src/proofs/order, src/proofs/outcome
 
@@ -62,6 +66,10 @@ pub data Growth {
 pub fn grow(park: Park, rules: Rules = Rules {}, max_rounds: RoundCount = 1_000) -> Growth
     fails Problem {
   claim succeeds == park.is_valid(rules)
+  claim terminates
+  claim never panics except [cost_overflows, traffic_overflows]
+  claim before cost_overflows() { park.width * park.height > grounds.max_safe_cells }
+
   claim if succeeds {
     result.wear.width == park.width and result.wear.height == park.height
   }

@@ -63,12 +63,18 @@ fn needed_corner(ground: Ground, cells: [Cell]) -> Int? {
 
 // The line stops at a and b.
 fn distance_to_line(cell: Cell, a: Cell, b: Cell) -> F64 {
+  proved require cell.fits_a_grid() and a.fits_a_grid() and b.fits_a_grid()
+
   if cell.minus(a).dot(b.minus(a)) <= 0 { return distance(cell, a) }
   if cell.minus(b).dot(a.minus(b)) <= 0 { return distance(cell, b) }
   F64(cell.offset_from_line(a, b)) / distance(a, b)
 }
 
-fn distance(a: Cell, b: Cell) -> F64 { F64(a.minus(b).dot(a.minus(b))).sqrt() }
+fn distance(a: Cell, b: Cell) -> F64 {
+  proved require a.fits_a_grid() and b.fits_a_grid()
+
+  F64(a.minus(b).dot(a.minus(b))).sqrt()
+}
 
 // Steps through each cell that the line between two cells' centers passes through.
 fn is_clear(ground: Ground, from: Cell, to: Cell) -> Bool {

@@ -9,6 +9,8 @@ pub fn Cell.new(x: Int, y: Int) -> Cell { Cell { x, y } }
 
 // The eight cells around this one, clockwise from the one on its right.
 internal inline fn Cell.neighbors(self) -> [Cell; 8] {
+  proved require @fits_a_grid()
+
   [
     Cell(@x + 1, @y),
     Cell(@x + 1, @y + 1),
@@ -26,12 +28,16 @@ internal spec fn Cell.is_beside(self, other: Cell) -> Bool {
 }
 
 // The four cells that share a side with this one.
-internal inline fn Cell.sides(self) -> [Cell; 4] {
+internal fn Cell.sides(self) -> [Cell; 4] {
+  proved require @fits_a_grid()
+
   [Cell(@x + 1, @y), Cell(@x, @y + 1), Cell(@x - 1, @y), Cell(@x, @y - 1)]
 }
 
 // How far this cell is from the line through a and b, times the distance between those two.
-internal inline fn Cell.offset_from_line(self, a: Cell, b: Cell) -> Int {
+internal fn Cell.offset_from_line(self, a: Cell, b: Cell) -> Int {
+  proved require @fits_a_grid() and a.fits_a_grid() and b.fits_a_grid()
+
   @minus(a).cross(b.minus(a)).abs()
 }
 
@@ -39,7 +45,9 @@ internal inline fn Cell.offset_from_line(self, a: Cell, b: Cell) -> Int {
 internal data Offset { x: Span, y: Span }
 internal type Span = Int where -(1 << 24) < it < 1 << 24
 
-internal inline fn Cell.minus(self, other: Cell) -> Offset {
+internal fn Cell.minus(self, other: Cell) -> Offset {
+  proved require @fits_a_grid() and other.fits_a_grid()
+
   Offset { x: @x - other.x, y: @y - other.y }
 }
 
@@ -95,7 +103,7 @@ pub fn Grid.has_shape_of<T: Plain, U: Plain>(self, other: Grid<U>) -> Bool {
   @width == other.width and @height == other.height
 }
 
-internal inline fn Grid.combine<T: Plain, U: Plain, V: Plain>(
+internal fn Grid.combine<T: Plain, U: Plain, V: Plain>(
   self,
   other: Grid<U>,
   f: pure fn(T, U) -> V,
@@ -106,7 +114,13 @@ internal inline fn Grid.combine<T: Plain, U: Plain, V: Plain>(
     if @has(cell) { identical(result.at(cell), f(@at(cell), other.at(cell))) }
   }
 
-  values = List.filled_by(@values.size, i => f(@values[i], other.values[i]))
+  @with_values(List.filled_by(@values.size, i => f(@values[i], other.values[i])))
+}
+
+// A grid of the same shape that holds other values.
+internal fn Grid.with_values<T: Plain, U: Plain>(self, take values: List<U>) -> Grid<U> {
+  require values.size == @values.size
+
   Grid { width: @width, height: @height, values }
 }
 

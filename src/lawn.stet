@@ -31,11 +31,9 @@ pub fn Lawn.walk(self, wear: Grid<Wear>) -> Round {
   ground = ground_for(@rules, @is_blocked, wear)
   routes = Routes.find(ground, @legs)
   traffic = routes.traffic(ground, @legs)
-  Round {
-    routes,
-    traffic,
-    wear: wear.combine(traffic, (level, walkers) => @rules.next_wear(level, walkers)),
-  }
+  levels =
+    List.filled_by(wear.values.size, i => @rules.next_wear(wear.values[i], traffic.values[i]))
+  Round { routes, traffic, wear: wear.with_values(levels) }
 }
 
 // Routes can stay the same for many rounds and then change, once some other path is worn enough. So

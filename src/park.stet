@@ -69,7 +69,7 @@ pub fn Park.check(self, rules: Rules) fails Problem {
 }
 
 pub fn Park.blocked_cells(self) -> Grid<Bool> {
-  require every cell in @obstacles { @has(cell) }
+  proved require every cell in @obstacles { @has(cell) }
   claim result.width == @width and result.height == @height
   claim every cell: Cell {
     if @has(cell) { result.at(cell) == @obstacles.has(cell) }

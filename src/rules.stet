@@ -71,13 +71,11 @@ pub fn ground_for(rules: Rules, is_blocked: Grid<Bool>, wear: Grid<Wear>) -> Gro
     }
   }
 
-  Ground {
-    efforts: is_blocked.combine(wear, (blocked, level) => if blocked {
-      Effort(0)
-    } else {
-      rules.effort(level)
-    }),
-  }
+  efforts = List.filled_by(wear.values.size, i => {
+    if is_blocked.values[i] { Effort(0) } else { rules.effort(wear.values[i]) }
+  })
+
+  Ground { efforts: wear.with_values(efforts) }
 }
 
 pub spec fn Rules.wear_after(self, wear: Int, walkers: Int) -> Int {
