@@ -145,3 +145,10 @@ pub fn Grid.cells_where(self, test: fn(T) -> Bool) -> List<Cell> {
 
   cells
 }
+
+// Some of the cells. Claims say that two cells are joined by saying that no region can have just
+// one of them, unless some step crosses its edge. That's the same as there being a way between
+// them.
+pub spec data Region { cells: List<Cell> }
+
+pub spec fn Region.splits(self, a: Cell, b: Cell) -> Bool { @cells.has(a) != @cells.has(b) }

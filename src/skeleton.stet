@@ -1,5 +1,5 @@
 // Thins the surviving ground down to lines that are one cell wide, and keeps what they connect.
-import ./grid { Cell, Grid }
+import ./grid { Cell, Grid, Region }
 import ./ground { Ground }
 
 part proofs/skeleton
@@ -29,11 +29,28 @@ pub fn Skeleton.new(
     if result.is_dead_end(cell) { destinations.has(cell) }
   }
 
+  // If a walk on surviving ground leads from one destination to another, so does the skeleton.
+  claim every walk: List<Cell>, from: Cell, to: Cell {
+    if destinations.has(from)
+        and destinations.has(to)
+        and is_surviving_walk(ground, survives, walk, from, to) {
+      result.joins(from, to)
+    }
+  }
+
   claim never panics
   claim terminates
 
   var skeleton = Skeleton { ground, is_trail: Grid.filled(survives.width, survives.height, false) }
   skeleton.flood(survives, destinations)
+  prove every walk: List<Cell>, from: Cell, to: Cell {
+    if destinations.has(from) and is_surviving_walk(ground, survives, walk, from, to) {
+      skeleton.joins(from, to)
+    }
+  } by {
+    flood_follows_a_walk(skeleton, survives, walk, from, to, walk.size - 1)
+  }
+
   skeleton.thin(traffic, Set.of(destinations))
   skeleton
 }
@@ -113,6 +130,11 @@ fn Skeleton.flood(edit self, survives: Grid<Bool>, destinations: [Cell]) {
     if @has(cell) { @ground.effort(cell) > 0 and survives.at(cell) }
   }
 
+  claim every cell in destinations {
+    if @ground.effort(cell) > 0 and survives.at(cell) { @has(cell) }
+  }
+
+  claim @is_flooded(survives, [])
   claim never panics
 
   var pending = destinations.filter(cell => @ground.is_open(cell))
@@ -123,6 +145,11 @@ fn Skeleton.flood(edit self, survives: Grid<Bool>, destinations: [Cell]) {
       if @has(done) { @ground.effort(done) > 0 and survives.at(done) }
     }
 
+    invariant every start in destinations {
+      if @ground.effort(start) > 0 and survives.at(start) { @has(start) or pending.has(start) }
+    }
+
+    invariant @is_flooded(survives, pending)
     decreases (@is_trail.values.size - @size(), pending.size)
 
     if @has(cell) or not survives.at(cell) { continue }
@@ -133,7 +160,11 @@ fn Skeleton.flood(edit self, survives: Grid<Bool>, destinations: [Cell]) {
 
 fn Skeleton.thin(edit self, traffic: Grid<Int>, destinations: Set<Cell>) {
   proved require traffic.has_shape_of(@is_trail)
-  claim @is_part_of(old self)
+  claim @is_part_of(old self) and @keeps_joins_of(old self)
+  claim every cell: Cell {
+    if destinations.has(cell) and (old self).has(cell) { @has(cell) }
+  }
+
   claim every cell: Cell {
     if @is_dead_end(cell) { destinations.has(cell) }
   }
@@ -142,6 +173,11 @@ fn Skeleton.thin(edit self, traffic: Grid<Int>, destinations: Set<Cell>) {
 
   var queue = @first_candidates(traffic)
   while queue.pop(comes_first) is some(candidate) {
+    invariant @keeps_joins_of(old self)
+    invariant every kept: Cell {
+      if destinations.has(kept) and (old self).has(kept) { @has(kept) }
+    }
+
     invariant @is_part_of(old self) and @bounds_layers(queue.items())
     invariant every end: Cell {
       if @is_dead_end(end) { destinations.has(end) or is_queued(queue.items(), end) }
@@ -182,7 +218,8 @@ fn Skeleton.first_candidates(self, traffic: Grid<Int>) -> Heap<Candidate> {
 }
 
 fn Skeleton.remove(edit self, cell: Cell) {
-  proved require @has(cell)
+  proved require @has(cell) and @has_way_past(cell)
+  claim @keeps_joins_of(old self) by { removal_keeps_joins(old self, self, cell) }
   claim @is_part_of(old self) and @size() < (old self).size()
   claim every other: Cell { @has(other) == ((old self).has(other) and other != cell) }
   claim every end: Cell {
@@ -236,24 +273,41 @@ fn comes_first(a: Candidate, b: Candidate) -> Bool { a < b }
 fn Skeleton.is_spare(self, cell: Cell) -> Bool {
   proved require @has(cell)
   claim if @is_dead_end(cell) { result }
+  claim if result { @has_way_past(cell) }
   claim never panics
 
-  if @links(cell).size <= 1 { return true }
+  if @links(cell).size <= 1 {
+    proof dead_end_has_way_past(self, cell)
+    return true
+  }
 
   is_wide = [1, 3, 5, 7].any(corner => {
     opposite = cell.neighbors()[corner]
     @has(opposite) and @has(Cell(cell.x, opposite.y)) and @has(Cell(opposite.x, cell.y))
   })
 
-  is_wide and not cell.sides().all(side => @has(side)) and @are_connected(@around(cell))
+  is_wide and not cell.sides().all(side => @has(side)) and @is_connected_around(cell)
 }
 
-// Whether a walker could visit all of these cells without leaving them.
-fn Skeleton.are_connected(self, take cells: List<Cell>) -> Bool {
+// Whether a walker could visit all of the trail cells around this one without leaving them.
+fn Skeleton.is_connected_around(self, center: Cell) -> Bool {
+  proved require @has(center)
+  claim if result { @has_way_past(center) }
   claim never panics
 
-  var pending: List<Cell> = [cells.pop() else return true]
+  var cells = @around(center)
+  first = cells.pop() else return true
+  var pending: List<Cell> = [first]
   while pending.pop() is some(cell) {
+    invariant every other in cells { @is_step(center, other) }
+    invariant every other in pending {
+      @is_step(center, other) and @joins_without(center, first, other)
+    }
+
+    invariant every other: Cell {
+      if @is_step(center, other) { cells.has(other) or @joins_without(center, first, other) }
+    }
+
     decreases pending.size + cells.size
 
     pending.extend(cells.filter(next => @ground.can_step(cell, next)))
@@ -283,5 +337,33 @@ pub spec fn Skeleton.is_dead_end(self, cell: Cell) -> Bool {
 pub spec fn Skeleton.has_two_links_at_most(self, cell: Cell) -> Bool {
   every a: Cell, b: Cell, c: Cell {
     if @is_link(cell, a) and @is_link(cell, b) and @is_link(cell, c) { a == b or b == c or a == c }
+  }
+}
+
+pub spec fn is_surviving_walk(
+  ground: Ground,
+  survives: Grid<Bool>,
+  walk: [Cell],
+  from: Cell,
+  to: Cell,
+) -> Bool {
+  ground.is_walk(walk, from, to) and every cell in walk { survives.has(cell) and survives.at(cell) }
+}
+
+pub spec fn Skeleton.joins(self, a: Cell, b: Cell) -> Bool {
+  opaque
+
+  claim if result { @has(a) and @has(b) }
+
+  @has(a) and @has(b) and every region: Region {
+    if @never_leaves(region) { not region.splits(a, b) }
+  }
+}
+
+spec fn Skeleton.never_leaves(self, region: Region) -> Bool {
+  opaque
+
+  every a: Cell, b: Cell {
+    if @is_step(a, b) { not region.splits(a, b) }
   }
 }
