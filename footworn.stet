@@ -8,13 +8,13 @@ must terminate
 import ./src/grid
 import ./src/ground as grounds
 import ./src/lawn as lawns { Lawn, Round, Run }
-import ./src/network as networks { network_of }
+import ./src/network as networks { is_trodden_walk, network_of }
 import ./src/park as parks { are_same_trips }
 import ./src/routes as routing { Routes, crossings, leg_of, legs_of, traffic_overflows }
 import ./src/rules as rule_book { ground_for }
 import ./src/search { cost_overflows }
 
-part src/proofs/order, src/proofs/outcome
+part src/proofs/order, src/proofs/outcome, src/proofs/trips
 
 pub type Effort = grounds.Effort
 
@@ -90,6 +90,9 @@ pub fn grow(park: Park, rules: Rules = Rules {}, max_rounds: RoundCount = 1_000)
 
   claim if succeeds { result.network.has_nodes_at(park.destinations) }
 
+  // Trails join the ends of every trip that was walked.
+  claim if succeeds { joins_walked_trips(result.network, park, result.routes) }
+
   // Traffic is the walkers of the park's own trips, on the routes that are returned.
   claim if succeeds {
     result.traffic.has_shape_of(result.wear) and every cell: Cell {
@@ -142,8 +145,11 @@ pub fn grow(park: Park, rules: Rules = Rules {}, max_rounds: RoundCount = 1_000)
     routing.legs_carry_the_walkers(park, lawn.legs, run.last.routes, routes, cell)
   }
 
+  network = network_after(lawn, run.before, run.last, park.destinations)
+  proof walked_trips_are_joined(network, park, routes, ground, run.last.traffic)
+
   Growth {
-    network: network_after(lawn, run.before, run.last, park.destinations),
+    network,
     outcome: run.outcome,
     rounds: run.rounds,
     wear: run.last.wear,
@@ -189,6 +195,14 @@ spec fn are_best(routes: [Route], park: Park, ground: Ground) -> Bool {
   routes.size == park.trips.size and every i, trip in park.trips {
     park.lists(trip)
       and ground.is_best(routes[i], park.destinations[trip.from], park.destinations[trip.to])
+  }
+}
+
+spec fn joins_walked_trips(network: Network, park: Park, routes: [Route]) -> Bool {
+  routes.size == park.trips.size and every i, trip in park.trips {
+    if trip.walkers > 0 and routes[i] is :completed(_) {
+      park.lists(trip) and network.joins(park.destinations[trip.from], park.destinations[trip.to])
+    }
   }
 }
 

@@ -76,7 +76,7 @@ pub spec fn Route.is_reverse_of(self, other: Route) -> Bool {
   }
 }
 
-internal spec fn Route.crossings(self, walkers: Int, cell: Cell) -> Int {
+pub spec fn Route.crossings(self, walkers: Int, cell: Cell) -> Int {
   if self is :completed(cells) { walkers * cells.count_of(cell) } else { 0 }
 }
 

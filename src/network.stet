@@ -1,11 +1,11 @@
 // Turns the surviving paths into a graph of trails between destinations and junctions.
 import ./corners { are_corners, corners_of }
-import ./grid { Cell, Grid }
+import ./grid { Cell, Grid, Region }
 import ./ground { Ground }
 import ./rules { Wear }
-import ./skeleton { Skeleton }
+import ./skeleton { Skeleton, is_surviving_walk }
 
-part proofs/network
+part proofs/network, proofs/joins
 
 pub type NodeKind = destination | junction
 
@@ -38,8 +38,13 @@ pub data Network {
 // `by_cell` also has the forks that were merged into a node beside them.
 data Nodes { list: List<Node> = [], by_cell: Map<Cell, Int> = Map() }
 
-// `arrivals` has the last step of each trail that's been followed.
-data Walks { list: List<List<Cell>> = [], arrivals: Set<(Cell, Cell)> = Set() }
+// `arrivals` has the last step of each trail that's been followed, and `stretches` has all its
+// cells.
+data Walks {
+  list: List<List<Cell>> = [],
+  arrivals: Set<(Cell, Cell)> = Set(),
+  stretches: ProofOnly<List<List<Cell>>> = proof_only([]),
+}
 
 pub fn network_of(
   ground: Ground,
@@ -58,14 +63,30 @@ pub fn network_of(
     }
   }
 
+  // If walkers trod every cell of a way from one destination to another, trails join the two.
+  claim every walk: List<Cell>, from: Cell, to: Cell {
+    if destinations.has(from)
+        and destinations.has(to)
+        and is_trodden_walk(ground, traffic, walk, from, to) {
+      result.joins(from, to)
+    }
+  }
+
   claim never panics
   claim terminates
 
   survives = wear.combine(traffic, (level, walkers) => walkers > 0 or 2 * level >= max_wear)
   skeleton = Skeleton.new(ground, survives, traffic, destinations)
+  prove every walk: List<Cell>, from: Cell, to: Cell {
+    if is_trodden_walk(ground, traffic, walk, from, to) {
+      is_surviving_walk(ground, survives, walk, from, to)
+    }
+  }
+
   nodes = find_nodes(skeleton, traffic, destinations)
-  trails =
-    find_walks(skeleton, nodes).map(cells => trail_along(cells, nodes, ground, wear, traffic))
+  walks = find_walks(skeleton, nodes)
+  trails = walks.map(cells => trail_along(cells, nodes, ground, wear, traffic))
+  prove trails.map(trail => trail.cells) == walks
   Network {
     trails,
     destination_nodes: destinations.map(cell => nodes.by_cell[cell]),
@@ -164,13 +185,35 @@ fn Nodes.center_of(self, cell: Cell) -> Cell { @list[@by_cell[cell]].cell }
 fn find_walks(skeleton: Skeleton, nodes: Nodes) -> List<List<Cell>> {
   proved require nodes.are_on(skeleton) and nodes.end_every_trail(skeleton)
   claim every cells in result { is_between_nodes(skeleton, nodes, cells) }
+  claim every a: Cell, b: Cell {
+    if skeleton.joins(a, b) and nodes.is_center(a) and nodes.is_center(b) {
+      walks_join(result, a, b)
+    }
+  }
+
   claim never panics
 
   var walks = Walks {}
   for start, _ in nodes.by_cell {
     invariant walks.are_on(skeleton, nodes)
+    invariant every from: Cell, to: Cell {
+      if nodes.by_cell.has(from) and not _rest.has(from) and skeleton.is_link(from, to) {
+        walks.cover(from, to)
+      }
+    }
 
     if skeleton.has(start) { walks.add_all_from(skeleton, nodes, start) }
+  }
+
+  prove every a: Cell, b: Cell, region: Region {
+    if skeleton.joins(a, b)
+        and nodes.is_center(a)
+        and nodes.is_center(b)
+        and walks_never_leave(walks.list, region) {
+      not region.splits(a, b)
+    }
+  } by {
+    walks_keep_a_join(skeleton, nodes, walks, region, a, b)
   }
 
   walks.list
@@ -180,10 +223,17 @@ fn Walks.add_all_from(edit self, skeleton: Skeleton, nodes: Nodes, start: Cell) 
   proved require nodes.are_on(skeleton) and nodes.end_every_trail(skeleton)
   proved require @are_on(skeleton, nodes) and nodes.by_cell.has(start) and skeleton.has(start)
   claim @are_on(skeleton, nodes)
+  claim @cover_all_of(old self)
+  claim every next: Cell {
+    if skeleton.is_link(start, next) { @cover(start, next) }
+  }
+
   claim never panics
 
-  for next in skeleton.links(start) {
-    invariant @are_on(skeleton, nodes)
+  links = skeleton.links(start)
+  for at, next in links {
+    invariant @are_on(skeleton, nodes) and @cover_all_of(old self)
+    invariant every i in 0..at { @cover(start, links[i]) }
 
     if @arrivals.has((next, start)) { continue }  // It's been followed from its other end.
     @add(skeleton, nodes, start, next)
@@ -196,9 +246,11 @@ fn Walks.add(edit self, skeleton: Skeleton, nodes: Nodes, start: Cell, next: Cel
     and nodes.by_cell.has(start)
     and skeleton.is_link(start, next)
   claim @are_on(skeleton, nodes)
+  claim @cover_all_of(old self) and @cover(start, next)
   claim never panics
 
   cells = follow(skeleton, nodes, start, next)
+  @stretches = proof_only(@stretches + [cells])
   end = cells[cells.size - 1]
   @arrivals.add((cells[cells.size - 2], end))
 
@@ -257,9 +309,11 @@ fn median<T: Ordered + Plain>(take values: List<T>) -> T {
 }
 
 pub spec fn Network.has_nodes_at(self, destinations: [Cell]) -> Bool {
-  @destination_nodes.size == destinations.size and every i, node in @destination_nodes {
-    0 <= node < @nodes.size and @nodes[node].cell == destinations[i]
-  }
+  @nodes.all_distinct(node => node.cell)
+    and @destination_nodes.size == destinations.size
+    and every i, node in @destination_nodes {
+      0 <= node < @nodes.size and @nodes[node].cell == destinations[i]
+    }
 }
 
 // It's a walk from one of its nodes to the other, and none of its lines touches an obstacle.
@@ -268,4 +322,35 @@ pub spec fn Network.is_trail(self, ground: Ground, trail: Trail) -> Bool {
     and 0 <= trail.to < @nodes.size
     and ground.is_walk(trail.cells, @nodes[trail.from].cell, @nodes[trail.to].cell)
     and are_corners(ground, trail.corners, trail.cells)
+}
+
+// Trails lead from the node on one of these cells to the node on the other.
+pub spec fn Network.joins(self, a: Cell, b: Cell) -> Bool {
+  walks_join(@trails.map(trail => trail.cells), a, b)
+}
+
+spec fn walks_join(walks: [List<Cell>], a: Cell, b: Cell) -> Bool {
+  opaque
+
+  every region: Region {
+    if walks_never_leave(walks, region) { not region.splits(a, b) }
+  }
+}
+
+// Only a walk's two ends count, since that's where it meets the others.
+spec fn walks_never_leave(walks: [List<Cell>], region: Region) -> Bool {
+  every cells in walks {
+    cells.is_empty() or not region.splits(cells[0], cells[cells.size - 1])
+  }
+}
+
+pub spec fn is_trodden_walk(
+  ground: Ground,
+  traffic: Grid<Int>,
+  walk: [Cell],
+  from: Cell,
+  to: Cell,
+) -> Bool {
+  ground.is_walk(walk, from, to)
+    and every cell in walk { traffic.has(cell) and traffic.at(cell) > 0 }
 }

@@ -360,7 +360,7 @@ pub spec fn Skeleton.joins(self, a: Cell, b: Cell) -> Bool {
   }
 }
 
-spec fn Skeleton.never_leaves(self, region: Region) -> Bool {
+pub spec fn Skeleton.never_leaves(self, region: Region) -> Bool {
   opaque
 
   every a: Cell, b: Cell {

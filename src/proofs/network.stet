@@ -86,7 +86,11 @@ spec fn is_between_nodes(skeleton: Skeleton, nodes: Nodes, cells: [Cell]) -> Boo
 }
 
 spec fn Walks.are_on(self, skeleton: Skeleton, nodes: Nodes) -> Bool {
-  every cells in @list { is_between_nodes(skeleton, nodes, cells) }
+  (every cells in @list { is_between_nodes(skeleton, nodes, cells) })
+    and (every cells in @stretches {
+      is_whole_stretch(skeleton, nodes, cells) and is_listed(@list, nodes, cells)
+    })
+    and every step in @arrivals { @cover(step.1, step.0) }
 }
 
 spec fn Nodes.center(self, cell: Cell) -> Cell {

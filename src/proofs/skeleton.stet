@@ -76,7 +76,7 @@ spec fn Skeleton.has_way_past(self, cell: Cell) -> Bool {
 }
 
 // The link by which a trail starts toward a cell that's one step away.
-spec fn Skeleton.link_toward(self, from: Cell, to: Cell) -> Cell {
+pub spec fn Skeleton.link_toward(self, from: Cell, to: Cell) -> Cell {
   opaque
 
   claim if @is_step(from, to) {

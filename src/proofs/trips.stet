@@ -1,0 +1,53 @@
+// Why a trip that was walked leaves a way for the trails to follow.
+part of footworn
+
+proof fn walked_trips_are_joined(
+  network: Network,
+  park: Park,
+  routes: [Route],
+  ground: Ground,
+  traffic: Grid<Int>,
+) {
+  require are_best(routes, park, ground) and traffic.has_shape_of(ground.efforts)
+  require every cell: Cell {
+    if traffic.has(cell) { traffic.at(cell) == crossings(park.trips, routes, cell) }
+  }
+
+  require every walk: List<Cell>, from: Cell, to: Cell {
+    if park.destinations.has(from)
+        and park.destinations.has(to)
+        and is_trodden_walk(ground, traffic, walk, from, to) {
+      network.joins(from, to)
+    }
+  }
+
+  claim joins_walked_trips(network, park, routes)
+
+  prove every i, trip in park.trips {
+    if trip.walkers > 0 and routes[i] is :completed(walk) {
+      is_trodden_walk(
+        ground,
+        traffic,
+        walk,
+        park.destinations[trip.from],
+        park.destinations[trip.to],
+      )
+    }
+  } by {
+    if routes[i] is :completed(cells) {
+      prove every cell in cells { ground.effort(cell) > 0 }
+      prove every cell in cells { crossings(park.trips, routes, cell) > 0 } by {
+        walkers_are_counted(park.trips, routes, i, cell)
+      }
+    }
+  }
+}
+
+proof fn walkers_are_counted(trips: [Trip], routes: [Route], at: Int, cell: Cell) {
+  require routes.size == trips.size and 0 <= at < trips.size and trips[at].walkers > 0
+  require routes[at] is :completed(walk) and walk.has(cell)
+  claim crossings(trips, routes, cell) > 0
+
+  prove routes[at].crossings(trips[at].walkers, cell) > 0
+  prove every i in 0..trips.size { routes[i].crossings(trips[i].walkers, cell) >= 0 }
+}
