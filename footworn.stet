@@ -117,6 +117,19 @@ pub fn grow(park: Park, rules: Rules = Rules {}, max_rounds: RoundCount = 1_000)
   }
 
   claim if succeeds {
+    lawn_of(park, rules).wear_after(park.starting_wear(), result.rounds - 1) is some(before)
+      and before.has_shape_of(result.wear)
+      and rules.allows(before)
+      and are_best(result.routes, park, ground_for(rules, park.blocked_cells(), before))
+      and every cell: Cell {
+        if park.has(cell) {
+          result.wear.at(cell) == rules.wear_after(before.at(cell), result.traffic.at(cell))
+        }
+      }
+  }
+
+  // More rounds would bear out the outcome.
+  claim if succeeds {
     result.rounds <= max_rounds and match result.outcome {
       :settled => lawn_of(park, rules).has_period(result.wear, 1)
       :alternating(period) => period >= 2 and lawn_of(park, rules).has_period(result.wear, period)

@@ -80,7 +80,15 @@ pub fn Park.blocked_cells(self) -> Grid<Bool> {
   is_blocked
 }
 
-pub fn Park.starting_wear(self) -> Grid<Wear> { @wear else Grid<Wear>.filled(@width, @height, 0) }
+pub fn Park.starting_wear(self) -> Grid<Wear> {
+  claim if @wear is some(wear) {
+    result == wear
+  } else {
+    every level in result.values { level == 0 }
+  }
+
+  @wear else Grid<Wear>.filled(@width, @height, 0)
+}
 
 pub spec fn Park.is_valid(self, rules: Rules) -> Bool {
   (every cell in @obstacles { @has(cell) })

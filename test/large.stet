@@ -84,6 +84,23 @@ fn main() {
   bare = Park { ..campus(side), wear: Grid<Wear>.filled(side, side, 255) }
   _ = timed("bare ground", bare, Rules { regrowth: 0 })
 
+  // The most walkers and the dearest ground, on a long way.
+  avenue = Park {
+    width: 1_000_000,
+    height: 1,
+    destinations: [Cell(0, 0), Cell(999_999, 0)],
+    trips: List.filled(3, Trip { from: 0, to: 1, walkers: (1 << 32) - 1 }),
+  }
+
+  dearest = Rules {
+    max_wear: 65_535,
+    wear_per_walker: 65_535,
+    grass_cost: 10_000,
+    mud_cost: 10_000,
+  }
+
+  _ = timed("avenue", avenue, dearest)
+
   for seed in 0..100 {
     park = thicket(20 + seed, u64(seed))
     check_graph("thicket {seed}", park, Rules {}, grow(park, max_rounds: 1 + seed % 6))

@@ -94,6 +94,20 @@ test "a run is single rounds, which stop when the wear first repeats" (seed: u32
   }
 }
 
+test "an alternation brings back the same routes, traffic and network after each period" {
+  var periods = Set<Int>()
+  for seed in 0..200 {
+    (park, plain) = random_park(u32(seed))
+    rules = Rules { ..plain, mud_cost: 20 }
+    growth = grow(park, rules, max_rounds: 30)
+    :alternating(period) = growth.outcome else continue
+    periods.add(period)
+    expect grow(Park { ..park, wear: growth.wear }, rules) == Growth { ..growth, rounds: period }
+  }
+
+  expect periods.has(2) and periods.size >= 4
+}
+
 test "without mud, routes that prefer worn ground always settle" (seed: u32) {
   (park, rules) = random_park(seed)
   preferring = Rules { ..rules, path_cost: min(rules.path_cost, rules.grass_cost), mud_cost: none }
