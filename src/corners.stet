@@ -19,14 +19,11 @@ pub fn corners_of(ground: Ground, cells: [Cell]) -> List<Cell> {
   var corners: List<Cell> = [cells[0]], from = 0, targets: List<Int> = [cells.size - 1]
   while targets.last() is some(to) {
     invariant 0 <= from < cells.size and (targets.first() else from) == cells.size - 1
-    invariant every target in targets { from < target < cells.size }
     invariant every j in 0..targets.size {
       every i in 0..j { targets[j] < targets[i] }
     }
 
     invariant corners.first() == cells[0] and corners.last() == cells[from]
-    invariant every corner in corners { cells.has(corner) }
-    invariant every i in 1..corners.size { is_clear_line(ground, corners[i - 1], corners[i]) }
     decreases (cells.size - from, targets.last() else 0)
 
     if needed_corner(ground, cells[from..to + 1]) is some(at) {
@@ -84,6 +81,7 @@ fn is_clear(ground: Ground, from: Cell, to: Cell) -> Bool {
 
   var here = from
   while here != to {
+    // The line goes through this cell, and all that it has touched so far is open.
     invariant is_crossed(from, to, here)
     invariant every cell: Cell {
       if touches(from, to, cell) and steps(from, cell) <= steps(from, here) {

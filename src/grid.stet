@@ -130,10 +130,6 @@ pub fn Grid.cells_where(self, test: fn(T) -> Bool) -> List<Cell> {
 
   var cells = List<Cell>()
   for y in 0..@height {
-    invariant every cell: Cell {
-      cells.has(cell) == (@has(cell) and cell.y < y and test(@at(cell)))
-    }
-
     for x in 0..@width {
       invariant every cell: Cell {
         cells.has(cell) == (@has(cell) and (cell.y, cell.x) < (y, x) and test(@at(cell)))

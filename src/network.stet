@@ -195,7 +195,6 @@ fn find_walks(skeleton: Skeleton, nodes: Nodes) -> List<List<Cell>> {
 
   var walks = Walks {}
   for start, _ in nodes.by_cell {
-    invariant walks.are_on(skeleton, nodes)
     invariant every from: Cell, to: Cell {
       if nodes.by_cell.has(from) and not _rest.has(from) and skeleton.is_link(from, to) {
         walks.cover(from, to)
@@ -284,7 +283,8 @@ fn follow(skeleton: Skeleton, nodes: Nodes, start: Cell, next: Cell) -> List<Cel
 
   var cells: List<Cell> = [start, next], here = next
   while not nodes.by_cell.has(here) {
-    invariant is_stretch(skeleton, nodes, cells) and cells[0] == start and cells[1] == next
+    // It never comes back to a cell, so it has to meet a node before the grid runs out.
+    invariant is_stretch(skeleton, nodes, cells)
     invariant here == cells[cells.size - 1] and are_distinct(cells, cells.size - 1)
     invariant cells.size - 1 <= skeleton.ground.efforts.values.size by {
       stretch_fits_the_grid(skeleton, nodes, cells)

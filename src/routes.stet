@@ -123,11 +123,7 @@ pub fn Routes.traffic(self, ground: Ground, legs: [Leg]) -> Grid<Int> {
   }
 
   var traffic = Grid.filled(ground.efforts.width, ground.efforts.height, 0)
-  for at, leg in legs {
-    invariant every cell: Cell {
-      if traffic.has(cell) { traffic.at(cell) == @walkers_at(legs[..at], cell) }
-    }
-
+  for leg in legs {
     if @by_ends[(leg.start, leg.hub)] is :completed(cells) {
       add_walkers(edit traffic, cells, leg.walkers)
     }

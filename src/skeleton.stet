@@ -95,7 +95,6 @@ pub fn Skeleton.link_after(self, previous: Cell, cell: Cell) -> Cell {
   claim never panics
 
   links = @links(cell)
-  prove any next: Cell { links.has(next) and next != previous }
   links.first_where(next => next != previous) else never
 }
 
@@ -113,7 +112,6 @@ pub fn Skeleton.forks(self) -> List<Cell> {
   cells = @cells()
   var forks = List<Cell>()
   for at, cell in cells {
-    invariant every fork in forks { @has(fork) }
     invariant every i in 0..at { forks.has(cells[i]) or @has_two_links_at_most(cells[i]) }
 
     if @is_fork(cell) { forks.push(cell) }
@@ -173,11 +171,8 @@ fn Skeleton.thin(edit self, traffic: Grid<Int>, destinations: Set<Cell>) {
 
   var queue = @first_candidates(traffic)
   while queue.pop(comes_first) is some(candidate) {
+    // No cell that was taken away has cut a trail.
     invariant @keeps_joins_of(old self)
-    invariant every kept: Cell {
-      if destinations.has(kept) and (old self).has(kept) { @has(kept) }
-    }
-
     invariant @is_part_of(old self) and @bounds_layers(queue.items())
     invariant every end: Cell {
       if @is_dead_end(end) { destinations.has(end) or is_queued(queue.items(), end) }
@@ -252,9 +247,6 @@ fn Skeleton.queue_neighbors(
   neighbors = gone.cell.neighbors()
   for at, cell in neighbors {
     invariant @bounds_layers(queue.items())
-    invariant every other: Cell {
-      if is_queued((old queue).items(), other) { is_queued(queue.items(), other) }
-    }
 
     invariant every i in 0..at {
       if @has(neighbors[i]) { is_queued(queue.items(), neighbors[i]) }
@@ -276,10 +268,14 @@ fn Skeleton.is_spare(self, cell: Cell) -> Bool {
   claim if result { @has_way_past(cell) }
   claim never panics
 
-  if @links(cell).size <= 1 {
+  links = @links(cell)
+  if links.size <= 1 {
     proof dead_end_has_way_past(self, cell)
     return true
   }
+
+  // So this isn't a dead end.
+  prove @is_link(cell, links[0]) and @is_link(cell, links[1]) and links[0] != links[1]
 
   is_wide = [1, 3, 5, 7].any(corner => {
     opposite = cell.neighbors()[corner]

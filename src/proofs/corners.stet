@@ -35,13 +35,9 @@ proof fn step_follows_line(a: Cell, b: Cell, here: Cell, next: Cell, lead: Int) 
   }
 
   prove lead == 2 * drift(a, b, here) + gap(a.y, b.y) - gap(a.x, b.x)
-  prove if here.x == b.x { lead > 0 }
   prove if here.y == b.y { lead < 0 }
-  prove is_between(a, b, next)
 
   drift_of_step(a, b, here, next)
-  drift_of_step(a, b, here, Cell { x: next.x, y: here.y })
-  drift_of_step(a, b, here, Cell { x: here.x, y: next.y })
 }
 
 spec fn direction(from: Int, to: Int) -> Int {

@@ -76,6 +76,7 @@ proof fn widening_adds_no_node(
   prove every cells in walks.stretches {
     if cells.has(cell) and starts_in(region, nodes, cells) { region.cells.has(nodes.center(cell)) }
   } by {
+    // A stretch has nodes only at its ends.
     prove cell == cells[0] or cell == cells[cells.size - 1]
   }
 }
@@ -131,7 +132,6 @@ proof fn walks_keep_a_join(
 
   steps_go_by_links(skeleton, wide)
   widening_adds_no_node(skeleton, nodes, walks, region, a)
-  widening_adds_no_node(skeleton, nodes, walks, region, b)
 }
 
 proof fn steps_go_by_links(skeleton: Skeleton, region: Region) {
@@ -144,6 +144,7 @@ proof fn steps_go_by_links(skeleton: Skeleton, region: Region) {
   prove every from: Cell, to: Cell {
     if skeleton.is_step(from, to) and region.cells.has(from) { region.cells.has(to) }
   } by {
+    // A diagonal that isn't a link goes by way of a corner.
     prove region.cells.has(skeleton.link_toward(from, to))
   }
 }

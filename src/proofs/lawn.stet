@@ -15,8 +15,6 @@ proof fn next_wear_has_the_period(lawn: Lawn, wear: Grid<Wear>, period: Int) {
   claim lawn.wear_after(wear, 1) is some(next) and lawn.has_period(next, period)
 
   rounds_add_up(lawn, wear, 1, period - 1)
-  rounds_add_up(lawn, wear, 1, period)
-  rounds_add_up(lawn, wear, period, 1)
   if lawn.wear_after(wear, 1) is some(next) {
     // If `next` came back sooner, then so would `wear`, which follows it.
     prove every n in 1..period { lawn.wear_after(next, n) != next } by {
@@ -33,7 +31,6 @@ pub proof fn period_lasts(lawn: Lawn, wear: Grid<Wear>, period: Int, rounds: Int
 
   if rounds > 0 {
     period_lasts(lawn, wear, period, rounds - 1)
-    rounds_add_up(lawn, wear, rounds - 1, 1)
     if lawn.wear_after(wear, rounds - 1) is some(earlier) {
       next_wear_has_the_period(lawn, earlier, period)
     }
@@ -48,6 +45,5 @@ pub proof fn wear_comes_back_each_period(lawn: Lawn, wear: Grid<Wear>, period: I
   if rounds >= period {
     wear_comes_back_each_period(lawn, wear, period, rounds - period)
     rounds_add_up(lawn, wear, period, rounds - period)
-    prove (rounds - period) % period == rounds % period
   }
 }

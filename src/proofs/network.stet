@@ -59,7 +59,6 @@ proof fn stretch_never_meets_itself(skeleton: Skeleton, nodes: Nodes, cells: [Ce
   claim are_distinct(cells, cells.size)
 
   spec last = cells.size - 1
-  prove skeleton.is_link(cells[last], cells[last - 1])
   prove every at in 1..last { cells[at] != cells[last] } by {
     stretch_has_no_side_turns(skeleton, nodes, cells, at, cells[last - 1])
   }

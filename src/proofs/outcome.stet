@@ -1,6 +1,7 @@
 // Laws about carrying on from a result, by calling `grow` again with its wear.
 part of footworn
 
+// It settles again in its first round, with the same wear, traffic, routes and network.
 fn settled_routes_stay_settled(
   park: Park,
   rules: Rules,
@@ -31,6 +32,7 @@ fn settled_routes_stay_settled(
   proof_only(b == Growth { ..a, rounds: 1 })
 }
 
+// It never settles or finds another period, and the wear is back just when a period is complete.
 fn alternating_routes_keep_alternating(
   park: Park,
   rules: Rules,
@@ -48,8 +50,6 @@ fn alternating_routes_keep_alternating(
   lawn = lawn_of(park, rules)
   worn_lawn = lawn_of(worn, rules)
   prove identical(lawn, worn_lawn)
-  prove lawn.has_period(a.wear, period)
-  prove lawn.wear_after(a.wear, b.rounds) == b.wear
   proof lawns.period_lasts(lawn, a.wear, period, b.rounds)
   proof lawns.wear_comes_back_each_period(lawn, a.wear, period, b.rounds)
   proof_only(

@@ -5,10 +5,6 @@ pub proof fn legs_match_trips(park: Park, legs: [Leg]) {
   require is_permutation(legs, park.trips.map(trip => leg_of(park.destinations, park.trips, trip)))
   claim every trip in park.trips { legs.has(leg_of(park.destinations, park.trips, trip)) }
   claim are_one_way(legs)
-
-  prove every leg in legs {
-    any trip in park.trips { leg == leg_of(park.destinations, park.trips, trip) }
-  }
 }
 
 pub proof fn legs_carry_the_walkers(
@@ -22,9 +18,7 @@ pub proof fn legs_carry_the_walkers(
   require found.are_for(legs) and found.gives_all(routes, park)
   claim found.walkers_at(legs, cell) == crossings(park.trips, routes, cell)
 
-  legs_match_trips(park, legs)
   spec unsorted = park.trips.map(trip => leg_of(park.destinations, park.trips, trip))
-  permutation_sum(legs, unsorted, leg => found.walkers_of(leg, cell))
   prove every i, trip in park.trips {
     found.walkers_of(unsorted[i], cell) == routes[i].crossings(trip.walkers, cell)
   } by {
@@ -80,14 +74,4 @@ proof fn legs_ignore_direction(destinations: [Cell], trips: [Trip]) {
   prove every cell: Cell {
     trip_count(destinations, trips, cell) == trip_count(destinations, plain, cell)
   }
-
-  prove every trip in trips {
-    leg_of(destinations, trips, trip) == leg_of(destinations, plain, trip.undirected())
-  }
-}
-
-pub proof fn routes_agree(legs: [Leg], found: Routes, a: Route, b: Route, from: Cell, to: Cell) {
-  require are_one_way(legs) and found.are_for(legs) and found.gives(a, from, to)
-  claim if found.gives(b, from, to) { b == a }
-  claim if found.gives(b, to, from) and from != to { b.is_reverse_of(a) }
 }

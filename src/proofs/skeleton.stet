@@ -96,6 +96,7 @@ proof fn dead_end_has_way_past(skeleton: Skeleton, cell: Cell) {
       skeleton.joins_without(cell, a, b)
     }
   } by {
+    // Both steps go by way of the one link.
     prove skeleton.link_toward(cell, a) == skeleton.link_toward(cell, b)
   }
 }

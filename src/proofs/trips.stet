@@ -35,7 +35,6 @@ proof fn walked_trips_are_joined(
     }
   } by {
     if routes[i] is :completed(cells) {
-      prove every cell in cells { ground.effort(cell) > 0 }
       prove every cell in cells { crossings(park.trips, routes, cell) > 0 } by {
         walkers_are_counted(park.trips, routes, i, cell)
       }
@@ -47,7 +46,4 @@ proof fn walkers_are_counted(trips: [Trip], routes: [Route], at: Int, cell: Cell
   require routes.size == trips.size and 0 <= at < trips.size and trips[at].walkers > 0
   require routes[at] is :completed(walk) and walk.has(cell)
   claim crossings(trips, routes, cell) > 0
-
-  prove routes[at].crossings(trips[at].walkers, cell) > 0
-  prove every i in 0..trips.size { routes[i].crossings(trips[i].walkers, cell) >= 0 }
 }
