@@ -77,20 +77,31 @@ A round takes one search for each busy destination, however many walkers there a
 
 ## What's proved
 
+Every call of `grow` ends, and doesn't panic, unless it runs out of memory or one of two sums overflows an Int:
+
+- A route's cost. That's proved to fit in any park of up to 70 million cells.
+- The walkers on one cell. That's checked at run time, and would take some two billion trips.
+
 For every call that returns:
 
-- In every round, each route is a cheapest one over the wear that the round began with. The search for one always ends.
+- Each round starts from the wear that the one before it left, and each of its routes is a cheapest one over that wear.
 - Each trip is completed from its start to its end without touching an obstacle, or is reported as unreachable, and then there's no way through.
-- Listing the trips in another order gives the same outcome, rounds, wear, traffic and network, and each trip keeps its route.
+- Listing the trips in another order, or turning some of them around, gives the same outcome, rounds, wear, traffic and network. Each trip keeps its route, backward if it was turned.
+- A cell's traffic adds up the walkers of those of your trips whose routes cross it.
 - Wear stays from 0 to `max_wear`. A cell with traffic wears by just what the rules say, and one with none grows back.
-- `:settled` is reported exactly when the last round changed no wear, and then the routes are the cheapest over the wear that's returned.
+- `:settled` is reported as soon as a round changes no wear, and only then. Carrying on from it gives the same wear, traffic, routes and network.
+- After `:alternating(n)`, the wear comes back every n rounds, and at no other time. Carrying on from it never settles or finds another period.
+- Each destination has a node, and trails join the two ends of every trip that was walked in the last round.
+- Each trail is a walk from one of its nodes to the other. The lines between its corners touch no obstacle, even at a point.
 - A park is refused for the reasons above, and no others.
-
-An alternation is checked on every call, by walking one more period of it. Those rounds aren't counted in `rounds` or limited by `max_rounds`.
 
 These are only tested, on examples and generated parks:
 
-- Against a slow model: that traffic adds up the walkers of your trips, that each round starts from the last one's wear, and that an alternation is noticed as soon as the wear repeats.
+- That an alternation is noticed as soon as the wear repeats, and that the routes which are returned come back with the wear.
 - That routes always settle if there's no mud and paths cost no more than grass.
-- All about the network: it joins just the destinations that surviving ground joins, three or more trails meet at each junction, and a trail's lines stay within one cell of it and touch no obstacle.
-- That nothing panics. Indexes and sums are checked at run time.
+- That a tie goes to the straightest route, and that a refusal names the right `Problem`.
+- The shape of the network. It lies on surviving ground, and joins just the destinations that this ground joins. Every way around a pond or a patch of grass has a trail, and a narrow path's trail stays on it. Three or more trails meet at each junction, no trail is listed twice, a trail's lines stay within one cell of it, and its `wear` and `walkers` are the medians. test/survey.stet checks all that on small parks, on tangled ones of up to 119 × 119, and on a few larger ones.
+
+The proofs take Stet's own library on trust, and say nothing about how long a call takes.
+
+`stet add` reports 2 calls of `panic`, which are the two overflows, and 8 loops that may not end, since it doesn't use the proofs that they do. If your program needs that proved, write `claim terminates` on the function that calls `grow`. A `must terminate` line there refuses those loops.
