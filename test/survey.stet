@@ -219,13 +219,13 @@ fn is_median(middle: Int, values: [Int]) -> Bool {
 
 // Whether a line touches a cell's square, even at a corner.
 fn touches(a: Cell, b: Cell, cell: Cell) -> Bool {
+  if not min(a.x, b.x) <= cell.x <= max(a.x, b.x) { return false }
+  if not min(a.y, b.y) <= cell.y <= max(a.y, b.y) { return false }
   sides = [(-1, -1), (-1, 1), (1, -1), (1, 1)].map(((dx, dy)) => {
     (2 * (cell.x - a.x) + dx) * (b.y - a.y) - (2 * (cell.y - a.y) + dy) * (b.x - a.x)
   })
 
-  min(a.x, b.x) <= cell.x <= max(a.x, b.x)
-    and min(a.y, b.y) <= cell.y <= max(a.y, b.y)
-    and sides.any(side => side <= 0)
+  sides.any(side => side <= 0)
     and sides.any(side => side >= 0)
 }
 
