@@ -6,19 +6,15 @@ must only panic explicitly
 must terminate
 
 import ./src/grid
-import ./src/ground as grounds
+import ./src/ground as grounds { Ground }
 import ./src/lawn as lawns { Lawn, Round, Run }
-import ./src/network as networks { is_trodden_walk, network_of }
+import ./src/network as networks { is_trail_of, is_trodden_walk, network_of }
 import ./src/park as parks { are_same_trips }
 import ./src/routes as routing { Routes, crossings, leg_of, legs_of, traffic_overflows }
 import ./src/rules as rule_book { ground_for }
 import ./src/search { cost_overflows }
 
 part src/proofs/order, src/proofs/outcome, src/proofs/trips
-
-pub type Effort = grounds.Effort
-
-pub type Ground = grounds.Ground
 
 pub type Cell = grid.Cell
 pub type Grid<T: Plain> = grid.Grid<T>
@@ -84,7 +80,7 @@ pub fn grow(park: Park, rules: Rules = Rules {}, max_rounds: RoundCount = 1_000)
     any ground: Ground {
       is_layout_of(park, ground)
         and are_best(result.routes, park, ground)
-        and every trail in result.network.trails { result.network.is_trail(ground, trail) }
+        and every trail in result.network.trails { is_trail_of(result.network, ground, trail) }
     }
   }
 

@@ -56,7 +56,7 @@ pub fn network_of(
   proved require wear.has_shape_of(ground.efforts) and traffic.has_shape_of(ground.efforts)
   proved require every walkers in traffic.values { walkers >= 0 }
   claim result.has_nodes_at(destinations)
-  claim every trail in result.trails { result.is_trail(ground, trail) }
+  claim every trail in result.trails { is_trail_of(result, ground, trail) }
   claim every trail in result.trails {
     every cell in trail.cells {
       wear.has(cell) and (traffic.at(cell) > 0 or 2 * wear.at(cell) >= max_wear)
@@ -317,10 +317,10 @@ pub spec fn Network.has_nodes_at(self, destinations: [Cell]) -> Bool {
 }
 
 // It's a walk from one of its nodes to the other, and none of its lines touches an obstacle.
-pub spec fn Network.is_trail(self, ground: Ground, trail: Trail) -> Bool {
-  0 <= trail.from < @nodes.size
-    and 0 <= trail.to < @nodes.size
-    and ground.is_walk(trail.cells, @nodes[trail.from].cell, @nodes[trail.to].cell)
+pub spec fn is_trail_of(network: Network, ground: Ground, trail: Trail) -> Bool {
+  0 <= trail.from < network.nodes.size
+    and 0 <= trail.to < network.nodes.size
+    and ground.is_walk(trail.cells, network.nodes[trail.from].cell, network.nodes[trail.to].cell)
     and are_corners(ground, trail.corners, trail.cells)
 }
 

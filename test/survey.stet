@@ -225,8 +225,7 @@ fn touches(a: Cell, b: Cell, cell: Cell) -> Bool {
     (2 * (cell.x - a.x) + dx) * (b.y - a.y) - (2 * (cell.y - a.y) + dy) * (b.x - a.x)
   })
 
-  sides.any(side => side <= 0)
-    and sides.any(side => side >= 0)
+  sides.any(side => side <= 0) and sides.any(side => side >= 0)
 }
 
 fn is_near_a_line(trail: Trail, cell: Cell) -> Bool {
