@@ -1,6 +1,7 @@
 // Checks that a call's time keeps in step with what it's asked to do. Each check compares calls
 // with each other, so that the machine's own speed doesn't matter.
 import footworn { Cell, Park, Trip, grow }
+import random
 
 // The least of three tries, since a busy machine only ever adds time.
 fn time_of(park: Park) -> Duration {
@@ -30,7 +31,55 @@ fn next_door(houses: Int) -> Park {
   }
 }
 
+// What lies between the two ends of a trip.
+type Barrier = nothing | river | fence
+
+// Short trips among some trees, all in the first 105 rows and columns of a park.
+fn hamlet(side: Int, barrier: Barrier, trip_count: Int, seed: u64) -> Park {
+  var rng = random.new(seed), park = Park { width: side, height: side, destinations: [], trips: [] }
+  for _ in 0..rng.below(500) { park.obstacles.push(Cell(rng.below(100), rng.below(100))) }
+  if barrier is :river {
+    park.obstacles.extend(List.filled_by(side, y => Cell(50, y)))
+  }
+
+  for i in 0..trip_count {
+    from = match barrier {
+      :nothing => Cell(rng.below(100), rng.below(100))
+      :river => Cell(49, rng.below(100))
+      :fence => Cell(1 + 5 * rng.below(20), 1 + 5 * rng.below(20))
+    }
+
+    if barrier is :fence {
+      for step in [-1, 1] {
+        park.obstacles.extend([Cell(from.x + step, from.y), Cell(from.x, from.y + step)])
+      }
+    }
+
+    park.destinations.extend([from, Cell(from.x + 2 + rng.below(2), from.y + rng.below(4))])
+    park.trips.push(Trip { from: 2 * i, to: 2 * i + 1, walkers: rng.below(4) })
+  }
+
+  park
+}
+
+// Lawn that nobody goes near costs no more with many trips than it does with a few.
+fn lawn_is_paid_for_once(side: Int, barrier: Barrier, trip_count: Int, seed: u64) -> Bool {
+  took = time_of(hamlet(side, barrier, trip_count, seed))
+  lawn = time_of(hamlet(side, barrier, 5, seed))
+  trips = time_of(hamlet(105, barrier, trip_count, seed))
+  keeps_up("hamlet {seed}, with {barrier} in the way,", took, lawn + trips)
+}
+
 fn main() -> u8 {
-  passes = keeps_up("2,000 trips next door", time_of(next_door(2_000)), time_of(next_door(1)))
-  if passes { 0 } else { 1 }
+  var passes: List<Bool> = [
+    keeps_up("2,000 trips next door", time_of(next_door(2_000)), time_of(next_door(1))),
+  ]
+
+  for seed in [u64(1), 2] {
+    passes.push(lawn_is_paid_for_once(2_000, :nothing, 4_000, seed))
+    passes.push(lawn_is_paid_for_once(500, :river, 100, seed))
+    passes.push(lawn_is_paid_for_once(500, :fence, 100, seed))
+  }
+
+  if passes.has(false) { 1 } else { 0 }
 }
