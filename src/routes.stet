@@ -93,7 +93,7 @@ pub fn Routes.find(ground: Ground, legs: [Leg]) -> Routes {
   var search = Search.new(ground, first.hub)
   for leg in legs {
     if by_ends.has((leg.start, leg.hub)) { continue }
-    if search.hub != leg.hub { search = Search.new(ground, leg.hub) }
+    if search.hub != leg.hub { search.restart(ground, leg.hub) }
     by_ends[(leg.start, leg.hub)] = search.route_from(ground, leg.start)
   }
 

@@ -11,20 +11,45 @@ data Visit { cost: Int, cell: Cell }
 
 fn is_cheaper(a: Visit, b: Visit) -> Bool { a.cost < b.cost }
 
-// `costs` has the least cost from the hub that's been found so far.
-pub type Search { pub readonly hub: Cell, costs: Grid<Int>, queue: Heap<Visit> }
+// `costs` has the least cost from the hub that's been found so far, and `reached` lists the cells
+// that have one.
+pub type Search {
+  pub readonly hub: Cell,
+  costs: Grid<Int>,
+  reached: List<Cell>,
+  queue: Heap<Visit>,
+}
 
 pub fn Search.new(ground: Ground, hub: Cell) -> Search {
   claim result.hub == hub and result.is_of(ground)
 
-  var costs = Grid.filled(ground.efforts.width, ground.efforts.height, unreached)
-  var queue = Heap<Visit>()
-  if ground.is_open(hub) {
-    costs.set(hub, 0)
-    queue.push(Visit { cost: 0, cell: hub }, is_cheaper)
+  costs = Grid.filled(ground.efforts.width, ground.efforts.height, unreached)
+  var search = Search { hub, costs, reached: [], queue: Heap() }
+  search.restart(ground, hub)
+  search
+}
+
+// Starts again from another hub. That only takes as long as the last search did, whereas a new one
+// has to fill a whole grid.
+pub fn Search.restart(edit self, ground: Ground, hub: Cell) {
+  proved require @costs.has_shape_of(ground.efforts) and @lists_what_it_reached()
+  claim @hub == hub and @is_of(ground)
+
+  for at, cell in @reached {
+    invariant @costs.has_shape_of(ground.efforts)
+    invariant every other: Cell { @cost(other) == unreached or @reached[at..].has(other) }
+
+    @costs.set(cell, unreached)
   }
 
-  Search { hub, costs, queue }
+  @reached.clear()
+  @queue.clear()
+  @hub = hub
+  if ground.is_open(hub) {
+    @reached.push(hub)
+    @costs.set(hub, 0)
+    @queue.push(Visit { cost: 0, cell: hub }, is_cheaper)
+  }
 }
 
 // Returns a cheapest route from `start` to the hub.
@@ -91,6 +116,7 @@ inline fn Search.try_step(edit self, ground: Ground, from: Cell, to: Cell) {
   if not ground.can_step(from, to) { return }
   cost = @costs.at(from).checked_add(ground.step_cost(from, to)) else cost_overflows()
   if @costs.at(to) == unreached or cost < @costs.at(to) {
+    if @costs.at(to) == unreached { @reached.push(to) }
     @costs.set(to, cost)
     @queue.push(Visit { cost, cell: to }, is_cheaper)
   }

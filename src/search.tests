@@ -36,18 +36,39 @@ test "a route from the hub itself has one cell" {
   expect route_on("..", Cell(1, 0), Cell(1, 0)) == [(1, 0)]
 }
 
+// A fifth of the efforts make an obstacle.
+fn small_ground(efforts: [u8; 20]) -> Ground {
+  var ground = Ground { efforts: Grid<Effort>.filled(5, 4, 0) }
+  for at, cell in ground.efforts.cells_where(_ => true) {
+    ground.efforts.set(cell, u32((Int(efforts[at]) + 1) % 5))
+  }
+
+  ground
+}
+
+fn small_cell(pick: u8) -> Cell { Cell(Int(pick) % 5, Int(pick) / 5 % 4) }
+
 test "a route doesn't depend on which others were asked for first" (
   efforts: [u8; 20],
   picks: List<u8>,
 ) {
-  var ground = Ground { efforts: Grid<Effort>.filled(5, 4, 0) }
-  cells = ground.efforts.cells_where(_ => true)
-  for at, cell in cells { ground.efforts.set(cell, u32((Int(efforts[at]) + 1) % 5)) }
-
+  ground = small_ground(efforts)
   var resumed = Search.new(ground, Cell(1, 1))
-  for pick in picks {
-    start = cells[Int(pick) % cells.size]
+  for start in picks.map(small_cell) {
     var fresh = Search.new(ground, Cell(1, 1))
     expect resumed.route_from(ground, start) == fresh.route_from(ground, start)
+  }
+}
+
+test "a search that's restarted gives the same routes as a new one" (
+  efforts: [u8; 20],
+  picks: List<(u8, u8)>,
+) {
+  ground = small_ground(efforts)
+  var reused = Search.new(ground, Cell(1, 1))
+  for (hub, start) in picks.map(((a, b)) => (small_cell(a), small_cell(b))) {
+    var fresh = Search.new(ground, hub)
+    reused.restart(ground, hub)
+    expect reused.route_from(ground, start) == fresh.route_from(ground, start)
   }
 }

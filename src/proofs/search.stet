@@ -19,6 +19,7 @@ spec fn Search.is_sound(self, ground: Ground) -> Bool {
     } else {
       every cell: Cell { @cost(cell) == unreached }
     })
+    and @lists_what_it_reached()
     and @has_bounded_costs()
     and (every cell: Cell {
       @cost(cell) == unreached or (@cost(cell) >= 0 and ground.effort(cell) > 0)
@@ -30,6 +31,10 @@ spec fn Search.is_sound(self, ground: Ground) -> Bool {
     })
     and is_heap(@queue.items(), is_cheaper)
     and every visit in @queue.items() { 0 <= @cost(visit.cell) <= visit.cost }
+}
+
+spec fn Search.lists_what_it_reached(self) -> Bool {
+  every cell: Cell { @reached.has(cell) == (@cost(cell) != unreached) }
 }
 
 // Each cell that's reached adds at most one step to the dearest route.
