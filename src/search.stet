@@ -2,6 +2,7 @@
 // the route that was asked for, and the next route carries on from there.
 import ./grid { Cell, Grid }
 import ./ground { Ground, Route, diagonal_length, max_effort, max_safe_cells }
+import ./islands { Islands }
 
 part proofs/search
 
@@ -12,19 +13,20 @@ data Visit { cost: Int, cell: Cell }
 fn is_cheaper(a: Visit, b: Visit) -> Bool { a.cost < b.cost }
 
 // `costs` has the least cost from the hub that's been found so far, and `reached` lists the cells
-// that have one.
+// that have one. `islands` is kept from one hub to the next.
 pub type Search {
   pub readonly hub: Cell,
   costs: Grid<Int>,
   reached: List<Cell>,
   queue: Heap<Visit>,
+  islands: Islands,
 }
 
 pub fn Search.new(ground: Ground, hub: Cell) -> Search {
   claim result.hub == hub and result.is_of(ground)
 
   costs = Grid.filled(ground.efforts.width, ground.efforts.height, unreached)
-  var search = Search { hub, costs, reached: [], queue: Heap() }
+  var search = Search { hub, costs, reached: [], queue: Heap(), islands: Islands.new(ground) }
   search.restart(ground, hub)
   search
 }
@@ -33,6 +35,7 @@ pub fn Search.new(ground: Ground, hub: Cell) -> Search {
 // has to fill a whole grid.
 pub fn Search.restart(edit self, ground: Ground, hub: Cell) {
   proved require @costs.has_shape_of(ground.efforts) and @lists_what_it_reached()
+  proved require @islands.are_on(ground)
   claim @hub == hub and @is_of(ground)
 
   for at, cell in @reached {
@@ -61,10 +64,15 @@ pub fn Search.route_from(edit self, ground: Ground, start: Cell) -> Route {
   claim never panics except [cost_overflows]
   claim before cost_overflows() { ground.efforts.values.size > max_safe_cells }
 
-  if not ground.is_open(start) { return :unreachable }
+  if not ground.is_open(start) or not ground.is_open(@hub) { return :unreachable }
+  if @islands.divide(ground, start, @hub) { return :unreachable }
   @extend_to(ground, start)
   proof no_walk_is_cheaper(self, ground, start)
-  if @costs.at(start) == unreached { :unreachable } else { :completed(@trace(ground, start)) }
+  if @costs.at(start) != unreached { return :completed(@trace(ground, start)) }
+
+  // The search has run out of cells, so it has reached all that the hub is joined to.
+  @islands.add(ground, @reached)
+  :unreachable
 }
 
 // Searches until the cost of `goal` can't get any lower.

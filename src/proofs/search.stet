@@ -20,6 +20,7 @@ spec fn Search.is_sound(self, ground: Ground) -> Bool {
       every cell: Cell { @cost(cell) == unreached }
     })
     and @lists_what_it_reached()
+    and @islands.are_on(ground)
     and @has_bounded_costs()
     and (every cell: Cell {
       @cost(cell) == unreached or (@cost(cell) >= 0 and ground.effort(cell) > 0)
