@@ -70,9 +70,27 @@ fn lawn_is_paid_for_once(side: Int, barrier: Barrier, trip_count: Int, seed: u64
   keeps_up("hamlet {seed}, with {barrier} in the way,", took, lawn + trips)
 }
 
+// One corridor that winds through every other row. `height` has to be odd.
+fn switchbacks(width: Int, height: Int) -> Park {
+  var obstacles = List<Cell>()
+  for y in 1..height by 2 {
+    for x in 0..width - 1 {
+      obstacles.push(Cell(if y % 4 == 1 { x } else { x + 1 }, y))
+    }
+  }
+
+  destinations: List<Cell> = [Cell(0, 0), Cell(width - 1, height - 1)]
+  Park { width, height, obstacles, destinations, trips: [Trip { from: 0, to: 1 }] }
+}
+
 fn main() -> u8 {
   var passes: List<Bool> = [
     keeps_up("2,000 trips next door", time_of(next_door(2_000)), time_of(next_door(1))),
+    keeps_up(
+      "5,000 switchbacks",
+      time_of(switchbacks(11, 10_001)),
+      time_of(switchbacks(1_001, 111)),
+    ),
   ]
 
   for seed in [u64(1), 2] {
