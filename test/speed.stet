@@ -83,6 +83,28 @@ fn switchbacks(width: Int, height: Int) -> Park {
   Park { width, height, obstacles, destinations, trips: [Trip { from: 0, to: 1 }] }
 }
 
+// A narrow strip with a trip from end to end, past walls that stick out from alternate sides. They
+// follow a short pattern, which repeats.
+fn slalom(length: Int, seed: u64) -> Park {
+  var rng = random.new(seed), obstacles = List<Cell>()
+  height = 2 + rng.below(6)
+  spacing = 2 + rng.below(3)
+  walls = List.filled_by(1 + rng.below(4), _ => height - 1 - rng.below(height / 2))
+  for at in 1..length / spacing - 1 {
+    for y in 0..walls[at % walls.size] {
+      obstacles.push(Cell(at * spacing, if at % 2 == 0 { y } else { height - 1 - y }))
+    }
+  }
+
+  destinations: List<Cell> = [Cell(0, rng.below(height)), Cell(length - 1, rng.below(height))]
+  Park { width: length, height, obstacles, destinations, trips: [Trip { from: 0, to: 1 }] }
+}
+
+// However a trail winds, one that's 16 times as long takes about 16 times as long.
+fn time_follows_length(seed: u64) -> Bool {
+  keeps_up("slalom {seed}", time_of(slalom(32_000, seed)), time_of(slalom(2_000, seed)) * 16)
+}
+
 fn main() -> u8 {
   var passes: List<Bool> = [
     keeps_up("2,000 trips next door", time_of(next_door(2_000)), time_of(next_door(1))),
@@ -99,5 +121,6 @@ fn main() -> u8 {
     passes.push(lawn_is_paid_for_once(500, :fence, 100, seed))
   }
 
+  for seed in 0..8 { passes.push(time_follows_length(u64(seed))) }
   if passes.has(false) { 1 } else { 0 }
 }
