@@ -7,6 +7,16 @@ part proofs/corners
 // How far a cell may be from the line that stands for it, in cells.
 const tolerance = 1.0
 
+// On a zigzag, the farthest cell may be at the very next turn every time, so that finding each
+// corner takes a pass over all that's left. So after this many lopsided splits in a row, the next
+// one has to be in the middle half.
+const max_patience = 6
+
+type Patience = Int where 0 <= it <= max_patience
+
+// The end of a piece of the walk that has yet to be simplified.
+data Target { at: Int, patience: Patience }
+
 // Returns the cells at which a walk turns, with both of its ends. No line between two of them
 // touches an obstacle.
 pub fn corners_of(ground: Ground, cells: [Cell]) -> List<Cell> {
@@ -16,18 +26,23 @@ pub fn corners_of(ground: Ground, cells: [Cell]) -> List<Cell> {
   claim never panics
   claim terminates
 
-  var corners: List<Cell> = [cells[0]], from = 0, targets: List<Int> = [cells.size - 1]
-  while targets.last() is some(to) {
-    invariant 0 <= from < cells.size and (targets.first() else from) == cells.size - 1
+  var corners: List<Cell> = [cells[0]], from = 0
+  var targets: List<Target> = [Target { at: cells.size - 1, patience: max_patience }]
+  while targets.last() is some(Target { at: to, patience }) {
+    invariant 0 <= from < cells.size and (targets.first()?.at else from) == cells.size - 1
+    invariant every target in targets { from < target.at < cells.size }
     invariant every j in 0..targets.size {
-      every i in 0..j { targets[j] < targets[i] }
+      every i in 0..j { targets[j].at < targets[i].at }
     }
 
     invariant corners.first() == cells[0] and corners.last() == cells[from]
-    decreases (cells.size - from, targets.last() else 0)
+    decreases (cells.size - from, targets.last()?.at else 0)
 
-    if needed_corner(ground, cells[from..to + 1]) is some(at) {
-      targets.push(from + at)
+    if needed_corner(ground, cells[from..to + 1], is_patient: patience > 0) is some(at) {
+      is_lopsided = min(at, to - from - at) < (to - from) / 16
+      left = if patience > 0 and is_lopsided { patience - 1 } else { max_patience }
+      targets[targets.size - 1].patience = left
+      targets.push(Target { at: from + at, patience: left })
     } else {
       corners.push(cells[to])
       _ = targets.pop()
@@ -39,7 +54,7 @@ pub fn corners_of(ground: Ground, cells: [Cell]) -> List<Cell> {
 }
 
 // Where to split a walk, unless one line will do for all of it.
-fn needed_corner(ground: Ground, cells: [Cell]) -> Int? {
+fn needed_corner(ground: Ground, cells: [Cell], is_patient: Bool) -> Int? {
   proved require cells.size >= 2 and ground.is_walk(cells, cells[0], cells[cells.size - 1])
   claim if result is some(at) {
     0 < at < cells.size - 1
@@ -52,10 +67,27 @@ fn needed_corner(ground: Ground, cells: [Cell]) -> Int? {
   prove every cell in cells { ground.effort(cell) > 0 }
   first = cells[0]
   last = cells[cells.size - 1]
-  farthest =
-    1 + try cells[1..cells.size - 1].find_max_by(cell => distance_to_line(cell, first, last))
+  farthest = try farthest_cell(cells, margin: 1)
   is_close = distance_to_line(cells[farthest], first, last) <= tolerance
-  if is_close and is_clear(ground, first, last) { none } else { farthest }
+  if is_close and is_clear(ground, first, last) { return none }
+  if is_patient { farthest } else { farthest_cell(cells, margin: max(cells.size / 4, 1)) }
+}
+
+// Where a walk is farthest from the line between its ends, leaving out `margin` cells at each.
+fn farthest_cell(cells: [Cell], margin: Int) -> Int? {
+  proved require 1 <= margin <= cells.size / 2 and every cell in cells { cell.fits_a_grid() }
+  claim if result is some(at) {
+    margin <= at < cells.size - margin
+  } else {
+    cells.size == 2 * margin
+  }
+
+  claim never panics
+
+  first = cells[0]
+  last = cells[cells.size - 1]
+  inner = cells[margin..cells.size - margin]
+  margin + try inner.find_max_by(cell => distance_to_line(cell, first, last))
 }
 
 // The line stops at a and b.
