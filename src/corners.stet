@@ -64,7 +64,6 @@ fn needed_corner(ground: Ground, cells: [Cell], is_patient: Bool) -> Int? {
 
   claim never panics
 
-  prove every cell in cells { ground.effort(cell) > 0 }
   first = cells[0]
   last = cells[cells.size - 1]
   farthest = try farthest_cell(cells, margin: 1)

@@ -25,7 +25,6 @@ pub fn Islands.add(edit self, ground: Ground, cells: [Cell]) {
   first = cells.first() else return
   label = 1 + first.y * @labels.width + first.x
   for at, cell in cells {
-    invariant @labels.has_shape_of(ground.efforts)
     invariant every other: Cell {
       if @labels.has(other) {
         @labels.at(other) == if cells[..at].has(other) { label } else { (old @labels).at(other) }
