@@ -2,13 +2,17 @@
 // with each other, so that the machine's own speed doesn't matter.
 import footworn { Cell, Park, Trip, grow }
 import random
+import unix
 
-// The least of three tries, since a busy machine only ever adds time.
+// Unlike the clock, this stands still while other programs have the processor.
+fn cpu_time() -> Duration { 1us * (unix.Process.read_clock(:thread) / 1_000) }
+
+// The least of three tries, since noise only ever adds time.
 fn time_of(park: Park) -> Duration {
   times = List.filled_by(3, _ => {
-    start = Clock.monotonic()
+    start = cpu_time()
     _ = grow(park, max_rounds: 1)
-    Clock.monotonic() - start
+    cpu_time() - start
   })
 
   times.min() else never
