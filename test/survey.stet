@@ -23,6 +23,7 @@ pub fn Survey.broken_rules(self) -> List<Text> {
     ("has_medians", @has_medians()),
     ("has_right_nodes", @has_right_nodes()),
     ("has_right_trails", @has_right_trails()),
+    ("has_corners_in_order", @has_corners_in_order()),
     ("lists_trails_once", @lists_trails_once()),
   ]
 
@@ -125,6 +126,17 @@ pub fn Survey.has_right_trails(self) -> Bool {
       and trail.cells.all(cell => @surviving.has(cell) and is_near_a_line(trail, cell))
       and pairs(trail.cells).all(((a, b)) => @is_step(a, b))
       and pairs(trail.corners).all(((a, b)) => not @park.obstacles.any(cell => touches(a, b, cell)))
+  })
+}
+
+pub fn Survey.has_corners_in_order(self) -> Bool {
+  @growth.network.trails.all(trail => {
+    var passed = 0
+    for cell in trail.cells {
+      if trail.corners.get(passed) == cell { passed += 1 }
+    }
+
+    passed == trail.corners.size
   })
 }
 

@@ -66,4 +66,8 @@ test "a trail is a walk on surviving ground, and its lines stay near it and off 
   expect grown(seed).has_right_trails()
 }
 
+test "a trail's corners come in the order in which it passes them" (seed: u32) {
+  expect grown(seed).has_corners_in_order()
+}
+
 test "no trail is listed twice" (seed: u32) { expect grown(seed).lists_trails_once() }
