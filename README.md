@@ -54,7 +54,7 @@ demo/main.stet draws a village green. Build it with `stet build demo/main.stet -
 | `grass_cost`, `path_cost` | 100, 25 | A cell's cost with no wear and with `max_wear`. In between, it goes in a straight line. A cheaper path makes a sparser network. |
 | `mud_cost` | none | If set, the cost of a cell that's at `max_wear`. A high one drives walkers off their paths, so routes may keep alternating. |
 
-Paths merge most while the busy ones are more worn than the quiet ones. If your trips have dozens of walkers each, they all wear their paths bare at once, so raise `max_wear` and `regrowth` to match.
+Paths merge most while the busy ones are more worn than the quiet ones. If your trips have dozens of walkers each, they all wear their paths bare at once, so raise `max_wear` and `regrowth` to match. A path with one walker needs `max_wear / wear_per_walker` rounds to settle, so you may have to raise `max_rounds` too.
 
 ## The result
 
@@ -65,15 +65,15 @@ Paths merge most while the busy ones are more worn than the quiet ones. If your 
 | `wear`, `traffic` | Each cell's wear after the last round, and its walkers in that round. Read one with `growth.wear.at(cell)`, or all of them, row by row, from `.values`. |
 | `routes` | For each trip, `:completed(cells)` or `:unreachable`, in the last round. |
 | `network.nodes` | The destinations and junctions. `network.destination_nodes[i]` is where destination i is in that list. |
-| `network.trails` | Each has the nodes `from` and `to`, all its `cells`, the `corners` that are enough to draw it, and its median `wear` and `walkers`. |
+| `network.trails` | Each has the nodes `from` and `to`, all its `cells`, the `corners` that are enough to draw it, and the median `wear` and `walkers` of its cells. Those include its nodes, so a very short trail reports their traffic. |
 
-The network is made of the cells that were walked in the last round or are still at least half worn. Wide paths are thinned to one cell, forks that are side by side become one junction, and dead ends are dropped.
+The network is made of the cells that were walked in the last round or are still at least half worn. Wide paths are thinned to one cell, forks that are side by side become one junction, and dead ends are dropped, as is ground that leads to no destination.
 
 To carry on from a result, perhaps with a new obstacle, pass `Park { ..park, wear: growth.wear }`. With `max_rounds: 1`, that gives the frames of an animation.
 
 `grow` fails with a `Problem` if an obstacle or a destination is outside the grid, a trip names a destination that isn't listed, or the starting wear doesn't fit the grid or `max_wear`. The ranges of sizes, walkers and rules are types, so check a number from outside first, as in `Walkers.of(n)`.
 
-A round takes one search for each busy destination, however many walkers there are. With 10 destinations and trips between all of them, a 200 × 200 park settled in 0.3 s, and a 1,000 × 1,000 park in 10 s. Allow about 130 bytes for each cell.
+A round takes one search for each busy destination, however many walkers there are, and a search goes only as far as its trips do. With 10 destinations and trips between all of them, a 200 × 200 park settled in 0.3 s, and a 1,000 × 1,000 park in 10 s. With 5,000 short trips between neighbors, the larger one took 3 s. Allow about 130 bytes for each cell.
 
 ## What's proved
 
@@ -98,9 +98,10 @@ For every call that returns:
 These are only tested, on examples and generated parks:
 
 - That an alternation is noticed as soon as the wear repeats, and that the routes which are returned come back with the wear.
-- That routes always settle if there's no mud and paths cost no more than grass.
-- That a tie goes to the straightest route, and that a refusal names the right `Problem`.
-- The shape of the network. It lies on surviving ground, and joins just the destinations that this ground joins. Every way around a pond or a patch of grass has a trail, and a narrow path's trail stays on it. Three or more trails meet at each junction, no trail is listed twice, a trail's lines stay within one cell of it, and its `wear` and `walkers` are the medians. test/survey.stet checks all that on small parks, on tangled ones of up to 119 × 119, and on a few larger ones.
+- That routes always settle, given enough rounds, if there's no mud and paths cost no more than grass.
+- That where routes tie, each step keeps nearest to the straight line, and that a refusal names the right `Problem`.
+- The shape of the network. It lies on surviving ground, and joins just the destinations that this ground joins. Every way around a pond or a patch of grass has a trail, and a narrow path's trail stays on it. Three or more trails meet at each junction, no trail is listed twice, a trail's corners are in order, each of its cells is within one cell of its lines, and its `wear` and `walkers` are the medians. test/survey.stet checks all that on small parks, on tangled ones of up to 119 × 119, and on a few larger ones.
+- That short trips, trips with no way through and winding trails don't take time out of proportion to their size. test/speed.stet checks that.
 
 The proofs take Stet's own library on trust, and say nothing about how long a call takes.
 
