@@ -2,7 +2,7 @@
 
 ## Open questions
 - **When can routes keep alternating?** SPEC.md asks for that outcome, but its rules seem to rule it out. If worn ground is always cheaper and only unused cells grow back, a walker's own route never gets dearer, so nobody is driven off one, and the routes always settle. The package keeps those rules as its default, and adds one optional rule under which routes do alternate: with `mud_cost`, a cell that's worn to the limit has a cost of its own, which may be high. A `path_cost` above `grass_cost` makes them alternate too. Is that the kind of alternation that was meant?
-- **Should the way that trips are written down matter?** Their order doesn't, but their number decides which end breaks a tie. Listing one more trip with no walkers, or one trip of 2 walkers as two of 1, changed the final wear in 72 of 200 drawn parks. Every route is still a cheapest one. Ties could be broken from a fixed end instead, which would change today's results once.
+- **Should the way that trips are written down matter?** Their order doesn't, but their number decides which end breaks a tie. Listing one more trip with no walkers, or splitting one trip's walkers between two, changed the final wear in 72 of 200 drawn parks. Every route is still a cheapest one. Ties could be broken from a fixed end instead, which would change today's results once.
 - **What should a trail's `walkers` count?** It's the median traffic of its cells, including its two nodes. So a gap of one cell between two roads, which 1 walker uses and 100 pass on each side, reports 101. Two lanes side by side with 70 each become one trail that reports 70. It could count those who walk along the trail instead.
 - **Should every walked route have a trail near it?** Worn ground with no grass in it counts as one wide path. On a park that's worn bare all over, with `regrowth: 0`, three trips around a triangle leave trails on just two of its sides. And if routes alternate around a pond, the network may have only the side that was walked last. It could keep every route of the last round, or of the whole period.
 - **Should a destination on an obstacle be refused?** A generator that puts a destination on its house gets `:unreachable` for all its trips, and no `Problem`.
