@@ -107,6 +107,13 @@ pub spec fn Park.ends(self, trip: Trip) -> (Cell, Cell) {
   (@destinations[trip.from], @destinations[trip.to])
 }
 
+// How many walk between two cells, in either direction, whichever destinations name them.
+pub spec fn Park.walkers_between(self, a: Cell, b: Cell) -> Int {
+  @trips.sum(trip => {
+    if @lists(trip) and (@ends(trip) == (a, b) or @ends(trip) == (b, a)) { trip.walkers } else { 0 }
+  })
+}
+
 // The same trips, in any order, and each in either direction.
 pub spec fn are_same_trips(a: [Trip], b: [Trip]) -> Bool {
   is_permutation(a.map(trip => trip.undirected()), b.map(trip => trip.undirected()))

@@ -1,6 +1,6 @@
 // Checks that a call's time keeps in step with what it's asked to do. Each check compares calls
 // with each other, so that the machine's own speed doesn't matter.
-import footworn { Cell, Park, Trip, grow }
+import footworn { Cell, Park, Trip, Walkers, grow }
 import random
 import unix
 
@@ -74,6 +74,29 @@ fn lawn_is_paid_for_once(side: Int, barrier: Barrier, trip_count: Int, seed: u64
   keeps_up("hamlet {seed}, with {barrier} in the way,", took, lawn + trips)
 }
 
+// Houses each list two trips to a well, and have one walker who goes next door. So if the trips to
+// the well are empty, a house is busier than it is.
+fn well_and_houses(houses: Int, there: Walkers, back: Walkers) -> Park {
+  var park = Park { width: 500, height: 500, destinations: [Cell(0, 0)], trips: [] }
+  for i in 0..houses {
+    house = park.destinations.size
+    cell = Cell(498 - i % 50 * 2, 499 - i / 50)
+    park.destinations.extend([cell, Cell(cell.x + 1, cell.y)])
+    park.trips.push(Trip { from: house, to: 0, walkers: there })
+    park.trips.push(Trip { from: 0, to: house, walkers: back })
+    park.trips.push(Trip { from: house, to: house + 1 })
+  }
+
+  park
+}
+
+// Trips to one place share a search, whether they have walkers or not.
+fn one_place_is_searched_once(there: Walkers, back: Walkers) -> Bool {
+  took = time_of(well_and_houses(1_000, there, back))
+  fair = time_of(well_and_houses(2, 1, 1)) * 2
+  keeps_up("2,000 trips to a well, of {there} and {back} walkers,", took, fair)
+}
+
 // One corridor that winds through every other row. `height` has to be odd.
 fn switchbacks(width: Int, height: Int) -> Park {
   var obstacles = List<Cell>()
@@ -123,6 +146,10 @@ fn main() -> u8 {
     passes.push(lawn_is_paid_for_once(2_000, :nothing, 4_000, seed))
     passes.push(lawn_is_paid_for_once(500, :river, 100, seed))
     passes.push(lawn_is_paid_for_once(500, :fence, 100, seed))
+  }
+
+  for (there, back) in [(0, 0), (1, 0), (1, 1)] {
+    passes.push(one_place_is_searched_once(there, back))
   }
 
   for seed in 0..8 { passes.push(time_follows_length(u64(seed))) }

@@ -1,5 +1,7 @@
 // Only the total of walkers between each pair of cells counts, however the trips are written down.
 import footworn { Cell, Growth, Park, Route, Trip, Walkers, grow }
+import random
+import ./parks { plain_form, random_park }
 
 // The two ways around the hedge, from (0, 0) to (4, 2), are equally long.
 fn hedge_park(places: [(Int, Int)], trips: [(Int, Int, Walkers)]) -> Park {
@@ -56,4 +58,65 @@ test "trips between the same cells add up, whichever destinations name them" {
 test "a second trip that has walkers does decide a tie" {
   growth = grow(hedge_park([(0, 0), (4, 2), (0, 1)], [(0, 1, 6), (0, 2, 2)]))
   expect growth.outcome == :settled and growth.rounds == 12 and growth.routes[0] == bottom_way()
+}
+
+test "repeated trips may add up to more walkers than one trip can have" {
+  most = (1 << 32) - 1
+  growth = grow(hedge_park([(0, 0), (4, 2)], [(0, 1, most), (1, 0, most), (0, 1, most)]))
+  expect growth.traffic.at(Cell(4, 0)) == 3 * most
+}
+
+// The same crowd, in trips that are split up, turned around and shuffled among empty ones. Each
+// cell gets a second destination, and a trip may name either.
+fn rewritten(park: Park, seed: u32) -> Park {
+  var rng = random.new(u64(seed) + 1), trips = List<Trip>()
+  places = park.destinations.size
+  for trip in park.trips {
+    some_of_them = rng.below(trip.walkers + 1)
+    trips.push(Trip { ..trip, walkers: some_of_them })
+    trips.push(Trip { ..trip, walkers: trip.walkers - some_of_them })
+  }
+
+  for _ in 0..rng.below(20) {
+    trips.push(Trip { from: rng.below(places), to: rng.below(places), walkers: 0 })
+  }
+
+  for edit trip in trips {
+    if rng.below(2) == 0 { swap(edit trip.from, edit trip.to) }
+    trip.from += places * rng.below(2)
+    trip.to += places * rng.below(2)
+  }
+
+  rng.shuffle(edit trips)
+  Park { ..park, destinations: park.destinations + park.destinations, trips }
+}
+
+test "however a crowd is written down, it gives the results of its plain form" (seed: u32) {
+  (drawn, rules) = random_park(seed, min_side: 3)
+  plain = plain_form(drawn)
+  messy = rewritten(drawn, seed)
+
+  // Routes tie most in the first round, before anyone has worn a path.
+  for max_rounds in [1, 30] {
+    expected = grow(plain, rules, max_rounds)
+    growth = grow(messy, rules, max_rounds)
+    expect sketch(growth) == sketch(expected)
+
+    // Trips between the same two cells take the same route, even if they're empty.
+    var routes = Map<(Cell, Cell), Route>()
+    for (park, taken) in [(plain, expected.routes), (messy, growth.routes)] {
+      for i, trip in park.trips {
+        from = park.destinations[trip.from]
+        to = park.destinations[trip.to]
+        back: Route = if taken[i] is :completed(cells) {
+          :completed(cells.reversed())
+        } else {
+          :unreachable
+        }
+
+        expect routes.get_or_insert((from, to), taken[i]) == taken[i]
+        expect routes.get_or_insert((to, from), back) == back
+      }
+    }
+  }
 }

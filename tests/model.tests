@@ -1,7 +1,7 @@
 // Compares the package with a slow model, which uses none of its code.
 import footworn { Cell, Grid, Growth, Park, Rules, Wear, grow }
 import random
-import ./parks { is_open, is_step, random_park }
+import ./parks { ends, is_open, is_step, plain_form, random_park }
 
 fn wear_at(park: Park, cell: Cell) -> Int {
   if park.wear is some(wear) { wear.at(cell) } else { 0 }
@@ -21,7 +21,7 @@ fn step_cost(park: Park, rules: Rules, a: Cell, b: Cell) -> Int {
 }
 
 // Tries every step again and again, until none of them helps.
-fn least_cost(park: Park, rules: Rules, from: Cell, to: Cell) -> Int? {
+fn least_costs(park: Park, rules: Rules, from: Cell) -> Map<Cell, Int> {
   var costs = Map<Cell, Int>()
   if is_open(park, from) { costs[from] = 0 }
   loop {
@@ -35,7 +35,7 @@ fn least_cost(park: Park, rules: Rules, from: Cell, to: Cell) -> Int? {
       }
     }
 
-    if costs == before { return costs.get(to) }
+    if costs == before { return costs }
   }
 }
 
@@ -46,7 +46,7 @@ test "a round takes cheapest routes, wears the cells on them and mends the rest"
   for i, trip in park.trips {
     from = park.destinations[trip.from]
     to = park.destinations[trip.to]
-    least = least_cost(park, rules, from, to)
+    least = least_costs(park, rules, from).get(to)
     match growth.routes[i] {
       :unreachable => expect least is none
       :completed(cells) => {
@@ -68,6 +68,41 @@ test "a round takes cheapest routes, wears the cells on them and mends the rest"
     change = if count > 0 { count * rules.wear_per_walker } else { -rules.regrowth }
     expect growth.traffic.at(cell) == count
     expect growth.wear.at(cell) == (wear_at(park, cell) + change).clamp(0, rules.max_wear)
+  }
+}
+
+// The cheapest route whose steps keep nearest to the straight line, and otherwise take the first
+// way clockwise from the right.
+fn straightest_route(park: Park, rules: Rules, from: Cell, to: Cell) -> List<Cell> {
+  costs = least_costs(park, rules, to)
+  var cells: List<Cell> = [from], here = from
+  while here != to {
+    steps = [(1, 0), (1, 1), (0, 1), (-1, 1), (-1, 0), (-1, -1), (0, -1), (1, -1)]
+      .map(((dx, dy)) => Cell(here.x + dx, here.y + dy))
+      .filter(next => is_step(park, here, next))
+      .filter(next => step_cost(park, rules, here, next) + costs[next] == costs[here])
+    here = steps.min_by(next => {
+      ((next.x - from.x) * (to.y - from.y) - (next.y - from.y) * (to.x - from.x)).abs()
+    }) else panic("a cell's cost comes from a neighbor")
+
+    cells.push(here)
+  }
+
+  cells
+}
+
+test "walkers break ties from the end that has fewer trips in the park's plain form" (seed: u32) {
+  (park, rules) = random_park(seed, min_side: 3)
+  named = plain_form(park).trips.flat_map(trip => ends(park, trip))
+  for given in [plain_form(park), park] {
+    growth = grow(given, rules, max_rounds: 1)
+    for i, trip in given.trips {
+      :completed(cells) = growth.routes[i] else continue
+      if trip.walkers == 0 { continue }
+      quiet_first = ends(park, trip).sorted_by(end => named.count(cell => cell == end))
+      expected = straightest_route(park, rules, quiet_first[0], quiet_first[1])
+      expect cells == if cells[0] == expected[0] { expected } else { expected.reversed() }
+    }
   }
 }
 

@@ -39,6 +39,24 @@ pub fn random_park(seed: u32, min_side: Int = 1) -> (Park, Rules) {
   (park, rules)
 }
 
+// Adds up the trips between the same cells, and leaves out those with no walkers.
+pub fn plain_form(park: Park) -> Park {
+  var trips = List<Trip>()
+  for trip in park.trips {
+    if trips.find_where(other => ends(park, other) == ends(park, trip)) is some(at) {
+      trips[at].walkers += trip.walkers
+    } else if trip.walkers > 0 {
+      trips.push(trip)
+    }
+  }
+
+  Park { ..park, trips }
+}
+
+pub fn ends(park: Park, trip: Trip) -> List<Cell> {
+  [park.destinations[trip.from], park.destinations[trip.to]].sorted()
+}
+
 pub fn is_open(park: Park, cell: Cell) -> Bool {
   0 <= cell.x < park.width and 0 <= cell.y < park.height and not park.obstacles.has(cell)
 }

@@ -1,5 +1,33 @@
-// A law about two calls of `grow`.
+// Laws about two calls of `grow`, whose trips are written down differently.
 part of footworn
+
+// Only the total of walkers between each pair of cells counts. The network has a node for each
+// destination, so it's only compared if those are the same.
+fn only_the_crowd_matters(
+  park: Park,
+  destinations: List<Cell>,
+  trips: List<Trip>,
+  rules: Rules,
+  max_rounds: RoundCount,
+) -> ProofOnly<Bool> {
+  proved require park.is_valid(rules) and Park { ..park, destinations, trips }.is_valid(rules)
+  proved require every a: Cell, b: Cell {
+    park.walkers_between(a, b) == Park { ..park, destinations, trips }.walkers_between(a, b)
+  }
+
+  claim succeeds and result
+
+  rewritten = Park { ..park, destinations, trips }
+  a = grow(park, rules, max_rounds)
+  b = grow(rewritten, rules, max_rounds)
+  proof_only(
+    a.outcome == b.outcome
+      and a.rounds == b.rounds
+      and a.wear == b.wear
+      and a.traffic == b.traffic
+      and (destinations != park.destinations or a.network == b.network)
+  )
+}
 
 // Listing the same trips in another order, or turning any of them around, gives the same result,
 // and each trip keeps its route.
