@@ -2,24 +2,23 @@
 
 ## Open questions
 - **When can routes keep alternating?** SPEC.md asks for that outcome, but its rules seem to rule it out. If worn ground is always cheaper and only unused cells grow back, a walker's own route never gets dearer, so nobody is driven off one, and the routes always settle. The package keeps those rules as its default, and adds one optional rule under which routes do alternate: with `mud_cost`, a cell that's worn to the limit has a cost of its own, which may be high. A `path_cost` above `grass_cost` makes them alternate too. Is that the kind of alternation that was meant?
-- **Should the way that trips are written down matter?** Their order doesn't, but their number decides which end breaks a tie. Listing one more trip with no walkers, or splitting one trip's walkers between two, changed the final wear in 72 of 200 drawn parks. Every route is still a cheapest one. Ties could be broken from a fixed end instead, which would change today's results once.
 - **What should a trail's `walkers` count?** It's the median traffic of its cells, including its two nodes. So a gap of one cell between two roads, which 1 walker uses and 100 pass on each side, reports 101. Two lanes side by side with 70 each become one trail that reports 70. It could count those who walk along the trail instead.
 - **Should every walked route have a trail near it?** Worn ground with no grass in it counts as one wide path. On a park that's worn bare all over, with `regrowth: 0`, three trips around a triangle leave trails on just two of its sides. And if routes alternate around a pond, the network may have only the side that was walked last. It could keep every route of the last round, or of the whole period.
 - **Should a destination on an obstacle be refused?** A generator that puts a destination on its house gets `:unreachable` for all its trips, and no `Problem`.
 
 ## Rules that must always hold
 1. Every walker takes a cheapest route over the ground as it stood when the round began.
-2. The order in which I list my trips changes nothing.
+2. The order in which I list my trips changes nothing. However I write down the same walkers between the same cells, I get the same outcome, rounds, wear, traffic and network.
 3. Wear is a whole number from 0 to the limit. Walking wears a cell down, and the rest grow back.
 4. Every trip is completed without touching an obstacle, or else it's reported as unreachable, and then there really is no way through.
 5. If I'm told that the routes have settled or keep alternating, more rounds would show just that.
 6. The graph joins the ends of every trip that was walked, and none of its lines touches an obstacle.
 
 ## Other rules
-- Where routes tie, each step is the one nearest to the straight line between the trip's ends. Which end that starts from depends on how many trips name each end, so adding a trip can change how another breaks a tie.
-- A trip and its reverse take the same route.
+- Where routes tie, each step is the one nearest to the straight line between the trip's ends. That starts from the end that has fewer trips, once those between the same cells are added up and empty ones are left out. If both have as many, it starts from the one with the lower x, and then the lower y.
+- Where only empty trips join two cells, any cheapest route will do, so it may depend on what other trips are listed.
 - A route wears both of its end cells. A trip from a place to itself wears that one cell.
-- A trip with no walkers gets a route, and wears nothing. An unreachable trip wears nothing either.
+- An unreachable trip wears nothing, but still counts as one of its ends' trips when a tie is broken.
 - A destination may be on an obstacle. All its trips are then unreachable, even one to itself.
 - Every destination has a node, even if no trail reaches it. Destinations on the same cell share one.
 - Two trails may join the same two nodes, and a trail may be a loop. A loop may leave and come back by the same step.

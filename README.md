@@ -44,7 +44,9 @@ demo/main.stet draws a village green. Build it with `stet build demo/main.stet -
 1. Every trip takes a cheapest route over the ground as it stood when the round began. A step goes to one of the eight cells around, and never clips an obstacle's corner. It costs its length (1, or 99/70 for a diagonal) times the mean cost of its two cells.
 2. Each cell that was walked on wears down, and every other cell grows back.
 
-`grow(park, rules, max_rounds)` repeats that until the wear comes back to what it was before, or for `max_rounds`, which is 1,000 if you leave it out.
+Only the total of walkers between each pair of cells counts, in either direction, whichever destinations name those cells. So you can pass a whole table of trips, zeros and repeats included. Every trip gets a route or is unreachable, even if it has no walkers, and trips between the same two cells take the same route.
+
+`grow(park, rules, max_rounds)` repeats the round until the wear comes back to what it was before, or for `max_rounds`, which is 1,000 if you leave it out.
 
 | `Rules` | Default | Meaning |
 |-|-|-|
@@ -73,19 +75,21 @@ To carry on from a result, perhaps with a new obstacle, pass `Park { ..park, wea
 
 `grow` fails with a `Problem` if an obstacle or a destination is outside the grid, a trip names a destination that isn't listed, or the starting wear doesn't fit the grid or `max_wear`. The ranges of sizes, walkers and rules are types, so check a number from outside first, as in `Walkers.of(n)`.
 
-A round takes one search for each busy destination, however many walkers there are, and a search goes only as far as its trips do. With 10 destinations and trips between all of them, a 200 × 200 park settled in 0.3 s, and a 1,000 × 1,000 park in 10 s. With 5,000 short trips between neighbors, the larger one took 3 s. Allow about 130 bytes for each cell.
+A round takes one search for each busy destination, however many walkers there are, and a search goes only as far as its trips do. Empty trips are routed just once, after the last round. With 10 destinations and trips between all of them, a 200 × 200 park settled in 0.3 s, and a 1,000 × 1,000 park in 10 s. With 5,000 short trips between neighbors, the larger one took 3 s. Allow about 130 bytes for each cell.
 
 ## What's proved
 
 Every call of `grow` ends, and doesn't panic, unless it runs out of memory or one of two sums overflows an Int:
 
 - A route's cost. That's proved to fit in any park of up to 70 million cells.
-- The walkers on one cell. That's checked at run time, and would take some two billion trips.
+- The walkers on one cell, or between two. That's checked at run time, and would take some two billion trips.
 
 For every call that returns:
 
 - Each round starts from the wear that the one before it left, and each of its routes is a cheapest one over that wear.
 - Each trip is completed from its start to its end without touching an obstacle, or is reported as unreachable, and then there's no way through.
+- Two parks that differ only in their trips and destinations, and have the same walkers between each pair of cells, give the same outcome, rounds, wear and traffic. If they list the same destinations, they give the same network too.
+- Trips between the same two cells take the same route.
 - Listing the trips in another order, or turning some of them around, gives the same outcome, rounds, wear, traffic and network. Each trip keeps its route, backward if it was turned.
 - A cell's traffic adds up the walkers of those of your trips whose routes cross it.
 - Wear stays from 0 to `max_wear`. A cell with traffic wears by just what the rules say, and one with none grows back.
@@ -99,9 +103,10 @@ These are only tested, on examples and generated parks:
 
 - That an alternation is noticed as soon as the wear repeats, and that the routes which are returned come back with the wear.
 - That routes always settle, given enough rounds, if there's no mud and paths cost no more than grass.
+- That listing a destination a second time, after the others, changes no node or trail.
 - That where routes tie, each step keeps nearest to the straight line, and that a refusal names the right `Problem`.
 - The shape of the network. It lies on surviving ground, and joins just the destinations that this ground joins. Every way around a pond or a patch of grass has a trail, and a narrow path's trail stays on it. Three or more trails meet at each junction, no trail is listed twice, a trail's corners are in order, each of its cells is within one cell of its lines, and its `wear` and `walkers` are the medians. test/survey.stet checks all that on small parks, on tangled ones of up to 119 × 119, and on a few larger ones.
-- That short trips, trips with no way through and winding trails don't take time out of proportion to their size. test/speed.stet checks that.
+- That short trips, empty trips, trips with no way through and winding trails don't take time out of proportion to their size. test/speed.stet checks that.
 
 The proofs take Stet's own library on trust, and say nothing about how long a call takes.
 

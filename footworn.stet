@@ -8,9 +8,10 @@ must terminate
 import ./src/grid
 import ./src/ground as grounds { Ground }
 import ./src/lawn as lawns { Lawn, Round, Run }
+import ./src/legs as leg_lists { are_walked_legs, empty_legs, traffic_overflows, walked_legs }
 import ./src/network as networks { is_trail_of, is_trodden_walk, network_of }
 import ./src/park as parks { are_same_trips }
-import ./src/routes as routing { Routes, crossings, leg_of, legs_of, traffic_overflows }
+import ./src/routes as routing { Routes, crossings }
 import ./src/rules as rule_book { ground_for }
 import ./src/search { cost_overflows }
 
@@ -133,45 +134,46 @@ pub fn grow(park: Park, rules: Rules = Rules {}, max_rounds: RoundCount = 1_000)
     }
   }
 
-  // The trips reach the run only through `lawn_of`, which is why their order never matters.
+  // The trips reach the run only through `lawn_of`, which is why only their totals matter.
   claim if succeeds
-      and lawn_of(park, rules).run(park.starting_wear(), max_rounds) returns same_run {
-    reports(result, park, same_run)
+      and lawn_of(park, rules).run(park.starting_wear(), max_rounds) returns same_run
+      and ground_for(rules, park.blocked_cells(), same_run.before) returns same_ground {
+    reports(result, same_run)
+      and same_run.last.routes.extended(same_ground, empty_legs(park))
+        .gives_all(result.routes, park)
       and result.network
-        == network_after(lawn_of(park, rules), same_run.before, same_run.last, park.destinations)
+        == network_of(same_ground, result.wear, rules.max_wear, result.traffic, park.destinations)
   }
 
   park.check(rules)
   lawn = lawn_of(park, rules)
   run = lawn.run(park.starting_wear(), max_rounds)
-  proof routing.legs_match_trips(park, lawn.legs)
-  routes = routes_of_trips(park, run.last.routes)
-  spec ground = ground_for(rules, park.blocked_cells(), run.before)
-  prove run.last.routes.are_best(ground)
+  ground = ground_for(rules, lawn.is_blocked, run.before)
+  Round { routes: last_routes, traffic, wear } = take run.last
+
+  // Empty trips wear nothing, so only the last round needs their routes.
+  spec walked = last_routes
+  empty = empty_legs(park)
+  found = last_routes.extended(ground, empty)
+  proof routing.every_trip_has_a_route(park, lawn.legs, empty, walked, found)
+  routes = routes_of_trips(park, found)
   prove every cell: Cell {
-    run.last.routes.walkers_at(lawn.legs, cell) == crossings(park.trips, routes, cell)
+    walked.walkers_at(lawn.legs, cell) == crossings(park.trips, routes, cell)
   } by {
-    routing.legs_carry_the_walkers(park, lawn.legs, run.last.routes, routes, cell)
+    routing.legs_carry_the_walkers(park, lawn.legs, walked, found, routes, cell)
   }
 
-  network = network_after(lawn, run.before, run.last, park.destinations)
-  proof walked_trips_are_joined(network, park, routes, ground, run.last.traffic)
+  network = network_of(ground, wear, rules.max_wear, traffic, park.destinations)
+  proof walked_trips_are_joined(network, park, routes, ground, traffic)
 
-  Growth {
-    network,
-    outcome: run.outcome,
-    rounds: run.rounds,
-    wear: run.last.wear,
-    traffic: run.last.traffic,
-    routes,
-  }
+  Growth { outcome: run.outcome, rounds: run.rounds, wear, traffic, routes, network }
 }
 
 fn lawn_of(park: Park, rules: Rules) -> Lawn {
   proved require park.is_valid(rules)
-  claim result.legs == park.trips.map(trip => leg_of(park.destinations, park.trips, trip)).sorted()
+  claim are_walked_legs(result.legs, park)
 
-  Lawn { rules, is_blocked: park.blocked_cells(), legs: legs_of(park.destinations, park.trips) }
+  Lawn { rules, is_blocked: park.blocked_cells(), legs: walked_legs(park) }
 }
 
 fn routes_of_trips(park: Park, routes: Routes) -> List<Route> {
@@ -185,13 +187,6 @@ fn routes_of_trips(park: Park, routes: Routes) -> List<Route> {
   }
 
   park.trips.map(trip => routes.between(park.destinations[trip.from], park.destinations[trip.to]))
-}
-
-fn network_after(lawn: Lawn, before: Grid<Wear>, round: Round, destinations: [Cell]) -> Network {
-  proved require lawn.fits(before) and lawn.is_round(before, round)
-
-  ground = ground_for(lawn.rules, lawn.is_blocked, before)
-  network_of(ground, round.wear, lawn.rules.max_wear, round.traffic, destinations)
 }
 
 spec fn is_layout_of(park: Park, ground: Ground) -> Bool {
@@ -215,10 +210,9 @@ spec fn joins_walked_trips(network: Network, park: Park, routes: [Route]) -> Boo
   }
 }
 
-spec fn reports(growth: Growth, park: Park, run: Run) -> Bool {
+spec fn reports(growth: Growth, run: Run) -> Bool {
   growth.outcome == run.outcome
     and growth.rounds == run.rounds
     and growth.wear == run.last.wear
     and growth.traffic == run.last.traffic
-    and run.last.routes.gives_all(growth.routes, park)
 }

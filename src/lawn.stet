@@ -1,13 +1,15 @@
 // Walks round after round, until the wear repeats.
 import splitmix
 import ./grid { Cell, Grid }
-import ./routes { Leg, Routes, traffic_overflows }
+import ./ground { max_safe_cells }
+import ./legs { Leg, traffic_overflows }
+import ./routes { Routes }
 import ./rules { Rules, Wear, ground_for }
 import ./search { cost_overflows }
 
 part proofs/lawn
 
-// Everything that stays the same from one round to the next.
+// Everything that stays the same from one round to the next. It has only the legs that are walked.
 pub data Lawn { rules: Rules, is_blocked: Grid<Bool>, legs: List<Leg> }
 
 // `wear` is what the round left behind.
@@ -43,6 +45,7 @@ pub fn Lawn.run(self, take start: Grid<Wear>, max_rounds: RoundCount) -> Run {
   claim @fits(result.before) and @fits(result.last.wear) and @is_round(result.before, result.last)
   claim terminates
   claim never panics except [cost_overflows, traffic_overflows]
+  claim before cost_overflows() { @is_blocked.values.size > max_safe_cells }
   claim result.rounds <= max_rounds
   claim if result.rounds == 1 { result.before == old start }
   claim (result.outcome is :settled) == (result.last.wear == result.before)

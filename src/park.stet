@@ -101,6 +101,10 @@ pub spec fn Park.is_valid(self, rules: Rules) -> Bool {
     }
 }
 
+pub spec fn Park.lists_its_trips(self) -> Bool {
+  every trip in @trips { @lists(trip) }
+}
+
 pub spec fn Park.ends(self, trip: Trip) -> (Cell, Cell) {
   require @lists(trip)
 

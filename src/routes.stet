@@ -1,104 +1,45 @@
 // Routes all of a round's trips over one piece of ground.
 import ./grid { Cell, Grid }
-import ./ground { Ground, Route }
-import ./park { Park, Trip, Walkers, are_same_trips }
-import ./search { Search }
+import ./ground { Ground, Route, max_safe_cells }
+import ./legs as leg_lists { Crowd, Leg, traffic_overflows, trip_legs, walkers_between }
+import ./park { Park, Trip }
+import ./search { Search, cost_overflows }
 
 part proofs/routes
 
-// A trip, turned so that it ends at the busier of its two destinations. Legs that share a hub share
-// one search, and a trip there and a trip back can't wear two paths by breaking a tie differently.
-pub data Leg { hub: Cell, start: Cell, walkers: Walkers }
-
-Leg is Ordered
-
-// There's one leg for each trip. They're sorted, which puts those that share a hub together, and
-// leaves no trace of the trips' order.
-pub fn legs_of(destinations: [Cell], trips: [Trip]) -> List<Leg> {
-  proved require every trip in trips {
-    0 <= trip.from < destinations.size and 0 <= trip.to < destinations.size
-  }
-
-  claim never panics
-  claim result == trips.map(trip => leg_of(destinations, trips, trip)).sorted()
-
-  var trip_counts = Map<Cell, Int>()
-  for at, trip in trips {
-    invariant every cell: Cell {
-      (trip_counts.get(cell) else 0) == trip_count(destinations, trips[..at], cell)
-    }
-
-    trip_counts.increment(destinations[trip.from])
-    trip_counts.increment(destinations[trip.to])
-  }
-
-  legs = trips.map(trip => {
-    from = destinations[trip.from]
-    to = destinations[trip.to]
-    if (trip_counts[from], from) > (trip_counts[to], to) {
-      Leg { hub: from, start: to, walkers: trip.walkers }
-    } else {
-      Leg { hub: to, start: from, walkers: trip.walkers }
-    }
-  })
-
-  prove every i, trip in trips { legs[i] == leg_of(destinations, trips, trip) }
-  prove legs == trips.map(trip => leg_of(destinations, trips, trip))
-  legs.sorted()
-}
-
-pub spec fn leg_of(destinations: [Cell], trips: [Trip], trip: Trip) -> Leg {
-  from = place(destinations, trip.from)
-  to = place(destinations, trip.to)
-  if (trip_count(destinations, trips, from), from) > (trip_count(destinations, trips, to), to) {
-    Leg { hub: from, start: to, walkers: trip.walkers }
-  } else {
-    Leg { hub: to, start: from, walkers: trip.walkers }
-  }
-}
-
-spec fn trip_count(destinations: [Cell], trips: [Trip], cell: Cell) -> Int {
-  trips.sum(
-    trip => Int(place(destinations, trip.from) == cell) + Int(place(destinations, trip.to) == cell)
-  )
-}
-
-// A sum needs a value for every trip, even one that a valid park can't have.
-pub spec fn place(destinations: [Cell], at: Int) -> Cell {
-  destinations.get(at) else Cell { x: 0, y: 0 }
-}
-
-// No two legs go opposite ways between the same cells.
-pub spec fn are_one_way(legs: [Leg]) -> Bool {
-  every a in legs {
-    every b in legs {
-      if a.joins(b.start, b.hub) { a.hub == b.hub }
-    }
-  }
-}
-
-pub spec fn Leg.joins(self, a: Cell, b: Cell) -> Bool {
-  (@start == a and @hub == b) or (@start == b and @hub == a)
-}
-
 // Each leg's route, under its start and its hub.
 pub type Routes { by_ends: Map<(Cell, Cell), Route> }
+  // A trip there and a trip back can't break a tie differently.
+  claim every ends, _ in @by_ends { ends.0 == ends.1 or not @by_ends.has((ends.1, ends.0)) }
 
 pub fn Routes.find(ground: Ground, legs: [Leg]) -> Routes {
   claim result.are_best(ground)
   claim result.are_for(legs)
 
-  var by_ends = Map<(Cell, Cell), Route>()
-  first = legs.first() else return Routes { by_ends }
+  Routes { by_ends: Map() }.extended(ground, legs)
+}
+
+// Adds a route for each leg whose cells don't have one yet.
+pub fn Routes.extended(take self, ground: Ground, legs: [Leg]) -> Routes {
+  proved require @are_best(ground)
+  claim result.are_best(ground)
+  claim result.are_for(legs) and result.include(old self)
+  claim before cost_overflows() { ground.efforts.values.size > max_safe_cells }
+
+  first = legs.first() else return self
   var search = Search.new(ground, first.hub)
   for leg in legs {
-    if by_ends.has((leg.start, leg.hub)) { continue }
+    invariant every ends, _ in @by_ends { ends.0 == ends.1 or not @by_ends.has((ends.1, ends.0)) }
+
+    if @joins(leg.start, leg.hub) { continue }
     if search.hub != leg.hub { search.restart(ground, leg.hub) }
-    by_ends[(leg.start, leg.hub)] = search.route_from(ground, leg.start)
+    @by_ends[(leg.start, leg.hub)] = search.route_from(ground, leg.start)
   }
 
-  Routes { by_ends }
+  self
 }
+
+pub fn Routes.joins(self, a: Cell, b: Cell) -> Bool { @by_ends.has((a, b)) or @by_ends.has((b, a)) }
 
 // The route of a leg that joins these cells, starting at `from`.
 pub fn Routes.between(self, from: Cell, to: Cell) -> Route {
@@ -124,7 +65,7 @@ pub fn Routes.traffic(self, ground: Ground, legs: [Leg]) -> Grid<Int> {
 
   var traffic = Grid.filled(ground.efforts.width, ground.efforts.height, 0)
   for leg in legs {
-    if @by_ends[(leg.start, leg.hub)] is :completed(cells) {
+    if @between(leg.start, leg.hub) is :completed(cells) {
       add_walkers(edit traffic, cells, leg.walkers)
     }
   }
@@ -132,7 +73,7 @@ pub fn Routes.traffic(self, ground: Ground, legs: [Leg]) -> Grid<Int> {
   traffic
 }
 
-fn add_walkers(edit traffic: Grid<Int>, cells: [Cell], walkers: Walkers) {
+fn add_walkers(edit traffic: Grid<Int>, cells: [Cell], walkers: Crowd) {
   proved require every cell in cells { traffic.has(cell) }
   proved require every count in traffic.values { count >= 0 }
   claim every count in traffic.values { count >= 0 }
@@ -148,19 +89,16 @@ fn add_walkers(edit traffic: Grid<Int>, cells: [Cell], walkers: Walkers) {
   }
 }
 
-// It takes more than 2^31 trips to get here.
-pub fn traffic_overflows() -> never { panic("a cell's walkers don't fit in an Int") }
-
-pub spec fn Routes.has(self, leg: Leg) -> Bool { @by_ends.has((leg.start, leg.hub)) }
-
 pub spec fn Routes.are_for(self, legs: [Leg]) -> Bool {
-  (every leg in legs { @has(leg) }) and every ends, _ in @by_ends {
-    any leg in legs { ends == (leg.start, leg.hub) }
-  }
+  opaque
+
+  every leg in legs { @joins(leg.start, leg.hub) }
 }
 
-pub spec fn Routes.joins(self, a: Cell, b: Cell) -> Bool {
-  @by_ends.has((a, b)) or @by_ends.has((b, a))
+pub spec fn Routes.include(self, earlier: Routes) -> Bool {
+  opaque
+
+  every ends, route in earlier.by_ends { @by_ends.get(ends) == route }
 }
 
 pub spec fn Routes.gives(self, route: Route, from: Cell, to: Cell) -> Bool {
@@ -173,12 +111,13 @@ pub spec fn Routes.are_best(self, ground: Ground) -> Bool {
 }
 
 pub spec fn Routes.walkers_at(self, legs: [Leg], cell: Cell) -> Int {
-  legs.sum(leg => @walkers_of(leg, cell))
+  legs.sum(leg => leg.walkers * @visits(leg.start, leg.hub, cell))
 }
 
-spec fn Routes.walkers_of(self, leg: Leg, cell: Cell) -> Int {
-  if @by_ends.get((leg.start, leg.hub)) is some(route) {
-    route.crossings(leg.walkers, cell)
+// How often the route between a and b crosses a cell.
+spec fn Routes.visits(self, a: Cell, b: Cell, cell: Cell) -> Int {
+  if (@by_ends.get((a, b)) else @by_ends.get((b, a))) is some(route) {
+    route.crossings(1, cell)
   } else {
     0
   }

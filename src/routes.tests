@@ -1,4 +1,9 @@
 import ./drawings { ground_of }
+import ./legs { walked_legs }
+
+fn legs_of(destinations: [Cell], trips: [Trip]) -> List<Leg> {
+  walked_legs(Park { width: 10, height: 10, destinations, trips })
+}
 
 test "trips to one busy place share a hub, whichever way they go" {
   houses_and_well = [Cell(0, 0), Cell(9, 9), Cell(5, 5)]

@@ -20,6 +20,20 @@ fn only_the_crowd_matters(
   rewritten = Park { ..park, destinations, trips }
   a = grow(park, rules, max_rounds)
   b = grow(rewritten, rules, max_rounds)
+
+  // Both calls take their results from this one run.
+  lawn = lawn_of(park, rules)
+  other_lawn = lawn_of(rewritten, rules)
+  proof leg_lists.same_walkers_give_same_legs(lawn.legs, park, other_lawn.legs, rewritten)
+  prove identical(lawn, other_lawn)
+  run = lawn.run(park.starting_wear(), max_rounds)
+  other_run = other_lawn.run(rewritten.starting_wear(), max_rounds)
+  prove identical(run, other_run)
+  ground = ground_for(rules, park.blocked_cells(), run.before)
+  other_ground = ground_for(rules, rewritten.blocked_cells(), other_run.before)
+  prove identical(ground, other_ground)
+  prove reports(a, run)
+  prove reports(b, other_run)
   proof_only(
     a.outcome == b.outcome
       and a.rounds == b.rounds
@@ -43,19 +57,25 @@ fn order_of_trips_never_matters(
 
   shuffled = Park { ..park, trips }
   proof permutation_map(park.trips, trips, trip => trip.undirected())
-  proof routing.legs_ignore_order(park.destinations, park.trips, trips)
+  proof leg_lists.legs_ignore_order(park, shuffled)
   a = grow(park, rules, max_rounds)
   b = grow(shuffled, rules, max_rounds)
 
   // Both calls take their routes from this one run.
   lawn = lawn_of(park, rules)
   other_lawn = lawn_of(shuffled, rules)
+  proof leg_lists.same_walkers_give_same_legs(lawn.legs, park, other_lawn.legs, shuffled)
   prove identical(lawn, other_lawn)
   run = lawn.run(park.starting_wear(), max_rounds)
   other_run = other_lawn.run(shuffled.starting_wear(), max_rounds)
   prove identical(run, other_run)
-  proof routing.legs_match_trips(park, lawn.legs)
-  proof reports_are_alike(a, park, b, shuffled, lawn, run)
+  ground = ground_for(rules, park.blocked_cells(), run.before)
+  other_ground = ground_for(rules, shuffled.blocked_cells(), other_run.before)
+  prove identical(ground, other_ground)
+  found = (copy run.last.routes).extended(ground, empty_legs(park))
+  other_found = other_run.last.routes.extended(other_ground, empty_legs(shuffled))
+  prove identical(found, other_found)
+  proof reports_are_alike(a, park, b, shuffled, run, found)
   proof_only(are_alike(a, park, b, shuffled))
 }
 
@@ -82,8 +102,15 @@ spec fn is_same_way(a: Route, a_ends: (Cell, Cell), b: Route, b_ends: (Cell, Cel
   if b_ends == a_ends { b == a } else { b_ends != (a_ends.1, a_ends.0) or b.is_reverse_of(a) }
 }
 
-proof fn reports_are_alike(a: Growth, a_park: Park, b: Growth, b_park: Park, lawn: Lawn, run: Run) {
-  require reports(a, a_park, run) and reports(b, b_park, run) and a.network == b.network
-  require routing.are_one_way(lawn.legs) and run.last.routes.are_for(lawn.legs)
+proof fn reports_are_alike(
+  a: Growth,
+  a_park: Park,
+  b: Growth,
+  b_park: Park,
+  run: Run,
+  found: Routes,
+) {
+  require reports(a, run) and reports(b, run) and a.network == b.network
+  require found.gives_all(a.routes, a_park) and found.gives_all(b.routes, b_park)
   claim are_alike(a, a_park, b, b_park)
 }

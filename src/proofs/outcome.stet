@@ -19,14 +19,21 @@ fn settled_routes_stay_settled(
   // The second call walks the first one's last round again.
   lawn = lawn_of(park, rules)
   worn_lawn = lawn_of(worn, rules)
+  proof leg_lists.same_walkers_give_same_legs(lawn.legs, park, worn_lawn.legs, worn)
   prove identical(lawn, worn_lawn)
   run = lawn.run(park.starting_wear(), max_rounds)
   next_run = worn_lawn.run(worn.starting_wear(), more_rounds)
-  prove reports(a, park, run)
-  prove reports(b, worn, next_run)
+  prove reports(a, run)
+  prove reports(b, next_run)
   prove lawn.wear_after(a.wear, 0) == a.wear and lawn.wear_after(a.wear, 1) == a.wear
   prove next_run.rounds == 1
   prove identical(next_run.last, run.last)
+  ground = ground_for(rules, park.blocked_cells(), run.before)
+  next_ground = ground_for(rules, worn.blocked_cells(), next_run.before)
+  prove identical(ground, next_ground)
+  found = run.last.routes.extended(ground, empty_legs(park))
+  next_found = next_run.last.routes.extended(next_ground, empty_legs(worn))
+  prove identical(found, next_found)
   prove b.network == a.network
   prove every i in 0..a.routes.size { b.routes[i] == a.routes[i] }
   proof_only(b == Growth { ..a, rounds: 1 })
@@ -49,6 +56,7 @@ fn alternating_routes_keep_alternating(
 
   lawn = lawn_of(park, rules)
   worn_lawn = lawn_of(worn, rules)
+  proof leg_lists.same_walkers_give_same_legs(lawn.legs, park, worn_lawn.legs, worn)
   prove identical(lawn, worn_lawn)
   proof lawns.period_lasts(lawn, a.wear, period, b.rounds)
   proof lawns.wear_comes_back_each_period(lawn, a.wear, period, b.rounds)

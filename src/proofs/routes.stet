@@ -1,31 +1,55 @@
-// Why the legs stand for the trips that they were made from.
+// Why the legs' routes stand for those of the trips that they were made from.
 part of routes
 
-pub proof fn legs_match_trips(park: Park, legs: [Leg]) {
-  require is_permutation(legs, park.trips.map(trip => leg_of(park.destinations, park.trips, trip)))
-  claim every trip in park.trips { legs.has(leg_of(park.destinations, park.trips, trip)) }
-  claim are_one_way(legs)
+pub proof fn every_trip_has_a_route(
+  park: Park,
+  legs: [Leg],
+  empty: [Leg],
+  walked: Routes,
+  found: Routes,
+) {
+  require leg_lists.are_walked_legs(legs, park) and park.lists_its_trips()
+  require empty == leg_lists.turned_to_hubs(trip_legs(park)).filter(leg => leg.walkers == 0)
+  require walked.are_for(legs) and found.include(walked) and found.are_for(empty)
+  claim every trip in park.trips {
+    found.joins(park.destinations[trip.from], park.destinations[trip.to])
+  } by {
+    leg_lists.every_trip_has_a_leg(park, legs, empty, trip)
+  }
 }
 
 pub proof fn legs_carry_the_walkers(
   park: Park,
   legs: [Leg],
+  walked: Routes,
   found: Routes,
   routes: [Route],
   cell: Cell,
 ) {
-  require is_permutation(legs, park.trips.map(trip => leg_of(park.destinations, park.trips, trip)))
-  require found.are_for(legs) and found.gives_all(routes, park)
-  claim found.walkers_at(legs, cell) == crossings(park.trips, routes, cell)
+  require leg_lists.are_walked_legs(legs, park) and walked.are_for(legs)
+  require found.include(walked) and found.gives_all(routes, park)
+  claim walked.walkers_at(legs, cell) == crossings(park.trips, routes, cell)
 
-  spec unsorted = park.trips.map(trip => leg_of(park.destinations, park.trips, trip))
+  prove every leg in legs {
+    walked.visits(leg.start, leg.hub, cell) == found.visits(leg.start, leg.hub, cell)
+  }
+
+  prove walked.walkers_at(legs, cell) == found.walkers_at(legs, cell)
+
+  spec listed = trip_legs(park)
+  leg_lists.trip_legs_keep_the_walkers(park)
+  prove every a: Cell, b: Cell { walkers_between(legs, a, b) == park.walkers_between(a, b) } by {
+    leg_lists.walked_legs_keep_the_walkers(legs, park, a, b)
+  }
+
+  same_walkers_make_same_traffic(found, legs, listed, cell)
   prove every i, trip in park.trips {
-    found.walkers_of(unsorted[i], cell) == routes[i].crossings(trip.walkers, cell)
+    listed[i].walkers * found.visits(listed[i].start, listed[i].hub, cell)
+      == routes[i].crossings(trip.walkers, cell)
   } by {
     leg_carries_its_walkers(
-      legs,
       found,
-      unsorted[i],
+      listed[i],
       routes[i],
       park.destinations[trip.from],
       park.destinations[trip.to],
@@ -35,7 +59,6 @@ pub proof fn legs_carry_the_walkers(
 }
 
 proof fn leg_carries_its_walkers(
-  legs: [Leg],
   found: Routes,
   leg: Leg,
   route: Route,
@@ -43,35 +66,49 @@ proof fn leg_carries_its_walkers(
   to: Cell,
   cell: Cell,
 ) {
-  require are_one_way(legs) and found.are_for(legs) and legs.has(leg)
   require leg.joins(from, to) and found.gives(route, from, to)
-  claim found.walkers_of(leg, cell) == route.crossings(leg.walkers, cell)
+  claim leg.walkers * found.visits(leg.start, leg.hub, cell) == route.crossings(leg.walkers, cell)
 }
 
-pub proof fn legs_ignore_order(destinations: [Cell], a: [Trip], b: [Trip]) {
-  require are_same_trips(a, b)
-  claim a.map(trip => leg_of(destinations, a, trip)).sorted()
-    == b.map(trip => leg_of(destinations, b, trip)).sorted()
+// One pair of cells at a time is taken out of both lists.
+proof fn same_walkers_make_same_traffic(found: Routes, one: [Leg], other: [Leg], cell: Cell) {
+  require every a: Cell, b: Cell { walkers_between(one, a, b) == walkers_between(other, a, b) }
+  claim found.walkers_at(one, cell) == found.walkers_at(other, cell)
+  decreases one.size + other.size
 
-  spec plain_a = a.map(trip => trip.undirected())
-  spec plain_b = b.map(trip => trip.undirected())
-  legs_ignore_direction(destinations, a)
-  legs_ignore_direction(destinations, b)
-  prove every cell: Cell {
-    trip_count(destinations, plain_a, cell) == trip_count(destinations, plain_b, cell)
+  if (one.first() else other.first()) is some(pair) {
+    spec one_rest = without_pair(one, pair)
+    spec other_rest = without_pair(other, pair)
+    prove every a: Cell, b: Cell {
+      walkers_between(one_rest, a, b) == walkers_between(other_rest, a, b)
+    } by {
+      other_pairs_stay(one, pair, a, b)
+      other_pairs_stay(other, pair, a, b)
+    }
+
+    pair_adds_its_traffic(found, one, pair, cell)
+    pair_adds_its_traffic(found, other, pair, cell)
+    same_walkers_make_same_traffic(found, one_rest, other_rest, cell)
   }
-
-  prove plain_b.map(trip => leg_of(destinations, plain_a, trip))
-    == plain_b.map(trip => leg_of(destinations, plain_b, trip))
-  permutation_map(plain_a, plain_b, trip => leg_of(destinations, plain_a, trip))
 }
 
-proof fn legs_ignore_direction(destinations: [Cell], trips: [Trip]) {
-  spec plain = trips.map(trip => trip.undirected())
-  claim trips.map(trip => leg_of(destinations, trips, trip))
-    == plain.map(trip => leg_of(destinations, plain, trip))
+spec fn without_pair(legs: [Leg], pair: Leg) -> [Leg] {
+  claim result.size <= legs.size - Int(legs.has(pair))
 
-  prove every cell: Cell {
-    trip_count(destinations, trips, cell) == trip_count(destinations, plain, cell)
+  legs.filter(leg => not leg.joins(pair.start, pair.hub))
+}
+
+proof fn other_pairs_stay(legs: [Leg], pair: Leg, a: Cell, b: Cell) {
+  claim walkers_between(without_pair(legs, pair), a, b)
+    == if pair.joins(a, b) { 0 } else { walkers_between(legs, a, b) }
+}
+
+proof fn pair_adds_its_traffic(found: Routes, legs: [Leg], pair: Leg, cell: Cell) {
+  claim found.walkers_at(legs, cell)
+    == found.walkers_at(without_pair(legs, pair), cell)
+      + walkers_between(legs, pair.start, pair.hub) * found.visits(pair.start, pair.hub, cell)
+
+  if legs.size > 0 {
+    pair_adds_its_traffic(found, legs[..legs.size - 1], pair, cell)
   }
 }
