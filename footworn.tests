@@ -59,3 +59,26 @@ test "an empty park settles at once" {
 }
 
 expect grow(park_of(2, 2, [(0, 0)], [(0, 1, 1)])) fails :unknown_destination(_)
+
+test "a short trail doesn't report the traffic of the roads at its ends" {
+  places = [(0, 0), (20, 0), (0, 2), (20, 2), (10, 0), (10, 2)]
+  park = park_of(21, 3, places, [(0, 1, 100), (2, 3, 100), (4, 5, 1)])
+  (max_rounds, gap_wear) = each((1, 4), (1_000, 255))
+  trails = grow(park, max_rounds: max_rounds).network.trails
+  expect trails.size == 5
+  expect trails.count(trail => trail.walkers == 100 and trail.wear == 255) == 4
+  gap = trails.first_where(trail => trail.cells == [Cell(10, 0), Cell(10, 1), Cell(10, 2)])
+  expect gap?.walkers == 1 and gap?.wear == gap_wear
+}
+
+test "a trail doesn't count those who stay at its nodes" {
+  park = park_of(3, 1, [(0, 0), (2, 0)], [(0, 1, 3), (0, 0, 5), (1, 1, 5)])
+  trails = grow(park, max_rounds: 1).network.trails
+  expect trails.map(trail => (trail.walkers, trail.wear)) == [(3, 12)]
+}
+
+test "a trail with no cell between its nodes reports the lower of its ends" {
+  park = park_of(2, 1, [(0, 0), (1, 0)], [(0, 1, 3), (0, 0, 5), (1, 1, 2)])
+  trails = grow(park, max_rounds: 1).network.trails
+  expect trails.map(trail => (trail.walkers, trail.wear)) == [(5, 20)]
+}
