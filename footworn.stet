@@ -87,6 +87,11 @@ pub fn grow(park: Park, rules: Rules = Rules {}, max_rounds: RoundCount = 1_000)
 
   claim if succeeds { result.network.has_nodes_at(park.destinations) }
 
+  // A trail takes its wear and walkers from the cells between its nodes.
+  claim if succeeds {
+    every trail in result.network.trails { trail.has_medians_of(result.wear, result.traffic) }
+  }
+
   // Trails join the ends of every trip that was walked.
   claim if succeeds { joins_walked_trips(result.network, park, result.routes) }
 

@@ -57,6 +57,7 @@ pub fn network_of(
   proved require every walkers in traffic.values { walkers >= 0 }
   claim result.has_nodes_at(destinations)
   claim every trail in result.trails { is_trail_of(result, ground, trail) }
+  claim every trail in result.trails { trail.has_medians_of(wear, traffic) }
   claim every trail in result.trails {
     every cell in trail.cells {
       wear.has(cell) and (traffic.at(cell) > 0 or 2 * wear.at(cell) >= max_wear)
@@ -105,6 +106,7 @@ fn trail_along(
   proved require cells.size >= 2 and ground.is_walk(cells, cells[0], cells[cells.size - 1])
   proved require nodes.by_cell.has(cells[0]) and nodes.by_cell.has(cells[cells.size - 1])
   claim result.cells == cells and are_corners(ground, result.corners, cells)
+  claim result.has_medians_of(wear, traffic)
   claim result.from == nodes.by_cell[cells[0]] and result.to == nodes.by_cell[cells[cells.size - 1]]
   claim never panics
 
@@ -322,6 +324,31 @@ pub spec fn is_trail_of(network: Network, ground: Ground, trail: Trail) -> Bool 
     and 0 <= trail.to < network.nodes.size
     and ground.is_walk(trail.cells, network.nodes[trail.from].cell, network.nodes[trail.to].cell)
     and are_corners(ground, trail.corners, trail.cells)
+}
+
+// Its nodes' cells count only if there are no others.
+pub spec fn Trail.has_medians_of(self, wear: Grid<Wear>, traffic: Grid<Int>) -> Bool {
+  opaque
+
+  if @cells.size < 2 or not @cells.all(cell => wear.has(cell) and traffic.has(cell)) {
+    return false
+  }
+
+  between = @cells[1..@cells.size - 1]
+  if between.is_empty() {
+    @wear == min(wear.at(@cells[0]), wear.at(@cells[1]))
+      and @walkers == min(traffic.at(@cells[0]), traffic.at(@cells[1]))
+  } else {
+    is_median(@wear, between.map(cell => wear.at(cell)))
+      and is_median(@walkers, between.map(cell => traffic.at(cell)))
+  }
+}
+
+// Fewer than half of the values are below it, and at least half are no higher.
+spec fn is_median(middle: Int, values: [Int]) -> Bool {
+  2 * values.count(value => value < middle)
+    < values.size
+    <= 2 * values.count(value => value <= middle)
 }
 
 // Trails lead from the node on one of these cells to the node on the other.

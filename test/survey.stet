@@ -94,10 +94,18 @@ fn Survey.is_wide(self, previous: Cell, cell: Cell, next: Cell) -> Bool {
   })
 }
 
+// A trail's figures come from the cells between its nodes, or else from the lower of its ends.
 pub fn Survey.has_medians(self) -> Bool {
   @growth.network.trails.all(trail => {
-    is_median(trail.wear, trail.cells.map(cell => Int(@growth.wear.at(cell))))
-      and is_median(trail.walkers, trail.cells.map(cell => @growth.traffic.at(cell)))
+    ends = [trail.from, trail.to].map(node => @growth.network.nodes[node].cell)
+    between = trail.cells.filter(cell => not ends.has(cell))
+    if between.is_empty() {
+      return ends.map(cell => @growth.wear.at(cell)).min() == trail.wear
+        and ends.map(cell => @growth.traffic.at(cell)).min() == trail.walkers
+    }
+
+    is_median(trail.wear, between.map(cell => Int(@growth.wear.at(cell))))
+      and is_median(trail.walkers, between.map(cell => @growth.traffic.at(cell)))
   })
 }
 

@@ -52,7 +52,7 @@ test "two trips that pass a pond on different sides both leave a trail" {
     == ["keeps_every_way_around", "follows_narrow_paths"]
 }
 
-test "a trail's wear and walkers are the medians over its cells" (seed: u32) {
+test "a trail's wear and walkers are the medians between its nodes" (seed: u32) {
   expect grown(seed).has_medians()
 }
 
