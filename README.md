@@ -67,9 +67,11 @@ Paths merge most while the busy ones are more worn than the quiet ones. If your 
 | `wear`, `traffic` | Each cell's wear after the last round, and its walkers in that round. Read one with `growth.wear.at(cell)`, or all of them, row by row, from `.values`. |
 | `routes` | For each trip, `:completed(cells)` or `:unreachable`, in the last round. |
 | `network.nodes` | The destinations and junctions. `network.destination_nodes[i]` is where destination i is in that list. |
-| `network.trails` | Each has the nodes `from` and `to`, all its `cells`, the `corners` that are enough to draw it, and the median `wear` and `walkers` of its cells. Those include its nodes, so a very short trail reports their traffic. |
+| `network.trails` | Each has the nodes `from` and `to`, all its `cells`, the `corners` that are enough to draw it, and its `wear` and `walkers`. |
 
 The network is made of the cells that were walked in the last round or are still at least half worn. Wide paths are thinned to one cell, forks that are side by side become one junction, and dead ends are dropped, as is ground that leads to no destination.
+
+A trail's `wear` and `walkers` are the medians over the cells between its two nodes, taking the lower of two in the middle. A trail with no cell between its nodes reports the lower of its two ends. So `walkers` isn't always how many walk along it: a trail that stands for lanes side by side counts only the lane that was kept, and people who only cross a cell count there too.
 
 To carry on from a result, perhaps with a new obstacle, pass `Park { ..park, wear: growth.wear }`. With `max_rounds: 1`, that gives the frames of an animation.
 
@@ -97,6 +99,7 @@ For every call that returns:
 - After `:alternating(n)`, the wear comes back every n rounds, and at no other time. Carrying on from it never settles or finds another period.
 - Each destination has a node, and trails join the two ends of every trip that was walked in the last round.
 - Each trail is a walk from one of its nodes to the other. The lines between its corners touch no obstacle, even at a point.
+- A trail's `wear` and `walkers` are the medians over its cells other than the first and the last, or the lower of those two if it has no others.
 - A park is refused for the reasons above, and no others.
 
 These are only tested, on examples and generated parks:
@@ -105,7 +108,7 @@ These are only tested, on examples and generated parks:
 - That routes always settle, given enough rounds, if there's no mud and paths cost no more than grass.
 - That listing a destination a second time, after the others, changes no node or trail.
 - That where routes tie, each step keeps nearest to the straight line, and that a refusal names the right `Problem`.
-- The shape of the network. It lies on surviving ground, and joins just the destinations that this ground joins. Every way around a pond or a patch of grass has a trail, and a narrow path's trail stays on it. Three or more trails meet at each junction, no trail is listed twice, a trail's corners are in order, each of its cells is within one cell of its lines, and its `wear` and `walkers` are the medians. test/survey.stet checks all that on small parks, on tangled ones of up to 119 × 119, and on a few larger ones.
+- The shape of the network. It lies on surviving ground, and joins just the destinations that this ground joins. Every way around a pond or a patch of grass has a trail, and a narrow path's trail stays on it. Three or more trails meet at each junction, no trail is listed twice, a trail's corners are in order, and each of its cells is within one cell of its lines. test/survey.stet checks all that on small parks, on tangled ones of up to 119 × 119, and on a few larger ones.
 - That short trips, empty trips, trips with no way through and winding trails don't take time out of proportion to their size. test/speed.stet checks that.
 
 The proofs take Stet's own library on trust, and say nothing about how long a call takes.

@@ -22,7 +22,8 @@ pub data Trail {
   // The few of those cells that are enough to draw it with straight lines, including both ends.
   corners: List<Cell>,
 
-  // The medians over its cells, of their wear and of how many walked there in the last round.
+  // The medians over the cells between its nodes, of their wear and of how many walked there in the
+  // last round. If there's no such cell, each is the lower of its two ends'.
   wear: Wear,
   walkers: Int,
 }
@@ -111,12 +112,19 @@ fn trail_along(
   claim never panics
 
   prove every cell in cells { ground.effort(cell) > 0 }
+
+  // A node's cell has the traffic of every trail that meets there.
+  measured = if cells.size > 2 { cells[1..cells.size - 1] } else { cells }
+  levels = measured.map(cell => Int(wear.at(cell)))
+  counts = measured.map(cell => traffic.at(cell))
+  prove levels == measured.map(cell => wear_at(wear, cell))
+  prove counts == measured.map(cell => traffic_at(traffic, cell))
   Trail {
     from: nodes.by_cell[cells[0]],
     to: nodes.by_cell[cells[cells.size - 1]],
     corners: corners_of(ground, cells),
-    wear: median(cells.map(cell => wear.at(cell))),
-    walkers: median(cells.map(cell => traffic.at(cell))),
+    wear: median(levels),
+    walkers: median(counts),
     cells,
   }
 }
@@ -303,11 +311,15 @@ fn follow(skeleton: Skeleton, nodes: Nodes, start: Cell, next: Cell) -> List<Cel
 }
 
 // Of two values in the middle, this is the lower.
-fn median<T: Ordered + Plain>(take values: List<T>) -> T {
+fn median(values: [Int]) -> Int {
   require values.size > 0
+  claim is_median(result, values) and values.has(result)
+  claim if values.size == 2 { result == min(values[0], values[1]) }
 
-  values.sort()
-  values[(values.size - 1) / 2]
+  sorted = values.sorted()
+  middle = (sorted.size - 1) / 2
+  proof middle_is_the_median(sorted, middle)
+  sorted[middle]
 }
 
 pub spec fn Network.has_nodes_at(self, destinations: [Cell]) -> Bool {
@@ -339,9 +351,18 @@ pub spec fn Trail.has_medians_of(self, wear: Grid<Wear>, traffic: Grid<Int>) -> 
     @wear == min(wear.at(@cells[0]), wear.at(@cells[1]))
       and @walkers == min(traffic.at(@cells[0]), traffic.at(@cells[1]))
   } else {
-    is_median(@wear, between.map(cell => wear.at(cell)))
-      and is_median(@walkers, between.map(cell => traffic.at(cell)))
+    is_median(@wear, between.map(cell => wear_at(wear, cell)))
+      and is_median(@walkers, between.map(cell => traffic_at(traffic, cell)))
   }
+}
+
+// A spec's `map` needs a value for every cell, even one that a trail can't have.
+spec fn wear_at(wear: Grid<Wear>, cell: Cell) -> Int {
+  if wear.has(cell) { wear.at(cell) } else { 0 }
+}
+
+spec fn traffic_at(traffic: Grid<Int>, cell: Cell) -> Int {
+  if traffic.has(cell) { traffic.at(cell) } else { 0 }
 }
 
 // Fewer than half of the values are below it, and at least half are no higher.
