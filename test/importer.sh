@@ -1,0 +1,37 @@
+#!/bin/sh
+# Checks what a program that imports the package can do to itself.
+set -eu
+
+mkdir -p tmp
+folder=$(mktemp -d tmp/importer.XXXXXX)
+trap 'rm -rf "$folder"' EXIT
+
+# Runs a program that makes this call on a park with an obstacle outside it.
+run_with() {
+  cat > "$folder/main.stet" <<END
+import footworn { Cell, Park, grow }
+
+fn main() {
+  park = Park { width: 3, height: 3, obstacles: [Cell(5, 5)], destinations: [], trips: [] }
+  _ = $1
+  _ = grow(park) catch problem {
+    Console.print("{problem}")
+    return
+  }
+}
+END
+  stet run "$folder/main.stet" > "$folder/output" 2>&1
+}
+
+fail() {
+  echo "$1"
+  cat "$folder/output"
+  exit 1
+}
+
+run_with 'park.width' || fail "an importer doesn't run"
+grep -q 'the obstacle at (5, 5) is outside the park' "$folder/output" || fail "grow took the park"
+
+if run_with 'park.blocked_cells()' || ! grep -q 'error: .*blocked_cells' "$folder/output"; then
+  fail "an importer can call blocked_cells"
+fi
