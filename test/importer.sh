@@ -29,6 +29,14 @@ fail() {
   exit 1
 }
 
+# footworn.stet is proved to panic only explicitly, as long as its callers meet each `require`. So
+# those are the only ways for an importer to go wrong, and README.md has to give every one.
+stet doc footworn.stet > "$folder/interface"
+sed -n 's/^pub fn \([A-Za-z0-9_.]*\).* require .*/\1/p' "$folder/interface" > "$folder/output"
+if [ "$(sort "$folder/output" | tr '\n' ' ')" != "Grid.at Grid.set " ]; then
+  fail "only Grid.at and Grid.set may have a require, but these calls do:"
+fi
+
 run_with 'park.width' || fail "an importer doesn't run"
 grep -q 'the obstacle at (5, 5) is outside the park' "$folder/output" || fail "grow took the park"
 
