@@ -73,7 +73,7 @@ The network is made of the cells that were walked in the last round or are still
 
 A trail's `wear` and `walkers` are the medians over the cells between its two nodes, taking the lower of two in the middle. A trail with no cell between its nodes reports the lower of its two ends. So `walkers` isn't always how many walk along it: a trail that stands for lanes side by side counts only the lane that was kept, and people who only cross a cell count there too.
 
-To carry on from a result, perhaps with a new obstacle, pass `Park { ..park, wear: growth.wear }`. With `max_rounds: 1`, that gives the frames of an animation.
+To carry on from a result, perhaps with a new obstacle, pass `Park { ..park, wear: growth.wear }`. With `max_rounds: 1`, that gives the frames of an animation. To start from wear of your own, make a grid with `Grid<Wear>.filled(width, height, 0)`, and call `set(cell, wear)` on it. Like a list's index, a grid's `at` and `set` stop the program if the cell is outside, which `has(cell)` tests.
 
 `grow` fails with a `Problem` if an obstacle or a destination is outside the grid, a trip names a destination that isn't listed, or the starting wear doesn't fit the grid or `max_wear`. The ranges of sizes, walkers and rules are types, so check a number from outside first, as in `Walkers.of(n)`.
 
@@ -110,6 +110,7 @@ These are only tested, on examples and generated parks:
 - That where routes tie, each step keeps nearest to the straight line, and that a refusal names the right `Problem`.
 - The shape of the network. It lies on surviving ground, and joins just the destinations that this ground joins. Every way around a pond or a patch of grass has a trail, and a narrow path's trail stays on it. Three or more trails meet at each junction, no trail is listed twice, a trail's corners are in order, and each of its cells is within one cell of its lines. test/survey.stet checks all that on small parks, on tangled ones of up to 119 × 119, and on a few larger ones.
 - That short trips, empty trips, trips with no way through and winding trails don't take time out of proportion to their size. test/speed.stet checks that.
+- That a grid's `at` and `set` are the only calls you can make that have a `require`. test/importer.sh checks that.
 
 The proofs take Stet's own library on trust, and say nothing about how long a call takes.
 

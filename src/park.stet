@@ -68,15 +68,16 @@ pub fn Park.check(self, rules: Rules) fails Problem {
   }
 }
 
-pub fn Park.blocked_cells(self) -> Grid<Bool> {
-  proved require every cell in @obstacles { @has(cell) }
-  claim result.width == @width and result.height == @height
+// This needs a park that's been checked, so it isn't a method, which importers could call.
+pub fn blocked_cells(park: Park) -> Grid<Bool> {
+  proved require every cell in park.obstacles { park.has(cell) }
+  claim result.width == park.width and result.height == park.height
   claim every cell: Cell {
-    if @has(cell) { result.at(cell) == @obstacles.has(cell) }
+    if park.has(cell) { result.at(cell) == park.obstacles.has(cell) }
   }
 
-  var is_blocked = Grid.filled(@width, @height, false)
-  for cell in @obstacles { is_blocked.set(cell, true) }
+  var is_blocked = Grid.filled(park.width, park.height, false)
+  for cell in park.obstacles { is_blocked.set(cell, true) }
   is_blocked
 }
 

@@ -35,5 +35,4 @@ test "the starting wear has to fit the park and the rules" {
 
 expect "{Problem.obstacle_outside(Cell(3, 0))}" == "the obstacle at (3, 0) is outside the park"
 
-expect Park { ..lawn(), obstacles: [Cell(1, 0)] }.blocked_cells().cells_where(b => b)
-  == [Cell(1, 0)]
+expect blocked_cells(Park { ..lawn(), obstacles: [Cell(1, 0)] }).cells_where(b => b) == [Cell(1, 0)]

@@ -28,8 +28,8 @@ fn settled_routes_stay_settled(
   prove lawn.wear_after(a.wear, 0) == a.wear and lawn.wear_after(a.wear, 1) == a.wear
   prove next_run.rounds == 1
   prove identical(next_run.last, run.last)
-  ground = ground_for(rules, park.blocked_cells(), run.before)
-  next_ground = ground_for(rules, worn.blocked_cells(), next_run.before)
+  ground = ground_for(rules, blocked_cells(park), run.before)
+  next_ground = ground_for(rules, blocked_cells(worn), next_run.before)
   prove identical(ground, next_ground)
   found = run.last.routes.extended(ground, empty_legs(park))
   next_found = next_run.last.routes.extended(next_ground, empty_legs(worn))
