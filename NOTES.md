@@ -1,9 +1,7 @@
 # Notes
 
 ## Open questions
-- **When can routes keep alternating?** SPEC.md asks for that outcome, but its rules seem to rule it out. If worn ground is always cheaper and only unused cells grow back, a walker's own route never gets dearer, so nobody is driven off one, and the routes always settle. The package keeps those rules as its default, and adds one optional rule under which routes do alternate: with `mud_cost`, a cell that's worn to the limit has a cost of its own, which may be high. A `path_cost` above `grass_cost` makes them alternate too. Is that the kind of alternation that was meant?
-- **Should every walked route have a trail near it?** Worn ground with no grass in it counts as one wide path. On a park that's worn bare all over, with `regrowth: 0`, three trips around a triangle leave trails on just two of its sides. And if routes alternate around a pond, the network may have only the side that was walked last. It could keep every route of the last round, or of the whole period.
-- **Should a destination on an obstacle be refused?** A generator that puts a destination on its house gets `:unreachable` for all its trips, and no `Problem`.
+- **Should the order of the destinations matter to the network?** Rule 2 is taken to be about trips, with the destinations as part of the park. Their order numbers the nodes, and a fork that's beside two destinations is merged into the one that's listed first. So reversing them changed some trail's cells in 5% of 30,000 small, crowded parks, though it can't change the outcome, rounds, wear or traffic. Having `find_nodes` merge forks in the order of the cells removed all of those differences, but it would change as many of today's networks.
 
 ## Rules that must always hold
 1. Every walker takes a cheapest route over the ground as it stood when the round began.
@@ -19,10 +17,9 @@
 - Where only empty trips join two cells, any cheapest route will do, so it may depend on what other trips are listed.
 - A route wears both of its end cells. A trip from a place to itself wears that one cell.
 - An unreachable trip wears nothing, but still counts as one of its ends' trips when a tie is broken.
-- A destination may be on an obstacle. All its trips are then unreachable, even one to itself.
 - Every destination has a node, even if no trail reaches it. Destinations on the same cell share one.
 - Two trails may join the same two nodes, and a trail may be a loop. A loop may leave and come back by the same step, and that cell then counts twice in its medians.
 - A trail with very many turns may have a few corners on its straight stretches.
 - An alternation is only noticed within one call, so calls with `max_rounds: 1` never report one.
-- If the routes alternate, the routes, traffic and network are those of the last round, and not of the whole period.
+- If the routes alternate, the routes and traffic are those of the last round, and not of the whole period.
 - Starting wear under an obstacle grows back like any other, and is never part of a trail.

@@ -71,11 +71,15 @@ Paths merge most while the busy ones are more worn than the quiet ones. If your 
 
 The network is made of the cells that were walked in the last round or are still at least half worn. Wide paths are thinned to one cell, forks that are side by side become one junction, and dead ends are dropped, as is ground that leads to no destination.
 
+In two cases, a walked route may have no trail near it. Worn ground with no grass in it counts as one wide path, which is thinned like any other. And if routes alternate, the network is that of the last round, so it may lack a route from earlier in the period.
+
 A trail's `wear` and `walkers` are the medians over the cells between its two nodes, taking the lower of two in the middle. A trail with no cell between its nodes reports the lower of its two ends. So `walkers` isn't always how many walk along it: a trail that stands for lanes side by side counts only the lane that was kept, and people who only cross a cell count there too.
 
 To carry on from a result, perhaps with a new obstacle, pass `Park { ..park, wear: growth.wear }`. With `max_rounds: 1`, that gives the frames of an animation. To start from wear of your own, make a grid with `Grid<Wear>.filled(width, height, 0)`, and call `set(cell, wear)` on it. Like a list's index, a grid's `at` and `set` stop the program if the cell is outside, which `has(cell)` tests.
 
 `grow` fails with a `Problem` if an obstacle or a destination is outside the grid, a trip names a destination that isn't listed, or the starting wear doesn't fit the grid or `max_wear`. The ranges of sizes, walkers and rules are types, so check a number from outside first, as in `Walkers.of(n)`.
+
+A destination may be on an obstacle. All its trips are then unreachable, even one to itself.
 
 A round takes one search for each busy destination, however many walkers there are, and a search goes only as far as its trips do. Empty trips are routed just once, after the last round. With 10 destinations and trips between all of them, a 200 × 200 park settled in 0.3 s, and a 1,000 × 1,000 park in 10 s. With 5,000 short trips between neighbors, the larger one took 3 s. Allow about 130 bytes for each cell.
 
