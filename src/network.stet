@@ -317,9 +317,7 @@ fn median(values: [Int]) -> Int {
   claim if values.size == 2 { result == min(values[0], values[1]) }
 
   sorted = values.sorted()
-  middle = (sorted.size - 1) / 2
-  proof middle_is_the_median(sorted, middle)
-  sorted[middle]
+  sorted[(sorted.size - 1) / 2]
 }
 
 pub spec fn Network.has_nodes_at(self, destinations: [Cell]) -> Bool {

@@ -44,12 +44,8 @@ proof fn plain_form_keeps_the_walkers(plain: [Leg], legs: [Leg], a: Cell, b: Cel
   claim walkers_between(plain, a, b) == walkers_between(legs, a, b)
 
   spec total = walkers_between(legs, a, b)
-  prove walkers_between(legs, b, a) == total
   if plain.find_where(leg => leg.joins(a, b)) is some(at) {
-    prove plain.has(plain[at]) and plain[at].walkers == total
     prove every i, leg in plain { plain.has(leg) and (i == at or not leg.joins(a, b)) }
-    prove walkers_between(plain.without(at), a, b) == 0
-    sum_without(plain, at, leg => if leg.joins(a, b) { leg.walkers } else { 0 })
   } else if total > 0 {
     prove plain.has(Leg { hub: max(a, b), start: min(a, b), walkers: total })
   }
@@ -81,7 +77,6 @@ proof fn hubs_ignore_order(a: [Leg], b: [Leg]) {
   require is_permutation(a, b)
   claim turned_to_hubs(a) == turned_to_hubs(b)
 
-  prove every cell: Cell { end_count(a, cell) == end_count(b, cell) }
   prove b.map(leg => leg.turned(a)) == b.map(leg => leg.turned(b))
 
   permutation_map(a, b, leg => leg.turned(a))
@@ -117,6 +112,4 @@ pub proof fn every_trip_has_a_leg(park: Park, walked: [Leg], empty: [Leg], trip:
   }
 
   walked_legs_keep_the_walkers(walked, park, from, to)
-  prove park.walkers_between(from, to) >= trip.walkers
-  prove turned_to_hubs(trip_legs(park)).has(leg_of(park.destinations, trip).turned(trip_legs(park)))
 }

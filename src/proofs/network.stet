@@ -111,15 +111,3 @@ proof fn ends_reach_the_nodes(skeleton: Skeleton, nodes: Nodes, cells: [Cell], w
 
   prove every i in 1..walk.size { skeleton.is_step(walk[i - 1], walk[i]) }
 }
-
-proof fn middle_is_the_median(sorted: [Int], middle: Int) {
-  require sorted.size > 0 and middle == (sorted.size - 1) / 2
-  require every j in 0..sorted.size {
-    every i in 0..j { sorted[i] <= sorted[j] }
-  }
-
-  claim is_median(sorted[middle], sorted)
-
-  prove sorted[middle..].count(value => value < sorted[middle]) == 0
-  prove sorted[..middle + 1].count(value => value <= sorted[middle]) == middle + 1
-}

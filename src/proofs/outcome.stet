@@ -23,13 +23,13 @@ fn settled_routes_stay_settled(
   prove identical(lawn, worn_lawn)
   run = lawn.run(park.starting_wear(), max_rounds)
   next_run = worn_lawn.run(worn.starting_wear(), more_rounds)
+  ground = ground_for(rules, blocked_cells(park), run.before)
+  next_ground = ground_for(rules, blocked_cells(worn), next_run.before)
   prove reports(a, run)
   prove reports(b, next_run)
   prove lawn.wear_after(a.wear, 0) == a.wear and lawn.wear_after(a.wear, 1) == a.wear
   prove next_run.rounds == 1
   prove identical(next_run.last, run.last)
-  ground = ground_for(rules, blocked_cells(park), run.before)
-  next_ground = ground_for(rules, blocked_cells(worn), next_run.before)
   prove identical(ground, next_ground)
   found = run.last.routes.extended(ground, empty_legs(park))
   next_found = next_run.last.routes.extended(next_ground, empty_legs(worn))
@@ -57,7 +57,6 @@ fn alternating_routes_keep_alternating(
   lawn = lawn_of(park, rules)
   worn_lawn = lawn_of(worn, rules)
   proof leg_lists.same_walkers_give_same_legs(lawn.legs, park, worn_lawn.legs, worn)
-  prove identical(lawn, worn_lawn)
   proof lawns.period_lasts(lawn, a.wear, period, b.rounds)
   proof lawns.wear_comes_back_each_period(lawn, a.wear, period, b.rounds)
   proof_only(

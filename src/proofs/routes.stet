@@ -46,28 +46,7 @@ pub proof fn legs_carry_the_walkers(
   prove every i, trip in park.trips {
     listed[i].walkers * found.visits(listed[i].start, listed[i].hub, cell)
       == routes[i].crossings(trip.walkers, cell)
-  } by {
-    leg_carries_its_walkers(
-      found,
-      listed[i],
-      routes[i],
-      park.destinations[trip.from],
-      park.destinations[trip.to],
-      cell,
-    )
   }
-}
-
-proof fn leg_carries_its_walkers(
-  found: Routes,
-  leg: Leg,
-  route: Route,
-  from: Cell,
-  to: Cell,
-  cell: Cell,
-) {
-  require leg.joins(from, to) and found.gives(route, from, to)
-  claim leg.walkers * found.visits(leg.start, leg.hub, cell) == route.crossings(leg.walkers, cell)
 }
 
 // One pair of cells at a time is taken out of both lists.
@@ -81,9 +60,6 @@ proof fn same_walkers_make_same_traffic(found: Routes, one: [Leg], other: [Leg],
     spec other_rest = without_pair(other, pair)
     prove every a: Cell, b: Cell {
       walkers_between(one_rest, a, b) == walkers_between(other_rest, a, b)
-    } by {
-      other_pairs_stay(one, pair, a, b)
-      other_pairs_stay(other, pair, a, b)
     }
 
     pair_adds_its_traffic(found, one, pair, cell)
@@ -96,11 +72,6 @@ spec fn without_pair(legs: [Leg], pair: Leg) -> [Leg] {
   claim result.size <= legs.size - Int(legs.has(pair))
 
   legs.filter(leg => not leg.joins(pair.start, pair.hub))
-}
-
-proof fn other_pairs_stay(legs: [Leg], pair: Leg, a: Cell, b: Cell) {
-  claim walkers_between(without_pair(legs, pair), a, b)
-    == if pair.joins(a, b) { 0 } else { walkers_between(legs, a, b) }
 }
 
 proof fn pair_adds_its_traffic(found: Routes, legs: [Leg], pair: Leg, cell: Cell) {
