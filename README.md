@@ -71,6 +71,8 @@ Paths merge most while the busy ones are more worn than the quiet ones. If your 
 
 The network is made of the cells that were walked in the last round or are still at least half worn. Wide paths are thinned to one cell, forks that are side by side become one junction, and dead ends are dropped, as is ground that leads to no destination.
 
+The order of the destinations numbers their nodes, and a fork that's beside two of them is merged into the one that's listed first. So that order can change the network, though not the outcome, rounds, wear or traffic.
+
 In two cases, a walked route may have no trail near it. Worn ground with no grass in it counts as one wide path, which is thinned like any other. And if routes alternate, the network is that of the last round, so it may lack a route from earlier in the period.
 
 A trail's `wear` and `walkers` are the medians over the cells between its two nodes, taking the lower of two in the middle. A trail with no cell between its nodes reports the lower of its two ends. So `walkers` isn't always how many walk along it: a trail that stands for lanes side by side counts only the lane that was kept, and people who only cross a cell count there too.
