@@ -10,10 +10,12 @@ import ./src/ground as grounds { Ground }
 import ./src/lawn as lawns { Lawn, Round, Run }
 import ./src/legs as leg_lists { are_walked_legs, empty_legs, traffic_overflows, walked_legs }
 import ./src/network as networks { is_trail_of, is_trodden_walk, network_of }
-import ./src/park as parks { are_same_trips, blocked_cells }
+import ./src/park as parks { are_same_trips }
 import ./src/routes as routing { Routes, crossings }
-import ./src/rules as rule_book { ground_for }
+import ./src/rules as rule_book
 import ./src/search { cost_overflows }
+import ./src/surface as surfaces
+import ./src/terrain { terrain_of }
 
 part src/proofs/order, src/proofs/outcome, src/proofs/trips
 
@@ -25,6 +27,10 @@ pub type Park = parks.Park
 pub type Trip = parks.Trip
 pub type Walkers = parks.Walkers
 pub type Problem = parks.Problem
+
+pub type Area = parks.Area
+pub type Surface = surfaces.Surface
+pub type SoftGround = surfaces.SoftGround
 
 pub type Rules = rule_book.Rules
 pub type Wear = rule_book.Wear
@@ -106,11 +112,11 @@ pub fn grow(park: Park, rules: Rules = Rules {}, max_rounds: RoundCount = 1_000)
 
   // The wear that the last round began with is known to the caller in these two cases.
   claim if succeeds and result.rounds == 1 {
-    are_best(result.routes, park, ground_for(rules, blocked_cells(park), park.starting_wear()))
+    are_best(result.routes, park, terrain_of(park, rules).ground(park.starting_wear()))
   }
 
   claim if succeeds and result.outcome is :settled {
-    are_best(result.routes, park, ground_for(rules, blocked_cells(park), result.wear))
+    are_best(result.routes, park, terrain_of(park, rules).ground(result.wear))
   }
 
   // The wear is what that many rounds leave, each of which starts from the last one's wear.
@@ -122,10 +128,11 @@ pub fn grow(park: Park, rules: Rules = Rules {}, max_rounds: RoundCount = 1_000)
     lawn_of(park, rules).wear_after(park.starting_wear(), result.rounds - 1) is some(before)
       and before.has_shape_of(result.wear)
       and rules.allows(before)
-      and are_best(result.routes, park, ground_for(rules, blocked_cells(park), before))
+      and are_best(result.routes, park, terrain_of(park, rules).ground(before))
       and every cell: Cell {
         if park.has(cell) {
-          result.wear.at(cell) == rules.wear_after(before.at(cell), result.traffic.at(cell))
+          result.wear.at(cell) == park.surface_at(cell, rules)
+            .wear_after(before.at(cell), result.traffic.at(cell), rules.max_wear)
         }
       }
   }
@@ -142,7 +149,7 @@ pub fn grow(park: Park, rules: Rules = Rules {}, max_rounds: RoundCount = 1_000)
   // The trips reach the run only through `lawn_of`, which is why only their totals matter.
   claim if succeeds
       and lawn_of(park, rules).run(park.starting_wear(), max_rounds) returns same_run
-      and ground_for(rules, blocked_cells(park), same_run.before) returns same_ground {
+      and terrain_of(park, rules).ground(same_run.before) returns same_ground {
     reports(result, same_run)
       and same_run.last.routes.extended(same_ground, empty_legs(park))
         .gives_all(result.routes, park)
@@ -153,7 +160,7 @@ pub fn grow(park: Park, rules: Rules = Rules {}, max_rounds: RoundCount = 1_000)
   park.check(rules)
   lawn = lawn_of(park, rules)
   run = lawn.run(park.starting_wear(), max_rounds)
-  ground = ground_for(rules, lawn.is_blocked, run.before)
+  ground = lawn.terrain.ground(run.before)
   Round { routes: last_routes, traffic, wear } = take run.last
 
   // Empty trips wear nothing, so only the last round needs their routes.
@@ -178,7 +185,7 @@ fn lawn_of(park: Park, rules: Rules) -> Lawn {
   proved require park.is_valid(rules)
   claim are_walked_legs(result.legs, park)
 
-  Lawn { rules, is_blocked: blocked_cells(park), legs: walked_legs(park) }
+  Lawn { terrain: terrain_of(park, rules), legs: walked_legs(park) }
 }
 
 fn routes_of_trips(park: Park, routes: Routes) -> List<Route> {

@@ -4,13 +4,14 @@ import ./grid { Cell, Grid }
 import ./ground { max_safe_cells }
 import ./legs { Leg, traffic_overflows }
 import ./routes { Routes }
-import ./rules { Rules, Wear, ground_for }
+import ./rules { Wear }
 import ./search { cost_overflows }
+import ./terrain { Terrain }
 
 part proofs/lawn
 
 // Everything that stays the same from one round to the next. It has only the legs that are walked.
-pub data Lawn { rules: Rules, is_blocked: Grid<Bool>, legs: List<Leg> }
+pub data Lawn { terrain: Terrain, legs: List<Leg> }
 
 // `wear` is what the round left behind.
 pub data Round { routes: Routes, traffic: Grid<Int>, wear: Grid<Wear> }
@@ -30,12 +31,11 @@ pub fn Lawn.walk(self, wear: Grid<Wear>) -> Round {
   claim @fits(result.wear) and @is_round(wear, result)
   claim never panics except [cost_overflows, traffic_overflows]
 
-  ground = ground_for(@rules, @is_blocked, wear)
+  ground = @terrain.ground(wear)
   routes = Routes.find(ground, @legs)
   traffic = routes.traffic(ground, @legs)
-  levels =
-    List.filled_by(wear.values.size, i => @rules.next_wear(wear.values[i], traffic.values[i]))
-  Round { routes, traffic, wear: wear.with_values(levels) }
+  next = @terrain.next_wear(wear, traffic)
+  Round { routes, traffic, wear: next }
 }
 
 // Routes can stay the same for many rounds and then change, once some other path is worn enough. So
@@ -45,7 +45,7 @@ pub fn Lawn.run(self, take start: Grid<Wear>, max_rounds: RoundCount) -> Run {
   claim @fits(result.before) and @fits(result.last.wear) and @is_round(result.before, result.last)
   claim terminates
   claim never panics except [cost_overflows, traffic_overflows]
-  claim before cost_overflows() { @is_blocked.values.size > max_safe_cells }
+  claim before cost_overflows() { @terrain.is_blocked.values.size > max_safe_cells }
   claim result.rounds <= max_rounds
   claim if result.rounds == 1 { result.before == old start }
   claim (result.outcome is :settled) == (result.last.wear == result.before)
@@ -120,9 +120,7 @@ fn fingerprint(wear: Grid<Wear>) -> u64 {
   hash
 }
 
-pub spec fn Lawn.fits(self, wear: Grid<Wear>) -> Bool {
-  @is_blocked.has_shape_of(wear) and @rules.allows(wear)
-}
+pub spec fn Lawn.fits(self, wear: Grid<Wear>) -> Bool { @terrain.fits(wear) }
 
 // The wear that's left after this many rounds. It's none only if one of them doesn't return.
 pub spec fn Lawn.wear_after(self, start: Grid<Wear>, rounds: Int) -> Grid<Wear>? {
@@ -151,15 +149,13 @@ pub spec fn Lawn.has_period(self, wear: Grid<Wear>, period: Int) -> Bool {
 pub spec fn Lawn.is_round(self, before: Grid<Wear>, round: Round) -> Bool {
   require @fits(before)
 
-  round.routes.are_best(ground_for(@rules, @is_blocked, before))
+  round.routes.are_best(@terrain.ground(before))
     and round.routes.are_for(@legs)
-    and round.wear.has_shape_of(before)
-    and round.traffic.has_shape_of(before)
+    and @terrain.wears_to(before, round.traffic, round.wear)
     and (every walkers in round.traffic.values { walkers >= 0 })
     and every cell: Cell {
       if before.has(cell) {
         round.traffic.at(cell) == round.routes.walkers_at(@legs, cell)
-          and round.wear.at(cell) == @rules.wear_after(before.at(cell), round.traffic.at(cell))
       }
     }
 }

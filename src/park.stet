@@ -1,6 +1,7 @@
 // What a caller supplies, and the checks on it.
 import ./grid { Cell, Grid, Side }
 import ./rules { Rules, Wear }
+import ./surface { Surface, grass_of }
 
 pub type Walkers = Int where 0 <= it < 1 << 32
 
@@ -9,6 +10,8 @@ pub data Trip { from: Int, to: Int, walkers: Walkers = 1 }
 
 Trip is Ordered
 
+pub data Area { cells: List<Cell>, surface: Surface }
+
 pub data Park {
   width: Side,
   height: Side,
@@ -16,8 +19,11 @@ pub data Park {
   destinations: List<Cell>,
   trips: List<Trip>,
 
-  // The wear to start from, such as an earlier run's. Without it, the park is all fresh grass.
+  // The wear to start from, such as an earlier run's. Without it, all the ground is fresh.
   wear: Grid<Wear>? = none,
+
+  // A cell that's in none of these is grass. Where they overlap, the last one wins.
+  areas: List<Area> = [],
 }
 
 pub type Problem =
@@ -26,6 +32,7 @@ pub type Problem =
   | unknown_destination(Trip)
   | wear_of_wrong_size
   | wear_over_limit
+  | area_outside(Cell)
 
 Problem is Shown {
   fn text(self) -> Text {
@@ -36,6 +43,7 @@ Problem is Shown {
         "the trip from {trip.from} to {trip.to} names a destination that isn't listed"
       :wear_of_wrong_size => "the starting wear isn't the same size as the park"
       :wear_over_limit => "the starting wear has a cell that's over max_wear"
+      :area_outside(cell) => "an area's cell at ({cell.x}, {cell.y}) is outside the park"
     }
   }
 }
@@ -66,6 +74,12 @@ pub fn Park.check(self, rules: Rules) fails Problem {
     if wear.width != @width or wear.height != @height { fail :wear_of_wrong_size }
     if wear.values.any(level => level > rules.max_wear) { fail :wear_over_limit }
   }
+
+  for area in @areas {
+    for cell in area.cells {
+      if not @has(cell) { fail :area_outside(cell) }
+    }
+  }
 }
 
 // This needs a park that's been checked, so it isn't a method, which importers could call.
@@ -95,11 +109,24 @@ pub spec fn Park.is_valid(self, rules: Rules) -> Bool {
   (every cell in @obstacles { @has(cell) })
     and (every cell in @destinations { @has(cell) })
     and (every trip in @trips { @lists(trip) })
+    and (every area in @areas {
+      every cell in area.cells { @has(cell) }
+    })
     and if @wear is some(wear) {
       wear.width == @width and wear.height == @height and rules.allows(wear)
     } else {
       true
     }
+}
+
+pub spec fn Park.surface_at(self, cell: Cell, rules: Rules) -> Surface {
+  last_surface(@areas, cell) else grass_of(rules)
+}
+
+// The surface of the last area that has this cell.
+pub spec fn last_surface(areas: [Area], cell: Cell) -> Surface? {
+  area = try areas.last()
+  if area.cells.has(cell) { area.surface } else { last_surface(areas[..areas.size - 1], cell) }
 }
 
 pub spec fn Park.lists_its_trips(self) -> Bool {

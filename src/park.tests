@@ -16,6 +16,9 @@ test "a cell outside the park is refused" {
   cell = each(Cell(3, 0), Cell(0, 2), Cell(-1, 0), Cell(0, Int.min_value()))
   expect Park { ..lawn(), obstacles: [cell] }.check(Rules {}) fails :obstacle_outside(_)
   expect Park { ..lawn(), destinations: [cell, cell] }.check(Rules {}) fails :destination_outside(_)
+  area = Area { cells: [Cell(0, 0), cell, Cell(9, 9)], surface: grass_of(Rules {}) }
+  expect Park { ..lawn(), areas: [area] }.check(Rules {}) fails :area_outside(named)
+    and named == cell
 }
 
 test "a trip has to name destinations that are listed" {
@@ -34,5 +37,6 @@ test "the starting wear has to fit the park and the rules" {
 }
 
 expect "{Problem.obstacle_outside(Cell(3, 0))}" == "the obstacle at (3, 0) is outside the park"
+expect "{Problem.area_outside(Cell(3, 0))}" == "an area's cell at (3, 0) is outside the park"
 
 expect blocked_cells(Park { ..lawn(), obstacles: [Cell(1, 0)] }).cells_where(b => b) == [Cell(1, 0)]

@@ -29,8 +29,8 @@ fn only_the_crowd_matters(
   run = lawn.run(park.starting_wear(), max_rounds)
   other_run = other_lawn.run(rewritten.starting_wear(), max_rounds)
   prove identical(run, other_run)
-  ground = ground_for(rules, blocked_cells(park), run.before)
-  other_ground = ground_for(rules, blocked_cells(rewritten), other_run.before)
+  ground = terrain_of(park, rules).ground(run.before)
+  other_ground = terrain_of(rewritten, rules).ground(other_run.before)
   prove identical(ground, other_ground)
   prove reports(a, run)
   prove reports(b, other_run)
@@ -69,8 +69,8 @@ fn order_of_trips_never_matters(
   run = lawn.run(park.starting_wear(), max_rounds)
   other_run = other_lawn.run(shuffled.starting_wear(), max_rounds)
   prove identical(run, other_run)
-  ground = ground_for(rules, blocked_cells(park), run.before)
-  other_ground = ground_for(rules, blocked_cells(shuffled), other_run.before)
+  ground = terrain_of(park, rules).ground(run.before)
+  other_ground = terrain_of(shuffled, rules).ground(other_run.before)
   prove identical(ground, other_ground)
   found = (copy run.last.routes).extended(ground, empty_legs(park))
   other_found = other_run.last.routes.extended(other_ground, empty_legs(shuffled))

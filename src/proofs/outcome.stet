@@ -23,8 +23,8 @@ fn settled_routes_stay_settled(
   prove identical(lawn, worn_lawn)
   run = lawn.run(park.starting_wear(), max_rounds)
   next_run = worn_lawn.run(worn.starting_wear(), more_rounds)
-  ground = ground_for(rules, blocked_cells(park), run.before)
-  next_ground = ground_for(rules, blocked_cells(worn), next_run.before)
+  ground = terrain_of(park, rules).ground(run.before)
+  next_ground = terrain_of(worn, rules).ground(next_run.before)
   prove reports(a, run)
   prove reports(b, next_run)
   prove lawn.wear_after(a.wear, 0) == a.wear and lawn.wear_after(a.wear, 1) == a.wear
