@@ -121,11 +121,11 @@ pub fn grow(park: Park, rules: Rules = Rules {}, max_rounds: RoundCount = 1_000)
 
   // The wear is what that many rounds leave, each of which starts from the last one's wear.
   claim if succeeds {
-    lawn_of(park, rules).wear_after(park.starting_wear(), result.rounds) == result.wear
+    lawn_of(park, rules).wear_after(start_of(park, rules), result.rounds) == result.wear
   }
 
   claim if succeeds {
-    lawn_of(park, rules).wear_after(park.starting_wear(), result.rounds - 1) is some(before)
+    lawn_of(park, rules).wear_after(start_of(park, rules), result.rounds - 1) is some(before)
       and before.has_shape_of(result.wear)
       and rules.allows(before)
       and are_best(result.routes, park, terrain_of(park, rules).ground(before))
@@ -148,7 +148,7 @@ pub fn grow(park: Park, rules: Rules = Rules {}, max_rounds: RoundCount = 1_000)
 
   // The trips reach the run only through `lawn_of`, which is why only their totals matter.
   claim if succeeds
-      and lawn_of(park, rules).run(park.starting_wear(), max_rounds) returns same_run
+      and lawn_of(park, rules).run(start_of(park, rules), max_rounds) returns same_run
       and terrain_of(park, rules).ground(same_run.before) returns same_ground {
     reports(result, same_run)
       and same_run.last.routes.extended(same_ground, empty_legs(park))
@@ -159,7 +159,7 @@ pub fn grow(park: Park, rules: Rules = Rules {}, max_rounds: RoundCount = 1_000)
 
   park.check(rules)
   lawn = lawn_of(park, rules)
-  run = lawn.run(park.starting_wear(), max_rounds)
+  run = lawn.run(lawn.terrain.paved_over(park.starting_wear()), max_rounds)
   ground = lawn.terrain.ground(run.before)
   Round { routes: last_routes, traffic, wear } = take run.last
 
@@ -186,6 +186,13 @@ fn lawn_of(park: Park, rules: Rules) -> Lawn {
   claim are_walked_legs(result.legs, park)
 
   Lawn { terrain: terrain_of(park, rules), legs: walked_legs(park) }
+}
+
+// The wear that the first round begins with. Only claims and laws call this.
+fn start_of(park: Park, rules: Rules) -> Grid<Wear> {
+  proved require park.is_valid(rules)
+
+  terrain_of(park, rules).paved_over(park.starting_wear())
 }
 
 fn routes_of_trips(park: Park, routes: Routes) -> List<Route> {

@@ -19,7 +19,8 @@ pub data Park {
   destinations: List<Cell>,
   trips: List<Trip>,
 
-  // The wear to start from, such as an earlier run's. Without it, all the ground is fresh.
+  // The wear to start from, such as an earlier run's. Without it, all the ground is fresh. Any
+  // that's under paving counts as 0.
   wear: Grid<Wear>? = none,
 
   // A cell that's in none of these is grass. Where they overlap, the last one wins.

@@ -2,7 +2,8 @@
 import ./ground { Effort }
 import ./rules { Cost, PositiveWear, Rules, Wear }
 
-pub type Surface = soft(SoftGround)
+// Paving has one cost, and never wears.
+pub type Surface = paving(Cost) | soft(SoftGround)
 
 // Ground that behaves as grass does. Each figure means what it does in `Rules`, where `fresh_cost`
 // is called `grass_cost`.
@@ -30,9 +31,13 @@ internal fn Surface.next_wear(self, wear: Wear, walkers: Int, max_wear: Positive
 
   // Wear stays within its limits, walking never mends a cell, and rest never harms one.
   claim if wear <= max_wear { result <= max_wear }
-  claim if walkers > 0 { result > wear or result == max_wear } else { result <= wear }
+  claim if self is :soft(_) and walkers > 0 {
+    result > wear or result == max_wear
+  } else {
+    result <= wear
+  }
 
-  :soft(soft) = self
+  :soft(soft) = self else return 0
   if walkers == 0 { return max(wear - soft.regrowth, 0) }
 
   // This many would wear any cell bare, and the product below could overflow.
@@ -48,14 +53,18 @@ internal fn Surface.effort(self, wear: Wear, max_wear: PositiveWear) -> Effort {
   // No amount of wear turns a cell into an obstacle.
   claim result > 0
 
-  :soft(soft) = self
-  if wear == max_wear and soft.mud_cost is some(mud) { return Effort(mud * max_wear) }
-  Effort(soft.fresh_cost * (max_wear - wear) + soft.path_cost * wear)
+  match self {
+    :paving(cost) => Effort(cost * max_wear)
+    :soft(soft) => {
+      if wear == max_wear and soft.mud_cost is some(mud) { return Effort(mud * max_wear) }
+      Effort(soft.fresh_cost * (max_wear - wear) + soft.path_cost * wear)
+    }
+  }
 }
 
 // A surface in a quarter of the space. Each cell has its own, so a round reads the same memory in
 // the same order, however many areas there are.
-pub type PackedSurface = soft(PackedSoftGround)
+pub type PackedSurface = paving(PackedCost) | soft(PackedSoftGround)
 
 pub data PackedSoftGround {
   wear_per_walker: u16 where it >= 1,
@@ -71,6 +80,7 @@ internal fn Surface.packed(self) -> PackedSurface {
   claim result.unpacked() == self
 
   match self {
+    :paving(cost) => :paving(PackedCost(cost))
     :soft(soft) => :soft(PackedSoftGround {
       wear_per_walker: u16(soft.wear_per_walker),
       regrowth: u16(soft.regrowth),
@@ -83,6 +93,7 @@ internal fn Surface.packed(self) -> PackedSurface {
 
 pub fn PackedSurface.unpacked(self) -> Surface {
   match self {
+    :paving(cost) => :paving(cost)
     :soft(soft) => :soft(SoftGround {
       wear_per_walker: soft.wear_per_walker,
       regrowth: soft.regrowth,
@@ -95,6 +106,7 @@ pub fn PackedSurface.unpacked(self) -> Surface {
 
 pub spec fn Surface.wear_after(self, wear: Int, walkers: Int, max_wear: Int) -> Int {
   match self {
+    :paving(_) => 0
     :soft(soft) if walkers > 0 => min(wear + walkers * soft.wear_per_walker, max_wear)
     :soft(soft) => max(wear - soft.regrowth, 0)
   }
@@ -102,6 +114,7 @@ pub spec fn Surface.wear_after(self, wear: Int, walkers: Int, max_wear: Int) -> 
 
 pub spec fn Surface.effort_at(self, wear: Int, max_wear: Int) -> Int {
   match self {
+    :paving(cost) => cost * max_wear
     :soft(SoftGround { mud_cost: some(mud), .. }) if wear == max_wear => mud * max_wear
     :soft(soft) => soft.fresh_cost * max_wear - (soft.fresh_cost - soft.path_cost) * wear
   }

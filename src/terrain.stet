@@ -29,6 +29,19 @@ pub fn terrain_of(park: Park, rules: Rules) -> Terrain {
   Terrain { max_wear: rules.max_wear, is_blocked: blocked_cells(park), surfaces }
 }
 
+// The same wear, but with none under paving.
+pub fn Terrain.paved_over(self, wear: Grid<Wear>) -> Grid<Wear> {
+  proved require @fits(wear)
+  claim @fits(result)
+  claim every cell: Cell {
+    if wear.has(cell) {
+      result.at(cell) == if @surface_at(cell) is :paving(_) { 0 } else { wear.at(cell) }
+    }
+  }
+
+  @surfaces.combine(wear, (surface, level) => if surface is :paving(_) { Wear(0) } else { level })
+}
+
 pub fn Terrain.ground(self, wear: Grid<Wear>) -> Ground {
   proved require @fits(wear)
   claim result.efforts.has_shape_of(wear)

@@ -46,3 +46,82 @@ test "an area may be empty, or repeat a cell" {
   park = strip(3, 1, 1, [twice, Area { cells: [], surface: :soft(soft) }])
   expect grow(park, max_rounds: 1).wear.values == [4, 10, 4]
 }
+
+fn paving(cells: List<Cell>, cost: Int) -> Area { Area { cells, surface: :paving(cost) } }
+
+fn the_u(cost: Int) -> Park {
+  walk = paving(column(0, 0, 4) + row(0, 0, 6) + column(6, 0, 4), cost)
+  Park { ..strip(7, 5, 5, [walk]), destinations: [Cell(0, 4), Cell(6, 4)] }
+}
+
+test "walkers keep to cheap paving" {
+  growth = grow(the_u(25))
+  expect growth.outcome == :settled and growth.rounds == 1
+  expect growth.wear.values.all(level => level == 0)
+  expect growth.routes[0] == :completed(column(0, 1, 4).reversed() + row(0, 1, 5) + column(6, 1, 4))
+}
+
+test "walkers leave dearer paving, and wear a shortcut" {
+  growth = grow(the_u(60))
+  expect growth.outcome == :settled and growth.rounds == 14
+  expect growth.routes[0] == :completed(row(4, 0, 6))
+  expect growth.wear.cells_where(level => level == 255) == row(4, 1, 5)
+  expect growth.wear.cells_where(level => level > 0) == row(4, 1, 5)
+  expect growth.traffic.at(Cell(0, 4)) == 5
+}
+
+test "wear that's paved over is checked against the limit, and then counts as 0" {
+  var wear = grow(the_u(60)).wear, park = the_u(60)
+  park.areas.push(paving(row(4, 1, 5), 60))
+  growth = grow(Park { ..park, wear })
+  expect growth.outcome == :settled and growth.rounds == 1
+  expect growth.wear.values.all(level => level == 0)
+
+  wear.set(Cell(3, 4), 256)
+  expect grow(Park { ..park, wear }) fails :wear_over_limit
+}
+
+fn striped_park() -> Park {
+  soft = Area {
+    cells: column(1, 0, 1),
+    surface: :soft(SoftGround { wear_per_walker: 10, regrowth: 1 }),
+  }
+
+  Park { ..strip(4, 2, 3, [soft, paving(column(2, 0, 1), 70)]), wear: Grid<Wear>.filled(4, 2, 100) }
+}
+
+test "each cell wears and recovers by its own ground" {
+  expect grow(striped_park(), max_rounds: 1).wear.values == [112, 130, 0, 112, 84, 99, 0, 84]
+}
+
+test "the wear under an obstacle follows the ground that's there" {
+  park = Park { ..striped_park(), obstacles: row(1, 0, 3) }
+  expect grow(park, max_rounds: 1).wear.values[4..] == [84, 99, 0, 84]
+}
+
+test "an area takes nothing from the rules but the limit on wear" {
+  rules = Rules { max_wear: 120, wear_per_walker: 1, regrowth: 50 }
+  expect grow(striped_park(), rules, 1).wear.values == [103, 120, 0, 103, 50, 99, 0, 50]
+}
+
+fn overlapping() -> List<Area> {
+  soft = Area { cells: row(0, 0, 2), surface: :soft(SoftGround { wear_per_walker: 10 }) }
+  [soft, paving([Cell(1, 0)], 25)]
+}
+
+test "where areas overlap, the last one wins" {
+  expect grow(strip(3, 1, 1, overlapping()), max_rounds: 1).wear.values == [10, 0, 10]
+  growth = grow(strip(3, 1, 1, overlapping().reversed()), max_rounds: 1)
+  expect growth.wear.values == [10, 10, 10]
+}
+
+test "an obstacle blocks any ground" {
+  park = strip(3, 1, 1, each(overlapping(), overlapping().reversed()))
+  expect first_route(Park { ..park, obstacles: [Cell(1, 0)] }) == :unreachable
+}
+
+test "a park is refused if any area has a cell outside it" {
+  var park = strip(3, 1, 1, overlapping())
+  park.areas[each(0, 1)].cells.push(Cell(3, 0))
+  expect grow(park) fails :area_outside(Cell { x: 3, y: 0 })
+}

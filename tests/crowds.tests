@@ -92,7 +92,7 @@ fn rewritten(park: Park, seed: u32) -> Park {
 }
 
 test "however a crowd is written down, it gives the results of its plain form" (seed: u32) {
-  (drawn, rules) = random_park(seed, min_side: 3)
+  (drawn, rules) = random_park(seed, has_areas: each(false, true), min_side: 3)
   plain = plain_form(drawn)
   messy = rewritten(drawn, seed)
 

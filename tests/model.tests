@@ -1,18 +1,28 @@
 // Compares the package with a slow model, which uses none of its code.
-import footworn { Cell, Grid, Growth, Park, Rules, Wear, grow }
+import footworn { Cell, Grid, Growth, Park, Rules, Surface, Wear, grow }
 import random
 import ./parks { ends, is_open, is_step, plain_form, random_park }
 
+// This is none for grass.
+fn surface_at(park: Park, cell: Cell) -> Surface? {
+  park.areas.last_where(area => area.cells.has(cell))?.surface
+}
+
 fn wear_at(park: Park, cell: Cell) -> Int {
+  if surface_at(park, cell) is some(:paving(_)) { return 0 }
   if park.wear is some(wear) { wear.at(cell) } else { 0 }
 }
 
 fn cell_cost(park: Park, rules: Rules, cell: Cell) -> Int {
-  if wear_at(park, cell) == rules.max_wear and rules.mud_cost is some(mud) {
-    return mud * rules.max_wear
+  (fresh_cost, path_cost, mud_cost) = match surface_at(park, cell) {
+    none => (rules.grass_cost, rules.path_cost, rules.mud_cost)
+    some(:soft(soft)) => (soft.fresh_cost, soft.path_cost, soft.mud_cost)
+    some(:paving(cost)) => return cost * rules.max_wear
   }
 
-  rules.grass_cost * rules.max_wear + (rules.path_cost - rules.grass_cost) * wear_at(park, cell)
+  wear = wear_at(park, cell)
+  if wear == rules.max_wear and mud_cost is some(mud) { return mud * rules.max_wear }
+  fresh_cost * rules.max_wear + (path_cost - fresh_cost) * wear
 }
 
 fn step_cost(park: Park, rules: Rules, a: Cell, b: Cell) -> Int {
@@ -40,7 +50,7 @@ fn least_costs(park: Park, rules: Rules, from: Cell) -> Map<Cell, Int> {
 }
 
 test "a round takes cheapest routes, wears the cells on them and mends the rest" (seed: u32) {
-  (park, rules) = random_park(seed)
+  (park, rules) = random_park(seed, has_areas: each(false, true))
   growth = grow(park, rules, max_rounds: 1)
   var walkers = Map<Cell, Int>()
   for i, trip in park.trips {
@@ -65,7 +75,12 @@ test "a round takes cheapest routes, wears the cells on them and mends the rest"
 
   for cell in growth.wear.cells_where(_ => true) {
     count = walkers.get(cell) else 0
-    change = if count > 0 { count * rules.wear_per_walker } else { -rules.regrowth }
+    change = match surface_at(park, cell) {
+      none => if count > 0 { count * rules.wear_per_walker } else { -rules.regrowth }
+      some(:soft(soft)) => if count > 0 { count * soft.wear_per_walker } else { -soft.regrowth }
+      some(:paving(_)) => 0
+    }
+
     expect growth.traffic.at(cell) == count
     expect growth.wear.at(cell) == (wear_at(park, cell) + change).clamp(0, rules.max_wear)
   }
@@ -92,7 +107,7 @@ fn straightest_route(park: Park, rules: Rules, from: Cell, to: Cell) -> List<Cel
 }
 
 test "walkers break ties from the end that has fewer trips in the park's plain form" (seed: u32) {
-  (park, rules) = random_park(seed, min_side: 3)
+  (park, rules) = random_park(seed, has_areas: each(false, true), min_side: 3)
   named = plain_form(park).trips.flat_map(trip => ends(park, trip))
   for given in [plain_form(park), park] {
     growth = grow(given, rules, max_rounds: 1)
@@ -107,9 +122,11 @@ test "walkers break ties from the end that has fewer trips in the park's plain f
 }
 
 test "a run is single rounds, which stop when the wear first repeats" (seed: u32) {
-  (park, rules) = random_park(seed)
+  (park, rules) = random_park(seed, has_areas: each(false, true))
   growth = grow(park, rules, max_rounds: 12)
-  var history = [park.wear else Grid<Wear>.filled(park.width, park.height, 0)].map(wear => wear)
+  var start = Grid<Wear>.filled(park.width, park.height, 0)
+  for cell in start.cells_where(_ => true) { start.set(cell, wear_at(park, cell)) }
+  var history: List<Grid<Wear>> = [start]
   for round in 1..=12 {
     step = grow(Park { ..park, wear: history[round - 1] }, rules, max_rounds: 1)
     earlier = history.find(step.wear)
@@ -130,9 +147,10 @@ test "a run is single rounds, which stop when the wear first repeats" (seed: u32
 }
 
 test "an alternation brings back the same routes, traffic and network after each period" {
+  has_areas = each(false, true)
   var periods = Set<Int>()
   for seed in 0..200 {
-    (park, plain) = random_park(u32(seed))
+    (park, plain) = random_park(u32(seed), has_areas)
     rules = Rules { ..plain, mud_cost: 20 }
     growth = grow(park, rules, max_rounds: 30)
     :alternating(period) = growth.outcome else continue
@@ -144,13 +162,21 @@ test "an alternation brings back the same routes, traffic and network after each
 }
 
 test "without mud, routes that prefer worn ground always settle" (seed: u32) {
-  (park, rules) = random_park(seed)
+  (park, rules) = random_park(seed, has_areas: each(false, true))
   preferring = Rules { ..rules, path_cost: min(rules.path_cost, rules.grass_cost), mud_cost: none }
-  expect grow(park, preferring).outcome == :settled
+  var areas = park.areas
+  for edit area in areas {
+    if edit area.surface is :soft(soft) {
+      soft.path_cost = min(soft.path_cost, soft.fresh_cost)
+      soft.mud_cost = none
+    }
+  }
+
+  expect grow(Park { ..park, areas }, preferring).outcome == :settled
 }
 
 test "shuffling the trips, or walking them the other way, changes nothing" (seed: u32) {
-  (park, rules) = random_park(seed)
+  (park, rules) = random_park(seed, has_areas: each(false, true))
   var rng = random.new(u64(seed) + 1), order = List.filled_by(park.trips.size, i => i)
   rng.shuffle(edit order)
   var trips = order.map(i => park.trips[i])

@@ -5,7 +5,7 @@ import ../test/survey { Survey }
 import ./parks { random_park }
 
 fn grown(seed: u32) -> Survey {
-  (park, rules) = random_park(seed, min_side: if seed % 3 == 0 { 1 } else { 9 })
+  (park, rules) = random_park(seed, has_areas: false, min_side: if seed % 3 == 0 { 1 } else { 9 })
   Survey(park, rules, grow(park, rules, max_rounds: if seed % 2 == 0 { 1 } else { 20 }))
 }
 

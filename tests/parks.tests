@@ -1,9 +1,9 @@
 // Turns generated values into small, crowded parks.
-import footworn { Cell, Grid, Park, Rules, Trip, Wear }
+import footworn { Area, Cell, Grid, Park, Rules, SoftGround, Surface, Trip, Wear }
 import random
 
 // A whole park comes from one seed, since generated lists are mostly too short to fill one.
-pub fn random_park(seed: u32, min_side: Int = 1) -> (Park, Rules) {
+pub fn random_park(seed: u32, has_areas: Bool, min_side: Int = 1) -> (Park, Rules) {
   var rng = random.new(u64(seed))
   width = min_side + rng.below(10)
   height = min_side + rng.below(8)
@@ -36,7 +36,38 @@ pub fn random_park(seed: u32, min_side: Int = 1) -> (Park, Rules) {
     park.wear = wear
   }
 
+  if has_areas {
+    park.areas = List.filled_by(1 + rng.below(6), _ => random_area(edit rng, width, height))
+  }
+
   (park, rules)
+}
+
+// A rectangle, or some scattered cells.
+fn random_area(edit rng: random.Rng, width: Int, height: Int) -> Area {
+  var cells = List<Cell>()
+  if rng.below(2) == 0 {
+    for _ in 0..rng.below(width * height) { cells.push(Cell(rng.below(width), rng.below(height))) }
+  } else {
+    corner = Cell(rng.below(width), rng.below(height))
+    columns = 1 + rng.below(width - corner.x)
+    for i in 0..columns * (1 + rng.below(height - corner.y)) {
+      cells.push(Cell(corner.x + i % columns, corner.y + i / columns))
+    }
+  }
+
+  Area { cells, surface: random_surface(edit rng) }
+}
+
+fn random_surface(edit rng: random.Rng) -> Surface {
+  if rng.below(2) == 0 { return :paving(1 + rng.below(8)) }
+  :soft(SoftGround {
+    wear_per_walker: 1 + rng.below(3),
+    regrowth: rng.below(5),
+    fresh_cost: 1 + rng.below(8),
+    path_cost: 1 + rng.below(3),
+    mud_cost: if rng.below(3) == 0 { 1 + rng.below(20) } else { none },
+  })
 }
 
 // Adds up the trips between the same cells, and leaves out those with no walkers.

@@ -26,8 +26,8 @@ fn only_the_crowd_matters(
   other_lawn = lawn_of(rewritten, rules)
   proof leg_lists.same_walkers_give_same_legs(lawn.legs, park, other_lawn.legs, rewritten)
   prove identical(lawn, other_lawn)
-  run = lawn.run(park.starting_wear(), max_rounds)
-  other_run = other_lawn.run(rewritten.starting_wear(), max_rounds)
+  run = lawn.run(start_of(park, rules), max_rounds)
+  other_run = other_lawn.run(start_of(rewritten, rules), max_rounds)
   prove identical(run, other_run)
   ground = terrain_of(park, rules).ground(run.before)
   other_ground = terrain_of(rewritten, rules).ground(other_run.before)
@@ -66,8 +66,8 @@ fn order_of_trips_never_matters(
   other_lawn = lawn_of(shuffled, rules)
   proof leg_lists.same_walkers_give_same_legs(lawn.legs, park, other_lawn.legs, shuffled)
   prove identical(lawn, other_lawn)
-  run = lawn.run(park.starting_wear(), max_rounds)
-  other_run = other_lawn.run(shuffled.starting_wear(), max_rounds)
+  run = lawn.run(start_of(park, rules), max_rounds)
+  other_run = other_lawn.run(start_of(shuffled, rules), max_rounds)
   prove identical(run, other_run)
   ground = terrain_of(park, rules).ground(run.before)
   other_ground = terrain_of(shuffled, rules).ground(other_run.before)

@@ -21,8 +21,8 @@ fn settled_routes_stay_settled(
   worn_lawn = lawn_of(worn, rules)
   proof leg_lists.same_walkers_give_same_legs(lawn.legs, park, worn_lawn.legs, worn)
   prove identical(lawn, worn_lawn)
-  run = lawn.run(park.starting_wear(), max_rounds)
-  next_run = worn_lawn.run(worn.starting_wear(), more_rounds)
+  run = lawn.run(start_of(park, rules), max_rounds)
+  next_run = worn_lawn.run(start_of(worn, rules), more_rounds)
   ground = terrain_of(park, rules).ground(run.before)
   next_ground = terrain_of(worn, rules).ground(next_run.before)
   prove reports(a, run)
