@@ -59,7 +59,7 @@ pub data Growth {
   // The route that each of the park's trips took in the last round, in the order of the trips.
   routes: List<Route>,
 
-  // The paths that were walked in the last round, or are still at least half worn.
+  // The paths that are paved, were walked in the last round, or are still at least half worn.
   network: Network,
 }
 
@@ -153,8 +153,14 @@ pub fn grow(park: Park, rules: Rules = Rules {}, max_rounds: RoundCount = 1_000)
     reports(result, same_run)
       and same_run.last.routes.extended(same_ground, empty_legs(park))
         .gives_all(result.routes, park)
-      and result.network
-        == network_of(same_ground, result.wear, rules.max_wear, result.traffic, park.destinations)
+      and result.network == network_of(
+        same_ground,
+        terrain_of(park, rules).paved_cells(),
+        result.wear,
+        rules.max_wear,
+        result.traffic,
+        park.destinations,
+      )
   }
 
   park.check(rules)
@@ -175,7 +181,8 @@ pub fn grow(park: Park, rules: Rules = Rules {}, max_rounds: RoundCount = 1_000)
     routing.legs_carry_the_walkers(park, lawn.legs, walked, found, routes, cell)
   }
 
-  network = network_of(ground, wear, rules.max_wear, traffic, park.destinations)
+  is_paved = lawn.terrain.paved_cells()
+  network = network_of(ground, is_paved, wear, rules.max_wear, traffic, park.destinations)
   proof walked_trips_are_joined(network, park, routes, ground, traffic)
 
   Growth { outcome: run.outcome, rounds: run.rounds, wear, traffic, routes, network }

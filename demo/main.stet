@@ -55,6 +55,7 @@ fn picture(park: Park, growth: Growth) -> Html {
     (radius, color) = match node.kind {
       :destination => (0.9, "#b5442e")
       :junction => (0.3, "#8a7443")
+      :kerb => (0.3, "#77797c")
     }
 
     shapes.push("<circle cx='{node.cell.x}.5' cy='{node.cell.y}.5' r='{radius}' fill='{color}'/>\n")

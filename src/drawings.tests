@@ -15,9 +15,11 @@ pub fn ground_of(drawing: Str) -> Ground {
   Ground { efforts }
 }
 
-// A drawing of trails, in which D is a destination, and o and O have one and two walkers.
+// A drawing of trails, in which D is a destination, and o and O have one and two walkers. P is a
+// paved destination, p is paving with one walker, and = is paving with none.
 pub data Sketch {
   ground: Ground,
+  is_paved: Grid<Bool>,
   survives: Grid<Bool>,
   traffic: Grid<Int>,
   destinations: List<Cell>,
@@ -26,17 +28,19 @@ pub data Sketch {
 pub fn sketch_of(drawing: Str) -> Sketch {
   ground = ground_of(drawing)
   var traffic = Grid.filled(ground.efforts.width, ground.efforts.height, 0)
+  var is_paved = Grid.filled(ground.efforts.width, ground.efforts.height, false)
   var destinations = List<Cell>()
   for y, row in drawing.lines() {
     for x, mark in row.bytes {
-      if mark is 'o' | 'O' | 'D' {
+      if mark is 'o' | 'O' | 'D' | 'p' | 'P' {
         traffic.set(Cell(x, y), if mark == 'O' { 2 } else { 1 })
       }
 
-      if mark == 'D' { destinations.push(Cell(x, y)) }
+      if mark is 'p' | 'P' | '=' { is_paved.set(Cell(x, y), true) }
+      if mark is 'D' | 'P' { destinations.push(Cell(x, y)) }
     }
   }
 
-  survives = traffic.combine(traffic, (walkers, _) => walkers > 0)
-  Sketch { ground, survives, traffic, destinations }
+  survives = traffic.combine(is_paved, (walkers, paved) => walkers > 0 or paved)
+  Sketch { ground, is_paved, survives, traffic, destinations }
 }

@@ -2,12 +2,14 @@
 import ./corners { are_corners, corners_of }
 import ./grid { Cell, Grid, Region }
 import ./ground { Ground }
+import ./kerbs as cutting { cut_at_kerbs, find_kerbs }
 import ./rules { Wear }
 import ./skeleton { Skeleton, is_surviving_walk }
 
 part proofs/network, proofs/joins
 
-pub type NodeKind = destination | junction
+// A kerb is a paved cell at which a trail steps on or off the paving.
+pub type NodeKind = destination | junction | kerb
 
 pub data Node { cell: Cell, kind: NodeKind }
 
@@ -23,9 +25,13 @@ pub data Trail {
   corners: List<Cell>,
 
   // The medians over the cells between its nodes, of their wear and of how many walked there in the
-  // last round. If there's no such cell, each is the lower of its two ends'.
+  // last round. If there's no such cell, each is the lower of its two ends', except that a paved
+  // end doesn't count toward an unpaved trail's wear.
   wear: Wear,
   walkers: Int,
+
+  // Whether all of its cells are paved. If they aren't, then none between its nodes is.
+  is_paved: Bool,
 }
 
 pub data Network {
@@ -49,19 +55,22 @@ data Walks {
 
 pub fn network_of(
   ground: Ground,
+  is_paved: Grid<Bool>,
   wear: Grid<Wear>,
   max_wear: Wear,
   traffic: Grid<Int>,
   destinations: [Cell],
 ) -> Network {
   proved require wear.has_shape_of(ground.efforts) and traffic.has_shape_of(ground.efforts)
+  proved require is_paved.has_shape_of(ground.efforts)
   proved require every walkers in traffic.values { walkers >= 0 }
   claim result.has_nodes_at(destinations)
   claim every trail in result.trails { is_trail_of(result, ground, trail) }
   claim every trail in result.trails { trail.has_medians_of(wear, traffic) }
   claim every trail in result.trails {
     every cell in trail.cells {
-      wear.has(cell) and (traffic.at(cell) > 0 or 2 * wear.at(cell) >= max_wear)
+      wear.has(cell)
+        and (is_paved.at(cell) or traffic.at(cell) > 0 or 2 * wear.at(cell) >= max_wear)
     }
   }
 
@@ -77,7 +86,8 @@ pub fn network_of(
   claim never panics
   claim terminates
 
-  survives = wear.combine(traffic, (level, walkers) => walkers > 0 or 2 * level >= max_wear)
+  is_worn = wear.combine(traffic, (level, walkers) => walkers > 0 or 2 * level >= max_wear)
+  survives = is_worn.combine(is_paved, (worn, paved) => worn or paved)
   skeleton = Skeleton.new(ground, survives, traffic, destinations)
   prove every walk: List<Cell>, from: Cell, to: Cell {
     if is_trodden_walk(ground, traffic, walk, from, to) {
@@ -85,9 +95,12 @@ pub fn network_of(
     }
   }
 
-  nodes = find_nodes(skeleton, traffic, destinations)
-  walks = find_walks(skeleton, nodes)
-  trails = walks.map(cells => trail_along(cells, nodes, ground, wear, traffic))
+  var nodes = find_nodes(skeleton, traffic, destinations)
+  uncut = find_walks(skeleton, nodes)
+  kerbs = find_kerbs(uncut, is_paved)
+  walks = cut_at_kerbs(uncut, kerbs)
+  nodes.add_kerbs(kerbs)
+  trails = walks.map(cells => trail_along(cells, nodes, ground, is_paved, wear, traffic))
   prove trails.map(trail => trail.cells) == walks
   Network {
     trails,
@@ -100,10 +113,12 @@ fn trail_along(
   cells: [Cell],
   nodes: Nodes,
   ground: Ground,
+  is_paved: Grid<Bool>,
   wear: Grid<Wear>,
   traffic: Grid<Int>,
 ) -> Trail {
   proved require wear.has_shape_of(ground.efforts) and traffic.has_shape_of(ground.efforts)
+  proved require is_paved.has_shape_of(ground.efforts)
   proved require cells.size >= 2 and ground.is_walk(cells, cells[0], cells[cells.size - 1])
   proved require nodes.by_cell.has(cells[0]) and nodes.by_cell.has(cells[cells.size - 1])
   claim result.cells == cells and are_corners(ground, result.corners, cells)
@@ -115,9 +130,20 @@ fn trail_along(
 
   // A node's cell has the traffic of every trail that meets there.
   measured = if cells.size > 2 { cells[1..cells.size - 1] } else { cells }
-  levels = measured.map(cell => Int(wear.at(cell)))
+
+  // A step off the paving is as worn as the cell that it leads to.
+  leaves_paving = cells.size == 2 and is_paved.at(cells[0]) != is_paved.at(cells[1])
+  worn = if not leaves_paving {
+    measured
+  } else if is_paved.at(cells[0]) {
+    cells[1..]
+  } else {
+    cells[..1]
+  }
+
+  levels = worn.map(cell => Int(wear.at(cell)))
   counts = measured.map(cell => traffic.at(cell))
-  prove levels == measured.map(cell => wear_at(wear, cell))
+  prove levels == worn.map(cell => wear_at(wear, cell))
   prove counts == measured.map(cell => traffic_at(traffic, cell))
   Trail {
     from: nodes.by_cell[cells[0]],
@@ -125,6 +151,7 @@ fn trail_along(
     corners: corners_of(ground, cells),
     wear: median(levels),
     walkers: median(counts),
+    is_paved: cells.all(cell => is_paved.at(cell)),
     cells,
   }
 }
@@ -186,6 +213,14 @@ fn Nodes.merge_forks_into(edit self, skeleton: Skeleton, center: Cell) {
     invariant @are_on(skeleton) and @include(old self)
 
     if skeleton.is_fork(cell) and not @by_cell.has(cell) { @by_cell[cell] = @by_cell[center] }
+  }
+}
+
+// A kerb may be on a fork that was merged into another node, and then takes that cell over.
+fn Nodes.add_kerbs(edit self, kerbs: Set<Cell>) {
+  for cell in kerbs {
+    @by_cell[cell] = @list.size
+    @list.push(Node { cell, kind: :kerb })
   }
 }
 

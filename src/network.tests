@@ -3,8 +3,11 @@ import ./drawings { sketch_of }
 // Rows are separated by spaces.
 fn network_on(rows: Str) -> Network {
   sketch = sketch_of(rows.replace(" ", "\n"))
-  wear = sketch.traffic.combine(sketch.traffic, (walkers, _) => Wear(walkers * 10))
-  network_of(sketch.ground, wear, 20, sketch.traffic, sketch.destinations)
+  wear = sketch.traffic.combine(sketch.is_paved, (walkers, paved) => {
+    Wear(if paved { 0 } else { walkers * 10 })
+  })
+
+  network_of(sketch.ground, sketch.is_paved, wear, 20, sketch.traffic, sketch.destinations)
 }
 
 fn Network.ends(self) -> List<(Int, Int)> { @trails.map(trail => (trail.from, trail.to)) }
@@ -39,6 +42,43 @@ test "a path that nobody walks survives while it's half worn" {
   sketch = sketch_of("D..D")
   level = each(9, 10)
   wear = Grid<Wear>.filled(4, 1, level)
-  network = network_of(sketch.ground, wear, 20, Grid.filled(4, 1, 0), sketch.destinations)
+  network =
+    network_of(sketch.ground, sketch.is_paved, wear, 20, Grid.filled(4, 1, 0), sketch.destinations)
   expect network.trails.size == if level == 10 { 1 } else { 0 }
+}
+
+fn Network.kerbs(self) -> List<Cell> {
+  @nodes.filter(node => node.kind is :kerb).map(node => node.cell)
+}
+
+fn Network.paved(self) -> List<Bool> { @trails.map(trail => trail.is_paved) }
+
+test "a wide walk is one trail, and its dead ends are dropped" {
+  network = network_on("========= P=======P ========= ....=.... ....=..==")
+  expect network.nodes.size == 2 and network.ends() == [(0, 1)]
+  expect network.trails[0].is_paved and network.trails[0].walkers == 0
+}
+
+test "a path that joins a walk at a junction needs no kerb" {
+  network = network_on("PpppppP ...o... ...o... ...D...")
+  expect network.nodes[3..] == [Node { cell: Cell(3, 0), kind: :junction }]
+  expect network.paved() == [true, true, false]
+}
+
+test "each piece of a trail has its own corners, wear and walkers" {
+  network = network_on("DOO==== ......= ......= ......= ......o ......D")
+  expect network.ends() == [(0, 2), (2, 3), (3, 1)]
+  expect network.trails[1].corners == [Cell(3, 0), Cell(6, 0), Cell(6, 3)]
+  expect network.trails.map(trail => (trail.wear, trail.walkers)) == [(20, 2), (0, 0), (10, 1)]
+}
+
+test "a kerb on a fork cuts both of its trails, and their shared step is listed once" {
+  network = network_on("...P... DoopppP")
+  expect network.kerbs() == [Cell(3, 1)]
+  expect network.ends() == [(1, 3), (3, 0), (2, 3)] and network.paved() == [false, true, true]
+}
+
+test "a loop that leaves and comes back by a kerb lists that step once" {
+  network = network_on("..D.. oopoo o...o ooooo")
+  expect network.kerbs() == [Cell(2, 1)] and network.ends() == [(0, 1), (1, 1)]
 }

@@ -29,6 +29,15 @@ pub fn terrain_of(park: Park, rules: Rules) -> Terrain {
   Terrain { max_wear: rules.max_wear, is_blocked: blocked_cells(park), surfaces }
 }
 
+pub fn Terrain.paved_cells(self) -> Grid<Bool> {
+  claim result.has_shape_of(@surfaces)
+  claim every cell: Cell {
+    if result.has(cell) { result.at(cell) == (@surface_at(cell) is :paving(_)) }
+  }
+
+  @surfaces.with_values(@surfaces.values.map(surface => surface is :paving(_)))
+}
+
 // The same wear, but with none under paving.
 pub fn Terrain.paved_over(self, wear: Grid<Wear>) -> Grid<Wear> {
   proved require @fits(wear)

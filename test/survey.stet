@@ -2,16 +2,30 @@
 // size.
 import footworn { Cell, Growth, Park, Rules, Trail }
 
-pub type Survey { park: Park, growth: Growth, obstacles: Set<Cell>, surviving: Set<Cell> }
+pub type Survey {
+  park: Park,
+  growth: Growth,
+  obstacles: Set<Cell>,
+  paved: Set<Cell>,
+  surviving: Set<Cell>,
+}
 
 pub fn Survey.new(park: Park, rules: Rules, growth: Growth) -> Survey {
   obstacles = Set.of(park.obstacles)
+  var is_paved = Map<Cell, Bool>()
+  for area in park.areas {
+    for cell in area.cells { is_paved[cell] = area.surface is :paving(_) }
+  }
+
+  paved = Set.of(is_paved.keys().filter(cell => is_paved[cell]))
   surviving = growth.wear.cells_where(_ => true).filter(cell => {
     not obstacles.has(cell)
-      and (growth.traffic.at(cell) > 0 or growth.wear.at(cell) * 2 >= rules.max_wear)
+      and (paved.has(cell)
+        or growth.traffic.at(cell) > 0
+        or growth.wear.at(cell) * 2 >= rules.max_wear)
   })
 
-  Survey { park, growth, obstacles, surviving: Set.of(surviving) }
+  Survey { park, growth, obstacles, paved, surviving: Set.of(surviving) }
 }
 
 pub fn Survey.broken_rules(self) -> List<Text> {
@@ -25,6 +39,8 @@ pub fn Survey.broken_rules(self) -> List<Text> {
     ("has_right_trails", @has_right_trails()),
     ("has_corners_in_order", @has_corners_in_order()),
     ("lists_trails_once", @lists_trails_once()),
+    ("keeps_paving_apart", @keeps_paving_apart()),
+    ("has_right_kerbs", @has_right_kerbs()),
   ]
 
   checks.filter(((_, holds)) => not holds).map(((name, _)) => "{name}")
@@ -94,13 +110,15 @@ fn Survey.is_wide(self, previous: Cell, cell: Cell, next: Cell) -> Bool {
   })
 }
 
-// A trail's figures come from the cells between its nodes, or else from the lower of its ends.
+// A trail's figures come from the cells between its nodes, or else from the lower of its ends. An
+// unpaved trail takes no wear from a paved end.
 pub fn Survey.has_medians(self) -> Bool {
   @growth.network.trails.all(trail => {
     ends = [trail.from, trail.to].map(node => @growth.network.nodes[node].cell)
     between = trail.cells.filter(cell => not ends.has(cell))
     if between.is_empty() {
-      return ends.map(cell => @growth.wear.at(cell)).min() == trail.wear
+      worn_ends = ends.filter(cell => trail.is_paved or not @paved.has(cell))
+      return worn_ends.map(cell => @growth.wear.at(cell)).min() == trail.wear
         and ends.map(cell => @growth.traffic.at(cell)).min() == trail.walkers
     }
 
@@ -156,6 +174,34 @@ pub fn Survey.lists_trails_once(self) -> Bool {
   }
 
   true
+}
+
+pub fn Survey.keeps_paving_apart(self) -> Bool {
+  @growth.network.trails.all(trail => {
+    between = trail.cells[1..trail.cells.size - 1]
+    trail.is_paved == trail.cells.all(cell => @paved.has(cell))
+      and (trail.is_paved or not between.any(cell => @paved.has(cell)))
+  })
+}
+
+// A kerb is paved, and trails leave it by two or more steps, one of which is off the paving. No
+// trail goes through one.
+pub fn Survey.has_right_kerbs(self) -> Bool {
+  var ways_out = Map<Cell, Set<Cell>>()
+  for node in @growth.network.nodes {
+    if node.kind is :kerb { ways_out[node.cell] = Set() }
+  }
+
+  for trail in @growth.network.trails {
+    if trail.cells[1..trail.cells.size - 1].any(cell => ways_out.has(cell)) { return false }
+    for cells in [trail.cells, trail.cells.reversed()] {
+      if edit ways_out.get(cells[0]) is some(ways) { ways.add(cells[1]) }
+    }
+  }
+
+  ways_out.all((kerb, ways) => {
+    @paved.has(kerb) and ways.size >= 2 and ways.any(next => not @paved.has(next))
+  })
 }
 
 // For each destination, the first one that trails join it to.

@@ -1,5 +1,7 @@
 // Small parks with other ground than grass.
-import footworn { Area, Cell, Grid, Park, Route, Rules, SoftGround, Trip, Walkers, Wear, grow }
+import footworn {
+  Area, Cell, Grid, Growth, Park, Route, Rules, SoftGround, Trip, Walkers, Wear, grow,
+}
 
 // A park whose walkers go from one end of its top row to the other.
 fn strip(width: Int, height: Int, walkers: Walkers, areas: List<Area>) -> Park {
@@ -49,6 +51,15 @@ test "an area may be empty, or repeat a cell" {
 
 fn paving(cells: List<Cell>, cost: Int) -> Area { Area { cells, surface: :paving(cost) } }
 
+fn kerbs(growth: Growth) -> List<Cell> {
+  growth.network.nodes.filter(node => node.kind is :kerb).map(node => node.cell)
+}
+
+// Whether each trail is paved, with its walkers and its wear.
+fn figures(growth: Growth) -> List<(Bool, Int, Wear)> {
+  growth.network.trails.map(trail => (trail.is_paved, trail.walkers, trail.wear))
+}
+
 fn the_u(cost: Int) -> Park {
   walk = paving(column(0, 0, 4) + row(0, 0, 6) + column(6, 0, 4), cost)
   Park { ..strip(7, 5, 5, [walk]), destinations: [Cell(0, 4), Cell(6, 4)] }
@@ -59,6 +70,7 @@ test "walkers keep to cheap paving" {
   expect growth.outcome == :settled and growth.rounds == 1
   expect growth.wear.values.all(level => level == 0)
   expect growth.routes[0] == :completed(column(0, 1, 4).reversed() + row(0, 1, 5) + column(6, 1, 4))
+  expect growth.network.nodes.size == 2 and figures(growth) == [(true, 5, 0)]
 }
 
 test "walkers leave dearer paving, and wear a shortcut" {
@@ -68,6 +80,7 @@ test "walkers leave dearer paving, and wear a shortcut" {
   expect growth.wear.cells_where(level => level == 255) == row(4, 1, 5)
   expect growth.wear.cells_where(level => level > 0) == row(4, 1, 5)
   expect growth.traffic.at(Cell(0, 4)) == 5
+  expect growth.network.nodes.size == 2 and figures(growth) == [(false, 5, 255), (true, 0, 0)]
 }
 
 test "wear that's paved over is checked against the limit, and then counts as 0" {
@@ -76,9 +89,35 @@ test "wear that's paved over is checked against the limit, and then counts as 0"
   growth = grow(Park { ..park, wear })
   expect growth.outcome == :settled and growth.rounds == 1
   expect growth.wear.values.all(level => level == 0)
+  expect figures(growth) == [(true, 5, 0), (true, 0, 0)]
 
   wear.set(Cell(3, 4), 256)
   expect grow(Park { ..park, wear }) fails :wear_over_limit
+}
+
+fn paved_from(first: Int, last: Int) -> Growth {
+  growth = grow(strip(9, 1, 2, [paving(row(0, first, last), 25)]))
+  expect growth.outcome == :settled and growth.rounds == 33
+  growth
+}
+
+test "a stretch of paving has a kerb at each end" {
+  growth = paved_from(3, 5)
+  expect kerbs(growth) == [Cell(3, 0), Cell(5, 0)]
+  expect growth.network.trails[1].cells == row(0, 3, 5)
+  expect figures(growth) == [(false, 2, 255), (true, 2, 0), (false, 2, 255)]
+}
+
+test "one paved cell is a kerb between two unpaved trails" {
+  growth = paved_from(4, 4)
+  expect kerbs(growth) == [Cell(4, 0)] and figures(growth) == [(false, 2, 255), (false, 2, 255)]
+}
+
+test "a step off the paving takes its wear from its unpaved end" {
+  growth = paved_from(1, 8)
+  expect kerbs(growth) == [Cell(1, 0)] and growth.network.trails[0].cells == row(0, 0, 1)
+  expect figures(growth) == [(false, 2, 255), (true, 2, 0)]
+  expect figures(paved_from(0, 7)) == [(true, 2, 0), (false, 2, 255)]
 }
 
 fn striped_park() -> Park {
@@ -112,7 +151,7 @@ fn overlapping() -> List<Area> {
 test "where areas overlap, the last one wins" {
   expect grow(strip(3, 1, 1, overlapping()), max_rounds: 1).wear.values == [10, 0, 10]
   growth = grow(strip(3, 1, 1, overlapping().reversed()), max_rounds: 1)
-  expect growth.wear.values == [10, 10, 10]
+  expect growth.wear.values == [10, 10, 10] and kerbs(growth).is_empty()
 }
 
 test "an obstacle blocks any ground" {

@@ -4,8 +4,10 @@ import footworn { Cell, Park, Rules, Trip, grow }
 import ../test/survey { Survey }
 import ./parks { random_park }
 
-fn grown(seed: u32) -> Survey {
-  (park, rules) = random_park(seed, has_areas: false, min_side: if seed % 3 == 0 { 1 } else { 9 })
+fn grown(seed: u32) -> Survey { surveyed(seed, has_areas: each(false, true)) }
+
+fn surveyed(seed: u32, has_areas: Bool) -> Survey {
+  (park, rules) = random_park(seed, has_areas, min_side: if seed % 3 == 0 { 1 } else { 9 })
   Survey(park, rules, grow(park, rules, max_rounds: if seed % 2 == 0 { 1 } else { 20 }))
 }
 
@@ -26,11 +28,11 @@ test "a narrow path that was walked has a trail on it" (seed: u32) {
 }
 
 test "a walker's step around one muddy cell leaves no trail of its own" {
-  expect grown(196_611).broken_rules().is_empty()
+  expect surveyed(196_611, has_areas: false).broken_rules().is_empty()
 }
 
 test "a trail cuts the corner between a destination and a fork that's merged into it" {
-  expect grown(640).broken_rules().is_empty()
+  expect surveyed(640, has_areas: false).broken_rules().is_empty()
 }
 
 test "two trips that pass a pond on different sides both leave a trail" {
@@ -71,3 +73,11 @@ test "a trail's corners come in the order in which it passes them" (seed: u32) {
 }
 
 test "no trail is listed twice" (seed: u32) { expect grown(seed).lists_trails_once() }
+
+test "no trail mixes paving with other ground, and each says which it is" (seed: u32) {
+  expect grown(seed).keeps_paving_apart()
+}
+
+test "a kerb is where a trail leaves the paving, and no trail goes through it" (seed: u32) {
+  expect grown(seed).has_right_kerbs()
+}
