@@ -1,6 +1,6 @@
 // Grows parks that are far larger than the other tests', checks their graphs, and prints how long
 // each one takes.
-import footworn { Cell, Grid, Growth, Park, Rules, Trip, Wear, grow }
+import footworn { Area, Cell, Grid, Growth, Park, Rules, SoftGround, Surface, Trip, Wear, grow }
 import random
 import ./survey { Survey }
 
@@ -72,10 +72,27 @@ fn thicket(side: Int, seed: u64) -> Park {
   Park { ..park, wear }
 }
 
+// Gives every cell an area of its own, with figures of its own.
+fn patchwork(take park: Park, paved_percent: Int, seed: u64) -> Park {
+  var rng = random.new(seed)
+  for i in 0..park.width * park.height {
+    surface: Surface = if rng.below(100) < paved_percent {
+      :paving(20 + rng.below(80))
+    } else {
+      :soft(SoftGround { fresh_cost: 50 + rng.below(200), regrowth: 8 + rng.below(16) })
+    }
+
+    park.areas.push(Area { cells: [Cell(i % park.width, i / park.width)], surface })
+  }
+
+  park
+}
+
 fn main() {
   side = if Env.args() is [arg] { arg.to_int() else panic("give a side, in cells") } else { 200 }
   _ = timed("campus", campus(side))
   _ = timed("village", village(side, 500))
+  _ = timed("patchwork", patchwork(campus(side), 30, 1))
   if timed("maze", maze(side / 2 * 2 + 1)).network.trails.size != 1 {
     panic("a maze has one trail")
   }
@@ -104,5 +121,9 @@ fn main() {
   for seed in 0..100 {
     park = thicket(20 + seed, u64(seed))
     check_graph("thicket {seed}", park, Rules {}, grow(park, max_rounds: 1 + seed % 6))
+    if seed < 50 {
+      patched = patchwork(park, 2 * seed, u64(100 + seed))
+      check_graph("patched {seed}", patched, Rules {}, grow(patched, max_rounds: 1 + seed % 6))
+    }
   }
 }

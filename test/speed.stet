@@ -1,6 +1,6 @@
 // Checks that a call's time keeps in step with what it's asked to do. Each check compares calls
 // with each other, so that the machine's own speed doesn't matter.
-import footworn { Cell, Park, Trip, Walkers, grow }
+import footworn { Area, Cell, Park, SoftGround, Trip, Walkers, grow }
 import random
 import unix
 
@@ -8,10 +8,10 @@ import unix
 fn cpu_time() -> Duration { 1us * (unix.Process.read_clock(:thread) / 1_000) }
 
 // The least of three tries, since noise only ever adds time.
-fn time_of(park: Park) -> Duration {
+fn time_of(park: Park, max_rounds: Int = 1) -> Duration {
   times = List.filled_by(3, _ => {
     start = cpu_time()
-    _ = grow(park, max_rounds: 1)
+    _ = grow(park, max_rounds: max_rounds)
     cpu_time() - start
   })
 
@@ -132,6 +132,26 @@ fn time_follows_length(seed: u64) -> Bool {
   keeps_up("slalom {seed}", time_of(slalom(32_000, seed)), time_of(slalom(2_000, seed)) * 16)
 }
 
+// One walker takes over 60 rounds to wear a path bare, so both parks run for that long.
+fn areas_dont_slow_the_rounds() -> Bool {
+  lawn = Park { ..next_door(1), width: 500, height: 500 }
+  var rng = random.new(1)
+  var areas = List.filled_by(500 * 500, i => {
+    soft = SoftGround { fresh_cost: 100 + i % 500, regrowth: i / 500 }
+    Area { cells: [Cell(i % 500, i / 500)], surface: :soft(soft) }
+  })
+
+  rng.shuffle(edit areas)
+  keeps_up("an area for each cell", time_of(Park { ..lawn, areas }, 60), time_of(lawn, 60))
+}
+
+// One long trail, with a kerb on every other cell.
+fn stepping_stones(length: Int) -> Park {
+  stones = Area { cells: List.filled_by(length / 2, i => Cell(2 * i, 0)), surface: :paving(50) }
+  destinations: List<Cell> = [Cell(0, 0), Cell(length - 1, 0)]
+  Park { width: length, height: 1, areas: [stones], destinations, trips: [Trip { from: 0, to: 1 }] }
+}
+
 fn main() -> u8 {
   var passes: List<Bool> = [
     keeps_up("2,000 trips next door", time_of(next_door(2_000)), time_of(next_door(1))),
@@ -139,6 +159,12 @@ fn main() -> u8 {
       "5,000 switchbacks",
       time_of(switchbacks(11, 10_001)),
       time_of(switchbacks(1_001, 111)),
+    ),
+    areas_dont_slow_the_rounds(),
+    keeps_up(
+      "32,000 kerbs",
+      time_of(stepping_stones(64_000)),
+      time_of(stepping_stones(4_000)) * 16,
     ),
   ]
 

@@ -130,9 +130,14 @@ pub fn Survey.has_medians(self) -> Bool {
 // Each destination has a node, and three or more trails meet at each junction.
 pub fn Survey.has_right_nodes(self) -> Bool {
   network = @growth.network
+  var ends = List.filled(network.nodes.size, 0)
+  for trail in network.trails {
+    ends[trail.from] += 1
+    ends[trail.to] += 1
+  }
+
   for i, node in network.nodes {
-    ends = network.trails.sum(trail => Int(trail.from == i) + Int(trail.to == i))
-    if node.kind is :junction and ends < 3 { return false }
+    if node.kind is :junction and ends[i] < 3 { return false }
     if (node.kind is :destination) != @park.destinations.has(node.cell) { return false }
   }
 
