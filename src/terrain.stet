@@ -1,17 +1,18 @@
 // What each cell of a park is made of. The areas are laid out once, so no round has to look at
 // them.
-import ./grid { Cell, Grid }
+import ./grid { Cell, Grid, Side }
 import ./ground { Effort, Ground }
-import ./park { Park, blocked_cells }
-import ./rules { Rules, PositiveWear, Wear }
+import ./park { Area, Park, blocked_cells, last_surface }
+import ./rules { Rules, Wear }
 import ./surface { PackedSurface, Surface, grass_of }
 
-pub data Terrain { max_wear: PositiveWear, is_blocked: Grid<Bool>, surfaces: Grid<PackedSurface> }
-  where surfaces.has_shape_of(is_blocked)
+// A park with no areas has no `surfaces`. Reading them would slow a large, quiet one by a third.
+pub data Terrain { rules: Rules, is_blocked: Grid<Bool>, surfaces: Grid<PackedSurface>? }
+  where if surfaces is some(grid) { grid.has_shape_of(is_blocked) } else { true }
 
 pub fn terrain_of(park: Park, rules: Rules) -> Terrain {
   proved require park.is_valid(rules)
-  claim result.max_wear == rules.max_wear
+  claim result.rules == rules
   claim result.is_blocked.width == park.width and result.is_blocked.height == park.height
   claim every cell: Cell {
     if park.has(cell) {
@@ -20,35 +21,64 @@ pub fn terrain_of(park: Park, rules: Rules) -> Terrain {
     }
   }
 
-  var surfaces = Grid.filled(park.width, park.height, grass_of(rules).packed())
-  for area in park.areas {
+  surfaces = if park.areas.is_empty() {
+    none
+  } else {
+    some(laid_out(park.areas, park.width, park.height, rules))
+  }
+
+  Terrain { rules, is_blocked: blocked_cells(park), surfaces }
+}
+
+fn laid_out(areas: [Area], width: Side, height: Side, rules: Rules) -> Grid<PackedSurface> {
+  proved require every area in areas {
+    every cell in area.cells { 0 <= cell.x < width and 0 <= cell.y < height }
+  }
+
+  claim result.width == width and result.height == height
+  claim every cell: Cell {
+    if result.has(cell) {
+      result.at(cell).unpacked() == (last_surface(areas, cell) else grass_of(rules))
+    }
+  }
+
+  var surfaces = Grid.filled(width, height, grass_of(rules).packed())
+  for area in areas {
     surface = area.surface.packed()
     for cell in area.cells { surfaces.set(cell, surface) }
   }
 
-  Terrain { max_wear: rules.max_wear, is_blocked: blocked_cells(park), surfaces }
+  surfaces
+}
+
+// `at` is a position in a grid's values.
+inline fn Terrain.surface(self, at: Int) -> Surface {
+  proved require 0 <= at < @is_blocked.values.size
+
+  if @surfaces is some(surfaces) { surfaces.values[at].unpacked() } else { grass_of(@rules) }
 }
 
 pub fn Terrain.paved_cells(self) -> Grid<Bool> {
-  claim result.has_shape_of(@surfaces)
+  claim result.has_shape_of(@is_blocked)
   claim every cell: Cell {
     if result.has(cell) { result.at(cell) == (@surface_at(cell) is :paving(_)) }
   }
 
-  @surfaces.with_values(@surfaces.values.map(surface => surface is :paving(_)))
+  @is_blocked.with_values(List.filled_by(@is_blocked.values.size, i => @surface(i) is :paving(_)))
 }
 
 // The same wear, but with none under paving.
-pub fn Terrain.paved_over(self, wear: Grid<Wear>) -> Grid<Wear> {
+pub fn Terrain.paved_over(self, take wear: Grid<Wear>) -> Grid<Wear> {
   proved require @fits(wear)
   claim @fits(result)
   claim every cell: Cell {
-    if wear.has(cell) {
-      result.at(cell) == if @surface_at(cell) is :paving(_) { 0 } else { wear.at(cell) }
+    if result.has(cell) {
+      result.at(cell) == if @surface_at(cell) is :paving(_) { 0 } else { (old wear).at(cell) }
     }
   }
 
-  @surfaces.combine(wear, (surface, level) => if surface is :paving(_) { Wear(0) } else { level })
+  surfaces = @surfaces else return wear
+  surfaces.combine(wear, (surface, level) => if surface is :paving(_) { Wear(0) } else { level })
 }
 
 pub fn Terrain.ground(self, wear: Grid<Wear>) -> Ground {
@@ -60,14 +90,14 @@ pub fn Terrain.ground(self, wear: Grid<Wear>) -> Ground {
         == if @is_blocked.at(cell) {
           0
         } else {
-          @surface_at(cell).effort_at(wear.at(cell), @max_wear)
+          @surface_at(cell).effort_at(wear.at(cell), @rules.max_wear)
         }
     }
   }
 
   efforts = List.filled_by(wear.values.size, i => {
     if @is_blocked.values[i] { return Effort(0) }
-    @surfaces.values[i].unpacked().effort(wear.values[i], @max_wear)
+    @surface(i).effort(wear.values[i], @rules.max_wear)
   })
 
   Ground { efforts: wear.with_values(efforts) }
@@ -79,20 +109,20 @@ pub fn Terrain.next_wear(self, wear: Grid<Wear>, traffic: Grid<Int>) -> Grid<Wea
   claim @fits(result) and @wears_to(wear, traffic, result)
 
   levels = List.filled_by(wear.values.size, i => {
-    @surfaces.values[i].unpacked().next_wear(wear.values[i], traffic.values[i], @max_wear)
+    @surface(i).next_wear(wear.values[i], traffic.values[i], @rules.max_wear)
   })
 
   wear.with_values(levels)
 }
 
 pub spec fn Terrain.fits(self, wear: Grid<Wear>) -> Bool {
-  @is_blocked.has_shape_of(wear) and every level in wear.values { 0 <= level <= @max_wear }
+  @is_blocked.has_shape_of(wear) and every level in wear.values { 0 <= level <= @rules.max_wear }
 }
 
 pub spec fn Terrain.surface_at(self, cell: Cell) -> Surface {
-  require @surfaces.has(cell)
+  require @is_blocked.has(cell)
 
-  @surfaces.at(cell).unpacked()
+  if @surfaces is some(surfaces) { surfaces.at(cell).unpacked() } else { grass_of(@rules) }
 }
 
 // Each cell's wear changed by its own surface's figures, and the walkers who crossed it.
@@ -102,12 +132,13 @@ pub spec fn Terrain.wears_to(
   traffic: Grid<Int>,
   after: Grid<Wear>,
 ) -> Bool {
-  before.has_shape_of(@surfaces)
+  before.has_shape_of(@is_blocked)
     and traffic.has_shape_of(before)
     and after.has_shape_of(before)
     and every cell: Cell {
       if before.has(cell) {
-        after.at(cell) == @surface_at(cell).wear_after(before.at(cell), traffic.at(cell), @max_wear)
+        after.at(cell)
+          == @surface_at(cell).wear_after(before.at(cell), traffic.at(cell), @rules.max_wear)
       }
     }
 }
