@@ -81,6 +81,9 @@ pub fn grow(park: Park, rules: Rules = Rules {}, max_rounds: RoundCount = 1_000)
     every level in result.wear.values { 0 <= level <= rules.max_wear }
   }
 
+  // Paving never has wear.
+  claim if succeeds { has_unworn_paving(park, rules, result.wear) }
+
   // Each trip gets around the park's obstacles if it can, and is unreachable if it can't. Each
   // trail goes around them too, and so do the lines between its corners.
   claim if succeeds {
@@ -95,8 +98,19 @@ pub fn grow(park: Park, rules: Rules = Rules {}, max_rounds: RoundCount = 1_000)
 
   // A trail takes its wear and walkers from the cells between its nodes.
   claim if succeeds {
-    every trail in result.network.trails { trail.has_medians_of(result.wear, result.traffic) }
+    every trail in result.network.trails {
+      trail.has_medians_of(terrain_of(park, rules).paved_cells(), result.wear, result.traffic)
+    }
   }
+
+  // No trail mixes paving with other ground between its nodes, and each says which it is.
+  claim if succeeds {
+    every trail in result.network.trails {
+      trail.keeps_paving_apart(terrain_of(park, rules).paved_cells())
+    }
+  }
+
+  claim if succeeds { result.network.lists_trails_once() }
 
   // Trails join the ends of every trip that was walked.
   claim if succeeds { joins_walked_trips(result.network, park, result.routes) }
@@ -112,7 +126,7 @@ pub fn grow(park: Park, rules: Rules = Rules {}, max_rounds: RoundCount = 1_000)
 
   // The wear that the last round began with is known to the caller in these two cases.
   claim if succeeds and result.rounds == 1 {
-    are_best(result.routes, park, terrain_of(park, rules).ground(park.starting_wear()))
+    are_best(result.routes, park, terrain_of(park, rules).ground(start_of(park, rules)))
   }
 
   claim if succeeds and result.outcome is :settled {
@@ -198,6 +212,8 @@ fn lawn_of(park: Park, rules: Rules) -> Lawn {
 // The wear that the first round begins with. Only claims and laws call this.
 fn start_of(park: Park, rules: Rules) -> Grid<Wear> {
   proved require park.is_valid(rules)
+  claim if park.wear is some(wear) and has_unworn_paving(park, rules, wear) { result == wear }
+  claim never panics
 
   terrain_of(park, rules).paved_over(park.starting_wear())
 }
@@ -218,6 +234,14 @@ fn routes_of_trips(park: Park, routes: Routes) -> List<Route> {
 spec fn is_layout_of(park: Park, ground: Ground) -> Bool {
   every cell: Cell {
     (ground.effort(cell) > 0) == (park.has(cell) and not park.obstacles.has(cell))
+  }
+}
+
+spec fn has_unworn_paving(park: Park, rules: Rules, wear: Grid<Wear>) -> Bool {
+  opaque
+
+  every cell: Cell {
+    if wear.has(cell) and park.surface_at(cell, rules) is :paving(_) { wear.at(cell) == 0 }
   }
 }
 

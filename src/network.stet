@@ -2,11 +2,10 @@
 import ./corners { are_corners, corners_of }
 import ./grid { Cell, Grid, Region }
 import ./ground { Ground }
-import ./kerbs as cutting { cut_at_kerbs, find_kerbs }
 import ./rules { Wear }
 import ./skeleton { Skeleton, is_surviving_walk }
 
-part proofs/network, proofs/joins
+part kerbs, proofs/network, proofs/joins, proofs/kerbs
 
 // A kerb is a paved cell at which a trail steps on or off the paving.
 pub type NodeKind = destination | junction | kerb
@@ -66,7 +65,9 @@ pub fn network_of(
   proved require every walkers in traffic.values { walkers >= 0 }
   claim result.has_nodes_at(destinations)
   claim every trail in result.trails { is_trail_of(result, ground, trail) }
-  claim every trail in result.trails { trail.has_medians_of(wear, traffic) }
+  claim every trail in result.trails { trail.has_medians_of(is_paved, wear, traffic) }
+  claim every trail in result.trails { trail.keeps_paving_apart(is_paved) }
+  claim result.lists_trails_once()
   claim every trail in result.trails {
     every cell in trail.cells {
       wear.has(cell)
@@ -95,13 +96,23 @@ pub fn network_of(
     }
   }
 
+  prove every cell: Cell {
+    if skeleton.has(cell) {
+      wear.has(cell)
+        and (is_paved.at(cell) or traffic.at(cell) > 0 or 2 * wear.at(cell) >= max_wear)
+    }
+  }
+
   var nodes = find_nodes(skeleton, traffic, destinations)
   uncut = find_walks(skeleton, nodes)
-  kerbs = find_kerbs(uncut, is_paved)
-  walks = cut_at_kerbs(uncut, kerbs)
-  nodes.add_kerbs(kerbs)
+  walks = with_kerbs(skeleton, edit nodes, uncut, is_paved)
   trails = walks.map(cells => trail_along(cells, nodes, ground, is_paved, wear, traffic))
-  prove trails.map(trail => trail.cells) == walks
+  prove cells_of(trails) == walks
+  prove are_listed_once(cells_of(trails))
+  prove every a: Cell, b: Cell {
+    if walks_join(uncut, a, b) { walks_join(cells_of(trails), a, b) }
+  }
+
   Network {
     trails,
     destination_nodes: destinations.map(cell => nodes.by_cell[cell]),
@@ -121,8 +132,10 @@ fn trail_along(
   proved require is_paved.has_shape_of(ground.efforts)
   proved require cells.size >= 2 and ground.is_walk(cells, cells[0], cells[cells.size - 1])
   proved require nodes.by_cell.has(cells[0]) and nodes.by_cell.has(cells[cells.size - 1])
+  proved require is_unmixed(cells, is_paved)
   claim result.cells == cells and are_corners(ground, result.corners, cells)
-  claim result.has_medians_of(wear, traffic)
+  claim result.has_medians_of(is_paved, wear, traffic)
+  claim result.keeps_paving_apart(is_paved)
   claim result.from == nodes.by_cell[cells[0]] and result.to == nodes.by_cell[cells[cells.size - 1]]
   claim never panics
 
@@ -213,14 +226,6 @@ fn Nodes.merge_forks_into(edit self, skeleton: Skeleton, center: Cell) {
     invariant @are_on(skeleton) and @include(old self)
 
     if skeleton.is_fork(cell) and not @by_cell.has(cell) { @by_cell[cell] = @by_cell[center] }
-  }
-}
-
-// A kerb may be on a fork that was merged into another node, and then takes that cell over.
-fn Nodes.add_kerbs(edit self, kerbs: Set<Cell>) {
-  for cell in kerbs {
-    @by_cell[cell] = @list.size
-    @list.push(Node { cell, kind: :kerb })
   }
 }
 
@@ -371,8 +376,38 @@ pub spec fn is_trail_of(network: Network, ground: Ground, trail: Trail) -> Bool 
     and are_corners(ground, trail.corners, trail.cells)
 }
 
-// Its nodes' cells count only if there are no others.
-pub spec fn Trail.has_medians_of(self, wear: Grid<Wear>, traffic: Grid<Int>) -> Bool {
+// A paved trail has only paved cells. Any other has an unpaved one, and no paving between its
+// nodes.
+pub spec fn Trail.keeps_paving_apart(self, is_paved: Grid<Bool>) -> Bool {
+  opaque
+
+  @is_paved == (every cell in @cells { is_paving(is_paved, cell) })
+    and (@is_paved or every at in 1..@cells.size - 1 { not is_paving(is_paved, @cells[at]) })
+}
+
+spec fn is_paving(is_paved: Grid<Bool>, cell: Cell) -> Bool {
+  is_paved.has(cell) and is_paved.at(cell)
+}
+
+pub spec fn Network.lists_trails_once(self) -> Bool { are_listed_once(cells_of(@trails)) }
+
+// No two are the same, in either direction.
+spec fn are_listed_once(walks: [List<Cell>]) -> Bool {
+  opaque
+
+  every j in 0..walks.size {
+    every i in 0..j { walks[i] != walks[j] and walks[i] != walks[j].reversed() }
+  }
+}
+
+// Its nodes' cells count only if there are no others. Even then, if just one of them is paved, its
+// wear is the other's.
+pub spec fn Trail.has_medians_of(
+  self,
+  is_paved: Grid<Bool>,
+  wear: Grid<Wear>,
+  traffic: Grid<Int>,
+) -> Bool {
   opaque
 
   if @cells.size < 2 or not @cells.all(cell => wear.has(cell) and traffic.has(cell)) {
@@ -381,8 +416,13 @@ pub spec fn Trail.has_medians_of(self, wear: Grid<Wear>, traffic: Grid<Int>) -> 
 
   between = @cells[1..@cells.size - 1]
   if between.is_empty() {
-    @wear == min(wear.at(@cells[0]), wear.at(@cells[1]))
-      and @walkers == min(traffic.at(@cells[0]), traffic.at(@cells[1]))
+    level = match (is_paving(is_paved, @cells[0]), is_paving(is_paved, @cells[1])) {
+      (true, false) => wear.at(@cells[1])
+      (false, true) => wear.at(@cells[0])
+      else => min(wear.at(@cells[0]), wear.at(@cells[1]))
+    }
+
+    @wear == level and @walkers == min(traffic.at(@cells[0]), traffic.at(@cells[1]))
   } else {
     is_median(@wear, between.map(cell => wear_at(wear, cell)))
       and is_median(@walkers, between.map(cell => traffic_at(traffic, cell)))
@@ -406,9 +446,9 @@ spec fn is_median(middle: Int, values: [Int]) -> Bool {
 }
 
 // Trails lead from the node on one of these cells to the node on the other.
-pub spec fn Network.joins(self, a: Cell, b: Cell) -> Bool {
-  walks_join(@trails.map(trail => trail.cells), a, b)
-}
+pub spec fn Network.joins(self, a: Cell, b: Cell) -> Bool { walks_join(cells_of(@trails), a, b) }
+
+spec fn cells_of(trails: [Trail]) -> [List<Cell>] { trails.map(trail => trail.cells) }
 
 spec fn walks_join(walks: [List<Cell>], a: Cell, b: Cell) -> Bool {
   opaque

@@ -77,8 +77,8 @@ pub fn Park.check(self, rules: Rules) fails Problem {
   }
 
   for area in @areas {
-    for cell in area.cells {
-      if not @has(cell) { fail :area_outside(cell) }
+    if area.cells.first_where(cell => not @has(cell)) is some(outside) {
+      fail :area_outside(outside)
     }
   }
 }
@@ -121,6 +121,8 @@ pub spec fn Park.is_valid(self, rules: Rules) -> Bool {
 }
 
 pub spec fn Park.surface_at(self, cell: Cell, rules: Rules) -> Surface {
+  opaque
+
   last_surface(@areas, cell) else grass_of(rules)
 }
 

@@ -16,6 +16,11 @@ pub data SoftGround {
 }
 
 pub fn grass_of(rules: Rules) -> Surface {
+  claim result is :soft(grass)
+    and (grass.wear_per_walker, grass.regrowth) == (rules.wear_per_walker, rules.regrowth)
+    and (grass.fresh_cost, grass.path_cost) == (rules.grass_cost, rules.path_cost)
+    and grass.mud_cost == rules.mud_cost
+
   :soft(SoftGround {
     wear_per_walker: rules.wear_per_walker,
     regrowth: rules.regrowth,
@@ -105,6 +110,8 @@ pub fn PackedSurface.unpacked(self) -> Surface {
 }
 
 pub spec fn Surface.wear_after(self, wear: Int, walkers: Int, max_wear: Int) -> Int {
+  opaque
+
   match self {
     :paving(_) => 0
     :soft(soft) if walkers > 0 => min(wear + walkers * soft.wear_per_walker, max_wear)
@@ -113,6 +120,8 @@ pub spec fn Surface.wear_after(self, wear: Int, walkers: Int, max_wear: Int) -> 
 }
 
 pub spec fn Surface.effort_at(self, wear: Int, max_wear: Int) -> Int {
+  opaque
+
   match self {
     :paving(cost) => cost * max_wear
     :soft(SoftGround { mud_cost: some(mud), .. }) if wear == max_wear => mud * max_wear

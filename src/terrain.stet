@@ -64,6 +64,8 @@ pub fn Terrain.paved_cells(self) -> Grid<Bool> {
     if result.has(cell) { result.at(cell) == (@surface_at(cell) is :paving(_)) }
   }
 
+  claim never panics
+
   @is_blocked.with_values(List.filled_by(@is_blocked.values.size, i => @surface(i) is :paving(_)))
 }
 
@@ -75,6 +77,10 @@ pub fn Terrain.paved_over(self, take wear: Grid<Wear>) -> Grid<Wear> {
     if result.has(cell) {
       result.at(cell) == if @surface_at(cell) is :paving(_) { 0 } else { (old wear).at(cell) }
     }
+  }
+
+  claim if @has_unworn_paving(old wear) { result == old wear } by {
+    same_cells_make_same_grid(result, old wear)
   }
 
   surfaces = @surfaces else return wear
@@ -120,9 +126,17 @@ pub spec fn Terrain.fits(self, wear: Grid<Wear>) -> Bool {
 }
 
 pub spec fn Terrain.surface_at(self, cell: Cell) -> Surface {
+  opaque
+
   require @is_blocked.has(cell)
 
   if @surfaces is some(surfaces) { surfaces.at(cell).unpacked() } else { grass_of(@rules) }
+}
+
+pub spec fn Terrain.has_unworn_paving(self, wear: Grid<Wear>) -> Bool {
+  wear.has_shape_of(@is_blocked) and every cell: Cell {
+    if wear.has(cell) and @surface_at(cell) is :paving(_) { wear.at(cell) == 0 }
+  }
 }
 
 // Each cell's wear changed by its own surface's figures, and the walkers who crossed it.
@@ -141,4 +155,17 @@ pub spec fn Terrain.wears_to(
           == @surface_at(cell).wear_after(before.at(cell), traffic.at(cell), @rules.max_wear)
       }
     }
+}
+
+proof fn same_cells_make_same_grid(a: Grid<Wear>, b: Grid<Wear>) {
+  require a.has_shape_of(b) and every cell: Cell {
+    if a.has(cell) { a.at(cell) == b.at(cell) }
+  }
+
+  claim a == b
+
+  prove every i in 0..a.values.size { a.values[i] == b.values[i] } by {
+    spec cell = Cell { x: i % a.width, y: i / a.width }
+    prove a.has(cell) and a.at(cell) == b.at(cell)
+  }
 }

@@ -81,6 +81,7 @@ spec fn is_between_nodes(skeleton: Skeleton, nodes: Nodes, cells: [Cell]) -> Boo
     and nodes.is_center(cells[0])
     and nodes.is_center(cells[cells.size - 1])
     and skeleton.ground.is_walk(cells, cells[0], cells[cells.size - 1])
+    and (every at in 1..cells.size - 1 { not nodes.is_center(cells[at]) })
     and every cell in cells { skeleton.has(cell) }
 }
 

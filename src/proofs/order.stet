@@ -18,8 +18,6 @@ fn only_the_crowd_matters(
   claim succeeds and result
 
   rewritten = Park { ..park, destinations, trips }
-  a = grow(park, rules, max_rounds)
-  b = grow(rewritten, rules, max_rounds)
 
   // Both calls take their results from this one run.
   lawn = lawn_of(park, rules)
@@ -32,8 +30,15 @@ fn only_the_crowd_matters(
   ground = terrain_of(park, rules).ground(run.before)
   other_ground = terrain_of(rewritten, rules).ground(other_run.before)
   prove identical(ground, other_ground)
+  is_paved = terrain_of(park, rules).paved_cells()
+  other_is_paved = terrain_of(rewritten, rules).paved_cells()
+  prove identical(is_paved, other_is_paved)
+
+  // The calls come last, since their many claims slow every step that follows.
+  a = grow(park, rules, max_rounds)
   prove reports(a, run)
-  prove reports(b, other_run)
+  b = grow(rewritten, rules, max_rounds)
+  prove reports(b, run)
   proof_only(
     a.outcome == b.outcome
       and a.rounds == b.rounds
@@ -58,8 +63,7 @@ fn order_of_trips_never_matters(
   shuffled = Park { ..park, trips }
   proof permutation_map(park.trips, trips, trip => trip.undirected())
   proof leg_lists.legs_ignore_order(park, shuffled)
-  a = grow(park, rules, max_rounds)
-  b = grow(shuffled, rules, max_rounds)
+  prove shuffled.is_valid(rules)
 
   // Both calls take their routes from this one run.
   lawn = lawn_of(park, rules)
@@ -75,6 +79,17 @@ fn order_of_trips_never_matters(
   found = (copy run.last.routes).extended(ground, empty_legs(park))
   other_found = other_run.last.routes.extended(other_ground, empty_legs(shuffled))
   prove identical(found, other_found)
+  is_paved = terrain_of(park, rules).paved_cells()
+  other_is_paved = terrain_of(shuffled, rules).paved_cells()
+  prove identical(is_paved, other_is_paved)
+
+  a = grow(park, rules, max_rounds)
+  prove reports(a, run)
+  prove found.gives_all(a.routes, park)
+  b = grow(shuffled, rules, max_rounds)
+  prove reports(b, run)
+  prove found.gives_all(b.routes, shuffled)
+  prove a.network == b.network
   proof reports_are_alike(a, park, b, shuffled, run, found)
   proof_only(are_alike(a, park, b, shuffled))
 }

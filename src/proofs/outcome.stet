@@ -21,8 +21,10 @@ fn settled_routes_stay_settled(
   worn_lawn = lawn_of(worn, rules)
   proof leg_lists.same_walkers_give_same_legs(lawn.legs, park, worn_lawn.legs, worn)
   prove identical(lawn, worn_lawn)
+  next_start = start_of(worn, rules)
+  prove next_start == a.wear
   run = lawn.run(start_of(park, rules), max_rounds)
-  next_run = worn_lawn.run(start_of(worn, rules), more_rounds)
+  next_run = worn_lawn.run(next_start, more_rounds)
   ground = terrain_of(park, rules).ground(run.before)
   next_ground = terrain_of(worn, rules).ground(next_run.before)
   prove reports(a, run)
@@ -57,6 +59,9 @@ fn alternating_routes_keep_alternating(
   lawn = lawn_of(park, rules)
   worn_lawn = lawn_of(worn, rules)
   proof leg_lists.same_walkers_give_same_legs(lawn.legs, park, worn_lawn.legs, worn)
+  prove identical(lawn, worn_lawn)
+  next_start = start_of(worn, rules)
+  prove next_start == a.wear
   proof lawns.period_lasts(lawn, a.wear, period, b.rounds)
   proof lawns.wear_comes_back_each_period(lawn, a.wear, period, b.rounds)
   proof_only(
