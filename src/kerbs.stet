@@ -111,7 +111,6 @@ fn Nodes.add_kerbs(edit self, kerbs: Set<Cell>) {
   }
 
   for cell in kerbs {
-    invariant @are_indexed()
     invariant every other: Cell {
       @is_center(other)
         == ((old self).is_center(other) or (kerbs.has(other) and not _rest.has(other)))

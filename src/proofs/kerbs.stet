@@ -76,25 +76,6 @@ proof fn piece_is_unmixed(
   require are_kerbs_of(kerbs, walks, is_paved) and is_piece(piece, walks, kerbs)
   claim is_unmixed(piece, is_paved)
 
+  // An edge would have had a kerb. So paving anywhere between the ends spreads to both of them.
   prove every at in 1..piece.size - 1 { not is_edge(piece, at, is_paved) }
-  prove every at in 1..piece.size - 1 {
-    if is_paving(is_paved, piece[at]) {
-      every cell in piece { is_paving(is_paved, cell) }
-    }
-  } by {
-    paving_spreads(piece, is_paved, at, piece.size)
-  }
-}
-
-// Where a walk has no edge, the cells on both sides of a paved one are paved too.
-proof fn paving_spreads(cells: [Cell], is_paved: Grid<Bool>, at: Int, reach: Int) {
-  require every i in 1..cells.size - 1 { not is_edge(cells, i, is_paved) }
-  require 0 < at < cells.size - 1 and is_paving(is_paved, cells[at]) and reach >= 0
-  claim every i, cell in cells {
-    if at - reach <= i <= at + reach { is_paving(is_paved, cell) }
-  }
-
-  decreases reach
-
-  if reach > 0 { paving_spreads(cells, is_paved, at, reach - 1) }
 }

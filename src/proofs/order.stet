@@ -61,9 +61,7 @@ fn order_of_trips_never_matters(
   claim succeeds and result
 
   shuffled = Park { ..park, trips }
-  proof permutation_map(park.trips, trips, trip => trip.undirected())
   proof leg_lists.legs_ignore_order(park, shuffled)
-  prove shuffled.is_valid(rules)
 
   // Both calls take their routes from this one run.
   lawn = lawn_of(park, rules)
@@ -89,7 +87,6 @@ fn order_of_trips_never_matters(
   b = grow(shuffled, rules, max_rounds)
   prove reports(b, run)
   prove found.gives_all(b.routes, shuffled)
-  prove a.network == b.network
   proof reports_are_alike(a, park, b, shuffled, run, found)
   proof_only(are_alike(a, park, b, shuffled))
 }

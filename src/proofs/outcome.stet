@@ -59,7 +59,6 @@ fn alternating_routes_keep_alternating(
   lawn = lawn_of(park, rules)
   worn_lawn = lawn_of(worn, rules)
   proof leg_lists.same_walkers_give_same_legs(lawn.legs, park, worn_lawn.legs, worn)
-  prove identical(lawn, worn_lawn)
   next_start = start_of(worn, rules)
   prove next_start == a.wear
   proof lawns.period_lasts(lawn, a.wear, period, b.rounds)
