@@ -1,6 +1,6 @@
 # footworn
 
-Grows trail networks from walkers who prefer trodden ground, while unused ground recovers. You give it a grid, obstacles, destinations and the trips between them. It gives back each cell's wear, each trip's route, a graph of trails and junctions, and whether the routes have settled.
+Grows trail networks from walkers who prefer trodden ground, while unused ground recovers. You give it a grid, obstacles, any paving or other ground, destinations and the trips between them. It gives back each cell's wear, each trip's route, a graph of trails and junctions, and whether the routes have settled.
 
 Add it to a Stet program with `stet add DIR parks/footworn`, where DIR is this folder.
 
@@ -42,7 +42,7 @@ demo/main.stet draws a village green. Build it with `stet build demo/main.stet -
 ## A round
 
 1. Every trip takes a cheapest route over the ground as it stood when the round began. A step goes to one of the eight cells around, and never clips an obstacle's corner. It costs its length (1, or 99/70 for a diagonal) times the mean cost of its two cells.
-2. Each cell that was walked on wears down, and every other cell grows back.
+2. Each cell that was walked on wears down, and every other cell grows back. Paving does neither.
 
 Only the total of walkers between each pair of cells counts, in either direction, whichever destinations name those cells. So you can pass a whole table of trips, zeros and repeats included. Every trip gets a route or is unreachable, even if it has no walkers, and trips between the same two cells take the same route.
 
@@ -58,6 +58,52 @@ Only the total of walkers between each pair of cells counts, in either direction
 
 Paths merge most while the busy ones are more worn than the quiet ones. If your trips have dozens of walkers each, they all wear their paths bare at once, so raise `max_wear` and `regrowth` to match. A path with one walker needs `max_wear / wear_per_walker` rounds to settle, so you may have to raise `max_rounds` too.
 
+## Paving and other ground
+
+A park may list `areas`, each with some `cells` and a `surface`. This quad has a walk around three sides, and a gate at each end of it:
+
+```stet
+import parks/footworn { Area, Cell, Park, Trip, grow }
+
+fn main() {
+  var walk = List.filled_by(16, x => Cell(x, 0))
+  for y in 1..8 { walk.extend([Cell(0, y), Cell(15, y)]) }
+  park = Park {
+    width: 16,
+    height: 8,
+    areas: [Area { cells: walk, surface: :paving(60) }],
+    destinations: [Cell(0, 7), Cell(15, 7), Cell(0, 0)],
+    trips: [Trip { from: 0, to: 1, walkers: 5 }, Trip { from: 0, to: 2, walkers: 2 }],
+  }
+
+  for trail in grow(park).network.trails {
+    kind = if trail.is_paved { "walk" } else { "shortcut" }
+    Console.print("{kind}: {trail.walkers} along {trail.corners.map(cell => (cell.x, cell.y))}")
+  }
+}
+```
+
+People wear a shortcut from gate to gate, and most of the walk goes unused:
+
+```
+shortcut: 5 along [(0, 7), (15, 7)]
+walk: 2 along [(0, 7), (0, 0)]
+walk: 0 along [(15, 7), (15, 0), (0, 0)]
+```
+
+| `Surface` | Meaning |
+|-|-|
+| `:paving(cost)` | It has one cost, on the same scale as the others. It never wears or turns to mud, though its traffic is counted. |
+| `:soft(SoftGround { … })` | It behaves as grass does, with its own `fresh_cost`, `path_cost`, `wear_per_walker`, `regrowth` and `mud_cost`. A marsh might be `SoftGround { fresh_cost: 400 }`. |
+
+Soft ground's figures have the same ranges and defaults as those of `Rules`, where `fresh_cost` is `grass_cost`. They take nothing from the rules that you pass, but `max_wear` holds for the whole park.
+
+**Choosing paving's cost.** Compare it with the grass's. At a quarter of that, nobody cuts a corner, since people will go four times as far to stay on the paving. At 60%, they leave a walk that's over about 1.7 times as long as the way across. They cut a plain right angle only above about 71%.
+
+A cell in no area is grass. Where areas overlap, the one listed last wins. An area may be empty, or repeat a cell. An obstacle blocks any ground, and the wear under it follows that ground's figures.
+
+To pave a shortcut and carry on, add an area with its trail's `cells`, and pass the last result's wear. Starting wear under paving is checked against `max_wear`, and then counts as 0.
+
 ## The result
 
 | `Growth` | Meaning |
@@ -66,24 +112,26 @@ Paths merge most while the busy ones are more worn than the quiet ones. If your 
 | `rounds` | How many rounds were walked. |
 | `wear`, `traffic` | Each cell's wear after the last round, and its walkers in that round. Read one with `growth.wear.at(cell)`, or all of them, row by row, from `.values`. |
 | `routes` | For each trip, `:completed(cells)` or `:unreachable`, in the last round. |
-| `network.nodes` | The destinations and junctions. `network.destination_nodes[i]` is where destination i is in that list. |
-| `network.trails` | Each has the nodes `from` and `to`, all its `cells`, the `corners` that are enough to draw it, and its `wear` and `walkers`. |
+| `network.nodes` | The destinations, junctions and kerbs. `network.destination_nodes[i]` is where destination i is in that list. |
+| `network.trails` | Each has the nodes `from` and `to`, all its `cells`, the `corners` that are enough to draw it, its `wear` and `walkers`, and `is_paved`. |
 
-The network is made of the cells that were walked in the last round or are still at least half worn. Wide paths are thinned to one cell, forks that are side by side become one junction, and dead ends are dropped, as is ground that leads to no destination.
+The network is made of the cells that are paved, were walked in the last round or are still at least half worn. Wide paths are thinned to one cell, forks that are side by side become one junction, and dead ends are dropped, as is ground that leads to no destination. That goes for paving too, so a wide walk is one trail, and a walk that nobody uses shows with 0 walkers.
+
+A paved trail has only paved cells, its ends included. Any other has some unpaved cell, and no paved cell between its nodes. To keep them apart, a `:kerb` node goes on each paved cell between a trail's nodes whose next or previous cell on that trail is unpaved. It cuts every trail through its cell, and each piece is a trail of its own, listed once.
 
 The order of the destinations numbers their nodes, and a fork that's beside two of them is merged into the one that's listed first. So that order can change the network, though not the outcome, rounds, wear or traffic.
 
-In two cases, a walked route may have no trail near it. Worn ground with no grass in it counts as one wide path, which is thinned like any other. And if routes alternate, the network is that of the last round, so it may lack a route from earlier in the period.
+In two cases, a walked route may have no trail near it. Worn ground with no grass in it counts as one wide path, which is thinned like any other. **So does a paved square, and a route across one may have no trail nearby.** And if routes alternate, the network is that of the last round, so it may lack a route from earlier in the period.
 
-A trail's `wear` and `walkers` are the medians over the cells between its two nodes, taking the lower of two in the middle. A trail with no cell between its nodes reports the lower of its two ends. So `walkers` isn't always how many walk along it: a trail that stands for lanes side by side counts only the lane that was kept, and people who only cross a cell count there too.
+A trail's `wear` and `walkers` are the medians over the cells between its two nodes, taking the lower of two in the middle. A trail with no cell between its nodes reports the lower of its two ends, except that an unpaved one takes no wear from a paved end. So `walkers` isn't always how many walk along it: a trail that stands for lanes side by side counts only the lane that was kept, and people who only cross a cell count there too. And where walkers step onto a walk diagonally, the trail goes around that corner, by a paved cell that they may not use. A one-step trail from there can show 0.
 
 To carry on from a result, perhaps with a new obstacle, pass `Park { ..park, wear: growth.wear }`. With `max_rounds: 1`, that gives the frames of an animation. To start from wear of your own, make a grid with `Grid<Wear>.filled(width, height, 0)`, and call `set(cell, wear)` on it. Like a list's index, a grid's `at` and `set` stop the program if the cell is outside, which `has(cell)` tests.
 
-`grow` fails with a `Problem` if an obstacle or a destination is outside the grid, a trip names a destination that isn't listed, or the starting wear doesn't fit the grid or `max_wear`. The ranges of sizes, walkers and rules are types, so check a number from outside first, as in `Walkers.of(n)`.
+`grow` fails with a `Problem` if an obstacle, a destination or an area's cell is outside the grid, a trip names a destination that isn't listed, or the starting wear doesn't fit the grid or `max_wear`. The ranges of sizes, walkers and rules are types, so check a number from outside first, as in `Walkers.of(n)`.
 
 A destination may be on an obstacle. All its trips are then unreachable, even one to itself.
 
-A round takes one search for each busy destination, however many walkers there are, and a search goes only as far as its trips do. Empty trips are routed just once, after the last round. With 10 destinations and trips between all of them, a 200 × 200 park settled in 0.3 s, and a 1,000 × 1,000 park in 10 s. With 5,000 short trips between neighbors, the larger one took 3 s. Allow about 130 bytes for each cell.
+A round takes one search for each busy destination, however many walkers there are, and a search goes only as far as its trips do. Empty trips are routed just once, after the last round. With 10 destinations and trips between all of them, a 200 × 200 park settled in 0.3 s, and a 1,000 × 1,000 park in 10 s. With 5,000 short trips between neighbors, the larger one took 3 s. Allow about 130 bytes for each cell. Areas are laid out once, before the first round, so their number doesn't slow the rounds.
 
 ## What's proved
 
@@ -100,12 +148,15 @@ For every call that returns:
 - Trips between the same two cells take the same route.
 - Listing the trips in another order, or turning some of them around, gives the same outcome, rounds, wear, traffic and network. Each trip keeps its route, backward if it was turned.
 - A cell's traffic adds up the walkers of those of your trips whose routes cross it.
-- Wear stays from 0 to `max_wear`. A cell with traffic wears by just what the rules say, and one with none grows back.
+- A cell's ground is that of the last area that lists it, or else the rules' grass, and its cost comes from that ground's figures alone.
+- Wear stays from 0 to `max_wear`. Paving has none, from before the first round. Any other cell wears by just what its own ground's figures say if it has traffic, and grows back by them if it has none.
 - `:settled` is reported as soon as a round changes no wear, and only then. Carrying on from it gives the same wear, traffic, routes and network.
 - After `:alternating(n)`, the wear comes back every n rounds, and at no other time. Carrying on from it never settles or finds another period.
 - Each destination has a node, and trails join the two ends of every trip that was walked in the last round.
 - Each trail is a walk from one of its nodes to the other. The lines between its corners touch no obstacle, even at a point.
-- A trail's `wear` and `walkers` are the medians over its cells other than the first and the last, or the lower of those two if it has no others.
+- A trail's `wear` and `walkers` are the medians over its cells other than the first and the last, or the lower of those two if it has no others. If just one of those two is paved, its wear is then the other's.
+- A trail says that it's paved just when all its cells are, and otherwise has no paved cell between its nodes.
+- No trail is listed twice, in either direction.
 - A park is refused for the reasons above, and no others.
 
 These are only tested, on examples and generated parks:
@@ -114,9 +165,10 @@ These are only tested, on examples and generated parks:
 - That routes always settle, given enough rounds, if there's no mud and paths cost no more than grass.
 - That listing a destination a second time, after the others, changes no node or trail.
 - That where routes tie, each step keeps nearest to the straight line, and that a refusal names the right `Problem`.
-- The shape of the network. It lies on surviving ground, and joins just the destinations that this ground joins. Every way around a pond or a patch of grass has a trail, and a narrow path's trail stays on it. Three or more trails meet at each junction, no trail is listed twice, a trail's corners are in order, and each of its cells is within one cell of its lines. test/survey.stet checks all that on small parks, on tangled ones of up to 119 × 119, and on a few larger ones.
-- That short trips, empty trips, trips with no way through and winding trails don't take time out of proportion to their size. test/speed.stet checks that.
+- The shape of the network. It lies on surviving ground, and joins just the destinations that this ground joins. Every way around a pond or a patch of grass has a trail, and a narrow path's trail stays on it. Three or more trails meet at each junction, each kerb is a paved cell from which a trail steps off the paving, no trail goes through a kerb, a trail's corners are in order, and each of its cells is within one cell of its lines. test/survey.stet checks all that on small parks, on tangled ones of up to 119 × 119, and on a few larger ones.
+- That short trips, empty trips, trips with no way through, winding trails, many areas and many kerbs don't take time out of proportion to their size. test/speed.stet checks that.
 - That a grid's `at` and `set` are the only calls you can make that have a `require`. test/importer.sh checks that.
+- That this page's examples print what it shows, which test/readme.sh checks, and that a right angle is cut at 72% of the grass's cost but not at 70%.
 
 The proofs take Stet's own library on trust, and say nothing about how long a call takes.
 

@@ -1,4 +1,4 @@
-// Turns the surviving paths into a graph of trails between destinations and junctions.
+// Turns the surviving paths into a graph of trails between destinations, junctions and kerbs.
 import ./corners { are_corners, corners_of }
 import ./grid { Cell, Grid, Region }
 import ./ground { Ground }

@@ -83,6 +83,13 @@ test "walkers leave dearer paving, and wear a shortcut" {
   expect growth.network.nodes.size == 2 and figures(growth) == [(false, 5, 255), (true, 0, 0)]
 }
 
+test "a right angle is cut only if paving costs over about 71% of what grass does" {
+  cost = each(25, 70, 72)
+  park = strip(20, 12, 6, [paving(row(0, 0, 19) + column(19, 0, 11), cost)])
+  growth = grow(Park { ..park, destinations: [Cell(0, 0), Cell(19, 11)] })
+  expect growth.network.trails.any(trail => not trail.is_paved) == (cost == 72)
+}
+
 test "wear that's paved over is checked against the limit, and then counts as 0" {
   var wear = grow(the_u(60)).wear, park = the_u(60)
   park.areas.push(paving(row(4, 1, 5), 60))
