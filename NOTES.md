@@ -1,7 +1,8 @@
 # Notes
 
 ## Open questions
-None.
+1. **May `min_walkers` cut a walked trip off?** The ticket leaves out every quiet trail, but rule 6 says that the graph joins the ends of every trip that was walked, and the ticket doesn't lift it. So where they clash, rule 6 wins, and the quiet trails that such a trip needs stay. None of the ticket's cases is affected. If you'd rather lose those trails, rule 6 has to hold only at 0.
+2. **Should a junction move when its trails all leave by the same step?** That can happen once quiet trails are gone, and draws as a stub of one step. It still has three trails, and the ticket moves no node, so it stays where it is.
 
 ## Rules that must always hold
 1. Every walker takes a cheapest route over the ground as it stood when the round began.
@@ -14,6 +15,9 @@ None.
 8. Paving never has wear, and every other cell costs, wears and recovers by its own ground's figures alone.
 9. No trail mixes paving with other ground between its nodes, and each says truly whether it's paved.
 10. These rules hold on every kind of ground, and a park with no areas is all grass, under the rules that I pass.
+11. `min_walkers` changes only the graph. The outcome, rounds, wear, traffic and routes are the same whatever it is.
+12. At a `min_walkers` of 0, the graph is the full one.
+13. Leaving trails out never makes a new path: every step of a trail is a step of some trail in the full graph.
 
 ## Other rules
 - Where routes tie, each step is the one nearest to the straight line between the trip's ends. That starts from the end that has fewer trips, once those between the same cells are added up and empty ones are left out. If both have as many, it starts from the one with the lower x, and then the lower y.
@@ -29,3 +33,6 @@ None.
 - If several cells of areas are outside the park, the refusal names the first that's listed. Areas are checked last, so any other fault of the park is named instead.
 - Kerbs come after the destinations and junctions in the list of nodes. A destination or a junction at the edge of paving keeps its kind.
 - The pieces of a trail that's cut keep its direction and its place in the list. A piece that two trails share is listed with the first.
+- Quiet trails are left out one at a time, the quietest first, and of equals the last in the full graph's list. One stays only if leaving it out would then part the ends of a walked trip.
+- Once quiet trails are gone, a loop isn't a dead end, and nor is the trail that leads to it. A loop counts as two trails at its junction.
+- A kerb at which three or more trails still meet stays a kerb while one of them steps off the paving there. Otherwise it's a fork like any other: it's merged into a destination or a junction that a one-step trail leads to, or else it becomes a junction.
