@@ -44,3 +44,8 @@ pub fn sketch_of(drawing: Str) -> Sketch {
   survives = traffic.combine(is_paved, (walkers, paved) => walkers > 0 or paved)
   Sketch { ground, is_paved, survives, traffic, destinations }
 }
+
+// Each letter stands for a cell, so that "abc cd" is two walks that meet at c.
+pub fn walks_of(words: Str) -> List<List<Cell>> { words.words().map(word => cells_named(word)) }
+
+pub fn cells_named(letters: Str) -> List<Cell> { letters.bytes.map(letter => Cell(letter, 0)) }

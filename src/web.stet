@@ -1,0 +1,75 @@
+// Walks that meet at their ends, and can be dropped or joined. Here a trail is just its cells.
+import ./grid { Cell }
+
+// A walk keeps its position, and one that has gone is empty. `by_end` lists a loop twice.
+pub type Web { pub readonly walks: List<List<Cell>>, by_end: Map<Cell, List<Int>> }
+
+pub fn Web.new(walks: [List<Cell>]) -> Web {
+  var web = Web { walks: List.filled(walks.size, List<Cell>()), by_end: Map() }
+  for at, cells in walks { web.put(at, cells) }
+  web
+}
+
+// The positions of the walks that end on this cell.
+pub fn Web.walks_at(self, cell: Cell) -> List<Int> { @by_end.get(cell) else [] }
+
+pub fn Web.remove(edit self, at: Int) -> List<Cell> {
+  cells = replace(edit @walks[at], [])
+  if cells.is_empty() { return cells }
+  for end in [cells[0], cells[cells.size - 1]] {
+    @by_end[end] = @walks_at(end).filter(other => other != at)
+  }
+
+  cells
+}
+
+fn Web.put(edit self, at: Int, take cells: List<Cell>) {
+  for end in [cells[0], cells[cells.size - 1]] { @by_end[end] = @walks_at(end) + [at] }
+  @walks[at] = cells
+}
+
+// Removes the one walk that ends on this cell, and returns its cells from there on. It's none if
+// several do, or the cell is a destination.
+fn Web.remove_only_walk(edit self, end: Cell, destinations: Set<Cell>) -> List<Cell>? {
+  if destinations.has(end) { return none }
+  [at] = @walks_at(end) else return none
+  cells = @remove(at)
+  if cells[0] == end { cells } else { cells.reversed() }
+}
+
+pub fn Web.drop_dead_ends(edit self, destinations: Set<Cell>) {
+  for start in @by_end.keys() {
+    var end = start
+    while @remove_only_walk(end, destinations) is some(cells) { end = cells[cells.size - 1] }
+  }
+}
+
+// Wherever just two walks meet, other than at a destination, they become one. It has the position
+// and the direction of the first of its pieces.
+pub fn Web.join_pairs(edit self, destinations: Set<Cell>) {
+  for at in 0..@walks.size {
+    if @walks[at].is_empty() { continue }
+    var cells = @remove(at)
+    for _ in 0..2 {
+      @carry_on(edit cells, destinations)
+      cells.reverse()
+    }
+
+    @put(at, cells)
+  }
+}
+
+// Extends a walk that's been removed, for as long as there's just one way on.
+fn Web.carry_on(edit self, edit cells: List<Cell>, destinations: Set<Cell>) {
+  while cells[0] != cells[cells.size - 1] {
+    onward = @remove_only_walk(cells[cells.size - 1], destinations) else return
+
+    // Walks that leave a node by the same fork share that step, and now meet at the fork.
+    if cells.size > 2 and cells[cells.size - 2] == onward[1] {
+      _ = cells.pop()
+      cells.extend(onward[2..])
+    } else {
+      cells.extend(onward[1..])
+    }
+  }
+}
