@@ -13,6 +13,11 @@ pub fn Web.new(walks: [List<Cell>]) -> Web {
 // The positions of the walks that end on this cell.
 pub fn Web.walks_at(self, cell: Cell) -> List<Int> { @by_end.get(cell) else [] }
 
+pub fn Web.far_end(self, at: Int, near: Cell) -> Cell {
+  cells = @walks[at]
+  if cells[0] == near { cells[cells.size - 1] } else { cells[0] }
+}
+
 pub fn Web.remove(edit self, at: Int) -> List<Cell> {
   cells = replace(edit @walks[at], [])
   if cells.is_empty() { return cells }
