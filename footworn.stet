@@ -9,7 +9,7 @@ import ./src/grid
 import ./src/ground as grounds { Ground }
 import ./src/lawn as lawns { Lawn, Round, Run }
 import ./src/legs as leg_lists { are_walked_legs, empty_legs, traffic_overflows, walked_legs }
-import ./src/network as networks { is_trail_of, is_trodden_walk, network_of }
+import ./src/network as networks { is_trail_of, is_trodden_walk, network_of, without_quiet_trails }
 import ./src/park as parks { are_same_trips }
 import ./src/routes as routing { Routes, crossings }
 import ./src/rules as rule_book
@@ -25,7 +25,7 @@ pub type Side = grid.Side
 
 pub type Park = parks.Park
 pub type Trip = parks.Trip
-pub type Walkers = parks.Walkers
+pub type Walkers = rule_book.Walkers
 pub type Problem = parks.Problem
 
 pub type Area = parks.Area
@@ -59,7 +59,8 @@ pub data Growth {
   // The route that each of the park's trips took in the last round, in the order of the trips.
   routes: List<Route>,
 
-  // The paths that are paved, were walked in the last round, or are still at least half worn.
+  // The paths that are paved, were walked in the last round, or are still at least half worn,
+  // less those that are too quiet for the rules' `min_walkers`.
   network: Network,
 }
 
@@ -196,7 +197,9 @@ pub fn grow(park: Park, rules: Rules = Rules {}, max_rounds: RoundCount = 1_000)
   }
 
   is_paved = lawn.terrain.paved_cells()
-  network = network_of(ground, is_paved, wear, rules.max_wear, traffic, park.destinations)
+  full = network_of(ground, is_paved, wear, rules.max_wear, traffic, park.destinations)
+  network =
+    without_quiet_trails(full, rules.min_walkers, lawn.legs, ground, is_paved, wear, traffic)
   proof walked_trips_are_joined(network, park, routes, ground, traffic)
 
   Growth { outcome: run.outcome, rounds: run.rounds, wear, traffic, routes, network }

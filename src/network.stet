@@ -1,11 +1,14 @@
 // Turns the surviving paths into a graph of trails between destinations, junctions and kerbs.
 import ./corners { are_corners, corners_of }
+import ./forest { Forest }
 import ./grid { Cell, Grid, Region }
 import ./ground { Ground }
-import ./rules { Wear }
+import ./legs { Leg }
+import ./rules { Walkers, Wear }
 import ./skeleton { Skeleton, is_surviving_walk }
+import ./web { Web }
 
-part kerbs, proofs/network, proofs/joins, proofs/kerbs
+part kerbs, quiet, proofs/network, proofs/joins, proofs/kerbs
 
 // A kerb is a paved cell at which a trail steps on or off the paving.
 pub type NodeKind = destination | junction | kerb

@@ -1,9 +1,7 @@
 // What a caller supplies, and the checks on it.
 import ./grid { Cell, Grid, Side }
-import ./rules { Rules, Wear }
+import ./rules { Rules, Walkers, Wear }
 import ./surface { Surface, grass_of }
-
-pub type Walkers = Int where 0 <= it < 1 << 32
 
 // `from` and `to` are positions in the park's destinations. The walkers go in every round.
 pub data Trip { from: Int, to: Int, walkers: Walkers = 1 }

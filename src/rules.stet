@@ -1,4 +1,5 @@
-// The limit on wear, which holds for the whole park, and the figures for its grass.
+// The limit on wear and the trails to show, which hold for the whole park, and the figures for its
+// grass.
 import ./grid { Grid }
 
 // 0 is fresh ground.
@@ -8,6 +9,8 @@ pub type PositiveWear = Int where 1 <= it <= 65_535
 
 // Only the ratios between costs matter.
 pub type Cost = Int where 1 <= it <= 10_000
+
+pub type Walkers = Int where 0 <= it < 1 << 32
 
 pub data Rules {
   max_wear: PositiveWear = 255,
@@ -26,6 +29,10 @@ pub data Rules {
   // If this is set, it's the cost of a cell that's at `max_wear`. A high one drives walkers off a
   // path until it has recovered a little, so their routes may keep alternating.
   mud_cost: Cost? = none,
+
+  // A trail with fewer walkers is left out of the network, unless it's needed to join the ends of a
+  // trip that was walked. This changes nothing but the network.
+  min_walkers: Walkers = 0,
 }
 
 pub spec fn Rules.allows(self, wear: Grid<Wear>) -> Bool {

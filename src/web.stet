@@ -13,6 +13,18 @@ pub fn Web.new(walks: [List<Cell>]) -> Web {
 // The positions of the walks that end on this cell.
 pub fn Web.walks_at(self, cell: Cell) -> List<Int> { @by_end.get(cell) else [] }
 
+// The first step of each walk that ends on this cell. A loop has two.
+pub fn Web.steps_from(self, end: Cell) -> List<Cell> {
+  var steps = List<Cell>()
+  for at in @walks_at(end) {
+    cells = @walks[at]
+    if cells[0] == end { steps.push_unique(cells[1]) }
+    if cells[cells.size - 1] == end { steps.push_unique(cells[cells.size - 2]) }
+  }
+
+  steps
+}
+
 pub fn Web.far_end(self, at: Int, near: Cell) -> Cell {
   cells = @walks[at]
   if cells[0] == near { cells[cells.size - 1] } else { cells[0] }

@@ -2,19 +2,12 @@
 import footworn {
   Area, Cell, Grid, Growth, Park, Route, Rules, SoftGround, Trip, Walkers, Wear, grow,
 }
+import ./parks { column, figures, paving, row }
 
 // A park whose walkers go from one end of its top row to the other.
 fn strip(width: Int, height: Int, walkers: Walkers, areas: List<Area>) -> Park {
   destinations: List<Cell> = [Cell(0, 0), Cell(width - 1, 0)]
   Park { width, height, areas, destinations, trips: [Trip { from: 0, to: 1, walkers }] }
-}
-
-fn row(y: Int, first: Int, last: Int) -> List<Cell> {
-  List.filled_by(last - first + 1, i => Cell(first + i, y))
-}
-
-fn column(x: Int, first: Int, last: Int) -> List<Cell> {
-  List.filled_by(last - first + 1, i => Cell(x, first + i))
 }
 
 fn first_route(park: Park, rules: Rules = Rules {}) -> Route { grow(park, rules, 1).routes[0] }
@@ -49,15 +42,8 @@ test "an area may be empty, or repeat a cell" {
   expect grow(park, max_rounds: 1).wear.values == [4, 10, 4]
 }
 
-fn paving(cells: List<Cell>, cost: Int) -> Area { Area { cells, surface: :paving(cost) } }
-
 fn kerbs(growth: Growth) -> List<Cell> {
   growth.network.nodes.filter(node => node.kind is :kerb).map(node => node.cell)
-}
-
-// Whether each trail is paved, with its walkers and its wear.
-fn figures(growth: Growth) -> List<(Bool, Int, Wear)> {
-  growth.network.trails.map(trail => (trail.is_paved, trail.walkers, trail.wear))
 }
 
 fn the_u(cost: Int) -> Park {

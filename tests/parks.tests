@@ -1,5 +1,5 @@
-// Turns generated values into small, crowded parks.
-import footworn { Area, Cell, Grid, Park, Rules, SoftGround, Surface, Trip, Wear }
+// Turns generated values into small, crowded parks, and has helpers for parks that are written out.
+import footworn { Area, Cell, Grid, Growth, Park, Rules, SoftGround, Surface, Trip, Wear }
 import random
 
 // A whole park comes from one seed, since generated lists are mostly too short to fill one.
@@ -95,4 +95,19 @@ pub fn is_open(park: Park, cell: Cell) -> Bool {
 pub fn is_step(park: Park, a: Cell, b: Cell) -> Bool {
   max((a.x - b.x).abs(), (a.y - b.y).abs()) == 1
     and [a, b, Cell(a.x, b.y), Cell(b.x, a.y)].all(cell => is_open(park, cell))
+}
+
+pub fn row(y: Int, first: Int, last: Int) -> List<Cell> {
+  List.filled_by(last - first + 1, i => Cell(first + i, y))
+}
+
+pub fn column(x: Int, first: Int, last: Int) -> List<Cell> {
+  List.filled_by(last - first + 1, i => Cell(x, first + i))
+}
+
+pub fn paving(cells: List<Cell>, cost: Int) -> Area { Area { cells, surface: :paving(cost) } }
+
+// Whether each trail is paved, with its walkers and its wear.
+pub fn figures(growth: Growth) -> List<(Bool, Int, Wear)> {
+  growth.network.trails.map(trail => (trail.is_paved, trail.walkers, trail.wear))
 }
