@@ -1,8 +1,7 @@
 # Notes
 
 ## Open questions
-1. **May `min_walkers` cut a walked trip off?** The ticket leaves out every quiet trail, but rule 6 says that the graph joins the ends of every trip that was walked, and the ticket doesn't lift it. So where they clash, rule 6 wins, and the quiet trails that such a trip needs stay. None of the ticket's cases is affected. If you'd rather lose those trails, rule 6 has to hold only at 0.
-2. **Should a junction move when its trails all leave by the same step?** That can happen once quiet trails are gone, and draws as a stub of one step. It still has three trails, and the ticket moves no node, so it stays where it is.
+**May `min_walkers` cut a walked trip off?** The ticket leaves out every quiet trail, but rule 6 says that the graph joins the ends of every trip that was walked, and the ticket doesn't lift it. So where they clash, rule 6 wins, and the quiet trails that such a trip needs stay. None of the ticket's cases is affected. If you'd rather lose those trails, rule 6 has to hold only at 0.
 
 ## Rules that must always hold
 1. Every walker takes a cheapest route over the ground as it stood when the round began.
@@ -36,3 +35,4 @@
 - Quiet trails are left out one at a time, the quietest first, and of equals the last in the full graph's list. One stays only if leaving it out would then part the ends of a walked trip.
 - Once quiet trails are gone, a loop isn't a dead end, and nor is the trail that leads to it. A loop counts as two trails at its junction.
 - A kerb at which three or more trails still meet stays a kerb while one of them steps off the paving there. Otherwise it's a fork like any other: it's merged into a destination or a junction that a one-step trail leads to, or else it becomes a junction.
+- A junction whose three or more remaining trails all leave by the same step moves along that step, to where they fork.

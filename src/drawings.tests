@@ -16,7 +16,8 @@ pub fn ground_of(drawing: Str) -> Ground {
 }
 
 // A drawing of trails, in which D is a destination, and o and O have one and two walkers. P is a
-// paved destination, p is paving with one walker, and = is paving with none.
+// paved destination, p is paving with one walker, and = is paving with none. Q and q are P and p
+// with two walkers.
 pub data Sketch {
   ground: Ground,
   is_paved: Grid<Bool>,
@@ -32,12 +33,12 @@ pub fn sketch_of(drawing: Str) -> Sketch {
   var destinations = List<Cell>()
   for y, row in drawing.lines() {
     for x, mark in row.bytes {
-      if mark is 'o' | 'O' | 'D' | 'p' | 'P' {
-        traffic.set(Cell(x, y), if mark == 'O' { 2 } else { 1 })
+      if mark is 'o' | 'O' | 'D' | 'p' | 'P' | 'q' | 'Q' {
+        traffic.set(Cell(x, y), if mark is 'O' | 'q' | 'Q' { 2 } else { 1 })
       }
 
-      if mark is 'p' | 'P' | '=' { is_paved.set(Cell(x, y), true) }
-      if mark is 'D' | 'P' { destinations.push(Cell(x, y)) }
+      if mark is 'p' | 'P' | 'q' | 'Q' | '=' { is_paved.set(Cell(x, y), true) }
+      if mark is 'D' | 'P' | 'Q' { destinations.push(Cell(x, y)) }
     }
   }
 

@@ -1,13 +1,15 @@
-import ./drawings { sketch_of }
+import ./drawings { Sketch, sketch_of }
 
 // Rows are separated by spaces.
-fn network_on(rows: Str) -> Network {
+fn network_on(rows: Str, min_walkers: Walkers = 0) -> Network {
   sketch = sketch_of(rows.replace(" ", "\n"))
   wear = sketch.traffic.combine(sketch.is_paved, (walkers, paved) => {
     Wear(if paved { 0 } else { walkers * 10 })
   })
 
-  network_of(sketch.ground, sketch.is_paved, wear, 20, sketch.traffic, sketch.destinations)
+  Sketch { ground, is_paved, traffic, destinations, .. } = sketch
+  full = network_of(ground, is_paved, wear, 20, traffic, destinations)
+  without_quiet_trails(full, min_walkers, [], ground, is_paved, wear, traffic)
 }
 
 fn Network.ends(self) -> List<(Int, Int)> { @trails.map(trail => (trail.from, trail.to)) }
@@ -81,4 +83,47 @@ test "a kerb on a fork cuts both of its trails, and their shared step is listed 
 test "a loop that leaves and comes back by a kerb lists that step once" {
   network = network_on("..D.. oopoo o...o ooooo")
   expect network.kerbs() == [Cell(2, 1)] and network.ends() == [(0, 1), (1, 1)]
+}
+
+fn Network.junctions(self) -> List<Cell> {
+  @nodes.filter(node => node.kind is :junction).map(node => node.cell)
+}
+
+test "trails that left a junction by the same fork are joined at that fork" {
+  drawing = "P==O==P ...o... ..o.o.. .o...o. D.....D"
+  expect network_on(drawing).junctions() == [Cell(3, 0)]
+  network = network_on(drawing, min_walkers: 1)
+  expect network.nodes.size == 4 and network.ends() == [(2, 3)]
+  expect network.trails[0].corners == [Cell(0, 4), Cell(3, 1), Cell(6, 4)]
+  expect network.trails[0].cells.size == 7
+}
+
+test "a junction whose trails all leave by the same step moves to where they fork" {
+  drawing = "P.....P .=...=. ..=.=.. ...O... DoooooD ...o... ...D..."
+  expect network_on(drawing).junctions() == [Cell(3, 3)]
+  network = network_on(drawing, min_walkers: 1)
+  expect network.junctions() == [Cell(3, 4)] and network.ends() == [(2, 5), (3, 5), (4, 5)]
+  expect network.trails.map(trail => trail.cells.size) == [4, 4, 3]
+}
+
+test "a kerb that no trail steps off any more is merged into the node beside it" {
+  drawing = "...Q... QqqqqqQ ...o... ...o... ...D..."
+  expect network_on(drawing).kerbs() == [Cell(3, 1)]
+  network = network_on(drawing, min_walkers: 2)
+  expect network.nodes.size == 4 and network.ends() == [(1, 0), (2, 0)]
+  expect network.trails.all(trail => trail.cells.has(Cell(3, 1)))
+}
+
+test "a kerb stays while any of its trails steps off the paving" {
+  network = network_on("...Q... QqqqOOD ...o... ...o... ...D...", min_walkers: 2)
+  expect network.kerbs() == [Cell(3, 1)] and network.paved() == [true, true, false]
+}
+
+test "a kerb becomes a junction if paved trails fork there, and the one beside it has gone" {
+  drawing = "Q.....D .q...o. ..q.o.. ...q... QqqqqqQ ...o... ...o... ...D..."
+  expect network_on(drawing).junctions() == [Cell(3, 3)]
+  expect network_on(drawing).kerbs() == [Cell(3, 4)]
+  network = network_on(drawing, min_walkers: 2)
+  expect network.junctions() == [Cell(3, 4)] and network.kerbs().is_empty()
+  expect network.paved() == [true, true, true]
 }

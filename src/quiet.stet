@@ -17,9 +17,11 @@ pub fn without_quiet_trails(
   places = Set.of(destinations)
   web.drop_dead_ends(places)
   web.join_pairs(places)
+  kerbs = forking_kerbs(web, full.nodes, is_paved)
+  settle_junctions(edit web, full.nodes, kerbs)
 
   walks = cut_at_kerbs(web.walks, find_kerbs(web.walks, is_paved))
-  nodes = remaining_nodes(full.nodes, web, walks, is_paved)
+  nodes = remaining_nodes(destinations, web, kerbs, walks)
   Network {
     trails: walks.map(cells => trail_along(cells, nodes, ground, is_paved, wear, traffic)),
     destination_nodes: destinations.map(cell => nodes.by_cell[cell]),
@@ -45,15 +47,37 @@ fn kept_trails(trails: [Trail], min_walkers: Walkers, legs: [Leg], destinations:
   web
 }
 
-// `walks` are the web's, cut at kerbs.
-fn remaining_nodes(before: [Node], web: Web, walks: [List<Cell>], is_paved: Grid<Bool>) -> Nodes {
-  var nodes = Nodes {}
-  for node in before {
-    if node.kind is :destination {
-      _ = nodes.add(node)
-    } else if is_junction(node, web, is_paved) {
-      _ = nodes.add(Node { cell: node.cell, kind: :junction })
+// The kerbs at which three or more trails still meet, one of which steps off the paving there.
+fn forking_kerbs(web: Web, nodes: [Node], is_paved: Grid<Bool>) -> Set<Cell> {
+  var kerbs = Set<Cell>()
+  for Node { cell, kind } in nodes {
+    if kind is :kerb and web.steps_from(cell).any(next => not is_paved.at(next)) { kerbs.add(cell) }
+  }
+
+  kerbs
+}
+
+// Puts the junctions where the full graph would have them, now that some of their trails are gone.
+fn settle_junctions(edit web: Web, nodes: [Node], kerbs: Set<Cell>) {
+  for Node { cell, kind } in nodes {
+    steps = web.steps_from(cell)
+    if kind is :junction and steps is [fork] {
+      // Its trails all leave by the same step, which would be a stub.
+      web.move_ends(cell, fork)
+    } else if kind is :kerb and not kerbs.has(cell) {
+      // It's now a fork like any other, and is merged into a node beside it.
+      beside = steps.filter(next => not kerbs.has(next) and not web.walks_at(next).is_empty())
+      if beside.min() is some(center) { web.move_ends(cell, center) }
     }
+  }
+}
+
+// `walks` are the web's, cut at the kerbs that lie along them.
+fn remaining_nodes(destinations: [Cell], web: Web, kerbs: Set<Cell>, walks: [List<Cell>]) -> Nodes {
+  var nodes = Nodes {}
+  for cell in destinations { _ = nodes.add(Node { cell, kind: :destination }) }
+  for cell in web.ends() {
+    if not kerbs.has(cell) { _ = nodes.add(Node { cell, kind: :junction }) }
   }
 
   for cells in walks {
@@ -62,14 +86,4 @@ fn remaining_nodes(before: [Node], web: Web, walks: [List<Cell>], is_paved: Grid
   }
 
   nodes
-}
-
-// Trails may still fork at a kerb, though none of them steps off the paving there any more.
-fn is_junction(node: Node, web: Web, is_paved: Grid<Bool>) -> Bool {
-  steps = web.steps_from(node.cell)
-  not steps.is_empty() and match node.kind {
-    :destination => false
-    :junction => true
-    :kerb => steps.all(cell => is_paved.at(cell))
-  }
 }

@@ -10,10 +10,15 @@ pub fn Web.new(walks: [List<Cell>]) -> Web {
   web
 }
 
+// The cells on which some walk ends.
+pub fn Web.ends(self) -> List<Cell> {
+  @by_end.keys().filter(cell => not @walks_at(cell).is_empty())
+}
+
 // The positions of the walks that end on this cell.
 pub fn Web.walks_at(self, cell: Cell) -> List<Int> { @by_end.get(cell) else [] }
 
-// The first step of each walk that ends on this cell. A loop has two.
+// The cells to which walks lead first from this end.
 pub fn Web.steps_from(self, end: Cell) -> List<Cell> {
   var steps = List<Cell>()
   for at in @walks_at(end) {
@@ -40,7 +45,9 @@ pub fn Web.remove(edit self, at: Int) -> List<Cell> {
   cells
 }
 
+// A walk with no steps is left out.
 fn Web.put(edit self, at: Int, take cells: List<Cell>) {
+  if cells.size < 2 { return }
   for end in [cells[0], cells[cells.size - 1]] { @by_end[end] = @walks_at(end) + [at] }
   @walks[at] = cells
 }
@@ -55,7 +62,7 @@ fn Web.remove_only_walk(edit self, end: Cell, destinations: Set<Cell>) -> List<C
 }
 
 pub fn Web.drop_dead_ends(edit self, destinations: Set<Cell>) {
-  for start in @by_end.keys() {
+  for start in @ends() {
     var end = start
     while @remove_only_walk(end, destinations) is some(cells) { end = cells[cells.size - 1] }
   }
@@ -80,13 +87,24 @@ pub fn Web.join_pairs(edit self, destinations: Set<Cell>) {
 fn Web.carry_on(edit self, edit cells: List<Cell>, destinations: Set<Cell>) {
   while cells[0] != cells[cells.size - 1] {
     onward = @remove_only_walk(cells[cells.size - 1], destinations) else return
-
-    // Walks that leave a node by the same fork share that step, and now meet at the fork.
-    if cells.size > 2 and cells[cells.size - 2] == onward[1] {
-      _ = cells.pop()
-      cells.extend(onward[2..])
-    } else {
-      cells.extend(onward[1..])
-    }
+    for cell in onward[1..] { step_to(edit cells, cell) }
   }
+}
+
+// The walks that end on one cell end on another instead, which is one step along one of them.
+pub fn Web.move_ends(edit self, from: Cell, to: Cell) {
+  for at in @walks_at(from) {
+    var cells = @remove(at)
+    for _ in 0..2 {
+      if cells.last() == from { step_to(edit cells, to) }
+      cells.reverse()
+    }
+
+    @put(at, cells)
+  }
+}
+
+// A step back undoes the last one. That comes up where walks leave a node by the same fork.
+fn step_to(edit cells: List<Cell>, next: Cell) {
+  if cells.get(cells.size - 2) == next { _ = cells.pop() } else { cells.push(next) }
 }

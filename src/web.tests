@@ -32,3 +32,9 @@ test "two walks between the same nodes may become a loop" {
 test "a joined walk doesn't step out to the old junction and back" {
   expect tidied("Axfj Bfj jz") == walks_of("AxfB")
 }
+
+test "moving an end shortens the walks that lead that way, and lengthens the others" {
+  var web = Web(walks_of("Afj jfB jC jf jxyj"))
+  web.move_ends(Cell('j', 0), Cell('f', 0))
+  expect web.walks.filter(cells => not cells.is_empty()) == walks_of("Af fB fjC fjxyjf")
+}
