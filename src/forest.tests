@@ -34,3 +34,16 @@ test "legs take no walk beyond where their ends meet" {
 test "a leg takes no walk if its ends are the same, or aren't joined" {
   expect forest_of("AB CD", [1, 1]).ways("BB BD").is_empty()
 }
+
+// Taken one at a time, these legs would pass ten billion walks.
+test "legs don't pay again for the way that they share" {
+  size = 100_000
+  web = Web(List.filled_by(size, x => List.filled_by(2, step => Cell(x + step, 0))))
+  legs = List.filled_by(2 * size, i => Leg {
+    start: Cell(i % 2, 0),
+    hub: Cell(size - i / 2, 0),
+    walkers: 1,
+  })
+
+  expect Forest(web, List.filled(size, 1), [Cell(0, 0)]).walks_between(legs).size == size
+}

@@ -20,6 +20,14 @@ fn check_graph(name: Str, park: Park, rules: Rules, growth: Growth) {
   if not broken.is_empty() { panic("{name} breaks {broken}") }
 }
 
+// The model takes time for each quiet trail, so this doesn't suit the largest parks.
+fn check_quiet_graph(name: Str, park: Park, max_rounds: Int, min_walkers: Int) {
+  rules = Rules { min_walkers }
+  survey = Survey(park, rules, grow(park, rules, max_rounds))
+  broken = survey.broken_quiet_rules(grow(park, max_rounds: max_rounds), min_walkers)
+  if not broken.is_empty() { panic("{name} breaks {broken}, at {min_walkers} walkers") }
+}
+
 fn scattered(side: Int, count: Int) -> List<Cell> {
   var rng = random.new(1)
   List.filled_by(count, _ => Cell(rng.below(side), rng.below(side)))
@@ -125,5 +133,10 @@ fn main() {
       patched = patchwork(park, 2 * seed, u64(100 + seed))
       check_graph("patched {seed}", patched, Rules {}, grow(patched, max_rounds: 1 + seed % 6))
     }
+  }
+
+  for seed in 0..40 {
+    park = patchwork(thicket(20 + seed / 2, u64(seed)), 5 * (seed % 20), u64(200 + seed))
+    check_quiet_graph("quiet {seed}", park, 1 + seed % 6, min_walkers: 1 + seed % 11)
   }
 }

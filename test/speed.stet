@@ -1,6 +1,6 @@
 // Checks that a call's time keeps in step with what it's asked to do. Each check compares calls
 // with each other, so that the machine's own speed doesn't matter.
-import footworn { Area, Cell, Park, SoftGround, Trip, Walkers, grow }
+import footworn { Area, Cell, Park, Rules, SoftGround, Trip, Walkers, grow }
 import random
 import unix
 
@@ -8,10 +8,10 @@ import unix
 fn cpu_time() -> Duration { 1us * (unix.Process.read_clock(:thread) / 1_000) }
 
 // The least of three tries, since noise only ever adds time.
-fn time_of(park: Park, max_rounds: Int = 1) -> Duration {
+fn time_of(park: Park, max_rounds: Int = 1, min_walkers: Walkers = 0) -> Duration {
   times = List.filled_by(3, _ => {
     start = cpu_time()
-    _ = grow(park, max_rounds: max_rounds)
+    _ = grow(park, Rules { min_walkers }, max_rounds)
     cpu_time() - start
   })
 
@@ -152,6 +152,37 @@ fn stepping_stones(length: Int) -> Park {
   Park { width: length, height: 1, areas: [stones], destinations, trips: [Trip { from: 0, to: 1 }] }
 }
 
+// A paved ladder, whose top is walked from end to end. Its rungs go, and its top becomes one trail.
+fn ladder(rungs: Int) -> Park {
+  width = 4 * rungs - 3
+  var walk = List<Cell>()
+  for x in 0..width {
+    for y in 0..5 {
+      if y % 4 == 0 or x % 4 == 0 { walk.push(Cell(x, y)) }
+    }
+  }
+
+  Park {
+    width,
+    height: 5,
+    areas: [Area { cells: walk, surface: :paving(25) }],
+    destinations: [Cell(0, 0), Cell(width - 1, 0)],
+    trips: [Trip { from: 0, to: 1 }],
+  }
+}
+
+// A row of houses, each of which sends a walker next door. Every trail is quiet, and is needed.
+fn terrace(houses: Int) -> Park {
+  destinations = List.filled_by(houses, i => Cell(2 * i, 0))
+  trips = List.filled_by(houses - 1, i => Trip { from: i, to: i + 1 })
+  Park { width: 2 * houses, height: 1, destinations, trips }
+}
+
+// A graph with many trails takes about as long whether or not its quiet ones are left out.
+fn quiet_trails_go_quickly(name: Str, park: Park) -> Bool {
+  keeps_up("leaving trails out of {name}", time_of(park, min_walkers: 2), time_of(park))
+}
+
 fn main() -> u8 {
   var passes: List<Bool> = [
     keeps_up("2,000 trips next door", time_of(next_door(2_000)), time_of(next_door(1))),
@@ -166,6 +197,9 @@ fn main() -> u8 {
       time_of(stepping_stones(64_000)),
       time_of(stepping_stones(4_000)) * 16,
     ),
+    quiet_trails_go_quickly("16,000 rungs", ladder(16_000)),
+    quiet_trails_go_quickly("32,000 houses", terrace(32_000)),
+    quiet_trails_go_quickly("32,000 kerbs", stepping_stones(64_000)),
   ]
 
   for seed in [u64(1), 2] {

@@ -1,6 +1,8 @@
 // The rules of the graph, as checks that share no code with the package and suit a park of any
 // size.
-import footworn { Cell, Growth, Park, Rules, Trail }
+import footworn { Cell, Growth, Network, Park, Rules, Trail }
+
+part quiet_survey
 
 pub type Survey {
   park: Park,

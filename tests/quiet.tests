@@ -1,6 +1,7 @@
-// Small parks whose quiet trails are left out.
+// Parks whose quiet trails are left out.
 import footworn { Cell, Grid, Growth, NodeKind, Park, Rules, Trip, Walkers, Wear, grow }
-import ./parks { column, figures, paving, row }
+import ../test/survey { Survey }
+import ./parks { column, figures, paving, random_park, row }
 
 // Has a pond on each of these blocks of columns, from its second row to its last but one.
 fn ponds(width: Int, height: Int, blocks: [(Int, Int)], places: [(Int, Int)]) -> Park {
@@ -127,4 +128,22 @@ test "a trip with no walkers keeps no trail" {
   var park = with_trips(ponds(5, 1, [], [(0, 0), (4, 0)]), [(0, 1, 0)])
   park.areas = [paving(row(0, 0, 4), 25)]
   expect walkers_of(one_round(park, 0)) == [0] and walkers_of(one_round(park, 1)).is_empty()
+}
+
+fn broken_rules(seed: u32, has_areas: Bool, min_walkers: Walkers) -> List<Text> {
+  (park, rules) = random_park(seed, has_areas, min_side: if seed % 3 == 0 { 1 } else { 9 })
+  max_rounds = if seed % 2 == 0 { 1 } else { 20 }
+  growth = grow(park, Rules { ..rules, min_walkers }, max_rounds)
+  Survey(park, rules, growth).broken_quiet_rules(grow(park, rules, max_rounds), min_walkers)
+}
+
+test "what's left is what the slow model leaves, and is tidy" (seed: u32) {
+  expect broken_rules(seed, has_areas: each(false, true), min_walkers: each(1, 3, 6)).is_empty()
+}
+
+test "the order of trips doesn't change which trails stay" (seed: u32) {
+  (park, plain) = random_park(seed, has_areas: true, min_side: 9)
+  rules = Rules { ..plain, min_walkers: 5 }
+  trips = park.trips.reversed().map(trip => Trip { ..trip, from: trip.to, to: trip.from })
+  expect grow(Park { ..park, trips }, rules, 2).network == grow(park, rules, 2).network
 }
