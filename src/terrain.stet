@@ -3,16 +3,20 @@
 import ./grid { Cell, Grid, Side }
 import ./ground { Effort, Ground }
 import ./park { Area, Park, blocked_cells, last_surface }
-import ./rules { Rules, Wear }
+import ./rules { PositiveWear, Rules, Wear }
 import ./surface { PackedSurface, Surface, grass_of }
 
 // A park with no areas has no `surfaces`. Reading them would slow a large, quiet one by a third.
-pub data Terrain { rules: Rules, is_blocked: Grid<Bool>, surfaces: Grid<PackedSurface>? }
-  where if surfaces is some(grid) { grid.has_shape_of(is_blocked) } else { true }
+pub data Terrain {
+  max_wear: PositiveWear,
+  grass: Surface,
+  is_blocked: Grid<Bool>,
+  surfaces: Grid<PackedSurface>?,
+} where if surfaces is some(grid) { grid.has_shape_of(is_blocked) } else { true }
 
 pub fn terrain_of(park: Park, rules: Rules) -> Terrain {
   proved require park.is_valid(rules)
-  claim result.rules == rules
+  claim result.max_wear == rules.max_wear
   claim result.is_blocked.width == park.width and result.is_blocked.height == park.height
   claim every cell: Cell {
     if park.has(cell) {
@@ -21,16 +25,17 @@ pub fn terrain_of(park: Park, rules: Rules) -> Terrain {
     }
   }
 
+  grass = grass_of(rules)
   surfaces = if park.areas.is_empty() {
     none
   } else {
-    some(laid_out(park.areas, park.width, park.height, rules))
+    some(laid_out(park.areas, park.width, park.height, grass))
   }
 
-  Terrain { rules, is_blocked: blocked_cells(park), surfaces }
+  Terrain { max_wear: rules.max_wear, grass, is_blocked: blocked_cells(park), surfaces }
 }
 
-fn laid_out(areas: [Area], width: Side, height: Side, rules: Rules) -> Grid<PackedSurface> {
+fn laid_out(areas: [Area], width: Side, height: Side, grass: Surface) -> Grid<PackedSurface> {
   proved require every area in areas {
     every cell in area.cells { 0 <= cell.x < width and 0 <= cell.y < height }
   }
@@ -38,11 +43,11 @@ fn laid_out(areas: [Area], width: Side, height: Side, rules: Rules) -> Grid<Pack
   claim result.width == width and result.height == height
   claim every cell: Cell {
     if result.has(cell) {
-      result.at(cell).unpacked() == (last_surface(areas, cell) else grass_of(rules))
+      result.at(cell).unpacked() == (last_surface(areas, cell) else grass)
     }
   }
 
-  var surfaces = Grid.filled(width, height, grass_of(rules).packed())
+  var surfaces = Grid.filled(width, height, grass.packed())
   for area in areas {
     surface = area.surface.packed()
     for cell in area.cells { surfaces.set(cell, surface) }
@@ -55,7 +60,7 @@ fn laid_out(areas: [Area], width: Side, height: Side, rules: Rules) -> Grid<Pack
 inline fn Terrain.surface(self, at: Int) -> Surface {
   proved require 0 <= at < @is_blocked.values.size
 
-  if @surfaces is some(surfaces) { surfaces.values[at].unpacked() } else { grass_of(@rules) }
+  if @surfaces is some(surfaces) { surfaces.values[at].unpacked() } else { @grass }
 }
 
 pub fn Terrain.paved_cells(self) -> Grid<Bool> {
@@ -96,14 +101,14 @@ pub fn Terrain.ground(self, wear: Grid<Wear>) -> Ground {
         == if @is_blocked.at(cell) {
           0
         } else {
-          @surface_at(cell).effort_at(wear.at(cell), @rules.max_wear)
+          @surface_at(cell).effort_at(wear.at(cell), @max_wear)
         }
     }
   }
 
   efforts = List.filled_by(wear.values.size, i => {
     if @is_blocked.values[i] { return Effort(0) }
-    @surface(i).effort(wear.values[i], @rules.max_wear)
+    @surface(i).effort(wear.values[i], @max_wear)
   })
 
   Ground { efforts: wear.with_values(efforts) }
@@ -115,14 +120,14 @@ pub fn Terrain.next_wear(self, wear: Grid<Wear>, traffic: Grid<Int>) -> Grid<Wea
   claim @fits(result) and @wears_to(wear, traffic, result)
 
   levels = List.filled_by(wear.values.size, i => {
-    @surface(i).next_wear(wear.values[i], traffic.values[i], @rules.max_wear)
+    @surface(i).next_wear(wear.values[i], traffic.values[i], @max_wear)
   })
 
   wear.with_values(levels)
 }
 
 pub spec fn Terrain.fits(self, wear: Grid<Wear>) -> Bool {
-  @is_blocked.has_shape_of(wear) and every level in wear.values { 0 <= level <= @rules.max_wear }
+  @is_blocked.has_shape_of(wear) and every level in wear.values { 0 <= level <= @max_wear }
 }
 
 pub spec fn Terrain.surface_at(self, cell: Cell) -> Surface {
@@ -130,7 +135,7 @@ pub spec fn Terrain.surface_at(self, cell: Cell) -> Surface {
 
   require @is_blocked.has(cell)
 
-  if @surfaces is some(surfaces) { surfaces.at(cell).unpacked() } else { grass_of(@rules) }
+  if @surfaces is some(surfaces) { surfaces.at(cell).unpacked() } else { @grass }
 }
 
 pub spec fn Terrain.has_unworn_paving(self, wear: Grid<Wear>) -> Bool {
@@ -151,8 +156,7 @@ pub spec fn Terrain.wears_to(
     and after.has_shape_of(before)
     and every cell: Cell {
       if before.has(cell) {
-        after.at(cell)
-          == @surface_at(cell).wear_after(before.at(cell), traffic.at(cell), @rules.max_wear)
+        after.at(cell) == @surface_at(cell).wear_after(before.at(cell), traffic.at(cell), @max_wear)
       }
     }
 }
