@@ -8,8 +8,10 @@ must terminate
 import ./src/grid
 import ./src/ground as grounds { Ground }
 import ./src/lawn as lawns { Lawn, Round, Run }
-import ./src/legs as leg_lists { are_walked_legs, empty_legs, traffic_overflows, walked_legs }
-import ./src/network as networks { is_trail_of, is_trodden_walk, network_of, without_quiet_trails }
+import ./src/legs as leg_lists {
+  Leg, are_walked_legs, empty_legs, has_leg, traffic_overflows, walked_legs,
+}
+import ./src/network as networks { is_trail_of, is_trodden_walk, network_for, network_of }
 import ./src/park as parks { are_same_trips }
 import ./src/routes as routing { Routes, crossings }
 import ./src/rules as rule_book
@@ -17,7 +19,7 @@ import ./src/search { cost_overflows }
 import ./src/surface as surfaces
 import ./src/terrain { terrain_of }
 
-part src/proofs/order, src/proofs/outcome, src/proofs/trips
+part src/proofs/order, src/proofs/outcome, src/proofs/sketch, src/proofs/trips
 
 pub type Cell = grid.Cell
 pub type Grid<T: Plain> = grid.Grid<T>
@@ -168,13 +170,15 @@ pub fn grow(park: Park, rules: Rules = Rules {}, max_rounds: RoundCount = 1_000)
     reports(result, same_run)
       and same_run.last.routes.extended(same_ground, empty_legs(park))
         .gives_all(result.routes, park)
-      and result.network == network_of(
+      and result.network == network_for(
         same_ground,
         terrain_of(park, rules).paved_cells(),
         result.wear,
         rules.max_wear,
         result.traffic,
         park.destinations,
+        lawn_of(park, rules).legs,
+        rules.min_walkers,
       )
   }
 
@@ -197,10 +201,11 @@ pub fn grow(park: Park, rules: Rules = Rules {}, max_rounds: RoundCount = 1_000)
   }
 
   is_paved = lawn.terrain.paved_cells()
-  full = network_of(ground, is_paved, wear, rules.max_wear, traffic, park.destinations)
-  network =
-    without_quiet_trails(full, rules.min_walkers, lawn.legs, ground, is_paved, wear, traffic)
-  proof walked_trips_are_joined(network, park, routes, ground, traffic)
+  network = network_for(
+    ground, is_paved, wear, rules.max_wear, traffic, park.destinations, lawn.legs,
+    rules.min_walkers,
+  )
+  proof walked_trips_are_joined(network, park, routes, ground, traffic, lawn.legs)
 
   Growth { outcome: run.outcome, rounds: run.rounds, wear, traffic, routes, network }
 }

@@ -115,6 +115,10 @@ pub spec fn walkers_between(legs: [Leg], a: Cell, b: Cell) -> Int {
   legs.sum(leg => if leg.joins(a, b) { leg.walkers } else { 0 })
 }
 
+pub spec fn has_leg(legs: [Leg], a: Cell, b: Cell) -> Bool {
+  any leg in legs { leg.joins(a, b) }
+}
+
 pub spec fn Leg.joins(self, a: Cell, b: Cell) -> Bool {
   (@start == a and @hub == b) or (@start == b and @hub == a)
 }

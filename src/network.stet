@@ -1,14 +1,14 @@
 // Turns the surviving paths into a graph of trails between destinations, junctions and kerbs.
 import ./corners { are_corners, corners_of }
-import ./forest { Forest }
+import ./forest as forests { Forest }
 import ./grid { Cell, Grid, Region }
 import ./ground { Ground }
-import ./legs { Leg }
+import ./legs { Leg, has_leg }
 import ./rules { Walkers, Wear }
 import ./skeleton { Skeleton, is_surviving_walk }
-import ./web { Web }
+import ./web as webs { Web, has_step, keeps_joins, keeps_to, walks_join, walks_never_leave }
 
-part kerbs, quiet, proofs/network, proofs/joins, proofs/kerbs
+part kerbs, quiet, proofs/network, proofs/joins, proofs/kerbs, proofs/quiet
 
 // A kerb is a paved cell at which a trail steps on or off the paving.
 pub type NodeKind = destination | junction | kerb
@@ -452,21 +452,6 @@ spec fn is_median(middle: Int, values: [Int]) -> Bool {
 pub spec fn Network.joins(self, a: Cell, b: Cell) -> Bool { walks_join(cells_of(@trails), a, b) }
 
 spec fn cells_of(trails: [Trail]) -> [List<Cell>] { trails.map(trail => trail.cells) }
-
-spec fn walks_join(walks: [List<Cell>], a: Cell, b: Cell) -> Bool {
-  opaque
-
-  every region: Region {
-    if walks_never_leave(walks, region) { not region.splits(a, b) }
-  }
-}
-
-// Only a walk's two ends count, since that's where it meets the others.
-spec fn walks_never_leave(walks: [List<Cell>], region: Region) -> Bool {
-  every cells in walks {
-    cells.is_empty() or not region.splits(cells[0], cells[cells.size - 1])
-  }
-}
 
 pub spec fn is_trodden_walk(
   ground: Ground,

@@ -8,8 +8,7 @@ fn network_on(rows: Str, min_walkers: Walkers = 0) -> Network {
   })
 
   Sketch { ground, is_paved, traffic, destinations, .. } = sketch
-  full = network_of(ground, is_paved, wear, 20, traffic, destinations)
-  without_quiet_trails(full, min_walkers, [], ground, is_paved, wear, traffic)
+  network_for(ground, is_paved, wear, 20, traffic, destinations, [], min_walkers)
 }
 
 fn Network.ends(self) -> List<(Int, Int)> { @trails.map(trail => (trail.from, trail.to)) }

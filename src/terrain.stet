@@ -12,7 +12,9 @@ pub data Terrain {
   grass: Surface,
   is_blocked: Grid<Bool>,
   surfaces: Grid<PackedSurface>?,
-} where if surfaces is some(grid) { grid.has_shape_of(is_blocked) } else { true }
+}
+  where grass is :soft(_)
+    and if surfaces is some(grid) { grid.has_shape_of(is_blocked) } else { true }
 
 pub fn terrain_of(park: Park, rules: Rules) -> Terrain {
   proved require park.is_valid(rules)

@@ -23,6 +23,18 @@ pub proof fn walked_legs_keep_the_walkers(legs: [Leg], park: Park, a: Cell, b: C
   }
 }
 
+pub proof fn walked_trip_has_a_leg(legs: [Leg], park: Park, at: Int) {
+  require park.lists_its_trips() and are_walked_legs(legs, park)
+  require 0 <= at < park.trips.size and park.trips[at].walkers > 0
+
+  spec ends = park.ends(park.trips[at])
+
+  claim has_leg(legs, ends.0, ends.1)
+
+  prove park.walkers_between(ends.0, ends.1) > 0
+  walked_legs_keep_the_walkers(legs, park, ends.0, ends.1)
+}
+
 proof fn turning_keeps_the_walkers(legs: [Leg], a: Cell, b: Cell) {
   claim walkers_between(turned_to_hubs(legs), a, b) == walkers_between(legs, a, b)
 

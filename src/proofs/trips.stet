@@ -7,7 +7,9 @@ proof fn walked_trips_are_joined(
   routes: [Route],
   ground: Ground,
   traffic: Grid<Int>,
+  legs: [Leg],
 ) {
+  require park.lists_its_trips() and are_walked_legs(legs, park)
   require are_best(routes, park, ground) and traffic.has_shape_of(ground.efforts)
   require every cell: Cell {
     if traffic.has(cell) { traffic.at(cell) == crossings(park.trips, routes, cell) }
@@ -16,12 +18,21 @@ proof fn walked_trips_are_joined(
   require every walk: List<Cell>, from: Cell, to: Cell {
     if park.destinations.has(from)
         and park.destinations.has(to)
+        and has_leg(legs, from, to)
         and is_trodden_walk(ground, traffic, walk, from, to) {
       network.joins(from, to)
     }
   }
 
   claim joins_walked_trips(network, park, routes)
+
+  prove every i, trip in park.trips {
+    if trip.walkers > 0 {
+      has_leg(legs, park.destinations[trip.from], park.destinations[trip.to])
+    }
+  } by {
+    leg_lists.walked_trip_has_a_leg(legs, park, i)
+  }
 
   prove every i, trip in park.trips {
     if trip.walkers > 0 and routes[i] is :completed(walk) {
