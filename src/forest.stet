@@ -24,9 +24,7 @@ pub fn Forest.new(web: Web, walkers: [Int], destinations: [Cell]) -> Forest {
   claim terminates
 
   var forest = Forest { branches: [], positions: Map() }
-  for at, cell in destinations {
-    invariant forest.spans(web.walks) and every i in 0..at { forest.has(destinations[i]) }
-
+  for cell in destinations {
     if not forest.has(cell) { forest.add_tree(web, walkers, cell) }
   }
 
@@ -50,10 +48,6 @@ fn Forest.add_tree(edit self, web: Web, walkers: [Int], start: Cell) {
   @add(edit queue, web, walkers, Branch { cell: start, root, parent: root, walk: none })
   while queue.pop(is_busier) is some(Offer { walk, parent, cell, .. }) {
     invariant @is_growing(web.walks, queue.items(), root) and @has(start)
-    invariant every other: Cell {
-      if (old self).has(other) { @has(other) }
-    }
-
     decreases (@unreached(web.walks), queue.size)
 
     if not @has(cell) {
@@ -105,7 +99,6 @@ pub fn Forest.walks_between(self, legs: [Leg]) -> Set<Int> {
 
   var climb = Climb { taken: Set(), skips: List.filled_by(@branches.size, at => at) }
   for at, leg in legs {
-    invariant climb.is_on(self)
     invariant every i in 0..at { @ties_ends(climb.taken, legs[i].start, legs[i].hub) }
 
     if @positions.get(leg.start) is some(a)

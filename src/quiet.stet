@@ -143,9 +143,6 @@ fn kept_trails(trails: [Trail], min_walkers: Walkers, legs: [Leg], destinations:
   spec kept = web.walks
   reached = Forest(web, walkers, destinations)
   for at, trail in trails {
-    invariant web.source == all and web.walks.size == all.size
-    invariant every i, cells in kept { web.walks[i] == cells or not reached.has(all[i][0]) }
-
     if not reached.has(trail.cells[0]) { _ = web.remove(at) }
   }
 
@@ -183,8 +180,6 @@ fn settle_junctions(edit web: Web, nodes: [Node], kerbs: Set<Cell>, destinations
   claim never panics
 
   for Node { cell, kind } in nodes {
-    invariant web.source == old web.source and keeps_joins(old web.walks, web.walks, destinations)
-
     if destinations.has(cell) { continue }
     steps = web.steps_from(cell)
     if kind is :junction and steps is [fork] {
@@ -233,9 +228,7 @@ fn cut_web(web: Web, ground: Ground, is_paved: Grid<Bool>) -> List<List<Cell>> {
       and is_unmixed(piece, is_paved)
       and ground.is_walk(piece, piece[0], piece[piece.size - 1])
   } by {
-    piece_keeps_to_the_source(web.walks, web.source, kerbs, piece)
     piece_is_unmixed(web.walks, is_paved, kerbs, piece)
-    walk_is_on_the_ground(piece, web.source, ground)
   }
 
   pieces

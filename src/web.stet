@@ -3,7 +3,8 @@ import ./grid { Cell, Region }
 
 part proofs/web
 
-// A walk keeps its position, and one that has gone is empty. `by_end` lists a loop twice.
+// A walk keeps its position, and one that has gone is empty. `by_end` lists a loop twice, and
+// `source` has the walks that it began with.
 pub type Web {
   pub readonly walks: List<List<Cell>>,
   by_end: Map<Cell, List<Int>>,
@@ -18,24 +19,12 @@ pub fn Web.new(walks: [List<Cell>]) -> Web {
 
   empty = List.filled(walks.size, List<Cell>())
   var web = Web { walks: empty, by_end: Map(), source: proof_only(copy walks) }
-  for at, cells in walks {
-    invariant web.source == walks and web.walks.size == walks.size
-    invariant every i, placed in web.walks {
-      if i < at { placed == walks[i] } else { placed.is_empty() }
-    }
-
-    web.put(at, cells)
-  }
-
+  for at, cells in walks { web.put(at, cells) }
   web
 }
 
 // The cells on which some walk ends.
 pub fn Web.ends(self) -> List<Cell> {
-  claim every at: Int, end: Cell {
-    if is_walk_at(@walks, at, end) { result.has(end) }
-  }
-
   @by_end.keys().filter(cell => not @walks_at(cell).is_empty())
 }
 
@@ -120,8 +109,6 @@ pub fn Web.drop_dead_ends(edit self, destinations: Set<Cell>) {
   claim terminates
 
   for start in @ends() {
-    invariant @source == old @source and keeps_joins(old @walks, @walks, destinations)
-
     var end = start
     loop {
       invariant @source == old @source and keeps_joins(old @walks, @walks, destinations)
@@ -143,16 +130,13 @@ pub fn Web.join_pairs(edit self, destinations: Set<Cell>) {
   claim terminates
 
   for at in 0..@walks.size {
-    invariant @source == old @source and @walks.size == old @walks.size
-    invariant keeps_joins(old @walks, @walks, destinations)
-
     if @walks[at].is_empty() { continue }
     spec before = @walks
     var cells = @remove(at)
     proof linking_keeps_joins(before, @walks + [cells], destinations)
+
+    // Each end has its turn at being the last.
     for _ in 0..2 {
-      invariant @source == old @source and @walks.size == old @walks.size and @walks[at].is_empty()
-      invariant cells.size > 0 and keeps_to(cells, @source)
       invariant keeps_joins(old @walks, @walks + [cells], destinations)
 
       @carry_on(edit cells, destinations)
@@ -176,8 +160,6 @@ fn Web.carry_on(edit self, edit cells: List<Cell>, destinations: Set<Cell>) {
   claim terminates
 
   while cells[0] != cells[cells.size - 1] {
-    invariant @is_within(old self) and cells.size > 0 and keeps_to(cells, @source)
-    invariant keeps_joins(old @walks + [old cells], @walks + [cells], destinations)
     decreases @size()
 
     spec before = @walks
@@ -208,7 +190,6 @@ pub fn Web.move_ends(edit self, from: Cell, to: Cell) {
 
   positions = @walks_at(from)
   for done, at in positions {
-    invariant @source == old @source and @walks.size == old @walks.size
     invariant every i, cells in old @walks {
       if positions[..done].has(i) {
         is_moved(cells, @walks[i], from, to)

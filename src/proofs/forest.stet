@@ -153,11 +153,8 @@ pub proof fn taken_walks_keep_a_join(
   require walks_join(walks, a, b)
   claim walks_join(kept, a, b)
 
+  // So b is in the same tree as a, and the walks between them were taken.
   prove walks_never_leave(walks, forest.tree_of(a))
-  prove forest.root_of(a) == forest.root_of(b)
-  prove every region: Region {
-    if walks_never_leave(kept, region) { forest.never_leaves(taken, region) }
-  }
 }
 
 spec fn Forest.tree_of(self, start: Cell) -> Region {

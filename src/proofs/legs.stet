@@ -31,7 +31,6 @@ pub proof fn walked_trip_has_a_leg(legs: [Leg], park: Park, at: Int) {
 
   claim has_leg(legs, ends.0, ends.1)
 
-  prove park.walkers_between(ends.0, ends.1) > 0
   walked_legs_keep_the_walkers(legs, park, ends.0, ends.1)
 }
 

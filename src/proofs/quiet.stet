@@ -33,13 +33,3 @@ proof fn walk_is_on_the_ground(cells: [Cell], source: [List<Cell>], ground: Grou
   claim cells.is_empty() or ground.is_walk(cells, cells[0], cells[cells.size - 1])
   claim every cell in cells { ground.effort(cell) > 0 }
 }
-
-proof fn piece_keeps_to_the_source(
-  walks: [List<Cell>],
-  source: [List<Cell>],
-  kerbs: Set<Cell>,
-  piece: [Cell],
-) {
-  require is_piece(piece, walks, kerbs) and every cells in walks { keeps_to(cells, source) }
-  claim piece.size >= 2 and keeps_to(piece, source)
-}

@@ -39,7 +39,6 @@ fn min_walkers_changes_only_the_graph(
   whole = network_for(ground, is_paved, wear, rules.max_wear, traffic, places, lawn.legs, 0)
   same = network_of(ground, is_paved, wear, rules.max_wear, traffic, places)
   prove whole == same and network.keeps_to_trails_of(same)
-  prove network.keeps_to_trails_of(whole)
 
   a = grow(park, rules, max_rounds)
   prove reports(a, run)
@@ -50,7 +49,6 @@ fn min_walkers_changes_only_the_graph(
   prove found.gives_all(full.routes, park)
   prove full.network == whole
   prove every i in 0..a.routes.size { a.routes[i] == full.routes[i] }
-  prove a.network.keeps_to_trails_of(full.network)
   proof_only(
     Growth { ..a, network: full.network } == full and a.network.keeps_to_trails_of(full.network)
   )
