@@ -55,6 +55,7 @@ Only the total of walkers between each pair of cells counts, in either direction
 | `regrowth` | 16 | What a cell loses in a round in which nobody walks on it. |
 | `grass_cost`, `path_cost` | 100, 25 | A cell's cost with no wear and with `max_wear`. In between, it goes in a straight line. A cheaper path makes a sparser network. |
 | `mud_cost` | none | If set, the cost of a cell that's at `max_wear`. A high one drives walkers off their paths, so routes may keep alternating. |
+| `min_walkers` | 0 | The fewest walkers that a trail needs, in the same range as a trip's. It changes only the graph: see "Just the main paths". |
 
 Paths merge most while the busy ones are more worn than the quiet ones. If your trips have dozens of walkers each, they all wear their paths bare at once, so raise `max_wear` and `regrowth` to match. A path with one walker needs `max_wear / wear_per_walker` rounds to settle, so you may have to raise `max_rounds` too.
 
@@ -104,6 +105,61 @@ A cell in no area is grass. Where areas overlap, the one listed last wins. An ar
 
 To pave a shortcut and carry on, add an area with its trail's `cells`, and pass the last result's wear. Starting wear under paving is checked against `max_wear`, and then counts as 0.
 
+## Just the main paths
+
+Set `min_walkers` to leave quiet trails out of the graph. Here one walker takes the path between two ponds:
+
+```stet
+import parks/footworn { Cell, Park, Rules, Trip, grow }
+
+fn main() {
+  var obstacles = List<Cell>()
+  for x in [1, 2, 3, 5, 6, 7] { obstacles.extend([Cell(x, 1), Cell(x, 2), Cell(x, 3)]) }
+  park = Park {
+    width: 9,
+    height: 5,
+    obstacles,
+    destinations: [Cell(2, 0), Cell(6, 4), Cell(8, 0)],
+    trips: [
+      Trip { from: 0, to: 1, walkers: 1 },
+      Trip { from: 0, to: 2, walkers: 5 },
+      Trip { from: 1, to: 2, walkers: 5 },
+    ],
+  }
+
+  for min_walkers in [0, 2] {
+    Console.print("at least {min_walkers}:")
+    for trail in grow(park, Rules { min_walkers }, max_rounds: 1).network.trails {
+      Console.print("  {trail.walkers} along {trail.corners.map(cell => (cell.x, cell.y))}")
+    }
+  }
+}
+```
+
+That path goes, and so does its junction:
+
+```
+at least 0:
+  6 along [(2, 0), (4, 0)]
+  5 along [(6, 4), (8, 4), (8, 0)]
+  1 along [(6, 4), (4, 4), (4, 0)]
+  5 along [(8, 0), (4, 0)]
+at least 2:
+  5 along [(2, 0), (8, 0)]
+  5 along [(6, 4), (8, 4), (8, 0)]
+```
+
+Each trail is judged once, paved or not, by its `walkers` in the full graph, which is the one that you get at 0. One with exactly `min_walkers` is busy enough. The outcome, rounds, wear, traffic and routes are the same whatever it is.
+
+**A quiet trail stays if a walked trip needs it,** since the graph always joins the ends of every such trip. Quiet trails go from the quietest up, and one stays only if losing it would part a trip's ends. So a very high `min_walkers` leaves the busiest ways that do join them, with no loops, and not an empty graph. Those needn't be the ways that the trips' own walkers took.
+
+What's left is tidied, and has no step that the full graph lacks:
+
+- Every destination keeps its node, with the same number. Other nodes that have gone aren't listed.
+- Dead ends are dropped, however busy, and so are trails that lead to no destination.
+- A junction that's left with two trails goes, and they become one, with its own corners, wear and walkers. It isn't judged again.
+- Kerbs follow the trails that remain, so a junction may become a kerb, and a kerb may go.
+
 ## The result
 
 | `Growth` | Meaning |
@@ -112,16 +168,16 @@ To pave a shortcut and carry on, add an area with its trail's `cells`, and pass 
 | `rounds` | How many rounds were walked. |
 | `wear`, `traffic` | Each cell's wear after the last round, and its walkers in that round. Read one with `growth.wear.at(cell)`, or all of them, row by row, from `.values`. |
 | `routes` | For each trip, `:completed(cells)` or `:unreachable`, in the last round. |
-| `network.nodes` | The destinations, junctions and kerbs. `network.destination_nodes[i]` is where destination i is in that list. |
+| `network.nodes` | The destinations, then the junctions, then the kerbs. `network.destination_nodes[i]` is where destination i is in that list. |
 | `network.trails` | Each has the nodes `from` and `to`, all its `cells`, the `corners` that are enough to draw it, its `wear` and `walkers`, and `is_paved`. |
 
-The network is made of the cells that are paved, were walked in the last round or are still at least half worn. Wide paths are thinned to one cell, forks that are side by side become one junction, and dead ends are dropped, as is ground that leads to no destination. That goes for paving too, so a wide walk is one trail, and a walk that nobody uses shows with 0 walkers.
+The full graph is made of the cells that are paved, were walked in the last round or are still at least half worn. Wide paths are thinned to one cell, forks that are side by side become one junction, and dead ends are dropped, as is ground that leads to no destination. That goes for paving too, so a wide walk is one trail, and a walk that nobody uses shows with 0 walkers.
 
 A paved trail has only paved cells, its ends included. Any other has some unpaved cell, and no paved cell between its nodes. To keep them apart, a `:kerb` node goes on each paved cell between a trail's nodes whose next or previous cell on that trail is unpaved. It cuts every trail through its cell, and each piece is a trail of its own, listed once.
 
 The order of the destinations numbers their nodes, and a fork that's beside two of them is merged into the one that's listed first. So that order can change the network, though not the outcome, rounds, wear or traffic.
 
-In two cases, a walked route may have no trail near it. Worn ground with no grass in it counts as one wide path, which is thinned like any other. **So does a paved square, and a route across one may have no trail nearby.** And if routes alternate, the network is that of the last round, so it may lack a route from earlier in the period.
+Even in the full graph, there are two cases in which a walked route may have no trail near it. Worn ground with no grass in it counts as one wide path, which is thinned like any other. **So does a paved square, and a route across one may have no trail nearby.** And if routes alternate, the network is that of the last round, so it may lack a route from earlier in the period.
 
 A trail's `wear` and `walkers` are the medians over the cells between its two nodes, taking the lower of two in the middle. A trail with no cell between its nodes reports the lower of its two ends, except that an unpaved one takes no wear from a paved end. So `walkers` isn't always how many walk along it: a trail that stands for lanes side by side counts only the lane that was kept, and people who only cross a cell count there too. And where walkers step onto a walk diagonally, the trail goes around that corner, by a paved cell that they may not use. A one-step trail from there can show 0.
 
@@ -157,6 +213,7 @@ For every call that returns:
 - A trail's `wear` and `walkers` are the medians over its cells other than the first and the last, or the lower of those two if it has no others. If just one of those two is paved, its wear is then the other's.
 - A trail says that it's paved just when all its cells are, and otherwise has no paved cell between its nodes.
 - No trail is listed twice, in either direction.
+- All of that holds whatever `min_walkers` is, and it changes nothing but the network. Every step of a trail is a step of some trail in the full graph.
 - A park is refused for the reasons above, and no others.
 
 These are only tested, on examples and generated parks:
@@ -165,11 +222,12 @@ These are only tested, on examples and generated parks:
 - That routes always settle, given enough rounds, if there's no mud and paths cost no more than grass.
 - That listing a destination a second time, after the others, changes no node or trail.
 - That where routes tie, each step keeps nearest to the straight line, and that a refusal names the right `Problem`.
-- The shape of the network. It lies on surviving ground, and joins just the destinations that this ground joins. Every way around a pond or a patch of grass has a trail, and a narrow path's trail stays on it. Three or more trails meet at each junction, each kerb is a paved cell from which a trail steps off the paving, no trail goes through a kerb, a trail's corners are in order, and each of its cells is within one cell of its lines. test/survey.stet checks all that on small parks, on tangled ones of up to 119 × 119, and on a few larger ones.
-- That short trips, empty trips, trips with no way through, winding trails, many areas and many kerbs don't take time out of proportion to their size. test/speed.stet checks that.
+- Which trails `min_walkers` leaves out, that destinations keep their numbers, and that what's left is tidy. test/quiet_survey.stet checks that against a slow model.
+- The shape of the full graph. It lies on surviving ground, and joins just the destinations that this ground joins. Every way around a pond or a patch of grass has a trail, and a narrow path's trail stays on it. Three or more trails meet at each junction, each kerb is a paved cell from which a trail steps off the paving, no trail goes through a kerb, a trail's corners are in order, and each of its cells is within one cell of its lines. test/survey.stet checks all that on small parks, on tangled ones of up to 119 × 119, and on a few larger ones.
+- That short trips, empty trips, trips with no way through, winding trails, many areas, many kerbs and leaving trails out don't take time out of proportion to their size. test/speed.stet checks that.
 - That a grid's `at` and `set` are the only calls you can make that have a `require`. test/importer.sh checks that.
 - That this page's examples print what it shows, which test/readme.sh checks, and that a right angle is cut at 72% of the grass's cost but not at 70%.
 
 The proofs take Stet's own library on trust, and say nothing about how long a call takes.
 
-`stet add` reports 2 calls of `panic`, which are the two overflows, and 8 loops that may not end, since it doesn't use the proofs that they do. If your program needs that proved, write `claim terminates` on the function that calls `grow`. A `must terminate` line there refuses those loops.
+`stet add` reports 2 calls of `panic`, which are the two overflows, and 12 loops that may not end, since it doesn't use the proofs that they do. If your program needs that proved, write `claim terminates` on the function that calls `grow`. A `must terminate` line there refuses those loops.
