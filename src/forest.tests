@@ -2,10 +2,14 @@ import ./drawings { cells_named, walks_of }
 
 // Capital letters are destinations.
 fn forest_of(words: Str, walkers: [Int]) -> Forest {
+  require walks_of(words).size == walkers.size, walks_of(words).all(cells => cells.size >= 2)
+
   Forest(Web(walks_of(words)), walkers, cells_named("ABCD"))
 }
 
 fn Forest.ways(self, trips: Str) -> List<Int> {
+  require walks_of(trips).all(ends => ends.size == 2)
+
   legs = walks_of(trips).map(ends => Leg { start: ends[0], hub: ends[1], walkers: 1 })
   @walks_between(legs).keys().sorted()
 }
