@@ -208,13 +208,15 @@ For every call that returns:
 - Wear stays from 0 to `max_wear`. Paving has none, from before the first round. Any other cell wears by just what its own ground's figures say if it has traffic, and grows back by them if it has none.
 - `:settled` is reported as soon as a round changes no wear, and only then. Carrying on from it gives the same wear, traffic, routes and network.
 - After `:alternating(n)`, the wear comes back every n rounds, and at no other time. Carrying on from it never settles or finds another period.
-- Each destination has a node, and trails join the two ends of every trip that was walked in the last round.
+- Each destination has a node, and trails join the two ends of every trip that was walked in the last round. They needn't follow the way that its walkers took.
 - Each trail is a walk from one of its nodes to the other. The lines between its corners touch no obstacle, even at a point.
-- A trail's `wear` and `walkers` are the medians over its cells other than the first and the last, or the lower of those two if it has no others. If just one of those two is paved, its wear is then the other's.
+- A trail's `wear` and `walkers` are the medians over the cells between its ends. A trail of one step takes the lower figure of its two ends, except that a step off the paving takes the wear of its unpaved end.
 - A trail says that it's paved just when all its cells are, and otherwise has no paved cell between its nodes.
 - No trail is listed twice, in either direction.
-- All of that holds whatever `min_walkers` is, and it changes nothing but the network. Every step of a trail is a step of some trail in the full graph.
-- A park is refused for the reasons above, and no others.
+- `min_walkers` changes nothing but the network, and every step of a trail is a step of some trail in the full graph.
+- A park is refused for the reasons under "The result", and no others.
+
+All of that holds whatever `min_walkers` is. But it isn't proved that a busy trail stays, and today even a `min_walkers` of 1 can drop the busiest path in a park. REVIEWS.md has examples.
 
 These are only tested, on examples and generated parks:
 
