@@ -44,3 +44,53 @@ All of it went through a built program that imports the package.
 - Edges: a park with no cells, one with a single cell and the most walkers, and one round of the longest park, 16,777,215 x 1, on the dearest ground (7 s and 1.6 GB).
 - A paved square, and routes that alternate around a hedge. They behave as README.md warns, and the owner has already accepted both.
 - Each thing that README.md calls proved was read against its claims, and none is false. But the claim that a walked trip's ends are joined is met by any trails at all, so bug 1 meets it. The slow model restates the rule for quiet trails, so it can't see that bug either.
+
+## 2027-01-08, second review, at 2a88aa3
+
+This one looked at the full graph, and at mud. There are three more bugs, and none needs `min_walkers`. Coordinates and defaults are as above.
+
+### Bugs
+
+**3. A busy paved walk reports 0 walkers if it runs diagonally.**
+
+- **Input.** A 9 x 9 park is paved at 25 on each cell whose x and y differ by 1 or less. 100 walkers go from (0,0) to (8,8). They all take one route, down the middle of that walk.
+- **The right answer** is one paved trail with 100 walkers, as it is for a level walk. In README.md, 0 marks "a walk that nobody uses". Its warnings are about lanes side by side and one-step trails, and this is neither.
+- **The program** gives one trail of 17 cells, (0,0), (1,0), (1,1), (2,1) and so on, with 0 walkers. It also gives 0 at 12 x 12 and 21 x 21, and for walks at 45° that are 2, 3, 4 or 7 cells wide.
+
+`min_walkers` then drops that walk. Unlike in bug 1, the long trail's own figure is wrong, and there's no dead end.
+
+- **Input.** A 13 x 13 park is paved at 25 along its top row, down its right column and wherever y - x is 1, 2 or 3. Its destinations are (0,2), (10,12) and (12,0). 100 walkers go between the first two, and 1 from each of those to the third. `min_walkers` is 1, or 50.
+- **The right answer** has the diagonal walk, which all 100 follow from end to end.
+- **The program** leaves just the two trails with 1 walker.
+
+In 21 of 600 drawn parks of 64 x 44, each with five streets three cells wide, a trail of 8 or more cells reported a fifth or less of those who walk its whole length. None did in 600 parks of grass.
+
+**4. Two diagonal paths that run close together become a ladder of junctions.**
+
+- **Input.** A 42 x 40 park is all grass. 100 walkers go from (0,0) to (39,39), and 100 from (2,0) to (41,39). Both routes are straight, and they share no cell.
+- **The right answer** is two straight trails, or else one wide path with a fork at each end. SPEC.md asks for "a simplified graph".
+- **The program** gives 77 trails and 36 junctions. Every trail reports 100 walkers, even the rungs from one path to the other, which nobody crosses. So a `min_walkers` of 50 still leaves all 77.
+
+That keeps to the letter of README.md, if each cell between the paths is "a patch of grass" that needs a trail around it. It's rare, with such a row of junctions in 2 of 900 drawn parks, but walkers can make one by themselves. Take bug 3's first park at 41 x 41, with 100 walkers from (0,0) to (40,40), and 1 from each of those to (40,0). That's the shape of a T, and it gets 41 trails.
+
+**5. Short trips take a quarter of an hour if mud is very dear.**
+
+- **Input.** A 1,000 x 1,000 park is all grass, and `mud_cost` is 10,000, the most that's allowed. It has 5,000 trips of 5 walkers. Trip i, from 0, goes from (2 + 14 * (i % 71), 2 + 14 * (i / 71)) to the cell three to its right.
+- **The right answer** comes in seconds. README.md says that "a search goes only as far as its trips do", gives 3 s for 5,000 short trips, and suggests a high `mud_cost` for driving walkers off their paths. No route that's returned has over 6 cells.
+- **The program** took 910 s for its 134 rounds. With a `mud_cost` of 1,000, it gave exactly the same result in 18 s.
+
+### For the owner to decide
+
+- **Is it fast enough when many long trips share no end?** A 1,000 x 1,000 park has obstacles down column 500, except on (500,0). For each i below 100, 5 walkers go from (499, 999 - 3 * i) to the cell two to its right. It settles in 14 rounds, which take 160 s. README.md says that each busy destination has a search of its own, but the longest time that it gives is 10 s.
+
+### What was tried
+
+All of it went through a built program that imports the package, and nothing panicked.
+
+- Known answers: one straight paved walk, at 41 slopes from level to 45° and in six widths. Each gave one trail, and all but six gave the right walkers (bug 3). Then crossing diagonals, a quad with a paved X, and parallel paths.
+- 1,800 drawn parks of 64 x 44, with each long trail's walkers set against the routes that follow it. All settled. In the 600 of grass, no route lost a stretch of its trail, and nor did a route of 100 walkers at a `min_walkers` of 50.
+- Paving every trail of 300 parks, and carrying on from their wear. No shortcut was left.
+- 6,000 small parks with the rules at the ends of their ranges, with mud, and with starting wear on both sides of half. Stopping halfway and carrying on gave the same wear, traffic, routes and graph. Walling each into a larger park gave the same outcome, rounds and trails.
+- Multiplying every cost by 100, which changed nothing in 2,000 parks.
+- 30 greens at three costs of mud, in all of which the alternation was noticed.
+- Bug 5's trips with no mud, and marsh on their ends. They took from 1 s at a fresh cost of 400 to 27 s at 10,000.
