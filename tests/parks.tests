@@ -1,5 +1,5 @@
 // Turns generated values into small, crowded parks, and has helpers for parks that are written out.
-import footworn { Area, Cell, Grid, Growth, Park, Rules, SoftGround, Surface, Trip, Wear }
+import footworn { Area, Cell, Grid, Growth, Park, Rules, SoftGround, Surface, Trip, Walkers, Wear }
 import random
 
 // A whole park comes from one seed, since generated lists are mostly too short to fill one.
@@ -110,4 +110,27 @@ pub fn paving(cells: List<Cell>, cost: Int) -> Area { Area { cells, surface: :pa
 // Whether each trail is paved, with its walkers and its wear.
 pub fn figures(growth: Growth) -> List<(Bool, Int, Wear)> {
   growth.network.trails.map(trail => (trail.is_paved, trail.walkers, trail.wear))
+}
+
+// An open park, whose trips name their ends by cell. Its destinations are in the order in which
+// they're first named.
+pub fn lawn(width: Int, height: Int, trips: [(Cell, Cell, Walkers)]) -> Park {
+  destinations = Set.of(trips.flat_map(((from, to, _)) => [from, to])).keys()
+  Park {
+    width,
+    height,
+    destinations,
+    trips: trips.map(((from, to, walkers)) => Trip {
+      from: destinations.find(from) else never,
+      to: destinations.find(to) else never,
+      walkers,
+    }),
+  }
+}
+
+// Each trail's first cell, last cell and walkers.
+pub fn spans(growth: Growth) -> List<(Cell, Cell, Int)> {
+  growth.network.trails.map(trail => {
+    (trail.cells[0], trail.cells[trail.cells.size - 1], trail.walkers)
+  })
 }
