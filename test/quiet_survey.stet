@@ -10,7 +10,8 @@ pub fn Survey.broken_quiet_rules(self, full: Growth, min_walkers: Int) -> List<T
     ("has_nodes_in_order", @growth.network.nodes.map(node => Int(node.kind)).is_sorted()),
     ("is_tidy", @is_tidy()),
     ("joins_walked_trips", @joins_walked_trips()),
-    ("has_medians", @has_medians()),
+    ("has_medians", @has_medians(full.network)),
+    ("counts_its_followers", @counts_its_followers()),
     ("has_right_nodes", @has_right_nodes()),
     ("has_right_trails", @has_right_trails()),
     ("has_corners_in_order", @has_corners_in_order()),

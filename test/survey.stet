@@ -1,12 +1,12 @@
 // The rules of the graph, as checks that share no code with the package and suit a park of any
 // size.
-import footworn { Cell, Growth, Network, Park, Rules, Trail }
+import footworn { Cell, Grid, Growth, Network, Park, Rules, Trail }
 
 part quiet_survey
 
 pub type Survey {
   park: Park,
-  growth: Growth,
+  pub readonly growth: Growth,
   obstacles: Set<Cell>,
   paved: Set<Cell>,
   surviving: Set<Cell>,
@@ -36,7 +36,8 @@ pub fn Survey.broken_rules(self) -> List<Text> {
     ("joins_what_survives", @joins_what_survives()),
     ("keeps_every_way_around", @keeps_every_way_around()),
     ("follows_narrow_paths", @follows_narrow_paths()),
-    ("has_medians", @has_medians()),
+    ("has_medians", @has_medians(@growth.network)),
+    ("counts_its_followers", @counts_its_followers()),
     ("has_right_nodes", @has_right_nodes()),
     ("has_right_trails", @has_right_trails()),
     ("has_corners_in_order", @has_corners_in_order()),
@@ -113,20 +114,74 @@ fn Survey.is_wide(self, previous: Cell, cell: Cell, next: Cell) -> Bool {
 }
 
 // A trail's figures come from the cells between its nodes, or else from the lower of its ends. An
-// unpaved trail takes no wear from a paved end.
-pub fn Survey.has_medians(self) -> Bool {
+// unpaved trail takes no wear from a paved end. `full` is the graph with no trail left out.
+pub fn Survey.has_medians(self, full: Network) -> Bool {
+  counts = @counts_on(full)
   @growth.network.trails.all(trail => {
     ends = [trail.from, trail.to].map(node => @growth.network.nodes[node].cell)
     between = trail.cells.filter(cell => not ends.has(cell))
     if between.is_empty() {
       worn_ends = ends.filter(cell => trail.is_paved or not @paved.has(cell))
       return worn_ends.map(cell => @growth.wear.at(cell)).min() == trail.wear
-        and ends.map(cell => @growth.traffic.at(cell)).min() == trail.walkers
+        and ends.map(cell => counts.at(cell)).min() == trail.walkers
     }
 
     is_median(trail.wear, between.map(cell => Int(@growth.wear.at(cell))))
-      and is_median(trail.walkers, between.map(cell => @growth.traffic.at(cell)))
+      and is_median(trail.walkers, between.map(cell => counts.at(cell)))
   })
+}
+
+// Each walker counts once on each cell that they tread, or at which they cut a corner of the graph.
+fn Survey.counts_on(self, full: Network) -> Grid<Int> {
+  steps = steps_of(full.trails)
+  var counts = Grid.filled(@park.width, @park.height, 0)
+  for i, trip in @park.trips {
+    :completed(cells) = @growth.routes[i] else continue
+    var passed = Set.of(cells)
+    for (a, b) in pairs(cells) {
+      if are_side_by_side(a, b) { continue }
+      for corner in [Cell(a.x, b.y), Cell(b.x, a.y)] {
+        if [a, b].all(end => steps.has((min(end, corner), max(end, corner)))) { passed.add(corner) }
+      }
+    }
+
+    for cell in passed { counts.set(cell, counts.at(cell) + trip.walkers) }
+  }
+
+  counts
+}
+
+// A trail never reports fewer walkers than follow it from end to end, in either direction.
+pub fn Survey.counts_its_followers(self) -> Bool {
+  trails = @growth.network.trails
+  var starting_on = Map<Cell, List<Int>>(), uncounted = trails.map(trail => trail.walkers)
+  for at, trail in trails { starting_on.get_or_insert(trail.cells[0], []).push(at) }
+  for i, trip in @park.trips {
+    :completed(there) = @growth.routes[i] else continue
+    for route in [there, there.reversed()] {
+      for step, cell in route {
+        for at in starting_on.get(cell) else [] {
+          if follows(route[step..], trails[at].cells) { uncounted[at] -= trip.walkers }
+        }
+      }
+    }
+  }
+
+  uncounted.all(walkers => walkers >= 0)
+}
+
+// Whether a route that starts where a trail does keeps to it until its end. It may cut corners.
+fn follows(route: [Cell], trail: [Cell]) -> Bool {
+  var at = 0
+  for cell in route[1..] {
+    is_cut = trail.get(at + 2) == cell
+      and [trail[at], cell].all(end => are_side_by_side(end, trail[at + 1]))
+    at += if is_cut { 2 } else { 1 }
+    if trail[at] != cell { return false }
+    if at == trail.size - 1 { return true }
+  }
+
+  false
 }
 
 // Each destination has a node, and three or more trails meet at each junction.

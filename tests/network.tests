@@ -55,7 +55,12 @@ test "two trips that pass a pond on different sides both leave a trail" {
 }
 
 test "a trail's wear and walkers are the medians between its nodes" (seed: u32) {
-  expect grown(seed).has_medians()
+  survey = grown(seed)
+  expect survey.has_medians(survey.growth.network)
+}
+
+test "a trail's walkers include all who follow it from end to end" (seed: u32) {
+  expect grown(seed).counts_its_followers()
 }
 
 test "each destination has a node, and three or more trails meet at each junction" (seed: u32) {
