@@ -17,6 +17,7 @@
 11. `min_walkers` changes only the graph. The outcome, rounds, wear, traffic and routes are the same whatever it is.
 12. At a `min_walkers` of 0, the graph is the full one.
 13. Leaving trails out never makes a new path: every step of a trail is a step of some trail in the full graph.
+14. Walkers who follow a trail from end to end count in its walkers, even if they cut its corners.
 
 ## Other rules
 - Where routes tie, each step is the one nearest to the straight line between the trip's ends. That starts from the end that has fewer trips, once those between the same cells are added up and empty ones are left out. If both have as many, it starts from the one with the lower x, and then the lower y.
@@ -25,6 +26,7 @@
 - An unreachable trip wears nothing, but still counts as one of its ends' trips when a tie is broken.
 - Every destination has a node, even if no trail reaches it. Destinations on the same cell share one.
 - Two trails may join the same two nodes, and a trail may be a loop. A loop may leave and come back by the same step, and that cell then counts twice in its medians.
+- A cut corner counts toward a trail's walkers, and never toward its wear. It still counts if `min_walkers` leaves out one of the corner's two steps.
 - A trail with very many turns may have a few corners on its straight stretches.
 - An alternation is only noticed within one call, so calls with `max_rounds: 1` never report one.
 - If the routes alternate, the routes and traffic are those of the last round, and not of the whole period.

@@ -166,7 +166,7 @@ What's left is tidied, and has no step that the full graph lacks:
 |-|-|
 | `outcome` | `:settled` if a round changed no wear, `:alternating(n)` if the wear and routes repeat every n rounds, or `:unsettled` if the rounds ran out. |
 | `rounds` | How many rounds were walked. |
-| `wear`, `traffic` | Each cell's wear after the last round, and its walkers in that round. Read one with `growth.wear.at(cell)`, or all of them, row by row, from `.values`. |
+| `wear`, `traffic` | Each cell's wear after the last round, and the walkers who trod it in that round. Read one with `growth.wear.at(cell)`, or all of them, row by row, from `.values`. |
 | `routes` | For each trip, `:completed(cells)` or `:unreachable`, in the last round. |
 | `network.nodes` | The destinations, then the junctions, then the kerbs. `network.destination_nodes[i]` is where destination i is in that list. |
 | `network.trails` | Each has the nodes `from` and `to`, all its `cells`, the `corners` that are enough to draw it, its `wear` and `walkers`, and `is_paved`. |
@@ -179,7 +179,9 @@ The order of the destinations numbers their nodes, and a fork that's beside two 
 
 Even in the full graph, there are two cases in which a walked route may have no trail near it. Worn ground with no grass in it counts as one wide path, which is thinned like any other. **So does a paved square, and a route across one may have no trail nearby.** And if routes alternate, the network is that of the last round, so it may lack a route from earlier in the period.
 
-A trail's `wear` and `walkers` are the medians over the cells between its two nodes, taking the lower of two in the middle. A trail with no cell between its nodes reports the lower of its two ends, except that an unpaved one takes no wear from a paved end. So `walkers` isn't always how many walk along it: a trail that stands for lanes side by side counts only the lane that was kept, and people who only cross a cell count there too. And where walkers step onto a walk diagonally, the trail goes around that corner, by a paved cell that they may not use. A one-step trail from there can show 0.
+A trail's `wear` and `walkers` are the medians over the cells between its two nodes, taking the lower of two in the middle. A trail with no cell between its nodes reports the lower of its two ends, except that an unpaved one takes no wear from a paved end.
+
+A cell's walkers, for those medians, are its `traffic` and those who cut a corner there. Where the full graph turns a right angle, in one trail or between two, walkers who take one diagonal step in place of those two steps count on the corner's cell, once each. So everyone who follows a trail from end to end is in its `walkers`. But that isn't always how many walk along it: a trail that stands for lanes side by side counts only the lane that was kept, and people who only cross a cell count there too.
 
 To carry on from a result, perhaps with a new obstacle, pass `Park { ..park, wear: growth.wear }`. With `max_rounds: 1`, that gives the frames of an animation. To start from wear of your own, make a grid with `Grid<Wear>.filled(width, height, 0)`, and call `set(cell, wear)` on it. Like a list's index, a grid's `at` and `set` stop the program if the cell is outside, which `has(cell)` tests.
 
@@ -210,13 +212,13 @@ For every call that returns:
 - After `:alternating(n)`, the wear comes back every n rounds, and at no other time. Carrying on from it never settles or finds another period.
 - Each destination has a node, and trails join the two ends of every trip that was walked in the last round. They needn't follow the way that its walkers took.
 - Each trail is a walk from one of its nodes to the other. The lines between its corners touch no obstacle, even at a point.
-- A trail's `wear` and `walkers` are the medians over the cells between its ends. A trail of one step takes the lower figure of its two ends, except that a step off the paving takes the wear of its unpaved end.
+- A trail's `wear` and `walkers` are the medians over the cells between its ends. A trail of one step takes the lower figure of its two ends, except that a step off the paving takes the wear of its unpaved end. At any `min_walkers`, a cell's walkers are those who tread it or cut a corner of the full graph on it, once each.
 - A trail says that it's paved just when all its cells are, and otherwise has no paved cell between its nodes.
 - No trail is listed twice, in either direction.
 - `min_walkers` changes nothing but the network, and every step of a trail is a step of some trail in the full graph.
 - A park is refused for the reasons under "The result", and no others.
 
-All of that holds whatever `min_walkers` is. But it isn't proved that a busy trail stays, and today even a `min_walkers` of 1 can drop the busiest path in a park. REVIEWS.md has examples.
+All of that holds whatever `min_walkers` is. But it isn't proved that a busy trail stays.
 
 These are only tested, on examples and generated parks:
 
@@ -224,6 +226,7 @@ These are only tested, on examples and generated parks:
 - That routes always settle, given enough rounds, if there's no mud and paths cost no more than grass.
 - That listing a destination a second time, after the others, changes no node or trail.
 - That where routes tie, each step keeps nearest to the straight line, and that a refusal names the right `Problem`.
+- That a trail's `walkers` include all who follow it from end to end, even if they cut its corners.
 - Which trails `min_walkers` leaves out, that destinations keep their numbers, and that what's left is tidy. test/quiet_survey.stet checks that against a slow model.
 - The shape of the full graph. It lies on surviving ground, and joins just the destinations that this ground joins. Every way around a pond or a patch of grass has a trail, and a narrow path's trail stays on it. Three or more trails meet at each junction, each kerb is a paved cell from which a trail steps off the paving, no trail goes through a kerb, a trail's corners are in order, and each of its cells is within one cell of its lines. test/survey.stet checks all that on small parks, on tangled ones of up to 119 × 119, and on a few larger ones.
 - That short trips, empty trips, trips with no way through, winding trails, many areas, many kerbs and leaving trails out don't take time out of proportion to their size. test/speed.stet checks that.

@@ -11,9 +11,9 @@ import ./src/lawn as lawns { Lawn, Round, Run }
 import ./src/legs as leg_lists {
   Leg, are_walked_legs, empty_legs, has_leg, traffic_overflows, walked_legs,
 }
-import ./src/network as networks { is_trail_of, is_trodden_walk, network_for, network_of }
+import ./src/network as networks { cells_of, full_graph, is_trail_of, is_trodden_walk, network_for }
 import ./src/park as parks { are_same_trips }
-import ./src/routes as routing { Routes, crossings }
+import ./src/routes as routing { Routes, corner_cutters, crossings }
 import ./src/rules as rule_book
 import ./src/search { cost_overflows }
 import ./src/surface as surfaces
@@ -99,11 +99,24 @@ pub fn grow(park: Park, rules: Rules = Rules {}, max_rounds: RoundCount = 1_000)
 
   claim if succeeds { result.network.has_nodes_at(park.destinations) }
 
-  // A trail takes its wear and walkers from the cells between its nodes.
-  claim if succeeds {
-    every trail in result.network.trails {
-      trail.has_medians_of(terrain_of(park, rules).paved_cells(), result.wear, result.traffic)
-    }
+  // A trail takes its wear and walkers from the cells between its nodes. Walkers count on the cells
+  // that they tread, and on those at which they cut a corner of the full graph.
+  claim if succeeds
+      and lawn_of(park, rules).run(start_of(park, rules), max_rounds) returns same_run
+      and terrain_of(park, rules).ground(same_run.before) returns same_ground
+      and full_graph(
+        same_ground,
+        terrain_of(park, rules).paved_cells(),
+        result.wear,
+        rules.max_wear,
+        result.traffic,
+        same_run.last.routes.flows(lawn_of(park, rules).legs),
+        park.destinations,
+      ) returns full {
+    are_counts_on(full.network, full.counts, park, result)
+      and every trail in result.network.trails {
+        trail.has_medians_of(terrain_of(park, rules).paved_cells(), result.wear, full.counts)
+      }
   }
 
   // No trail mixes paving with other ground between its nodes, and each says which it is.
@@ -176,6 +189,7 @@ pub fn grow(park: Park, rules: Rules = Rules {}, max_rounds: RoundCount = 1_000)
         result.wear,
         rules.max_wear,
         result.traffic,
+        same_run.last.routes.flows(lawn_of(park, rules).legs),
         park.destinations,
         lawn_of(park, rules).legs,
         rules.min_walkers,
@@ -187,6 +201,12 @@ pub fn grow(park: Park, rules: Rules = Rules {}, max_rounds: RoundCount = 1_000)
   run = lawn.run(lawn.terrain.paved_over(park.starting_wear()), max_rounds)
   ground = lawn.terrain.ground(run.before)
   Round { routes: last_routes, traffic, wear } = take run.last
+  flows = last_routes.flows(lawn.legs)
+  is_paved = lawn.terrain.paved_cells()
+  network = network_for(
+    ground, is_paved, wear, rules.max_wear, traffic, flows, park.destinations, lawn.legs,
+    rules.min_walkers,
+  )
 
   // Empty trips wear nothing, so only the last round needs their routes.
   spec walked = last_routes
@@ -200,11 +220,6 @@ pub fn grow(park: Park, rules: Rules = Rules {}, max_rounds: RoundCount = 1_000)
     routing.legs_carry_the_walkers(park, lawn.legs, walked, found, routes, cell)
   }
 
-  is_paved = lawn.terrain.paved_cells()
-  network = network_for(
-    ground, is_paved, wear, rules.max_wear, traffic, park.destinations, lawn.legs,
-    rules.min_walkers,
-  )
   proof walked_trips_are_joined(network, park, routes, ground, traffic, lawn.legs)
 
   Growth { outcome: run.outcome, rounds: run.rounds, wear, traffic, routes, network }
@@ -258,6 +273,20 @@ spec fn are_best(routes: [Route], park: Park, ground: Ground) -> Bool {
     park.lists(trip)
       and ground.is_best(routes[i], park.destinations[trip.from], park.destinations[trip.to])
   }
+}
+
+spec fn are_counts_on(full: Network, counts: Grid<Int>, park: Park, growth: Growth) -> Bool {
+  opaque
+
+  growth.routes.size == park.trips.size
+    and counts.has_shape_of(growth.traffic)
+    and every cell: Cell {
+      if counts.has(cell) {
+        counts.at(cell)
+          == growth.traffic.at(cell)
+            + corner_cutters(park.trips, growth.routes, cells_of(full.trails), cell)
+      }
+    }
 }
 
 spec fn joins_walked_trips(network: Network, park: Park, routes: [Route]) -> Bool {

@@ -107,6 +107,10 @@ pub spec fn Ground.is_walk(self, cells: [Cell], from: Cell, to: Cell) -> Bool {
     and every i in 1..cells.size { @is_step(cells[i - 1], cells[i]) }
 }
 
+pub spec fn Ground.has_steps(self, cells: [Cell]) -> Bool {
+  every i in 1..cells.size { @is_step(cells[i - 1], cells[i]) }
+}
+
 pub spec fn Ground.walk_price(self, cells: [Cell]) -> Int {
   claim result >= 0
 

@@ -1,9 +1,10 @@
 // Turns the surviving paths into a graph of trails between destinations, junctions and kerbs.
 import ./corners { are_corners, corners_of }
+import ./flows { Flow, adds_cutters, with_cut_corners }
 import ./forest as forests { Forest }
 import ./grid { Cell, Grid, Region }
 import ./ground { Ground }
-import ./legs { Leg, has_leg }
+import ./legs { Leg, has_leg, traffic_overflows }
 import ./rules { Walkers, Wear }
 import ./skeleton { Skeleton, is_surviving_walk }
 import ./web as webs { Web, has_step, keeps_joins, keeps_to, walks_join, walks_never_leave }
@@ -27,8 +28,8 @@ pub data Trail {
   corners: List<Cell>,
 
   // The medians over the cells between its nodes, of their wear and of how many walked there in the
-  // last round. If there's no such cell, each is the lower of its two ends', except that a paved
-  // end doesn't count toward an unpaved trail's wear.
+  // last round, or cut a corner of the full graph there. If there's no such cell, each is the lower
+  // of its two ends', except that a paved end doesn't count toward an unpaved trail's wear.
   wear: Wear,
   walkers: Int,
 
@@ -44,6 +45,10 @@ pub data Network {
   destination_nodes: List<Int>,
 }
 
+// The network with no trail left out. `counts` has the walkers who trod each cell or cut its
+// corner.
+pub data FullGraph { network: Network, counts: Grid<Int> }
+
 // `by_cell` also has the forks that were merged into a node beside them.
 data Nodes { list: List<Node> = [], by_cell: Map<Cell, Int> = Map() }
 
@@ -55,23 +60,27 @@ data Walks {
   stretches: ProofOnly<List<List<Cell>>> = proof_only([]),
 }
 
-pub fn network_of(
+pub fn full_graph(
   ground: Ground,
   is_paved: Grid<Bool>,
   wear: Grid<Wear>,
   max_wear: Wear,
   traffic: Grid<Int>,
+  flows: [Flow],
   destinations: [Cell],
-) -> Network {
+) -> FullGraph {
   proved require wear.has_shape_of(ground.efforts) and traffic.has_shape_of(ground.efforts)
   proved require is_paved.has_shape_of(ground.efforts)
   proved require every walkers in traffic.values { walkers >= 0 }
-  claim result.has_nodes_at(destinations)
-  claim every trail in result.trails { is_trail_of(result, ground, trail) }
-  claim every trail in result.trails { trail.has_medians_of(is_paved, wear, traffic) }
-  claim every trail in result.trails { trail.keeps_paving_apart(is_paved) }
-  claim result.lists_trails_once()
-  claim every trail in result.trails {
+  proved require every flow in flows { ground.has_steps(flow.cells) }
+  claim adds_cutters(result.counts, traffic, flows, cells_of(result.network.trails))
+  claim result.counts.has_shape_of(traffic) and every count in result.counts.values { count >= 0 }
+  claim result.network.has_nodes_at(destinations)
+  claim every trail in result.network.trails { is_trail_of(result.network, ground, trail) }
+  claim every trail in result.network.trails { trail.has_medians_of(is_paved, wear, result.counts) }
+  claim every trail in result.network.trails { trail.keeps_paving_apart(is_paved) }
+  claim result.network.lists_trails_once()
+  claim every trail in result.network.trails {
     every cell in trail.cells {
       wear.has(cell)
         and (is_paved.at(cell) or traffic.at(cell) > 0 or 2 * wear.at(cell) >= max_wear)
@@ -83,11 +92,11 @@ pub fn network_of(
     if destinations.has(from)
         and destinations.has(to)
         and is_trodden_walk(ground, traffic, walk, from, to) {
-      result.joins(from, to)
+      result.network.joins(from, to)
     }
   }
 
-  claim never panics
+  claim never panics except [traffic_overflows]
   claim terminates
 
   is_worn = wear.combine(traffic, (level, walkers) => walkers > 0 or 2 * level >= max_wear)
@@ -109,18 +118,16 @@ pub fn network_of(
   var nodes = find_nodes(skeleton, traffic, destinations)
   uncut = find_walks(skeleton, nodes)
   walks = with_kerbs(skeleton, edit nodes, uncut, is_paved)
-  trails = walks.map(cells => trail_along(cells, nodes, ground, is_paved, wear, traffic))
+  counts = with_cut_corners(traffic, ground, flows, walks)
+  trails = walks.map(cells => trail_along(cells, nodes, ground, is_paved, wear, counts))
   prove cells_of(trails) == walks
   prove are_listed_once(cells_of(trails))
   prove every a: Cell, b: Cell {
     if walks_join(uncut, a, b) { walks_join(cells_of(trails), a, b) }
   }
 
-  Network {
-    trails,
-    destination_nodes: destinations.map(cell => nodes.by_cell[cell]),
-    nodes: nodes.list,
-  }
+  destination_nodes = destinations.map(cell => nodes.by_cell[cell])
+  FullGraph { network: Network { nodes: nodes.list, trails, destination_nodes }, counts }
 }
 
 fn trail_along(
@@ -129,22 +136,22 @@ fn trail_along(
   ground: Ground,
   is_paved: Grid<Bool>,
   wear: Grid<Wear>,
-  traffic: Grid<Int>,
+  counts: Grid<Int>,
 ) -> Trail {
-  proved require wear.has_shape_of(ground.efforts) and traffic.has_shape_of(ground.efforts)
+  proved require wear.has_shape_of(ground.efforts) and counts.has_shape_of(ground.efforts)
   proved require is_paved.has_shape_of(ground.efforts)
   proved require cells.size >= 2 and ground.is_walk(cells, cells[0], cells[cells.size - 1])
   proved require nodes.by_cell.has(cells[0]) and nodes.by_cell.has(cells[cells.size - 1])
   proved require is_unmixed(cells, is_paved)
   claim result.cells == cells and are_corners(ground, result.corners, cells)
-  claim result.has_medians_of(is_paved, wear, traffic)
+  claim result.has_medians_of(is_paved, wear, counts)
   claim result.keeps_paving_apart(is_paved)
   claim result.from == nodes.by_cell[cells[0]] and result.to == nodes.by_cell[cells[cells.size - 1]]
   claim never panics
 
   prove every cell in cells { ground.effort(cell) > 0 }
 
-  // A node's cell has the traffic of every trail that meets there.
+  // A node's cell has the walkers of every trail that meets there.
   measured = if cells.size > 2 { cells[1..cells.size - 1] } else { cells }
 
   // A step off the paving is as worn as the cell that it leads to.
@@ -158,15 +165,15 @@ fn trail_along(
   }
 
   levels = worn.map(cell => Int(wear.at(cell)))
-  counts = measured.map(cell => traffic.at(cell))
+  passing = measured.map(cell => counts.at(cell))
   prove levels == worn.map(cell => wear_at(wear, cell))
-  prove counts == measured.map(cell => traffic_at(traffic, cell))
+  prove passing == measured.map(cell => count_at(counts, cell))
   Trail {
     from: nodes.by_cell[cells[0]],
     to: nodes.by_cell[cells[cells.size - 1]],
     corners: corners_of(ground, cells),
     wear: median(levels),
-    walkers: median(counts),
+    walkers: median(passing),
     is_paved: cells.all(cell => is_paved.at(cell)),
     cells,
   }
@@ -409,13 +416,11 @@ pub spec fn Trail.has_medians_of(
   self,
   is_paved: Grid<Bool>,
   wear: Grid<Wear>,
-  traffic: Grid<Int>,
+  counts: Grid<Int>,
 ) -> Bool {
   opaque
 
-  if @cells.size < 2 or not @cells.all(cell => wear.has(cell) and traffic.has(cell)) {
-    return false
-  }
+  if @cells.size < 2 or not @cells.all(cell => wear.has(cell) and counts.has(cell)) { return false }
 
   between = @cells[1..@cells.size - 1]
   if between.is_empty() {
@@ -425,10 +430,10 @@ pub spec fn Trail.has_medians_of(
       else => min(wear.at(@cells[0]), wear.at(@cells[1]))
     }
 
-    @wear == level and @walkers == min(traffic.at(@cells[0]), traffic.at(@cells[1]))
+    @wear == level and @walkers == min(counts.at(@cells[0]), counts.at(@cells[1]))
   } else {
     is_median(@wear, between.map(cell => wear_at(wear, cell)))
-      and is_median(@walkers, between.map(cell => traffic_at(traffic, cell)))
+      and is_median(@walkers, between.map(cell => count_at(counts, cell)))
   }
 }
 
@@ -437,8 +442,8 @@ spec fn wear_at(wear: Grid<Wear>, cell: Cell) -> Int {
   if wear.has(cell) { wear.at(cell) } else { 0 }
 }
 
-spec fn traffic_at(traffic: Grid<Int>, cell: Cell) -> Int {
-  if traffic.has(cell) { traffic.at(cell) } else { 0 }
+spec fn count_at(counts: Grid<Int>, cell: Cell) -> Int {
+  if counts.has(cell) { counts.at(cell) } else { 0 }
 }
 
 // Fewer than half of the values are below it, and at least half are no higher.
@@ -451,7 +456,7 @@ spec fn is_median(middle: Int, values: [Int]) -> Bool {
 // Trails lead from the node on one of these cells to the node on the other.
 pub spec fn Network.joins(self, a: Cell, b: Cell) -> Bool { walks_join(cells_of(@trails), a, b) }
 
-spec fn cells_of(trails: [Trail]) -> [List<Cell>] { trails.map(trail => trail.cells) }
+pub spec fn cells_of(trails: [Trail]) -> [List<Cell>] { trails.map(trail => trail.cells) }
 
 pub spec fn is_trodden_walk(
   ground: Ground,

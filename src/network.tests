@@ -8,7 +8,7 @@ fn network_on(rows: Str, min_walkers: Walkers = 0) -> Network {
   })
 
   Sketch { ground, is_paved, traffic, destinations, .. } = sketch
-  network_for(ground, is_paved, wear, 20, traffic, destinations, [], min_walkers)
+  network_for(ground, is_paved, wear, 20, traffic, [], destinations, [], min_walkers)
 }
 
 fn Network.ends(self) -> List<(Int, Int)> { @trails.map(trail => (trail.from, trail.to)) }
@@ -43,9 +43,9 @@ test "a path that nobody walks survives while it's half worn" {
   sketch = sketch_of("D..D")
   level = each(9, 10)
   wear = Grid<Wear>.filled(4, 1, level)
-  network =
-    network_of(sketch.ground, sketch.is_paved, wear, 20, Grid.filled(4, 1, 0), sketch.destinations)
-  expect network.trails.size == if level == 10 { 1 } else { 0 }
+  traffic = Grid.filled(4, 1, 0)
+  full = full_graph(sketch.ground, sketch.is_paved, wear, 20, traffic, [], sketch.destinations)
+  expect full.network.trails.size == if level == 10 { 1 } else { 0 }
 }
 
 fn Network.kerbs(self) -> List<Cell> {

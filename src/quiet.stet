@@ -8,6 +8,7 @@ pub fn network_for(
   wear: Grid<Wear>,
   max_wear: Wear,
   traffic: Grid<Int>,
+  flows: [Flow],
   destinations: [Cell],
   legs: [Leg],
   min_walkers: Walkers,
@@ -15,12 +16,16 @@ pub fn network_for(
   proved require wear.has_shape_of(ground.efforts) and traffic.has_shape_of(ground.efforts)
   proved require is_paved.has_shape_of(ground.efforts)
   proved require every walkers in traffic.values { walkers >= 0 }
+  proved require every flow in flows { ground.has_steps(flow.cells) }
   claim result.has_nodes_at(destinations) and result.lists_trails_once()
   claim every trail in result.trails { is_trail_of(result, ground, trail) }
-  claim every trail in result.trails { trail.has_medians_of(is_paved, wear, traffic) }
   claim every trail in result.trails { trail.keeps_paving_apart(is_paved) }
-  claim if network_of(ground, is_paved, wear, max_wear, traffic, destinations) returns whole {
-    result.keeps_to_trails_of(whole) and (min_walkers > 0 or result == whole)
+  claim if full_graph(
+    ground, is_paved, wear, max_wear, traffic, flows, destinations,
+  ) returns whole {
+    result.keeps_to_trails_of(whole.network)
+      and (min_walkers > 0 or result == whole.network)
+      and every trail in result.trails { trail.has_medians_of(is_paved, wear, whole.counts) }
   }
 
   // However quiet its trails are, a leg that was trodden from end to end is joined.
@@ -33,11 +38,12 @@ pub fn network_for(
     }
   }
 
-  claim never panics
+  claim never panics except [traffic_overflows]
   claim terminates
 
-  full = network_of(ground, is_paved, wear, max_wear, traffic, destinations)
-  without_quiet_trails(full, min_walkers, legs, ground, is_paved, wear, traffic, destinations)
+  FullGraph { network, counts } =
+    full_graph(ground, is_paved, wear, max_wear, traffic, flows, destinations)
+  without_quiet_trails(network, min_walkers, legs, ground, is_paved, wear, counts, destinations)
 }
 
 fn without_quiet_trails(
@@ -47,19 +53,19 @@ fn without_quiet_trails(
   ground: Ground,
   is_paved: Grid<Bool>,
   wear: Grid<Wear>,
-  traffic: Grid<Int>,
+  counts: Grid<Int>,
   destinations: [Cell],
 ) -> Network {
-  proved require wear.has_shape_of(ground.efforts) and traffic.has_shape_of(ground.efforts)
+  proved require wear.has_shape_of(ground.efforts) and counts.has_shape_of(ground.efforts)
   proved require is_paved.has_shape_of(ground.efforts)
-  proved require every walkers in traffic.values { walkers >= 0 }
+  proved require every walkers in counts.values { walkers >= 0 }
   proved require full.has_nodes_at(destinations) and full.lists_trails_once()
   proved require every trail in full.trails { is_trail_of(full, ground, trail) }
-  proved require every trail in full.trails { trail.has_medians_of(is_paved, wear, traffic) }
+  proved require every trail in full.trails { trail.has_medians_of(is_paved, wear, counts) }
   proved require every trail in full.trails { trail.keeps_paving_apart(is_paved) }
   claim result.has_nodes_at(destinations) and result.lists_trails_once()
   claim every trail in result.trails { is_trail_of(result, ground, trail) }
-  claim every trail in result.trails { trail.has_medians_of(is_paved, wear, traffic) }
+  claim every trail in result.trails { trail.has_medians_of(is_paved, wear, counts) }
   claim every trail in result.trails { trail.keeps_paving_apart(is_paved) }
   claim if min_walkers == 0 { result == old full }
   claim result.keeps_to_trails_of(old full)
@@ -78,7 +84,7 @@ fn without_quiet_trails(
   claim terminates
 
   prove every trail in full.trails { trail.cells.size >= 2 and trail.walkers >= 0 } by {
-    medians_need_a_step(trail, is_paved, wear, traffic)
+    medians_need_a_step(trail, is_paved, wear, counts)
   }
 
   prove full.keeps_to_trails_of(full)
@@ -103,7 +109,7 @@ fn without_quiet_trails(
 
   walks = cut_web(web, ground, is_paved)
   nodes = remaining_nodes(destinations, web, kerbs, walks)
-  trails = walks.map(cells => trail_along(cells, nodes, ground, is_paved, wear, traffic))
+  trails = walks.map(cells => trail_along(cells, nodes, ground, is_paved, wear, counts))
   prove cells_of(trails) == walks
   Network {
     trails,

@@ -1,7 +1,8 @@
 // Routes all of a round's trips over one piece of ground.
+import ./flows { Flow, add_walkers, cuts_corner }
 import ./grid { Cell, Grid }
 import ./ground { Ground, Route, max_safe_cells }
-import ./legs as leg_lists { Crowd, Leg, traffic_overflows, trip_legs, walkers_between }
+import ./legs as leg_lists { Leg, traffic_overflows, trip_legs, walkers_between }
 import ./park { Park, Trip }
 import ./search { Search, cost_overflows }
 
@@ -73,20 +74,14 @@ pub fn Routes.traffic(self, ground: Ground, legs: [Leg]) -> Grid<Int> {
   traffic
 }
 
-fn add_walkers(edit traffic: Grid<Int>, cells: [Cell], walkers: Crowd) {
-  proved require every cell in cells { traffic.has(cell) }
-  proved require every count in traffic.values { count >= 0 }
-  claim every count in traffic.values { count >= 0 }
-  claim traffic.has_shape_of(old traffic)
-  claim every cell: Cell {
-    if traffic.has(cell) {
-      traffic.at(cell) == (old traffic).at(cell) + walkers * cells.count_of(cell)
-    }
-  }
+// Each leg's route, with its walkers.
+pub fn Routes.flows(self, legs: [Leg]) -> List<Flow> {
+  proved require @are_for(legs)
 
-  for cell in cells {
-    traffic.set(cell, traffic.at(cell).checked_add(walkers) else traffic_overflows())
-  }
+  legs.map(leg => {
+    cells = if @between(leg.start, leg.hub) is :completed(route) { route } else { [] }
+    Flow { cells, walkers: leg.walkers }
+  })
 }
 
 pub spec fn Routes.are_for(self, legs: [Leg]) -> Bool {
@@ -135,4 +130,15 @@ pub spec fn crossings(trips: [Trip], routes: [Route], cell: Cell) -> Int {
   require routes.size == trips.size
 
   range_list(0, trips.size).sum(i => routes[i].crossings(trips[i].walkers, cell))
+}
+
+// How many walkers cut a corner of the graph on a cell, without treading it.
+pub spec fn corner_cutters(trips: [Trip], routes: [Route], graph: [List<Cell>], cell: Cell) -> Int {
+  require routes.size == trips.size
+
+  range_list(0, trips.size).sum(i => trips[i].walkers * cuts(routes[i], graph, cell))
+}
+
+spec fn cuts(route: Route, graph: [List<Cell>], cell: Cell) -> Int {
+  Int(route is :completed(cells) and cuts_corner(cells, graph, cell))
 }

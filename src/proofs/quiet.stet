@@ -10,10 +10,10 @@ proof fn medians_need_a_step(
   trail: Trail,
   is_paved: Grid<Bool>,
   wear: Grid<Wear>,
-  traffic: Grid<Int>,
+  counts: Grid<Int>,
 ) {
-  require trail.has_medians_of(is_paved, wear, traffic)
-  require every walkers in traffic.values { walkers >= 0 }
+  require trail.has_medians_of(is_paved, wear, counts)
+  require every walkers in counts.values { walkers >= 0 }
   claim trail.cells.size >= 2 and trail.walkers >= 0
 }
 

@@ -33,11 +33,12 @@ fn min_walkers_changes_only_the_graph(
   prove identical(is_paved, full_is_paved)
   Round { wear, traffic, .. } = run.last
   places = park.destinations
+  flows = run.last.routes.flows(lawn.legs)
   network = network_for(
-    ground, is_paved, wear, rules.max_wear, traffic, places, lawn.legs, rules.min_walkers,
+    ground, is_paved, wear, rules.max_wear, traffic, flows, places, lawn.legs, rules.min_walkers,
   )
-  whole = network_for(ground, is_paved, wear, rules.max_wear, traffic, places, lawn.legs, 0)
-  same = network_of(ground, is_paved, wear, rules.max_wear, traffic, places)
+  whole = network_for(ground, is_paved, wear, rules.max_wear, traffic, flows, places, lawn.legs, 0)
+  same = full_graph(ground, is_paved, wear, rules.max_wear, traffic, flows, places).network
   prove whole == same and network.keeps_to_trails_of(same)
 
   a = grow(park, rules, max_rounds)

@@ -1,0 +1,101 @@
+// What the graph needs to know of the last round's routes, beyond the cells that they trod.
+import ./grid { Cell, Grid }
+import ./ground { Ground }
+import ./legs { Crowd, traffic_overflows }
+import ./steps { Steps }
+import ./web { has_step }
+
+// Those who take one route. It has no cells if they can't get through.
+pub data Flow { cells: List<Cell>, walkers: Crowd }
+
+// The traffic, and on each cell where the graph turns a corner, those who cut that corner too.
+pub fn with_cut_corners(
+  take traffic: Grid<Int>,
+  ground: Ground,
+  flows: [Flow],
+  graph: [List<Cell>],
+) -> Grid<Int> {
+  proved require traffic.has_shape_of(ground.efforts)
+  proved require every walkers in traffic.values { walkers >= 0 }
+  proved require every flow in flows { ground.has_steps(flow.cells) }
+  proved require every cells in graph { ground.has_steps(cells) }
+  claim result.has_shape_of(ground.efforts) and every walkers in result.values { walkers >= 0 }
+  claim adds_cutters(result, old traffic, flows, graph)
+  claim never panics except [traffic_overflows]
+
+  var steps = Steps(traffic)
+  for cells in graph { steps.add_walk(cells) }
+  for flow in flows {
+    add_walkers(edit traffic, corners_cut(flow.cells, steps), flow.walkers)
+  }
+
+  traffic
+}
+
+// Each cell is listed once, and none that the route treads.
+fn corners_cut(route: [Cell], graph: Steps) -> List<Cell> {
+  proved require every at in 1..route.size { graph.can_hold(route[at - 1], route[at]) }
+
+  var corners = Set<Cell>()
+  for at in 1..route.size {
+    (from, to) = (route[at - 1], route[at])
+    if from.x == to.x or from.y == to.y { continue }
+    for corner in [Cell(from.x, to.y), Cell(to.x, from.y)] {
+      if graph.has(from, corner) and graph.has(corner, to) { corners.add(corner) }
+    }
+  }
+
+  for cell in route { _ = corners.swap_remove(cell) }
+  corners.keys()
+}
+
+pub fn add_walkers(edit traffic: Grid<Int>, cells: [Cell], walkers: Crowd) {
+  proved require every cell in cells { traffic.has(cell) }
+  proved require every count in traffic.values { count >= 0 }
+  claim every count in traffic.values { count >= 0 }
+  claim traffic.has_shape_of(old traffic)
+  claim every cell: Cell {
+    if traffic.has(cell) {
+      traffic.at(cell) == (old traffic).at(cell) + walkers * cells.count_of(cell)
+    }
+  }
+
+  for cell in cells {
+    traffic.set(cell, traffic.at(cell).checked_add(walkers) else traffic_overflows())
+  }
+}
+
+pub spec fn adds_cutters(
+  counts: Grid<Int>,
+  traffic: Grid<Int>,
+  flows: [Flow],
+  graph: [List<Cell>],
+) -> Bool {
+  opaque
+
+  counts.has_shape_of(traffic) and every cell: Cell {
+    if traffic.has(cell) {
+      counts.at(cell) == traffic.at(cell) + cutters(flows, graph, cell)
+    }
+  }
+}
+
+pub spec fn cutters(flows: [Flow], graph: [List<Cell>], cell: Cell) -> Int {
+  flows.sum(flow => flow.walkers * Int(cuts_corner(flow.cells, graph, cell)))
+}
+
+// The graph turns a right angle on a cell that the route doesn't tread, and one diagonal step of
+// the route takes the place of those two.
+pub spec fn cuts_corner(route: [Cell], graph: [List<Cell>], cell: Cell) -> Bool {
+  opaque
+
+  not route.has(cell) and any at in 1..route.size {
+    is_corner_between(cell, route[at - 1], route[at])
+      and has_step(graph, route[at - 1], cell)
+      and has_step(graph, cell, route[at])
+  }
+}
+
+spec fn is_corner_between(cell: Cell, a: Cell, b: Cell) -> Bool {
+  a.x != b.x and a.y != b.y and (cell == Cell { x: a.x, y: b.y } or cell == Cell { x: b.x, y: a.y })
+}
