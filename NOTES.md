@@ -1,7 +1,7 @@
 # Notes
 
 ## Open questions
-**May `min_walkers` cut a walked trip off?** The ticket leaves out every quiet trail, but rule 6 says that the graph joins the ends of every trip that was walked, and the ticket doesn't lift it. So where they clash, rule 6 wins, and the quiet trails that such a trip needs stay. None of the ticket's cases is affected. If you'd rather lose those trails, rule 6 has to hold only at 0.
+None.
 
 ## Rules that must always hold
 1. Every walker takes a cheapest route over the ground as it stood when the round began.
@@ -9,7 +9,7 @@
 3. Wear is a whole number from 0 to the limit. Walking wears an unpaved cell down, and the rest grow back.
 4. Every trip is completed without touching an obstacle, or else it's reported as unreachable, and then there really is no way through.
 5. If I'm told that the routes have settled or keep alternating, more rounds would show just that.
-6. The graph joins the ends of every trip that was walked, and none of its lines touches an obstacle.
+6. At any `min_walkers`, the graph joins the ends of every trip that was walked, and none of its lines touches an obstacle.
 7. A trail with cells between its nodes takes its wear and walkers from those cells alone.
 8. Paving never has wear, and every other cell costs, wears and recovers by its own ground's figures alone.
 9. No trail mixes paving with other ground between its nodes, and each says truly whether it's paved.

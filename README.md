@@ -151,6 +151,8 @@ at least 2:
 
 Each trail is judged once, paved or not, by its `walkers` in the full graph, which is the one that you get at 0. One with exactly `min_walkers` is busy enough. The outcome, rounds, wear, traffic and routes are the same whatever it is.
 
+**This can drop a busy walk that's more than one cell wide.** Apart from cut corners, its trail counts only the lane that was kept. So a walk with 6 walkers in each of two lanes reports 6, and may go at a `min_walkers` of 7.
+
 **A quiet trail stays if a walked trip needs it,** since the graph always joins the ends of every such trip. Quiet trails go from the quietest up, and one stays only if losing it would part a trip's ends. So a very high `min_walkers` leaves the busiest ways that do join them, with no loops, and not an empty graph. Those needn't be the ways that the trips' own walkers took.
 
 What's left is tidied, and has no step that the full graph lacks:
