@@ -8,10 +8,10 @@ import unix
 fn cpu_time() -> Duration { 1us * (unix.Process.read_clock(:thread) / 1_000) }
 
 // The least of three tries, since noise only ever adds time.
-fn time_of(park: Park, max_rounds: Int = 1, min_walkers: Walkers = 0) -> Duration {
+fn time_of(park: Park, max_rounds: Int = 1, rules: Rules = Rules {}) -> Duration {
   times = List.filled_by(3, _ => {
     start = cpu_time()
-    _ = grow(park, Rules { min_walkers }, max_rounds)
+    _ = grow(park, rules, max_rounds)
     cpu_time() - start
   })
 
@@ -180,7 +180,32 @@ fn terrace(houses: Int) -> Park {
 
 // A graph with many trails takes about as long whether or not its quiet ones are left out.
 fn quiet_trails_go_quickly(name: Str, park: Park) -> Bool {
-  keeps_up("leaving trails out of {name}", time_of(park, min_walkers: 2), time_of(park))
+  keeps_up(
+    "leaving trails out of {name}",
+    time_of(park, rules: Rules { min_walkers: 2 }),
+    time_of(park),
+  )
+}
+
+// The ends of 289 short trips turn to mud, and stay so. Their walkers go around all the other mud.
+fn dear_mud_takes_no_longer() -> Bool {
+  park = Park {
+    width: 250,
+    height: 250,
+    destinations: List.filled_by(2 * 289, i => {
+      Cell(2 + i / 2 % 17 * 14 + i % 2 * 3, 2 + i / 2 / 17 * 14)
+    }),
+    trips: List.filled_by(289, i => Trip { from: 2 * i, to: 2 * i + 1, walkers: 5 }),
+  }
+
+  (dear, cheap) = (Rules { mud_cost: 10_000 }, Rules { mud_cost: 1_000 })
+  growth = grow(park, dear)
+  is_right = growth.outcome == :alternating(2)
+    and growth.rounds == 134
+    and growth.routes.all(route => route is :completed(cells) and cells.size <= 6)
+    and growth == grow(park, cheap)
+  if not is_right { panic("dear mud gives the wrong result") }
+  keeps_up("the dearest mud", time_of(park, 1_000, dear), time_of(park, 1_000, cheap))
 }
 
 fn main() -> u8 {
@@ -192,6 +217,7 @@ fn main() -> u8 {
       time_of(switchbacks(1_001, 111)),
     ),
     areas_dont_slow_the_rounds(),
+    dear_mud_takes_no_longer(),
     keeps_up(
       "32,000 kerbs",
       time_of(stepping_stones(64_000)),
