@@ -1,3 +1,4 @@
+import random
 import ./drawings { ground_of }
 import ./ground { Effort }
 
@@ -71,4 +72,19 @@ test "a search that's restarted gives the same routes as a new one" (
     reused.restart(ground, hub)
     expect reused.route_from(ground, start) == fresh.route_from(ground, start)
   }
+}
+
+// The two ends may be any ground at all, since a route pays for them whichever way it goes.
+test "the search for a short trip stays near it, however dear its ends are" (seed: u32) {
+  var rng = random.new(u64(seed)), ground = Ground { efforts: Grid<Effort>.filled(61, 61, 0) }
+  for cell in ground.efforts.cells_where(_ => true) {
+    ground.efforts.set(cell, u32(2 + rng.below(2)))
+  }
+
+  hub = Cell(30, 30)
+  start = Cell(27 + rng.below(7), 27 + rng.below(7))
+  for end in [hub, start] { ground.efforts.set(end, u32(max_effort >> rng.below(30))) }
+  var search = Search.new(ground, hub)
+  expect search.route_from(ground, start) is :completed(_)
+  expect search.reached.all(cell => max((cell.x - hub.x).abs(), (cell.y - hub.y).abs()) <= 12)
 }
