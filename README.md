@@ -193,6 +193,11 @@ A destination may be on an obstacle. All its trips are then unreachable, even on
 
 A round takes one search for each busy destination, however many walkers there are, and a search goes only as far as its trips do. Empty trips are routed just once, after the last round. With 10 destinations and trips between all of them, a 200 × 200 park settled in 0.3 s, and a 1,000 × 1,000 park in 10 s. With 5,000 short trips between neighbors, the larger one took 3 s. Allow about 130 bytes for each cell. Areas are laid out once, before the first round, so their number doesn't slow the rounds.
 
+Two things can still be slow:
+
+- **Dear ground that a short trip has to cross.** Its own two cells may be as dear as you like. But if it can't avoid mud, marsh or dear paving between them, as when that lies all around one end, its search first covers all the cheaper ground that costs less to reach. With a ring of marsh at 10,000 around each end, 289 short trips in a 250 × 250 park took 0.2 s a round, against 3 ms on grass. A long way round an obstacle does the same.
+- **Many long trips that share no end,** since each has a search of its own. In a 1,000 × 1,000 park, 100 trips around the end of a long wall took 6 to 11 s a round, depending on the machine.
+
 ## What's proved
 
 Every call of `grow` ends, and doesn't panic, unless it runs out of memory or one of two sums overflows an Int:
@@ -231,7 +236,7 @@ These are only tested, on examples and generated parks:
 - That a trail's `walkers` include all who follow it from end to end, even if they cut its corners.
 - Which trails `min_walkers` leaves out, that destinations keep their numbers, and that what's left is tidy. test/quiet_survey.stet checks that against a slow model.
 - The shape of the full graph. It lies on surviving ground, and joins just the destinations that this ground joins. Every way around a pond or a patch of grass has a trail, and a narrow path's trail stays on it. Three or more trails meet at each junction, each kerb is a paved cell from which a trail steps off the paving, no trail goes through a kerb, a trail's corners are in order, and each of its cells is within one cell of its lines. test/survey.stet checks all that on small parks, on tangled ones of up to 119 × 119, and on a few larger ones.
-- That short trips, empty trips, trips with no way through, winding trails, many areas, many kerbs and leaving trails out don't take time out of proportion to their size. test/speed.stet checks that.
+- That short trips, even with their ends in the dearest mud, empty trips, trips with no way through, winding trails, many areas, many kerbs and leaving trails out don't take time out of proportion to their size. test/speed.stet checks that.
 - That a grid's `at` and `set` are the only calls you can make that have a `require`. test/importer.sh checks that.
 - That this page's examples print what it shows, which test/readme.sh checks, and that a right angle is cut at 72% of the grass's cost but not at 70%.
 

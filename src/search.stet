@@ -1,7 +1,7 @@
 // Finds cheapest routes to one cell, the hub, by Dijkstra's algorithm. A search goes only as far as
 // the route that was asked for, and the next route carries on from there.
 import ./grid { Cell, Grid }
-import ./ground { Ground, Route, diagonal_length, max_effort, max_safe_cells }
+import ./ground { Ground, Route, diagonal_length, max_effort, max_safe_cells, price_from_the_front }
 import ./islands { Islands }
 
 part proofs/search
@@ -75,17 +75,30 @@ pub fn Search.route_from(edit self, ground: Ground, start: Cell) -> Route {
   :unreachable
 }
 
-// Searches until the cost of `goal` can't get any lower.
+// Searches until the cost of `goal` can't get any lower. Any other way there still has its last
+// step to pay for, so a goal in deep mud needn't wait for all the ground that costs less to reach.
 fn Search.extend_to(edit self, ground: Ground, goal: Cell) {
   proved require @is_of(ground) and @costs.has(goal)
-  claim @hub == old @hub and @is_of(ground) and @is_final(goal)
+  claim @hub == old @hub and @is_of(ground) and @is_final(ground, goal)
 
+  last_step = cheapest_step(ground, goal)
   while @queue.peek() is some(next) {
     decreases (@unreached_count(), @total_cost(), @queue.size)
 
-    if @costs.at(goal) != unreached and @costs.at(goal) <= next.cost { break }
+    if @costs.at(goal) != unreached and @costs.at(goal) - last_step <= next.cost { break }
     @visit_next(ground)
   }
+}
+
+// The least that a step to or from this cell costs, or 0 if there's none.
+fn cheapest_step(ground: Ground, cell: Cell) -> Int {
+  proved require ground.efforts.has(cell)
+  claim result >= 0 and every next: Cell {
+    if ground.is_step(cell, next) { result <= ground.price(cell, next) }
+  }
+
+  steps = cell.neighbors().filter(next => ground.can_step(cell, next))
+  steps.map(next => ground.step_cost(cell, next)).min() else 0
 }
 
 fn Search.visit_next(edit self, ground: Ground) {

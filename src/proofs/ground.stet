@@ -1,7 +1,7 @@
 // Why a cheapest route is still one when it's walked backward.
 part of ground
 
-proof fn price_from_the_front(ground: Ground, cells: [Cell]) {
+pub proof fn price_from_the_front(ground: Ground, cells: [Cell]) {
   require cells.size >= 2
   claim ground.walk_price(cells) == ground.price(cells[0], cells[1]) + ground.walk_price(cells[1..])
 

@@ -56,9 +56,13 @@ spec fn Search.is_handled(self, ground: Ground, cell: Cell) -> Bool {
     or every to: Cell { @is_tried(ground, cell, to) }
 }
 
-// Nothing that's cheaper than the goal is still waiting.
-spec fn Search.is_final(self, goal: Cell) -> Bool {
-  every visit in @queue.items() { 0 <= @cost(goal) <= visit.cost }
+// Nothing that's still waiting could lead to the goal more cheaply, even in one step.
+spec fn Search.is_final(self, ground: Ground, goal: Cell) -> Bool {
+  every visit in @queue.items() {
+    @cost(goal) >= 0 and every next: Cell {
+      if ground.is_step(goal, next) { @cost(goal) <= visit.cost + ground.price(goal, next) }
+    }
+  }
 }
 
 spec fn Search.unreached_count(self) -> Int { @costs.values.count(cost => cost == unreached) }
@@ -80,7 +84,7 @@ spec fn Search.has_gained_on(self, earlier: Search, queue_size: Int) -> Bool {
 }
 
 proof fn no_walk_is_cheaper(search: Search, ground: Ground, goal: Cell) {
-  require search.is_of(ground) and search.is_final(goal)
+  require search.is_of(ground) and search.is_final(ground, goal)
   claim every walk: List<Cell> {
     if ground.is_walk(walk, goal, search.hub) { 0 <= search.cost(goal) <= ground.walk_price(walk) }
   } by {
@@ -91,7 +95,7 @@ proof fn no_walk_is_cheaper(search: Search, ground: Ground, goal: Cell) {
 // Going back along a walk from the hub, each cell's cost is at most the price of the walk from
 // there on, until that price passes the goal's own cost.
 proof fn walk_is_no_cheaper(search: Search, ground: Ground, goal: Cell, walk: [Cell], at: Int) {
-  require search.is_of(ground) and search.is_final(goal)
+  require search.is_of(ground) and search.is_final(ground, goal)
   require ground.is_walk(walk, goal, search.hub) and 0 <= at < walk.size
 
   spec rest = ground.walk_price(walk) - ground.walk_price(walk[..at + 1])
@@ -105,7 +109,8 @@ proof fn walk_is_no_cheaper(search: Search, ground: Ground, goal: Cell, walk: [C
   if at > 0 and search.is_tried(ground, walk[at], walk[at - 1]) {
     walk_is_no_cheaper(search, ground, goal, walk, at - 1)
   } else {
-    // This is the goal, or else it's still in the queue, and so costs no less than the goal.
+    // This is the goal, or else it's still in the queue, and the walk's first step is yet to pay.
     prove search.is_handled(ground, walk[at])
+    if at > 0 { price_from_the_front(ground, walk[..at + 1]) }
   }
 }
