@@ -26,6 +26,7 @@ None.
 - An unreachable trip wears nothing, but still counts as one of its ends' trips when a tie is broken.
 - Every destination has a node, even if no trail reaches it. Destinations on the same cell share one.
 - Two trails may join the same two nodes, and a trail may be a loop. A loop may leave and come back by the same step, and that cell then counts twice in its medians.
+- Two cells touch only at a corner if neither of the two cells beside both is paved, walked or half worn. If both were walked and nobody stepped across, they aren't joined even if they're paved, and a trip with no walkers doesn't join them.
 - A cut corner counts toward a trail's walkers, and never toward its wear. It still counts if `min_walkers` leaves out one of the corner's two steps.
 - A trail with very many turns may have a few corners on its straight stretches.
 - An alternation is only noticed within one call, so calls with `max_rounds: 1` never report one.

@@ -5,6 +5,7 @@ pub module
 must only panic explicitly
 must terminate
 
+import ./src/flows as flow_lists { Flow, is_flow }
 import ./src/grid
 import ./src/ground as grounds { Ground }
 import ./src/lawn as lawns { Lawn, Round, Run }
@@ -220,7 +221,7 @@ pub fn grow(park: Park, rules: Rules = Rules {}, max_rounds: RoundCount = 1_000)
     routing.legs_carry_the_walkers(park, lawn.legs, walked, found, routes, cell)
   }
 
-  proof walked_trips_are_joined(network, park, routes, ground, traffic, lawn.legs)
+  proof walked_trips_are_joined(network, park, routes, ground, traffic, flows, lawn.legs)
 
   Growth { outcome: run.outcome, rounds: run.rounds, wear, traffic, routes, network }
 }

@@ -1,4 +1,5 @@
 // Helpers that let a test draw its ground as text.
+import ./flows { Flow }
 import ./grid { Cell, Grid }
 import ./ground { Effort, Ground }
 
@@ -44,6 +45,16 @@ pub fn sketch_of(drawing: Str) -> Sketch {
 
   survives = traffic.combine(is_paved, (walkers, paved) => walkers > 0 or paved)
   Sketch { ground, is_paved, survives, traffic, destinations }
+}
+
+// A drawing shows no routes, so every diagonal step between walked cells counts as taken.
+pub fn Sketch.diagonals(self) -> List<Flow> {
+  walked = @traffic.cells_where(walkers => walkers > 0)
+  walked.flat_map(cell => {
+    walked
+      .filter(next => next.x == cell.x + 1 and next.y != cell.y and @ground.can_step(cell, next))
+      .map(next => Flow { cells: [cell, next], walkers: 0 })
+  })
 }
 
 // Each letter stands for a cell, so that "abc cd" is two walks that meet at c.

@@ -2,7 +2,7 @@
 import ./grid { Cell, Grid }
 import ./ground { Ground }
 import ./legs { Crowd, traffic_overflows }
-import ./steps { Steps }
+import ./steps { Steps, takes_step }
 import ./web { has_step }
 
 // Those who take one route. It has no cells if they can't get through.
@@ -49,6 +49,35 @@ fn corners_cut(route: [Cell], graph: Steps) -> List<Cell> {
   corners.keys()
 }
 
+// The pairs of walked cells that touch only at a corner, where nobody steps across. Each has its
+// left cell first.
+pub fn find_gaps(
+  ground: Ground,
+  survives: Grid<Bool>,
+  traffic: Grid<Int>,
+  flows: [Flow],
+) -> Set<(Cell, Cell)> {
+  proved require survives.has_shape_of(ground.efforts) and traffic.has_shape_of(ground.efforts)
+  proved require every flow in flows { ground.has_steps(flow.cells) }
+  claim every gap in result {
+    every flow in flows { not takes_step(flow.cells, gap.0, gap.1) }
+  }
+
+  claim never panics
+
+  var taken = Steps(traffic), gaps = Set<(Cell, Cell)>()
+  for flow in flows { taken.add_walk(flow.cells) }
+  for cell in traffic.cells_where(walkers => walkers > 0) {
+    for next in [Cell(cell.x + 1, cell.y - 1), Cell(cell.x + 1, cell.y + 1)] {
+      if not traffic.has(next) or traffic.at(next) == 0 or taken.has(cell, next) { continue }
+      if survives.at(Cell(cell.x, next.y)) or survives.at(Cell(next.x, cell.y)) { continue }
+      gaps.add((cell, next))
+    }
+  }
+
+  gaps
+}
+
 pub fn add_walkers(edit traffic: Grid<Int>, cells: [Cell], walkers: Crowd) {
   proved require every cell in cells { traffic.has(cell) }
   proved require every count in traffic.values { count >= 0 }
@@ -78,6 +107,11 @@ pub spec fn adds_cutters(
       counts.at(cell) == traffic.at(cell) + cutters(flows, graph, cell)
     }
   }
+}
+
+// It's one of their routes, in one direction or the other.
+pub spec fn is_flow(walk: [Cell], flows: [Flow]) -> Bool {
+  any flow in flows { walk == flow.cells or walk == flow.cells.reversed() }
 }
 
 pub spec fn cutters(flows: [Flow], graph: [List<Cell>], cell: Cell) -> Int {

@@ -1,6 +1,6 @@
 // Turns the surviving paths into a graph of trails between destinations, junctions and kerbs.
 import ./corners { are_corners, corners_of }
-import ./flows { Flow, adds_cutters, with_cut_corners }
+import ./flows { Flow, adds_cutters, find_gaps, is_flow, with_cut_corners }
 import ./forest as forests { Forest }
 import ./grid { Cell, Grid, Region }
 import ./ground { Ground }
@@ -87,11 +87,11 @@ pub fn full_graph(
     }
   }
 
-  // If walkers trod every cell of a way from one destination to another, trails join the two.
+  // If walkers took a route from one destination to another, trails join the two.
   claim every walk: List<Cell>, from: Cell, to: Cell {
     if destinations.has(from)
         and destinations.has(to)
-        and is_trodden_walk(ground, traffic, walk, from, to) {
+        and is_trodden_walk(ground, traffic, flows, walk, from, to) {
       result.network.joins(from, to)
     }
   }
@@ -101,10 +101,11 @@ pub fn full_graph(
 
   is_worn = wear.combine(traffic, (level, walkers) => walkers > 0 or 2 * level >= max_wear)
   survives = is_worn.combine(is_paved, (worn, paved) => worn or paved)
-  skeleton = Skeleton.new(ground, survives, traffic, destinations)
+  gaps = find_gaps(ground, survives, traffic, flows)
+  skeleton = Skeleton.new(ground, survives, traffic, gaps, destinations)
   prove every walk: List<Cell>, from: Cell, to: Cell {
-    if is_trodden_walk(ground, traffic, walk, from, to) {
-      is_surviving_walk(ground, survives, walk, from, to)
+    if is_trodden_walk(ground, traffic, flows, walk, from, to) {
+      is_surviving_walk(ground, survives, gaps, walk, from, to)
     }
   }
 
@@ -461,10 +462,12 @@ pub spec fn cells_of(trails: [Trail]) -> [List<Cell>] { trails.map(trail => trai
 pub spec fn is_trodden_walk(
   ground: Ground,
   traffic: Grid<Int>,
+  flows: [Flow],
   walk: [Cell],
   from: Cell,
   to: Cell,
 ) -> Bool {
   ground.is_walk(walk, from, to)
+    and is_flow(walk, flows)
     and every cell in walk { traffic.has(cell) and traffic.at(cell) > 0 }
 }

@@ -8,7 +8,17 @@ fn network_on(rows: Str, min_walkers: Walkers = 0) -> Network {
   })
 
   Sketch { ground, is_paved, traffic, destinations, .. } = sketch
-  network_for(ground, is_paved, wear, 20, traffic, [], destinations, [], min_walkers)
+  network_for(
+    ground,
+    is_paved,
+    wear,
+    20,
+    traffic,
+    sketch.diagonals(),
+    destinations,
+    [],
+    min_walkers,
+  )
 }
 
 fn Network.ends(self) -> List<(Int, Int)> { @trails.map(trail => (trail.from, trail.to)) }

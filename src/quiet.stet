@@ -33,7 +33,7 @@ pub fn network_for(
     if destinations.has(from)
         and destinations.has(to)
         and has_leg(legs, from, to)
-        and is_trodden_walk(ground, traffic, walk, from, to) {
+        and is_trodden_walk(ground, traffic, flows, walk, from, to) {
       result.joins(from, to)
     }
   }

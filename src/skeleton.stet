@@ -4,7 +4,8 @@ import ./ground { Ground }
 
 part proofs/skeleton
 
-pub type Skeleton { pub readonly ground: Ground, is_trail: Grid<Bool> }
+// `gaps` are the diagonal steps that no trail takes, each with its left cell first.
+pub type Skeleton { pub readonly ground: Ground, gaps: Set<(Cell, Cell)>, is_trail: Grid<Bool> }
 
 // Cells are taken away in this order. `layer` counts inward from the edge of the worn ground, so
 // that what's left of an evenly used patch is its middle.
@@ -17,6 +18,7 @@ pub fn Skeleton.new(
   ground: Ground,
   survives: Grid<Bool>,
   traffic: Grid<Int>,
+  gaps: Set<(Cell, Cell)>,
   destinations: [Cell],
 ) -> Skeleton {
   proved require survives.has_shape_of(ground.efforts) and traffic.has_shape_of(ground.efforts)
@@ -29,11 +31,12 @@ pub fn Skeleton.new(
     if result.is_dead_end(cell) { destinations.has(cell) }
   }
 
-  // If a walk on surviving ground leads from one destination to another, so does the skeleton.
+  // If a walk on surviving ground leads from one destination to another, and crosses no gap, so
+  // does the skeleton.
   claim every walk: List<Cell>, from: Cell, to: Cell {
     if destinations.has(from)
         and destinations.has(to)
-        and is_surviving_walk(ground, survives, walk, from, to) {
+        and is_surviving_walk(ground, survives, gaps, walk, from, to) {
       result.joins(from, to)
     }
   }
@@ -41,10 +44,12 @@ pub fn Skeleton.new(
   claim never panics
   claim terminates
 
-  var skeleton = Skeleton { ground, is_trail: Grid.filled(survives.width, survives.height, false) }
+  is_trail = Grid.filled(survives.width, survives.height, false)
+  var skeleton = Skeleton { ground, gaps, is_trail }
   skeleton.flood(survives, destinations)
   prove every walk: List<Cell>, from: Cell, to: Cell {
-    if destinations.has(from) and is_surviving_walk(ground, survives, walk, from, to) {
+    if destinations.has(from)
+        and is_surviving_walk(ground, survives, skeleton.gaps, walk, from, to) {
       skeleton.joins(from, to)
     }
   } by {
@@ -70,7 +75,15 @@ pub fn Skeleton.around(self, cell: Cell) -> List<Cell> {
   claim result.all_distinct(next => next)
   claim never panics
 
-  cell.neighbors().filter(next => @has(next) and @ground.can_step(cell, next))
+  cell.neighbors().filter(next => @has(next) and @can_step(cell, next))
+}
+
+inline fn Skeleton.can_step(self, from: Cell, to: Cell) -> Bool {
+  @ground.can_step(from, to) and not is_gap(@gaps, from, to)
+}
+
+inline fn is_gap(gaps: Set<(Cell, Cell)>, a: Cell, b: Cell) -> Bool {
+  a.x != b.x and a.y != b.y and gaps.has(if a.x < b.x { (a, b) } else { (b, a) })
 }
 
 // The cells that a trail goes on to. A diagonal doesn't count if the trail also goes around that
@@ -123,7 +136,7 @@ pub fn Skeleton.forks(self) -> List<Cell> {
 fn Skeleton.flood(edit self, survives: Grid<Bool>, destinations: [Cell]) {
   proved require survives.has_shape_of(@ground.efforts) and @is_trail.has_shape_of(survives)
   proved require every cell: Cell { not @has(cell) }
-  claim @ground == old @ground and @is_trail.has_shape_of(survives)
+  claim @ground == old @ground and @gaps == old @gaps and @is_trail.has_shape_of(survives)
   claim every cell: Cell {
     if @has(cell) { @ground.effort(cell) > 0 and survives.at(cell) }
   }
@@ -306,15 +319,15 @@ fn Skeleton.is_connected_around(self, center: Cell) -> Bool {
 
     decreases pending.size + cells.size
 
-    pending.extend(cells.filter(next => @ground.can_step(cell, next)))
-    cells.retain(next => not @ground.can_step(cell, next))
+    pending.extend(cells.filter(next => @can_step(cell, next)))
+    cells.retain(next => not @can_step(cell, next))
   }
 
   cells.is_empty()
 }
 
 pub spec fn Skeleton.is_step(self, a: Cell, b: Cell) -> Bool {
-  @has(a) and @has(b) and @ground.is_step(a, b)
+  @has(a) and @has(b) and @ground.is_step(a, b) and not is_gap(@gaps, a, b)
 }
 
 pub spec fn Skeleton.is_link(self, a: Cell, b: Cell) -> Bool {
@@ -339,11 +352,14 @@ pub spec fn Skeleton.has_two_links_at_most(self, cell: Cell) -> Bool {
 pub spec fn is_surviving_walk(
   ground: Ground,
   survives: Grid<Bool>,
+  gaps: Set<(Cell, Cell)>,
   walk: [Cell],
   from: Cell,
   to: Cell,
 ) -> Bool {
-  ground.is_walk(walk, from, to) and every cell in walk { survives.has(cell) and survives.at(cell) }
+  ground.is_walk(walk, from, to)
+    and (every cell in walk { survives.has(cell) and survives.at(cell) })
+    and every at in 1..walk.size { not is_gap(gaps, walk[at - 1], walk[at]) }
 }
 
 pub spec fn Skeleton.joins(self, a: Cell, b: Cell) -> Bool {

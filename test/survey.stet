@@ -10,6 +10,9 @@ pub type Survey {
   obstacles: Set<Cell>,
   paved: Set<Cell>,
   surviving: Set<Cell>,
+
+  // The diagonal steps that anyone took, in both directions.
+  diagonals: Set<(Cell, Cell)>,
 }
 
 pub fn Survey.new(park: Park, rules: Rules, growth: Growth) -> Survey {
@@ -27,7 +30,15 @@ pub fn Survey.new(park: Park, rules: Rules, growth: Growth) -> Survey {
         or growth.wear.at(cell) * 2 >= rules.max_wear)
   })
 
-  Survey { park, growth, obstacles, paved, surviving: Set.of(surviving) }
+  var diagonals = Set<(Cell, Cell)>()
+  for i, trip in park.trips {
+    :completed(cells) = growth.routes[i] else continue
+    for (a, b) in pairs(cells) {
+      if trip.walkers > 0 and not are_side_by_side(a, b) { diagonals.extend([(a, b), (b, a)]) }
+    }
+  }
+
+  Survey { park, growth, obstacles, paved, surviving: Set.of(surviving), diagonals }
 }
 
 pub fn Survey.broken_rules(self) -> List<Text> {
@@ -77,7 +88,7 @@ pub fn Survey.keeps_every_way_around(self) -> Bool {
   trail_cells = @trail_cells()
   steps = Set.of(@growth.network.trails.flat_map(trail => pairs(trail.cells)))
   grass = @growth.wear.cells_where(_ => true).filter(cell => not paths.has(cell)) + [Cell(-1, -1)]
-  by_paths = @fields(grass, paths, (a, b) => paths.has(a) and paths.has(b) and @is_step(a, b))
+  by_paths = @fields(grass, paths, (a, b) => paths.has(a) and paths.has(b) and @is_path(a, b))
   by_trails = @fields(grass, trail_cells, (a, b) => steps.has((a, b)) or steps.has((b, a)))
   grass.all(cell => by_paths[cell] == by_trails[cell])
 }
@@ -212,7 +223,7 @@ pub fn Survey.has_right_trails(self) -> Bool {
       and trail.corners.first() == from
       and trail.corners.last() == to
       and trail.cells.all(cell => @surviving.has(cell) and is_near_a_line(trail, cell))
-      and pairs(trail.cells).all(((a, b)) => @is_step(a, b))
+      and pairs(trail.cells).all(((a, b)) => @is_path(a, b))
       and pairs(trail.corners).all(((a, b)) => not @park.obstacles.any(cell => touches(a, b, cell)))
   })
 }
@@ -281,10 +292,7 @@ fn Survey.destination_pieces(self) -> List<Int> {
 
 // For each cell that surviving ground joins to a destination, the first such destination.
 fn Survey.patches(self) -> Map<Cell, Int> {
-  pieces_from(@park.destinations, cell => {
-    around(cell)
-      .filter(next => @surviving.has(cell) and @surviving.has(next) and @is_step(cell, next))
-  })
+  pieces_from(@park.destinations, cell => { around(cell).filter(next => @is_path(cell, next)) })
 }
 
 fn Survey.trail_cells(self) -> Set<Cell> {
@@ -305,6 +313,17 @@ fn Survey.fields(
       and not fence.has(next)
       and not is_rail(Cell(cell.x, next.y), Cell(next.x, cell.y))
   }))
+}
+
+// A step on surviving ground. Two walked cells that only touch at a corner need someone to take it.
+fn Survey.is_path(self, a: Cell, b: Cell) -> Bool {
+  @surviving.has(a)
+    and @surviving.has(b)
+    and @is_step(a, b)
+    and (@surviving.has(Cell(a.x, b.y))
+      or @surviving.has(Cell(b.x, a.y))
+      or [a, b].any(cell => @growth.traffic.at(cell) == 0)
+      or @diagonals.has((a, b)))
 }
 
 fn Survey.is_step(self, a: Cell, b: Cell) -> Bool {

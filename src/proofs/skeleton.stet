@@ -4,9 +4,12 @@ part of skeleton
 spec fn Skeleton.size(self) -> Int { @is_trail.values.count(is_trail => is_trail) }
 
 spec fn Skeleton.is_part_of(self, whole: Skeleton) -> Bool {
-  @ground == whole.ground and @is_trail.has_shape_of(whole.is_trail) and every cell: Cell {
-    if @has(cell) { whole.has(cell) }
-  }
+  @ground == whole.ground
+    and @gaps == whole.gaps
+    and @is_trail.has_shape_of(whole.is_trail)
+    and every cell: Cell {
+      if @has(cell) { whole.has(cell) }
+    }
 }
 
 // A cell was taken away for each layer, so a layer can't overflow.
@@ -36,7 +39,8 @@ proof fn flood_follows_a_walk(
   at: Int,
 ) {
   require skeleton.is_flooded(survives, []) and skeleton.has(from)
-  require is_surviving_walk(skeleton.ground, survives, walk, from, to) and 0 <= at < walk.size
+  require is_surviving_walk(skeleton.ground, survives, skeleton.gaps, walk, from, to)
+    and 0 <= at < walk.size
   claim skeleton.joins(from, walk[at])
   decreases at
 
@@ -102,7 +106,7 @@ proof fn dead_end_has_way_past(skeleton: Skeleton, cell: Cell) {
 }
 
 proof fn removal_keeps_joins(whole: Skeleton, rest: Skeleton, gap: Cell) {
-  require whole.has_way_past(gap) and rest.ground == whole.ground
+  require whole.has_way_past(gap) and rest.ground == whole.ground and rest.gaps == whole.gaps
   require every cell: Cell { rest.has(cell) == (whole.has(cell) and cell != gap) }
   claim rest.keeps_joins_of(whole)
 

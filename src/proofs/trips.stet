@@ -7,6 +7,7 @@ proof fn walked_trips_are_joined(
   routes: [Route],
   ground: Ground,
   traffic: Grid<Int>,
+  flows: [Flow],
   legs: [Leg],
 ) {
   require park.lists_its_trips() and are_walked_legs(legs, park)
@@ -15,11 +16,15 @@ proof fn walked_trips_are_joined(
     if traffic.has(cell) { traffic.at(cell) == crossings(park.trips, routes, cell) }
   }
 
+  require every i, trip in park.trips {
+    if trip.walkers > 0 and routes[i] is :completed(walk) { is_flow(walk, flows) }
+  }
+
   require every walk: List<Cell>, from: Cell, to: Cell {
     if park.destinations.has(from)
         and park.destinations.has(to)
         and has_leg(legs, from, to)
-        and is_trodden_walk(ground, traffic, walk, from, to) {
+        and is_trodden_walk(ground, traffic, flows, walk, from, to) {
       network.joins(from, to)
     }
   }
@@ -39,6 +44,7 @@ proof fn walked_trips_are_joined(
       is_trodden_walk(
         ground,
         traffic,
+        flows,
         walk,
         park.destinations[trip.from],
         park.destinations[trip.to],
