@@ -136,3 +136,11 @@ test "a kerb becomes a junction if paved trails fork there, and the one beside i
   expect network.junctions() == [Cell(3, 4)] and network.kerbs().is_empty()
   expect network.paved() == [true, true, true]
 }
+
+test "a junction that's left between two forks gives way to both" {
+  drawing = "D..P..D .o.=.o. ..oOo.. .o...o. D.....D"
+  expect network_on(drawing).junctions() == [Cell(3, 2)]
+  network = network_on(drawing, min_walkers: 1)
+  expect network.junctions().sorted() == [Cell(2, 2), Cell(4, 2)] and network.trails.size == 5
+  expect network.trails.count(trail => trail.cells.has(Cell(3, 2))) == 1
+}

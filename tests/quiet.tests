@@ -130,6 +130,15 @@ test "a trip with no walkers keeps no trail" {
   expect walkers_of(one_round(park, 0)) == [0] and walkers_of(one_round(park, 1)).is_empty()
 }
 
+test "a junction that's left with two ways to go moves to the fork" {
+  park = with_trips(ponds(9, 9, [], [(2, 4), (1, 7), (7, 8)]), [(2, 0, 1), (2, 1, 1)])
+  growth = grow(park, Rules { min_walkers: 2 })
+  expect other_nodes(growth) == [(Cell(4, 7), NodeKind.junction)]
+  expect growth.network.trails.all(trail => trail.to == 3)
+  expect growth.network.trails.size == 3
+  expect Set.of(growth.network.trails.map(trail => trail.cells[trail.cells.size - 2])).size == 3
+}
+
 fn broken_rules(seed: u32, has_areas: Bool, min_walkers: Walkers) -> List<Text> {
   (park, rules) = random_park(seed, has_areas, min_side: if seed % 3 == 0 { 1 } else { 9 })
   max_rounds = if seed % 2 == 0 { 1 } else { 20 }
