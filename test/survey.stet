@@ -195,17 +195,17 @@ fn follows(route: [Cell], trail: [Cell]) -> Bool {
   false
 }
 
-// Each destination has a node, and three or more trails meet at each junction.
+// Each destination has a node, and trails leave each junction by three or more different steps.
 pub fn Survey.has_right_nodes(self) -> Bool {
   network = @growth.network
-  var ends = List.filled(network.nodes.size, 0)
+  var ways_out = network.nodes.map(_ => List<Cell>())
   for trail in network.trails {
-    ends[trail.from] += 1
-    ends[trail.to] += 1
+    ways_out[trail.from].push_unique(trail.cells[1])
+    ways_out[trail.to].push_unique(trail.cells[trail.cells.size - 2])
   }
 
   for i, node in network.nodes {
-    if node.kind is :junction and ends[i] < 3 { return false }
+    if node.kind is :junction and ways_out[i].size < 3 { return false }
     if (node.kind is :destination) != @park.destinations.has(node.cell) { return false }
   }
 

@@ -63,7 +63,9 @@ test "a trail's walkers include all who follow it from end to end" (seed: u32) {
   expect grown(seed).counts_its_followers()
 }
 
-test "each destination has a node, and three or more trails meet at each junction" (seed: u32) {
+test "each destination has a node, and there are three or more ways from each junction" (
+  seed: u32,
+) {
   expect grown(seed).has_right_nodes()
 }
 
