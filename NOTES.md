@@ -18,6 +18,7 @@ None.
 12. At a `min_walkers` of 0, the graph is the full one.
 13. Leaving trails out never makes a new path: every step of a trail is a step of some trail in the full graph.
 14. Walkers who follow a trail from end to end count in its walkers, even if they cut its corners.
+15. At any `min_walkers`, trails leave each junction by at least three different steps.
 
 ## Other rules
 - Where routes tie, each step is the one nearest to the straight line between the trip's ends. That starts from the end that has fewer trips, once those between the same cells are added up and empty ones are left out. If both have as many, it starts from the one with the lower x, and then the lower y.
@@ -38,4 +39,4 @@ None.
 - Quiet trails are left out one at a time, the quietest first, and of equals the last in the full graph's list. One stays only if leaving it out would then part the ends of a walked trip.
 - Once quiet trails are gone, a loop isn't a dead end, and nor is the trail that leads to it. A loop counts as two trails at its junction.
 - A kerb at which three or more trails still meet stays a kerb while one of them steps off the paving there. Otherwise it's a fork like any other: it's merged into a destination or a junction that a one-step trail leads to, or else it becomes a junction.
-- A junction whose three or more remaining trails all leave by the same step moves along that step, to where they fork.
+- A junction whose three or more remaining trails leave by only one or two steps moves along the step that they share, to where they fork. If they fork on both sides of it, each fork gets a junction, and the trail between those two is listed last.

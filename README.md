@@ -160,6 +160,7 @@ What's left is tidied, and has no step that the full graph lacks:
 - Every destination keeps its node, with the same number. Other nodes that have gone aren't listed.
 - Dead ends are dropped, however busy, and so are trails that lead to no destination.
 - A junction that's left with two trails goes, and they become one, with its own corners, wear and walkers. It isn't judged again.
+- Trails leave each junction by at least three different steps. One that's left with fewer moves to the fork beside it, or gives way to the two.
 - Kerbs follow the trails that remain, so a junction may become a kerb, and a kerb may go.
 
 ## The result
@@ -237,7 +238,7 @@ These are only tested, on examples and generated parks:
 - That where routes tie, each step keeps nearest to the straight line, and that a refusal names the right `Problem`.
 - That a trail's `walkers` include all who follow it from end to end, even if they cut its corners.
 - Which trails `min_walkers` leaves out, that destinations keep their numbers, and that what's left is tidy. test/quiet_survey.stet checks that against a slow model.
-- The shape of the full graph. It lies on surviving ground, and joins just the destinations that this ground joins. Close paths are joined by the rule above, every way around a pond or a patch of grass has a trail, and a narrow path's trail stays on it. Three or more trails meet at each junction, each kerb is a paved cell from which a trail steps off the paving, no trail goes through a kerb, a trail's corners are in order, and each of its cells is within one cell of its lines. test/survey.stet checks all that on small parks, on tangled ones of up to 119 × 119, and on a few larger ones.
+- The shape of the full graph. It lies on surviving ground, and joins just the destinations that this ground joins. Close paths are joined by the rule above, every way around a pond or a patch of grass has a trail, and a narrow path's trail stays on it. Trails leave each junction by three or more different steps, each kerb is a paved cell from which a trail steps off the paving, no trail goes through a kerb, a trail's corners are in order, and each of its cells is within one cell of its lines. test/survey.stet checks all that on small parks, on tangled ones of up to 119 × 119, and on a few larger ones.
 - That short trips, even with their ends in the dearest mud, empty trips, trips with no way through, winding trails, many areas, many kerbs and leaving trails out don't take time out of proportion to their size. test/speed.stet checks that.
 - That a grid's `at` and `set` are the only calls you can make that have a `require`. test/importer.sh checks that.
 - That this page's examples print what it shows, which test/readme.sh checks, and that a right angle is cut at 72% of the grass's cost but not at 70%.

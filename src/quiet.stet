@@ -188,8 +188,11 @@ fn settle_junctions(edit web: Web, nodes: [Node], kerbs: Set<Cell>, destinations
   for Node { cell, kind } in nodes {
     if destinations.has(cell) { continue }
     steps = web.steps_from(cell)
-    if kind is :junction and steps is [fork] {
-      // Its trails all leave by the same step, which would be a stub.
+    if kind is :junction and Set.of(steps).size < 3 {
+      // Nothing forks here any more, but only on the one or two cells that several trails lead to.
+      forks = steps.filter(next => steps.count(other => other == next) > 1)
+      fork = forks.first() else continue
+      if forks.first_where(next => next != fork) is some(second) { web.branch_at(cell, second) }
       web.move_ends(cell, fork)
     } else if kind is :kerb and not kerbs.has(cell) {
       // It's now a fork like any other, and is merged into a node beside it.

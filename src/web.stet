@@ -35,7 +35,7 @@ pub fn Web.walks_at(self, cell: Cell) -> List<Int> {
   @by_end.get(cell) else []
 }
 
-// The cells to which walks lead first from this end.
+// The cells to which walks lead first from this end. One that several lead to is listed for each.
 pub fn Web.steps_from(self, end: Cell) -> List<Cell> {
   claim every next in result { has_step(@source, end, next) }
   claim never panics
@@ -43,8 +43,8 @@ pub fn Web.steps_from(self, end: Cell) -> List<Cell> {
   var steps = List<Cell>()
   for at in @walks_at(end) {
     cells = @walks[at]
-    if cells[0] == end { steps.push_unique(cells[1]) }
-    if cells[cells.size - 1] == end { steps.push_unique(cells[cells.size - 2]) }
+    if cells[0] == end { steps.push(cells[1]) }
+    if cells[cells.size - 1] == end { steps.push(cells[cells.size - 2]) }
   }
 
   steps
@@ -213,6 +213,28 @@ fn Web.move_ends_of(edit self, at: Int, from: Cell, to: Cell) {
   }
 
   @put(at, cells)
+}
+
+// The walks that leave this end by way of `fork` end there instead, and one new walk takes that
+// step.
+pub fn Web.branch_at(edit self, end: Cell, fork: Cell) {
+  proved require has_step(@source, end, fork)
+  claim @source == old @source
+  claim every places: Set<Cell> { keeps_joins(old @walks, @walks, places) }
+  claim never panics
+
+  for at in @walks_at(end) {
+    var cells = @remove(at)
+    for _ in 0..2 {
+      if cells.last() == end and cells.get(cells.size - 2) == fork { _ = cells.pop() }
+      cells.reverse()
+    }
+
+    @put(at, cells)
+  }
+
+  @walks.push([])
+  @put(@walks.size - 1, [end, fork])
 }
 
 // A step back undoes the last one. That comes up where walks leave a node by the same fork.

@@ -38,3 +38,9 @@ test "moving an end shortens the walks that lead that way, and lengthens the oth
   web.move_ends(Cell('j', 0), Cell('f', 0))
   expect web.walks.filter(cells => not cells.is_empty()) == walks_of("Af fB fjC fjxyjf")
 }
+
+test "branching ends the walks that share a step at their fork, and keeps that step once" {
+  var web = Web(walks_of("Afj jfB jC jfxyfj"))
+  web.branch_at(Cell('j', 0), Cell('f', 0))
+  expect web.walks == walks_of("Af fB jC fxyf jf")
+}
