@@ -5,7 +5,7 @@ pub module
 must only panic explicitly
 must terminate
 
-import ./src/flows as flow_lists { Flow, is_flow }
+import ./src/flows { Flow, adds_cutters, cutters, is_flow }
 import ./src/grid
 import ./src/ground as grounds { Ground }
 import ./src/lawn as lawns { Lawn, Round, Run }
@@ -114,7 +114,7 @@ pub fn grow(park: Park, rules: Rules = Rules {}, max_rounds: RoundCount = 1_000)
         same_run.last.routes.flows(lawn_of(park, rules).legs),
         park.destinations,
       ) returns full {
-    are_counts_on(full.network, full.counts, park, result)
+    are_counts_on(cells_of(full.network.trails), full.counts, park, result.routes, result.traffic)
       and every trail in result.network.trails {
         trail.has_medians_of(terrain_of(park, rules).paved_cells(), result.wear, full.counts)
       }
@@ -221,6 +221,13 @@ pub fn grow(park: Park, rules: Rules = Rules {}, max_rounds: RoundCount = 1_000)
     routing.legs_carry_the_walkers(park, lawn.legs, walked, found, routes, cell)
   }
 
+  proof counts_are_of_trips(park, lawn.legs, walked, found, routes, flows, traffic)
+  prove every i, trip in park.trips {
+    if trip.walkers > 0 and routes[i] is :completed(walk) { is_flow(walk, flows) }
+  } by {
+    routing.walked_trips_are_flows(park, lawn.legs, walked, found, routes, flows, i)
+  }
+
   proof walked_trips_are_joined(network, park, routes, ground, traffic, flows, lawn.legs)
 
   Growth { outcome: run.outcome, rounds: run.rounds, wear, traffic, routes, network }
@@ -276,18 +283,20 @@ spec fn are_best(routes: [Route], park: Park, ground: Ground) -> Bool {
   }
 }
 
-spec fn are_counts_on(full: Network, counts: Grid<Int>, park: Park, growth: Growth) -> Bool {
+spec fn are_counts_on(
+  graph: [List<Cell>],
+  counts: Grid<Int>,
+  park: Park,
+  routes: [Route],
+  traffic: Grid<Int>,
+) -> Bool {
   opaque
 
-  growth.routes.size == park.trips.size
-    and counts.has_shape_of(growth.traffic)
-    and every cell: Cell {
-      if counts.has(cell) {
-        counts.at(cell)
-          == growth.traffic.at(cell)
-            + corner_cutters(park.trips, growth.routes, cells_of(full.trails), cell)
-      }
+  routes.size == park.trips.size and counts.has_shape_of(traffic) and every cell: Cell {
+    if counts.has(cell) {
+      counts.at(cell) == traffic.at(cell) + corner_cutters(park.trips, routes, graph, cell)
     }
+  }
 }
 
 spec fn joins_walked_trips(network: Network, park: Park, routes: [Route]) -> Bool {

@@ -23,21 +23,65 @@ pub fn with_cut_corners(
   claim adds_cutters(result, old traffic, flows, graph)
   claim never panics except [traffic_overflows]
 
-  var steps = Steps(traffic)
-  for cells in graph { steps.add_walk(cells) }
-  for flow in flows {
-    add_walkers(edit traffic, corners_cut(flow.cells, steps), flow.walkers)
+  steps = steps_of(graph, ground)
+  for at, flow in flows {
+    invariant traffic.has_shape_of(old traffic) and every count in traffic.values { count >= 0 }
+    invariant every cell: Cell {
+      if traffic.has(cell) {
+        traffic.at(cell) == (old traffic).at(cell) + cutters(flows[..at], graph, cell)
+      }
+    }
+
+    corners = corners_cut(flow.cells, steps)
+    prove every cell: Cell { corners.has(cell) == cuts_corner(flow.cells, graph, cell) }
+    prove every cell: Cell {
+      corners.count_of(cell) == Int(cuts_corner(flow.cells, graph, cell))
+    }
+
+    add_walkers(edit traffic, corners, flow.walkers)
   }
 
   traffic
 }
 
+fn steps_of(walks: [List<Cell>], ground: Ground) -> Steps {
+  proved require every cells in walks { ground.has_steps(cells) }
+  claim result.fit(ground.efforts)
+  claim every a: Cell, b: Cell { result.hold(a, b) == has_step(walks, a, b) }
+  claim never panics
+
+  var steps = Steps(ground.efforts)
+  for at, cells in walks {
+    invariant steps.fit(ground.efforts)
+    invariant every a: Cell, b: Cell {
+      steps.hold(a, b) == any i in 0..at { takes_step(walks[i], a, b) }
+    }
+
+    steps.add_walk(cells)
+  }
+
+  steps
+}
+
 // Each cell is listed once, and none that the route treads.
 fn corners_cut(route: [Cell], graph: Steps) -> List<Cell> {
   proved require every at in 1..route.size { graph.can_hold(route[at - 1], route[at]) }
+  claim result.all_distinct(cell => cell) and every cell: Cell {
+    result.has(cell)
+      == (not route.has(cell)
+        and any at in 1..route.size { is_cut_by(cell, route[at - 1], route[at], graph) })
+  }
+
+  claim never panics
 
   var corners = Set<Cell>()
   for at in 1..route.size {
+    invariant every cell: Cell {
+      corners.has(cell) == any i in 1..at {
+        i < route.size and is_cut_by(cell, route[i - 1], route[i], graph)
+      }
+    }
+
     (from, to) = (route[at - 1], route[at])
     if from.x == to.x or from.y == to.y { continue }
     for corner in [Cell(from.x, to.y), Cell(to.x, from.y)] {
@@ -45,7 +89,15 @@ fn corners_cut(route: [Cell], graph: Steps) -> List<Cell> {
     }
   }
 
-  for cell in route { _ = corners.swap_remove(cell) }
+  spec cut = corners
+  for at, trodden in route {
+    invariant every cell: Cell {
+      corners.has(cell) == (cut.has(cell) and not route[..at].has(cell))
+    }
+
+    _ = corners.swap_remove(trodden)
+  }
+
   corners.keys()
 }
 
@@ -66,9 +118,21 @@ pub fn find_gaps(
   claim never panics
 
   var taken = Steps(traffic), gaps = Set<(Cell, Cell)>()
-  for flow in flows { taken.add_walk(flow.cells) }
+  for at, flow in flows {
+    invariant taken.fit(traffic)
+    invariant every i in 0..at, a: Cell, b: Cell {
+      if takes_step(flows[i].cells, a, b) { taken.hold(a, b) }
+    }
+
+    taken.add_walk(flow.cells)
+  }
+
   for cell in traffic.cells_where(walkers => walkers > 0) {
+    invariant every gap in gaps { not taken.hold(gap.0, gap.1) }
+
     for next in [Cell(cell.x + 1, cell.y - 1), Cell(cell.x + 1, cell.y + 1)] {
+      invariant every gap in gaps { not taken.hold(gap.0, gap.1) }
+
       if not traffic.has(next) or traffic.at(next) == 0 or taken.has(cell, next) { continue }
       if survives.at(Cell(cell.x, next.y)) or survives.at(Cell(next.x, cell.y)) { continue }
       gaps.add((cell, next))
@@ -130,6 +194,14 @@ pub spec fn cuts_corner(route: [Cell], graph: [List<Cell>], cell: Cell) -> Bool 
   }
 }
 
+spec fn is_cut_by(cell: Cell, a: Cell, b: Cell, graph: Steps) -> Bool {
+  is_corner_between(cell, a, b) and graph.hold(a, cell) and graph.hold(cell, b)
+}
+
 spec fn is_corner_between(cell: Cell, a: Cell, b: Cell) -> Bool {
   a.x != b.x and a.y != b.y and (cell == Cell { x: a.x, y: b.y } or cell == Cell { x: b.x, y: a.y })
+}
+
+pub proof fn corners_are_cut_both_ways(route: [Cell], graph: [List<Cell>], cell: Cell) {
+  claim cuts_corner(route.reversed(), graph, cell) == cuts_corner(route, graph, cell)
 }

@@ -1,5 +1,5 @@
 // Routes all of a round's trips over one piece of ground.
-import ./flows { Flow, add_walkers, cuts_corner }
+import ./flows as flow_lists { Flow, add_walkers, cuts_corner, cutters, is_flow }
 import ./grid { Cell, Grid }
 import ./ground { Ground, Route, max_safe_cells }
 import ./legs as leg_lists { Leg, traffic_overflows, trip_legs, walkers_between }
@@ -77,6 +77,14 @@ pub fn Routes.traffic(self, ground: Ground, legs: [Leg]) -> Grid<Int> {
 // Each leg's route, with its walkers.
 pub fn Routes.flows(self, legs: [Leg]) -> List<Flow> {
   proved require @are_for(legs)
+  claim @are_flows(result, legs)
+  claim every ground: Ground {
+    if @are_best(ground) {
+      every flow in result { ground.has_steps(flow.cells) }
+    }
+  }
+
+  claim never panics
 
   legs.map(leg => {
     cells = if @between(leg.start, leg.hub) is :completed(route) { route } else { [] }
@@ -140,5 +148,23 @@ pub spec fn corner_cutters(trips: [Trip], routes: [Route], graph: [List<Cell>], 
 }
 
 spec fn cuts(route: Route, graph: [List<Cell>], cell: Cell) -> Int {
-  Int(route is :completed(cells) and cuts_corner(cells, graph, cell))
+  Int(cuts_corner(cells_on(route), graph, cell))
+}
+
+spec fn cells_on(route: Route) -> [Cell] {
+  if route is :completed(cells) { cells } else { [] }
+}
+
+pub spec fn Routes.are_flows(self, flows: [Flow], legs: [Leg]) -> Bool {
+  opaque
+
+  flows.size == legs.size and every i, leg in legs {
+    flows[i].walkers == leg.walkers
+      and if @by_ends.get((leg.start, leg.hub)) is some(there) {
+        flows[i].cells == cells_on(there)
+      } else {
+        @by_ends.get((leg.hub, leg.start)) is some(back)
+          and flows[i].cells == cells_on(back).reversed()
+      }
+  }
 }

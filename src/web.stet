@@ -224,17 +224,32 @@ pub fn Web.branch_at(edit self, end: Cell, fork: Cell) {
   claim never panics
 
   for at in @walks_at(end) {
-    var cells = @remove(at)
-    for _ in 0..2 {
-      if cells.last() == end and cells.get(cells.size - 2) == fork { _ = cells.pop() }
-      cells.reverse()
-    }
+    invariant @source == old @source and @walks.size == (old @walks).size
+    invariant every i, cells in old @walks { is_near(cells, @walks[i], end, fork) }
 
-    @put(at, cells)
+    @shorten(at, end, fork)
   }
 
+  spec shortened = @walks
   @walks.push([])
   @put(@walks.size - 1, [end, fork])
+  prove every places: Set<Cell> { keeps_joins(old @walks, @walks, places) } by {
+    prove @walks == shortened + [[end, fork]]
+    branching_keeps_joins(old @walks, shortened, end, fork, places)
+  }
+}
+
+fn Web.shorten(edit self, at: Int, end: Cell, fork: Cell) {
+  proved require 0 <= at < @walks.size
+  claim @is_like(old self, at) and is_near((old @walks)[at], @walks[at], end, fork)
+
+  var cells = @remove(at)
+  for _ in 0..2 {
+    if cells.last() == end and cells.get(cells.size - 2) == fork { _ = cells.pop() }
+    cells.reverse()
+  }
+
+  @put(at, cells)
 }
 
 // A step back undoes the last one. That comes up where walks leave a node by the same fork.

@@ -27,6 +27,9 @@ fn only_the_crowd_matters(
   run = lawn.run(start_of(park, rules), max_rounds)
   other_run = other_lawn.run(start_of(rewritten, rules), max_rounds)
   prove identical(run, other_run)
+  flows = run.last.routes.flows(lawn.legs)
+  other_flows = other_run.last.routes.flows(other_lawn.legs)
+  prove identical(flows, other_flows)
   ground = terrain_of(park, rules).ground(run.before)
   other_ground = terrain_of(rewritten, rules).ground(other_run.before)
   prove identical(ground, other_ground)
@@ -71,6 +74,9 @@ fn order_of_trips_never_matters(
   run = lawn.run(start_of(park, rules), max_rounds)
   other_run = other_lawn.run(start_of(shuffled, rules), max_rounds)
   prove identical(run, other_run)
+  flows = run.last.routes.flows(lawn.legs)
+  other_flows = other_run.last.routes.flows(other_lawn.legs)
+  prove identical(flows, other_flows)
   ground = terrain_of(park, rules).ground(run.before)
   other_ground = terrain_of(shuffled, rules).ground(other_run.before)
   prove identical(ground, other_ground)

@@ -32,6 +32,9 @@ fn settled_routes_stay_settled(
   prove lawn.wear_after(a.wear, 0) == a.wear and lawn.wear_after(a.wear, 1) == a.wear
   prove next_run.rounds == 1
   prove identical(next_run.last, run.last)
+  flows = run.last.routes.flows(lawn.legs)
+  next_flows = next_run.last.routes.flows(worn_lawn.legs)
+  prove identical(flows, next_flows)
   prove identical(ground, next_ground)
   found = run.last.routes.extended(ground, empty_legs(park))
   next_found = next_run.last.routes.extended(next_ground, empty_legs(worn))

@@ -34,6 +34,8 @@ fn min_walkers_changes_only_the_graph(
   Round { wear, traffic, .. } = run.last
   places = park.destinations
   flows = run.last.routes.flows(lawn.legs)
+  full_flows = full_run.last.routes.flows(full_lawn.legs)
+  prove identical(flows, full_flows)
   network = network_for(
     ground, is_paved, wear, rules.max_wear, traffic, flows, places, lawn.legs, rules.min_walkers,
   )

@@ -1,4 +1,4 @@
-// Why a trip that was walked leaves a way for the trails to follow.
+// Why a trip that was walked leaves a way for the trails to follow, and counts on their corners.
 part of footworn
 
 proof fn walked_trips_are_joined(
@@ -63,4 +63,28 @@ proof fn walkers_are_counted(trips: [Trip], routes: [Route], at: Int, cell: Cell
   require routes.size == trips.size and 0 <= at < trips.size and trips[at].walkers > 0
   require routes[at] is :completed(walk) and walk.has(cell)
   claim crossings(trips, routes, cell) > 0
+}
+
+proof fn counts_are_of_trips(
+  park: Park,
+  legs: [Leg],
+  walked: Routes,
+  found: Routes,
+  routes: [Route],
+  flows: [Flow],
+  traffic: Grid<Int>,
+) {
+  require are_walked_legs(legs, park) and walked.are_for(legs) and walked.are_flows(flows, legs)
+  require found.include(walked) and found.gives_all(routes, park)
+  claim every graph: List<List<Cell>>, counts: Grid<Int> {
+    if adds_cutters(counts, traffic, flows, graph) {
+      are_counts_on(graph, counts, park, routes, traffic)
+    }
+  }
+
+  prove every graph: List<List<Cell>>, cell: Cell {
+    cutters(flows, graph, cell) == corner_cutters(park.trips, routes, graph, cell)
+  } by {
+    routing.flows_carry_the_cutters(park, legs, walked, found, routes, flows, graph, cell)
+  }
 }

@@ -1,4 +1,5 @@
-// Why dropping dead ends, joining walks and moving their ends never part two destinations.
+// Why dropping dead ends, joining walks, and moving or branching their ends never part two
+// destinations.
 part of web
 
 spec fn has_end(cells: [Cell], end: Cell) -> Bool {
@@ -110,4 +111,31 @@ proof fn joining_keeps_joins(
   claim keeps_joins(before + [behind], after + [cells], places)
 
   moving_keeps_joins(before + [behind], after + [cells], from, to, places)
+}
+
+// The two have the same ends, if `end` and `fork` count as one cell. A loop may have gone.
+spec fn is_near(before: [Cell], after: [Cell], end: Cell, fork: Cell) -> Bool {
+  if before.is_empty() { return after.is_empty() }
+  first = moved(before[0], end, fork)
+  last = moved(before[before.size - 1], end, fork)
+  if after.is_empty() { return first == last }
+  first == moved(after[0], end, fork) and last == moved(after[after.size - 1], end, fork)
+}
+
+proof fn branching_keeps_joins(
+  before: [List<Cell>],
+  after: [List<Cell>],
+  end: Cell,
+  fork: Cell,
+  places: Set<Cell>,
+) {
+  require before.size == after.size
+    and every i, cells in before { is_near(cells, after[i], end, fork) }
+  claim keeps_joins(before, after + [[end, fork]], places)
+
+  prove every region: Region {
+    if walks_never_leave(after + [[end, fork]], region) { walks_never_leave(before, region) }
+  } by {
+    prove not region.splits(end, fork) and walks_never_leave(after, region)
+  }
 }
