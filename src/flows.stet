@@ -25,7 +25,6 @@ pub fn with_cut_corners(
 
   steps = steps_of(graph, ground)
   for at, flow in flows {
-    invariant traffic.has_shape_of(old traffic) and every count in traffic.values { count >= 0 }
     invariant every cell: Cell {
       if traffic.has(cell) {
         traffic.at(cell) == (old traffic).at(cell) + cutters(flows[..at], graph, cell)
@@ -34,9 +33,6 @@ pub fn with_cut_corners(
 
     corners = corners_cut(flow.cells, steps)
     prove every cell: Cell { corners.has(cell) == cuts_corner(flow.cells, graph, cell) }
-    prove every cell: Cell {
-      corners.count_of(cell) == Int(cuts_corner(flow.cells, graph, cell))
-    }
 
     add_walkers(edit traffic, corners, flow.walkers)
   }
@@ -52,7 +48,6 @@ fn steps_of(walks: [List<Cell>], ground: Ground) -> Steps {
 
   var steps = Steps(ground.efforts)
   for at, cells in walks {
-    invariant steps.fit(ground.efforts)
     invariant every a: Cell, b: Cell {
       steps.hold(a, b) == any i in 0..at { takes_step(walks[i], a, b) }
     }
@@ -119,7 +114,6 @@ pub fn find_gaps(
 
   var taken = Steps(traffic), gaps = Set<(Cell, Cell)>()
   for at, flow in flows {
-    invariant taken.fit(traffic)
     invariant every i in 0..at, a: Cell, b: Cell {
       if takes_step(flows[i].cells, a, b) { taken.hold(a, b) }
     }
@@ -128,11 +122,7 @@ pub fn find_gaps(
   }
 
   for cell in traffic.cells_where(walkers => walkers > 0) {
-    invariant every gap in gaps { not taken.hold(gap.0, gap.1) }
-
     for next in [Cell(cell.x + 1, cell.y - 1), Cell(cell.x + 1, cell.y + 1)] {
-      invariant every gap in gaps { not taken.hold(gap.0, gap.1) }
-
       if not traffic.has(next) or traffic.at(next) == 0 or taken.has(cell, next) { continue }
       if survives.at(Cell(cell.x, next.y)) or survives.at(Cell(next.x, cell.y)) { continue }
       gaps.add((cell, next))

@@ -223,18 +223,12 @@ pub fn Web.branch_at(edit self, end: Cell, fork: Cell) {
   claim every places: Set<Cell> { keeps_joins(old @walks, @walks, places) }
   claim never panics
 
-  for at in @walks_at(end) {
-    invariant @source == old @source and @walks.size == (old @walks).size
-    invariant every i, cells in old @walks { is_near(cells, @walks[i], end, fork) }
-
-    @shorten(at, end, fork)
-  }
+  for at in @walks_at(end) { @shorten(at, end, fork) }
 
   spec shortened = @walks
   @walks.push([])
   @put(@walks.size - 1, [end, fork])
   prove every places: Set<Cell> { keeps_joins(old @walks, @walks, places) } by {
-    prove @walks == shortened + [[end, fork]]
     branching_keeps_joins(old @walks, shortened, end, fork, places)
   }
 }

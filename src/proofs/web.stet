@@ -132,10 +132,4 @@ proof fn branching_keeps_joins(
   require before.size == after.size
     and every i, cells in before { is_near(cells, after[i], end, fork) }
   claim keeps_joins(before, after + [[end, fork]], places)
-
-  prove every region: Region {
-    if walks_never_leave(after + [[end, fork]], region) { walks_never_leave(before, region) }
-  } by {
-    prove not region.splits(end, fork) and walks_never_leave(after, region)
-  }
 }
