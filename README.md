@@ -160,7 +160,7 @@ What's left is tidied, and has no step that the full graph lacks:
 - Every destination keeps its node, with the same number. Other nodes that have gone aren't listed.
 - Dead ends are dropped, however busy, and so are trails that lead to no destination.
 - A junction that's left with two trails goes, and they become one, with its own corners, wear and walkers. It isn't judged again.
-- Trails leave each junction by at least three different steps. One that's left with fewer moves to the fork beside it, or gives way to the two.
+- Trails leave each junction by at least three different steps. One that's left with fewer moves to where its trails fork, and becomes two if they fork on both sides of it.
 - Kerbs follow the trails that remain, so a junction may become a kerb, and a kerb may go.
 
 ## The result
@@ -176,7 +176,7 @@ What's left is tidied, and has no step that the full graph lacks:
 
 The full graph is made of the cells that are paved, were walked in the last round or are still at least half worn. Wide paths are thinned to one cell, forks that are side by side become one junction, and dead ends are dropped, as is ground that leads to no destination. That goes for paving too, so a wide walk is one trail, and a walk that nobody uses shows with 0 walkers.
 
-**Two walked cells that touch only at a corner are joined only if somebody stepped across** in the last round. So two paths with grass all the way between them are two trails, at any slope. That's as far as the rule goes. Paths are still joined wherever their cells share a side, and paving or old wear that nobody walked on is joined to all that it touches, so a row of junctions can remain in those places.
+**Two walked cells that touch only at a corner are joined only if somebody stepped across** in the last round. So two walked paths with grass all the way between them are two trails, at any slope. That's as far as the rule goes. Paths are still joined wherever their cells share a side, which happens again and again if they're two columns apart and a little flatter than 45°. And paving or old wear that nobody walked on is joined to all that it touches. A row of junctions can remain in those places.
 
 A paved trail has only paved cells, its ends included. Any other has some unpaved cell, and no paved cell between its nodes. To keep them apart, a `:kerb` node goes on each paved cell between a trail's nodes whose next or previous cell on that trail is unpaved. It cuts every trail through its cell, and each piece is a trail of its own, listed once.
 
@@ -238,8 +238,8 @@ These are only tested, on examples and generated parks:
 - That where routes tie, each step keeps nearest to the straight line, and that a refusal names the right `Problem`.
 - That a trail's `walkers` include all who follow it from end to end, even if they cut its corners.
 - Which trails `min_walkers` leaves out, that destinations keep their numbers, and that what's left is tidy. test/quiet_survey.stet checks that against a slow model.
-- The shape of the full graph. It lies on surviving ground, and joins just the destinations that this ground joins. Close paths are joined by the rule above, every way around a pond or a patch of grass has a trail, and a narrow path's trail stays on it. Trails leave each junction by three or more different steps, each kerb is a paved cell from which a trail steps off the paving, no trail goes through a kerb, a trail's corners are in order, and each of its cells is within one cell of its lines. test/survey.stet checks all that on small parks, on tangled ones of up to 119 × 119, and on a few larger ones.
-- That short trips, even with their ends in the dearest mud, empty trips, trips with no way through, winding trails, many areas, many kerbs and leaving trails out don't take time out of proportion to their size. test/speed.stet checks that.
+- The shape of the full graph. It lies on surviving ground, and doesn't join walked cells that only touch at a corner, unless somebody stepped across. Apart from that, it joins just the destinations that this ground joins, and every way around a pond or a patch of grass has a trail. A narrow path's trail stays on it. Trails leave each junction by three or more different steps, each kerb is a paved cell from which a trail steps off the paving, no trail goes through a kerb, a trail's corners are in order, and each of its cells is within one cell of its lines. test/survey.stet checks all that on small parks, on tangled ones of up to 119 × 119, and on a few larger ones.
+- That short trips, trips whose ends are in the dearest mud, empty trips, trips with no way through, winding trails, many areas, many kerbs and leaving trails out don't take time out of proportion to their size. test/speed.stet checks that.
 - That a grid's `at` and `set` are the only calls you can make that have a `require`. test/importer.sh checks that.
 - That this page's examples print what it shows, which test/readme.sh checks, and that a right angle is cut at 72% of the grass's cost but not at 70%.
 

@@ -33,7 +33,6 @@ pub fn with_cut_corners(
 
     corners = corners_cut(flow.cells, steps)
     prove every cell: Cell { corners.has(cell) == cuts_corner(flow.cells, graph, cell) }
-
     add_walkers(edit traffic, corners, flow.walkers)
   }
 

@@ -23,6 +23,7 @@ fn settled_routes_stay_settled(
   prove identical(lawn, worn_lawn)
   next_start = start_of(worn, rules)
   prove next_start == a.wear
+  prove lawn.fits(start_of(park, rules))  // Without this, it takes a long search.
   run = lawn.run(start_of(park, rules), max_rounds)
   next_run = worn_lawn.run(next_start, more_rounds)
   ground = terrain_of(park, rules).ground(run.before)
