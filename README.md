@@ -237,8 +237,8 @@ These are only tested, on examples and generated parks:
 - That listing a destination a second time, after the others, changes no node or trail.
 - That where routes tie, each step keeps nearest to the straight line, and that a refusal names the right `Problem`.
 - That a trail's `walkers` include all who follow it from end to end, even if they cut its corners.
-- Which trails `min_walkers` leaves out, that destinations keep their numbers, and that what's left is tidy. test/quiet_survey.stet checks that against a slow model.
-- The shape of the full graph. It lies on surviving ground, and doesn't join walked cells that only touch at a corner, unless somebody stepped across. Apart from that, it joins just the destinations that this ground joins, and every way around a pond or a patch of grass has a trail. A narrow path's trail stays on it. Trails leave each junction by three or more different steps, each kerb is a paved cell from which a trail steps off the paving, no trail goes through a kerb, a trail's corners are in order, and each of its cells is within one cell of its lines. test/survey.stet checks all that on small parks, on tangled ones of up to 119 × 119, and on a few larger ones.
+- Which trails `min_walkers` leaves out, that destinations keep their numbers, and that what's left is tidy. tests/helpers/quiet_survey.stet checks that against a slow model.
+- The shape of the full graph. It lies on surviving ground, and doesn't join walked cells that only touch at a corner, unless somebody stepped across. Apart from that, it joins just the destinations that this ground joins, and every way around a pond or a patch of grass has a trail. A narrow path's trail stays on it. Trails leave each junction by three or more different steps, each kerb is a paved cell from which a trail steps off the paving, no trail goes through a kerb, a trail's corners are in order, and each of its cells is within one cell of its lines. tests/helpers/survey.stet checks all that on small parks, on tangled ones of up to 119 × 119, and on a few larger ones.
 - That short trips, trips whose ends are in the dearest mud, empty trips, trips with no way through, winding trails, many areas, many kerbs and leaving trails out don't take time out of proportion to their size. test/speed.stet checks that.
 - That a grid's `at` and `set` are the only calls you can make that have a `require`. test/importer.sh checks that.
 - That this page's examples print what it shows, which test/readme.sh checks, and that a right angle is cut at 72% of the grass's cost but not at 70%.

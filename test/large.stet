@@ -1,7 +1,7 @@
 // Grows parks that are far larger than the other tests', checks their graphs, and prints how long
 // each one takes.
 import footworn { Cell, Grid, Growth, Park, Rules, Trip, Wear, grow }
-import ./scenes { campus, check_graph, patchwork, scattered }
+import ./helpers/scenes { campus, check_graph, patchwork, scattered }
 
 fn timed(name: Str, park: Park, rules: Rules = Rules {}) -> Growth {
   start = Clock.monotonic()

@@ -1,8 +1,8 @@
 // Checks the graphs of parks that have hundreds of loops, with and without their quiet trails.
 import footworn { Grid, Park, Rules, Wear, grow }
 import random
-import ./scenes { campus, check_graph, patchwork }
-import ./survey { Survey }
+import ./helpers/scenes { campus, check_graph, patchwork }
+import ../tests/helpers/survey { Survey }
 
 // Random obstacles and wear, of a density that depends on the seed, leave hundreds of loops.
 fn thicket(side: Int, seed: u64) -> Park {

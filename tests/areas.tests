@@ -2,7 +2,7 @@
 import footworn {
   Area, Cell, Grid, Growth, Park, Route, Rules, SoftGround, Trip, Walkers, Wear, grow,
 }
-import ./parks { column, figures, paving, row }
+import ./helpers/parks { column, figures, paving, row }
 
 // A park whose walkers go from one end of its top row to the other.
 fn strip(width: Int, height: Int, walkers: Walkers, areas: List<Area>) -> Park {

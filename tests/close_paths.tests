@@ -1,7 +1,7 @@
 // Parks whose paths run close together.
 import footworn { Cell, Route, grow }
 import random
-import ./parks { figures, lawn, paving }
+import ./helpers/parks { figures, lawn, paving }
 
 test "two diagonal paths with lone cells of grass between them are two trails" {
   (left, right) = each((0, 39), (39, 0))

@@ -1,7 +1,7 @@
 // Only the total of walkers between each pair of cells counts, however the trips are written down.
 import footworn { Cell, Growth, Park, Route, Trip, Walkers, grow }
 import random
-import ./parks { plain_form, random_park }
+import ./helpers/random_parks { plain_form, random_park }
 
 // The two ways around the hedge, from (0, 0) to (4, 2), are equally long.
 fn hedge_park(places: [(Int, Int)], trips: [(Int, Int, Walkers)]) -> Park {

@@ -1,6 +1,6 @@
 // Parks whose walkers cut the corners of their trails.
 import footworn { Cell, Grid, Node, Park, Rules, grow }
-import ./parks { column, figures, lawn, paving, row, spans }
+import ./helpers/parks { column, figures, lawn, paving, row, spans }
 
 fn cells_where(side: Int, test: fn(Cell) -> Bool) -> List<Cell> {
   Grid.filled(side, side, 0).cells_where(_ => true).filter(test)

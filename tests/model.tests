@@ -1,7 +1,16 @@
 // Compares the package with a slow model, which uses none of its code.
 import footworn { Cell, Grid, Growth, Park, Rules, Surface, Wear, grow }
 import random
-import ./parks { ends, is_open, is_step, plain_form, random_park }
+import ./helpers/random_parks { ends, plain_form, random_park }
+
+fn is_open(park: Park, cell: Cell) -> Bool {
+  0 <= cell.x < park.width and 0 <= cell.y < park.height and not park.obstacles.has(cell)
+}
+
+fn is_step(park: Park, a: Cell, b: Cell) -> Bool {
+  max((a.x - b.x).abs(), (a.y - b.y).abs()) == 1
+    and [a, b, Cell(a.x, b.y), Cell(b.x, a.y)].all(cell => is_open(park, cell))
+}
 
 // This is none for grass.
 fn surface_at(park: Park, cell: Cell) -> Surface? {

@@ -1,8 +1,8 @@
 // Checks the graph's rules on generated parks. Half of them start with random wear, which leaves
 // far more tangled ground than walkers do.
 import footworn { Cell, Park, Rules, Trip, grow }
-import ../test/survey { Survey }
-import ./parks { random_park }
+import ./helpers/random_parks { random_park }
+import ./helpers/survey { Survey }
 
 fn grown(seed: u32) -> Survey { surveyed(seed, has_areas: each(false, true)) }
 

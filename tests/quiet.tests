@@ -1,7 +1,8 @@
 // Parks whose quiet trails are left out.
 import footworn { Cell, Grid, Growth, NodeKind, Park, Rules, Trip, Walkers, Wear, grow }
-import ../test/survey { Survey }
-import ./parks { column, figures, paving, random_park, row }
+import ./helpers/parks { column, figures, paving, row }
+import ./helpers/random_parks { random_park }
+import ./helpers/survey { Survey }
 
 // Has a pond on each of these blocks of columns, from its second row to its last but one.
 fn ponds(width: Int, height: Int, blocks: [(Int, Int)], places: [(Int, Int)]) -> Park {

@@ -1,7 +1,7 @@
 // The parks that large.stet and tangled.stet both use, and their check on a graph.
 import footworn { Area, Cell, Growth, Park, Rules, SoftGround, Surface, Trip }
 import random
-import ./survey { Survey }
+import ../../tests/helpers/survey { Survey }
 
 pub fn check_graph(name: Str, park: Park, rules: Rules, growth: Growth) {
   broken = Survey(park, rules, growth).broken_rules()

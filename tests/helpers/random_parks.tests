@@ -1,5 +1,5 @@
-// Turns generated values into small, crowded parks, and has helpers for parks that are written out.
-import footworn { Area, Cell, Grid, Growth, Park, Rules, SoftGround, Surface, Trip, Walkers, Wear }
+// Helpers that turn a seed into a small, crowded park, and put such a park in its plain form.
+import footworn { Area, Cell, Grid, Park, Rules, SoftGround, Surface, Trip, Wear }
 import random
 
 // A whole park comes from one seed, since generated lists are mostly too short to fill one.
@@ -86,51 +86,4 @@ pub fn plain_form(park: Park) -> Park {
 
 pub fn ends(park: Park, trip: Trip) -> List<Cell> {
   [park.destinations[trip.from], park.destinations[trip.to]].sorted()
-}
-
-pub fn is_open(park: Park, cell: Cell) -> Bool {
-  0 <= cell.x < park.width and 0 <= cell.y < park.height and not park.obstacles.has(cell)
-}
-
-pub fn is_step(park: Park, a: Cell, b: Cell) -> Bool {
-  max((a.x - b.x).abs(), (a.y - b.y).abs()) == 1
-    and [a, b, Cell(a.x, b.y), Cell(b.x, a.y)].all(cell => is_open(park, cell))
-}
-
-pub fn row(y: Int, first: Int, last: Int) -> List<Cell> {
-  List.filled_by(last - first + 1, i => Cell(first + i, y))
-}
-
-pub fn column(x: Int, first: Int, last: Int) -> List<Cell> {
-  List.filled_by(last - first + 1, i => Cell(x, first + i))
-}
-
-pub fn paving(cells: List<Cell>, cost: Int) -> Area { Area { cells, surface: :paving(cost) } }
-
-// Whether each trail is paved, with its walkers and its wear.
-pub fn figures(growth: Growth) -> List<(Bool, Int, Wear)> {
-  growth.network.trails.map(trail => (trail.is_paved, trail.walkers, trail.wear))
-}
-
-// An open park, whose trips name their ends by cell. Its destinations are in the order in which
-// they're first named.
-pub fn lawn(width: Int, height: Int, trips: [(Cell, Cell, Walkers)]) -> Park {
-  destinations = Set.of(trips.flat_map(((from, to, _)) => [from, to])).keys()
-  Park {
-    width,
-    height,
-    destinations,
-    trips: trips.map(((from, to, walkers)) => Trip {
-      from: destinations.find(from) else never,
-      to: destinations.find(to) else never,
-      walkers,
-    }),
-  }
-}
-
-// Each trail's first cell, last cell and walkers.
-pub fn spans(growth: Growth) -> List<(Cell, Cell, Int)> {
-  growth.network.trails.map(trail => {
-    (trail.cells[0], trail.cells[trail.cells.size - 1], trail.walkers)
-  })
 }
