@@ -1,11 +1,4 @@
-fn park_of(width: Side, height: Side, places: [(Int, Int)], trips: [(Int, Int, Walkers)]) -> Park {
-  Park {
-    width,
-    height,
-    destinations: places.map(((x, y)) => Cell(x, y)),
-    trips: trips.map(((from, to, walkers)) => Trip { from, to, walkers }),
-  }
-}
+import ./tests/helpers/parks as test_parks { park_of }
 
 test "one walker wears a path bare, and then it has settled" {
   growth = grow(park_of(3, 2, [(0, 0), (2, 0)], [(0, 1, 1)]))

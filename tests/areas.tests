@@ -1,13 +1,10 @@
 // Small parks with other ground than grass.
-import footworn {
-  Area, Cell, Grid, Growth, Park, Route, Rules, SoftGround, Trip, Walkers, Wear, grow,
-}
-import ./helpers/parks { column, figures, paving, row }
+import footworn { Area, Cell, Grid, Growth, Park, Route, Rules, SoftGround, Walkers, Wear, grow }
+import ./helpers/parks { column, figures, park_of, paving, row }
 
 // A park whose walkers go from one end of its top row to the other.
 fn strip(width: Int, height: Int, walkers: Walkers, areas: List<Area>) -> Park {
-  destinations: List<Cell> = [Cell(0, 0), Cell(width - 1, 0)]
-  Park { width, height, areas, destinations, trips: [Trip { from: 0, to: 1, walkers }] }
+  Park { ..park_of(width, height, [(0, 0), (width - 1, 0)], [(0, 1, walkers)]), areas }
 }
 
 fn first_route(park: Park, rules: Rules = Rules {}) -> Route { grow(park, rules, 1).routes[0] }
@@ -48,7 +45,7 @@ fn kerbs(growth: Growth) -> List<Cell> {
 
 fn the_u(cost: Int) -> Park {
   walk = paving(column(0, 0, 4) + row(0, 0, 6) + column(6, 0, 4), cost)
-  Park { ..strip(7, 5, 5, [walk]), destinations: [Cell(0, 4), Cell(6, 4)] }
+  Park { ..park_of(7, 5, [(0, 4), (6, 4)], [(0, 1, 5)]), areas: [walk] }
 }
 
 test "walkers keep to cheap paving" {
@@ -71,8 +68,8 @@ test "walkers leave dearer paving, and wear a shortcut" {
 
 test "a right angle is cut only if paving costs over about 71% of what grass does" {
   cost = each(25, 70, 72)
-  park = strip(20, 12, 6, [paving(row(0, 0, 19) + column(19, 0, 11), cost)])
-  growth = grow(Park { ..park, destinations: [Cell(0, 0), Cell(19, 11)] })
+  walk = paving(row(0, 0, 19) + column(19, 0, 11), cost)
+  growth = grow(Park { ..park_of(20, 12, [(0, 0), (19, 11)], [(0, 1, 6)]), areas: [walk] })
   expect growth.network.trails.any(trail => not trail.is_paved) == (cost == 72)
 }
 

@@ -1,20 +1,15 @@
 // Only the total of walkers between each pair of cells counts, however the trips are written down.
 import footworn { Cell, Growth, Park, Route, Trip, Walkers, grow }
 import random
+import ./helpers/parks { cells_at, park_of, row }
 import ./helpers/random_parks { plain_form, random_park }
 
 // The two ways around the hedge, from (0, 0) to (4, 2), are equally long.
 fn hedge_park(places: [(Int, Int)], trips: [(Int, Int, Walkers)]) -> Park {
-  Park {
-    width: 5,
-    height: 3,
-    obstacles: [Cell(1, 1), Cell(2, 1), Cell(3, 1)],
-    destinations: places.map(((x, y)) => Cell(x, y)),
-    trips: trips.map(((from, to, walkers)) => Trip { from, to, walkers }),
-  }
+  Park { ..park_of(5, 3, places, trips), obstacles: row(1, 1, 3) }
 }
 
-fn way(cells: [(Int, Int)]) -> Route { :completed(cells.map(((x, y)) => Cell(x, y))) }
+fn way(cells: [(Int, Int)]) -> Route { :completed(cells_at(cells)) }
 
 fn top_way() -> Route {
   way([(0, 0), (1, 0), (2, 0), (3, 0), (4, 0), (4, 1), (4, 2)])

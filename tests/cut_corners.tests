@@ -1,15 +1,15 @@
 // Parks whose walkers cut the corners of their trails.
-import footworn { Cell, Grid, Node, Park, Rules, grow }
-import ./helpers/parks { column, figures, lawn, paving, row, spans }
+import footworn { Cell, Node, Park, Rules, grow }
+import ./helpers/parks { block, column, figures, park_of, paving, row, spans }
 
 fn cells_where(side: Int, test: fn(Cell) -> Bool) -> List<Cell> {
-  Grid.filled(side, side, 0).cells_where(_ => true).filter(test)
+  block(Cell(0, 0), Cell(side - 1, side - 1)).filter(test)
 }
 
 // Everyone steps diagonally from the gate onto the top walk.
 fn two_walks() -> Park {
   walks = paving(row(0, 0, 11) + row(2, 0, 11) + [Cell(11, 1)], 25)
-  Park { ..lawn(12, 3, [(Cell(0, 1), Cell(11, 0), 100)]), areas: [walks] }
+  Park { ..park_of(12, 3, [(0, 1), (11, 0)], [(0, 1, 100)]), areas: [walks] }
 }
 
 test "walkers who cut a corner between two trails count on it, but aren't its traffic" {
@@ -30,13 +30,13 @@ test "the walk that everyone takes stays, and the one that nobody takes goes" {
 }
 
 test "a busy walk stays though quiet trails also join its ends" {
-  (gate, far, south) = (Cell(0, 1), Cell(8, 0), Cell(4, 4))
   park = Park {
-    ..lawn(9, 5, [(gate, far, 100), (gate, south, 1), (far, south, 1)]),
-    obstacles: row(1, 2, 7) + row(2, 2, 7) + row(3, 2, 7),
+    ..park_of(9, 5, [(0, 1), (8, 0), (4, 4)], [(0, 1, 100), (0, 2, 1), (1, 2, 1)]),
+    obstacles: block(Cell(2, 1), Cell(7, 3)),
     areas: [paving(row(0, 0, 8), 25)],
   }
 
+  [gate, far, south] = park.destinations else never
   expect grow(park).network.trails.size == 4
   expect grow(park, Rules { min_walkers: 1 }) == grow(park)
   expect spans(grow(park, Rules { min_walkers: 50 }))
@@ -45,16 +45,15 @@ test "a busy walk stays though quiet trails also join its ends" {
 
 test "a diagonal walk counts those who go down its middle" {
   walk = paving(cells_where(9, cell => (cell.x - cell.y).abs() <= 1), 25)
-  growth = grow(Park { ..lawn(9, 9, [(Cell(0, 0), Cell(8, 8), 100)]), areas: [walk] })
+  growth = grow(Park { ..park_of(9, 9, [(0, 0), (8, 8)], [(0, 1, 100)]), areas: [walk] })
   expect figures(growth) == [(true, 100, 0)]
   expect growth.traffic.values == List.filled_by(81, i => if i % 9 == i / 9 { 100 } else { 0 })
 }
 
 test "a busy diagonal walk stays when a quiet one goes" {
-  (west, south, east) = (Cell(0, 2), Cell(10, 12), Cell(12, 0))
   diagonal = cells_where(13, cell => 1 <= cell.y - cell.x <= 3)
   park = Park {
-    ..lawn(13, 13, [(west, south, 100), (west, east, 2), (south, east, 1)]),
+    ..park_of(13, 13, [(0, 2), (10, 12), (12, 0)], [(0, 1, 100), (0, 2, 2), (1, 2, 1)]),
     areas: [paving(row(0, 0, 12) + column(12, 0, 12) + diagonal, 25)],
   }
 
@@ -64,13 +63,9 @@ test "a busy diagonal walk stays when a quiet one goes" {
 }
 
 test "a walker who cuts two corners of one cell counts there once" {
-  places: List<Cell> = [Cell(0, 1), Cell(2, 1), Cell(1, 0)]
-  growth = grow(Park {
-    ..lawn(3, 2, [(places[0], places[1], 5)]),
-    destinations: places,
-    areas: [paving(places, 25), paving([Cell(1, 1)], 1_000)],
-  })
-
+  var park = park_of(3, 2, [(0, 1), (2, 1), (1, 0)], [(0, 1, 5)])
+  park.areas = [paving(park.destinations, 25), paving([Cell(1, 1)], 1_000)]
+  growth = grow(park)
   expect growth.routes[0] == :completed([Cell(0, 1), Cell(1, 0), Cell(2, 1)])
   expect growth.network.trails.map(trail => (trail.cells[1], trail.walkers))
     == [(Cell(1, 1), 5), (Cell(1, 1), 5)]

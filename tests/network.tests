@@ -1,6 +1,7 @@
 // Checks the graph's rules on generated parks. Half of them start with random wear, which leaves
 // far more tangled ground than walkers do.
-import footworn { Cell, Park, Rules, Trip, grow }
+import footworn { Cell, Park, Rules, grow }
+import ./helpers/parks { block, park_of }
 import ./helpers/random_parks { random_park }
 import ./helpers/survey { Survey }
 
@@ -37,11 +38,8 @@ test "a trail cuts the corner between a destination and a fork that's merged int
 
 test "two trips that pass a pond on different sides both leave a trail" {
   park = Park {
-    width: 9,
-    height: 5,
-    obstacles: List.filled_by(15, i => Cell(2 + i % 5, 1 + i / 5)),
-    destinations: [Cell(0, 0), Cell(8, 0), Cell(8, 4), Cell(0, 4)],
-    trips: List.filled_by(4, i => Trip { from: i, to: (i + 1) % 4 }),
+    ..park_of(9, 5, [(0, 0), (8, 0), (8, 4), (0, 4)], [(0, 1, 1), (1, 2, 1), (2, 3, 1), (3, 0, 1)]),
+    obstacles: block(Cell(2, 1), Cell(6, 3)),
   }
 
   var growth = grow(park)

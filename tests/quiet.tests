@@ -1,22 +1,8 @@
 // Parks whose quiet trails are left out.
 import footworn { Cell, Grid, Growth, NodeKind, Park, Rules, Trip, Walkers, Wear, grow }
-import ./helpers/parks { column, figures, paving, row }
+import ./helpers/parks { block, column, figures, park_of, paving, row }
 import ./helpers/random_parks { random_park }
 import ./helpers/survey { Survey }
-
-// Has a pond on each of these blocks of columns, from its second row to its last but one.
-fn ponds(width: Int, height: Int, blocks: [(Int, Int)], places: [(Int, Int)]) -> Park {
-  var obstacles = List<Cell>()
-  for (first, last) in blocks {
-    for y in 1..height - 1 { obstacles.extend(row(y, first, last)) }
-  }
-
-  Park { width, height, obstacles, destinations: places.map(((x, y)) => Cell(x, y)), trips: [] }
-}
-
-fn with_trips(park: Park, trips: [(Int, Int, Walkers)]) -> Park {
-  Park { ..park, trips: trips.map(((from, to, walkers)) => Trip { from, to, walkers }) }
-}
 
 fn one_round(park: Park, min_walkers: Walkers) -> Growth { grow(park, Rules { min_walkers }, 1) }
 
@@ -30,10 +16,16 @@ fn other_nodes(growth: Growth) -> List<(Cell, NodeKind)> {
 
 fn walkers_of(growth: Growth) -> List<Int> { growth.network.trails.map(trail => trail.walkers) }
 
-fn ring() -> Park { ponds(7, 5, [(1, 5)], [(0, 0), (6, 0), (3, 4)]) }
+// Three places on the one path around a pond.
+fn ring(trips: [(Int, Int, Walkers)]) -> Park {
+  Park {
+    ..park_of(7, 5, [(0, 0), (6, 0), (3, 4)], trips),
+    obstacles: block(Cell(1, 1), Cell(5, 3)),
+  }
+}
 
 test "a trail with just the fewest walkers stays, and one with fewer goes" {
-  park = with_trips(ring(), [(0, 1, 5), (0, 2, 4), (1, 2, 2)])
+  park = ring([(0, 1, 5), (0, 2, 4), (1, 2, 2)])
   expect one_round(park, 2) == one_round(park, 0) and walkers_of(one_round(park, 2)) == [5, 4, 2]
   expect walkers_of(one_round(park, 3)) == [5, 4]
 
@@ -44,8 +36,10 @@ test "a trail with just the fewest walkers stays, and one with fewer goes" {
 }
 
 fn two_ponds() -> Park {
-  park = ponds(9, 5, [(1, 3), (5, 7)], [(2, 0), (6, 4), (8, 0)])
-  with_trips(park, [(0, 1, 1), (0, 2, 5), (1, 2, 5)])
+  Park {
+    ..park_of(9, 5, [(2, 0), (6, 4), (8, 0)], [(0, 1, 1), (0, 2, 5), (1, 2, 5)]),
+    obstacles: block(Cell(1, 1), Cell(3, 3)) + block(Cell(5, 1), Cell(7, 3)),
+  }
 }
 
 test "a junction that's left with two trails goes, and they become one" {
@@ -68,7 +62,7 @@ test "a junction at the edge of paving becomes a kerb" {
 }
 
 test "a walk that nobody uses goes, and its destination keeps its node" {
-  var park = with_trips(ponds(9, 5, [], [(0, 0), (8, 0), (4, 4)]), [(0, 1, 3)])
+  var park = park_of(9, 5, [(0, 0), (8, 0), (4, 4)], [(0, 1, 3)])
   park.areas = [paving(row(0, 0, 8) + column(4, 0, 4), 25)]
   full = grow(park)
   expect full.network.trails.size == 3 and other_nodes(full) == [(Cell(4, 0), NodeKind.junction)]
@@ -79,7 +73,7 @@ test "a walk that nobody uses goes, and its destination keeps its node" {
 }
 
 test "a shortcut stays, and the walk that it cuts off goes" {
-  var park = with_trips(ponds(7, 5, [], [(0, 4), (6, 4)]), [(0, 1, 5)])
+  var park = park_of(7, 5, [(0, 4), (6, 4)], [(0, 1, 5)])
   park.areas = [paving(column(0, 0, 4) + row(0, 0, 6) + column(6, 0, 4), 60)]
   growth = grow(park, Rules { min_walkers: 1 })
   expect growth.outcome == :settled and growth.rounds == 14
@@ -89,7 +83,7 @@ test "a shortcut stays, and the walk that it cuts off goes" {
 test "an old path that nobody walks goes, and keeps its wear" {
   var wear = Grid<Wear>.filled(5, 3, 0)
   for cell in row(2, 0, 4) + [Cell(0, 1), Cell(4, 1)] { wear.set(cell, 150) }
-  park = Park { ..with_trips(ponds(5, 3, [(1, 3)], [(0, 0), (4, 0)]), [(0, 1, 1)]), wear }
+  park = Park { ..park_of(5, 3, [(0, 0), (4, 0)], [(0, 1, 1)]), obstacles: row(1, 1, 3), wear }
   expect figures(one_round(park, 0)) == [(false, 1, 4), (false, 0, 134)]
 
   growth = one_round(park, 1)
@@ -98,14 +92,16 @@ test "an old path that nobody walks goes, and keeps its wear" {
 }
 
 test "a busy trail goes if it's left as a dead end" {
-  park = with_trips(ponds(9, 3, [(1, 3), (5, 7)], [(4, 0), (2, 2), (6, 2), (0, 0), (8, 0)]), [
+  places = [(4, 0), (2, 2), (6, 2), (0, 0), (8, 0)]
+  trips: List<(Int, Int, Walkers)> = [
     (0, 1, 2),
     (0, 2, 2),
     (3, 0, 5),
     (3, 1, 5),
     (4, 0, 5),
     (4, 2, 5),
-  ])
+  ]
+  park = Park { ..park_of(9, 3, places, trips), obstacles: row(1, 1, 3) + row(1, 5, 7) }
 
   full = one_round(park, 0)
   expect walkers_of(full).sorted() == [2, 2, 4, 5, 5, 5, 5]
@@ -116,23 +112,23 @@ test "a busy trail goes if it's left as a dead end" {
 }
 
 test "a quiet trail stays if a walked trip has no other way" {
-  park = with_trips(ring(), [(0, 1, 5), (0, 2, 1)])
+  park = ring([(0, 1, 5), (0, 2, 1)])
   expect one_round(park, each(2, 6, (1 << 32) - 1)) == one_round(park, 0)
 }
 
 test "of two quiet trails that would each join a trip's ends, the busier stays" {
-  expect walkers_of(one_round(with_trips(ring(), [(0, 1, 5), (0, 2, 1), (1, 2, 2)]), 3)) == [5, 2]
-  expect walkers_of(one_round(with_trips(ring(), [(0, 1, 5), (0, 2, 2), (1, 2, 1)]), 3)) == [5, 2]
+  expect walkers_of(one_round(ring([(0, 1, 5), (0, 2, 1), (1, 2, 2)]), 3)) == [5, 2]
+  expect walkers_of(one_round(ring([(0, 1, 5), (0, 2, 2), (1, 2, 1)]), 3)) == [5, 2]
 }
 
 test "a trip with no walkers keeps no trail" {
-  var park = with_trips(ponds(5, 1, [], [(0, 0), (4, 0)]), [(0, 1, 0)])
+  var park = park_of(5, 1, [(0, 0), (4, 0)], [(0, 1, 0)])
   park.areas = [paving(row(0, 0, 4), 25)]
   expect walkers_of(one_round(park, 0)) == [0] and walkers_of(one_round(park, 1)).is_empty()
 }
 
 test "a junction that's left with two ways to go moves to the fork" {
-  park = with_trips(ponds(9, 9, [], [(2, 4), (1, 7), (7, 8)]), [(2, 0, 1), (2, 1, 1)])
+  park = park_of(9, 9, [(2, 4), (1, 7), (7, 8)], [(2, 0, 1), (2, 1, 1)])
   growth = grow(park, Rules { min_walkers: 2 })
   expect other_nodes(growth) == [(Cell(4, 7), NodeKind.junction)]
   expect growth.network.trails.all(trail => trail.to == 3)
