@@ -1,7 +1,7 @@
 // Parks whose paths run close together.
-import footworn { Cell, Route, grow }
+import footworn { Cell, Growth, Park, Route, Walkers, grow }
 import random
-import ./helpers/parks { figures, park_of, paving }
+import ./helpers/parks { figures, park_of, paving, spans }
 
 test "two diagonal paths with lone cells of grass between them are two trails" {
   (left, right) = each((0, 39), (39, 0))
@@ -43,4 +43,18 @@ test "a diagonal walk that nobody uses is still a trail, where it starts on a wa
   var park = park_of(9, 6, [(0, 0), (3, 0), (8, 5)], [(0, 1, 5), (1, 2, 0)])
   park.areas = [paving(List.filled_by(6, i => Cell(3 + i, i)), 100)]
   expect figures(grow(park)) == [(false, 5, 255), (true, 0, 0)]
+}
+
+// Two walked paths lie end to end on a diagonal walk, and the last trip is between them.
+fn across_the_middle(walkers: Walkers) -> Growth {
+  park = park_of(4, 4, [(0, 0), (1, 1), (2, 2), (3, 3)], [(0, 1, 5), (2, 3, 5), (1, 2, walkers)])
+  grow(Park { ..park, areas: [paving(park.destinations, 25)] })
+}
+
+test "an empty trip doesn't join paths that touch at a corner, but one walker does" {
+  first = (Cell(0, 0), Cell(1, 1), 5)
+  last = (Cell(2, 2), Cell(3, 3), 5)
+  growth = across_the_middle(0)
+  expect growth.routes[2] is :completed(_) and spans(growth) == [first, last]
+  expect spans(across_the_middle(1)) == [first, (Cell(1, 1), Cell(2, 2), 6), last]
 }

@@ -55,6 +55,15 @@ test "a second trip that has walkers does decide a tie" {
   expect growth.outcome == :settled and growth.rounds == 12 and growth.routes[0] == bottom_way()
 }
 
+test "a second trip that has walkers decides a tie even if it's unreachable" {
+  alone = grow(hedge_park([(0, 0), (4, 2)], [(0, 1, 6)]))
+  expect alone.outcome == :settled and alone.rounds == 12 and alone.routes == [top_way()]
+
+  growth = grow(hedge_park([(0, 0), (4, 2), (2, 1)], [(0, 1, 6), (0, 2, 1)]))
+  expect growth.outcome == :settled and growth.rounds == 12
+  expect growth.routes == [bottom_way(), :unreachable]
+}
+
 test "repeated trips may add up to more walkers than one trip can have" {
   most = (1 << 32) - 1
   growth = grow(hedge_park([(0, 0), (4, 2)], [(0, 1, most), (1, 0, most), (0, 1, most)]))

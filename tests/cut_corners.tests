@@ -70,3 +70,13 @@ test "a walker who cuts two corners of one cell counts there once" {
   expect growth.network.trails.map(trail => (trail.cells[1], trail.walkers))
     == [(Cell(1, 1), 5), (Cell(1, 1), 5)]
 }
+
+test "a cut corner still counts when one of its steps is left out" {
+  park = park_of(2, 2, [(1, 0), (0, 0), (1, 1), (0, 1)], [(0, 1, 5), (0, 2, 1), (0, 3, 1)])
+  min_walkers = each(0, 2)
+  growth = grow(park, Rules { min_walkers }, max_rounds: 1)
+  trails = growth.network.trails
+  sides = [column(1, 0, 1), row(0, 0, 1).reversed(), column(0, 0, 1), row(1, 0, 1).reversed()]
+  expect trails.map(trail => trail.cells) == if min_walkers == 0 { sides[..] } else { sides[..3] }
+  expect trails[0].walkers == 2 and trails[0].wear == 4 and growth.traffic.at(Cell(1, 1)) == 1
+}

@@ -1,7 +1,7 @@
 // Checks the graph's rules on generated parks. Half of them start with random wear, which leaves
 // far more tangled ground than walkers do.
-import footworn { Cell, Park, Rules, grow }
-import ./helpers/parks { block, park_of }
+import footworn { Cell, Grid, Park, Rules, Wear, grow }
+import ./helpers/parks { block, cells_at, column, figures, park_of, paving, row }
 import ./helpers/random_parks { random_park }
 import ./helpers/survey { Survey }
 
@@ -55,6 +55,29 @@ test "two trips that pass a pond on different sides both leave a trail" {
 test "a trail's wear and walkers are the medians between its nodes" (seed: u32) {
   survey = grown(seed)
   expect survey.has_medians(survey.growth.network)
+}
+
+test "a loop that leaves and comes back by one step counts that cell twice" {
+  levels = [0, 255, 0, 250, 255, 240, 230, 0, 220, 210, 200, 190]
+  var wear = Grid<Wear>.filled(3, 4, 0)
+  for at, level in levels { wear.set(Cell(at % 3, at / 3), level) }
+  park = Park { ..park_of(3, 4, [(1, 0)], []), obstacles: [Cell(1, 2)], wear }
+  growth = grow(park, Rules { regrowth: 0 })
+
+  // Counting (1, 1) once would give a wear of 220.
+  expect figures(growth) == [(false, 0, 230)]
+  cells = growth.network.trails[0].cells
+  expect cells.size == 11
+    and cells[..2] == column(1, 0, 1)
+    and cells[9..] == column(1, 0, 1).reversed()
+}
+
+test "a fork beside two destinations is merged into the one that's listed first" {
+  (first, second) = each((0, 2), (2, 0))
+  park = park_of(3, 4, [(first, 0), (second, 0), (1, 3)], [])
+  network = grow(Park { ..park, areas: [paving(row(0, 0, 2) + column(1, 0, 3), 25)] }).network
+  expect network.nodes.map(node => node.cell) == park.destinations
+  expect network.trails.map(trail => (trail.from, trail.to)) == [(1, 0), (2, 0)]
 }
 
 test "a trail's walkers include all who follow it from end to end" (seed: u32) {
