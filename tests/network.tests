@@ -1,5 +1,5 @@
-// Checks the graph's rules on generated parks. Half of them start with random wear, which leaves
-// far more tangled ground than walkers do.
+// Checks the full graph's rules, mostly on generated parks. Half of those start with random wear,
+// which leaves far more tangled ground than walkers do.
 import footworn { Cell, Grid, Park, Rules, Wear, grow }
 import ./helpers/parks { block, cells_at, column, figures, park_of, paving, row }
 import ./helpers/random_parks { random_park }
@@ -28,12 +28,55 @@ test "a narrow path that was walked has a trail on it" (seed: u32) {
   expect grown(seed).follows_narrow_paths()
 }
 
+// In this park and the next, the survey has to allow a walked cell that has no trail on it.
 test "a walker's step around one muddy cell leaves no trail of its own" {
-  expect surveyed(196_611, has_areas: false).broken_rules().is_empty()
+  places = [(0, 0), (1, 3), (1, 3), (1, 3), (0, 3), (0, 0), (0, 1)]
+  park = park_of(3, 4, places, [
+    (3, 3, 0),
+    (4, 1, 3),
+    (4, 1, 0),
+    (5, 4, 1),
+    (6, 0, 3),
+    (3, 5, 4),
+    (3, 2, 0),
+  ])
+  rules = Rules {
+    max_wear: 3,
+    wear_per_walker: 2,
+    regrowth: 4,
+    grass_cost: 5,
+    path_cost: 2,
+    mud_cost: 18,
+  }
+
+  growth = grow(park, rules, max_rounds: 20)
+  expect growth.routes[3] == :completed(cells_at([(0, 0), (1, 1), (0, 2), (0, 3)]))
+  expect not growth.network.trails.any(trail => trail.cells.has(Cell(1, 1)))
+  expect Survey(park, rules, growth).broken_rules().is_empty()
 }
 
+// The fork is on (1, 12), and the corner on (1, 13).
 test "a trail cuts the corner between a destination and a fork that's merged into it" {
-  expect surveyed(640, has_areas: false).broken_rules().is_empty()
+  places = [(11, 10), (8, 0), (0, 13), (2, 9), (7, 0), (5, 1), (11, 9)]
+  park = Park {
+    ..park_of(12, 15, places, [(2, 3, 1), (6, 6, 4), (4, 0, 0), (0, 2, 1), (4, 2, 1)]),
+    obstacles: [Cell(7, 0)],
+  }
+
+  rules = Rules {
+    max_wear: 3,
+    wear_per_walker: 2,
+    regrowth: 0,
+    grass_cost: 5,
+    path_cost: 2,
+    mud_cost: 13,
+  }
+
+  growth = grow(park, rules, max_rounds: 1)
+  expect growth.routes[3] is :completed(cells)
+    and cells.last_items(3) == cells_at([(2, 12), (1, 13), (0, 13)])
+  expect growth.network.trails[0].cells.last_items(3) == cells_at([(2, 12), (1, 12), (0, 13)])
+  expect Survey(park, rules, growth).broken_rules().is_empty()
 }
 
 test "two trips that pass a pond on different sides both leave a trail" {
