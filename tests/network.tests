@@ -2,15 +2,10 @@
 // which leaves far more tangled ground than walkers do.
 import footworn { Cell, Grid, Park, Rules, Wear, grow }
 import ./helpers/parks { block, cells_at, column, figures, park_of, paving, row }
-import ./helpers/random_parks { random_park }
+import ./helpers/random_parks { surveyed }
 import ./helpers/survey { Survey }
 
 fn grown(seed: u32) -> Survey { surveyed(seed, has_areas: each(false, true)) }
-
-fn surveyed(seed: u32, has_areas: Bool) -> Survey {
-  (park, rules) = random_park(seed, has_areas, min_side: if seed % 3 == 0 { 1 } else { 9 })
-  Survey(park, rules, grow(park, rules, max_rounds: if seed % 2 == 0 { 1 } else { 20 }))
-}
 
 test "the graph joins the ends of every trip that was walked" (seed: u32) {
   expect grown(seed).joins_walked_trips()

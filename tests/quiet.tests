@@ -1,8 +1,7 @@
 // Parks whose quiet trails are left out.
 import footworn { Cell, Grid, Growth, NodeKind, Park, Rules, Trip, Walkers, Wear, grow }
 import ./helpers/parks { block, column, figures, park_of, paving, row }
-import ./helpers/random_parks { random_park }
-import ./helpers/survey { Survey }
+import ./helpers/random_parks { random_park, surveyed }
 
 fn one_round(park: Park, min_walkers: Walkers) -> Growth { grow(park, Rules { min_walkers }, 1) }
 
@@ -136,15 +135,11 @@ test "a junction that's left with two ways to go moves to the fork" {
   expect Set.of(growth.network.trails.map(trail => trail.cells[trail.cells.size - 2])).size == 3
 }
 
-fn broken_rules(seed: u32, has_areas: Bool, min_walkers: Walkers) -> List<Text> {
-  (park, rules) = random_park(seed, has_areas, min_side: if seed % 3 == 0 { 1 } else { 9 })
-  max_rounds = if seed % 2 == 0 { 1 } else { 20 }
-  growth = grow(park, Rules { ..rules, min_walkers }, max_rounds)
-  Survey(park, rules, growth).broken_quiet_rules(grow(park, rules, max_rounds), min_walkers)
-}
-
 test "what's left is what the slow model leaves, and is tidy" (seed: u32) {
-  expect broken_rules(seed, has_areas: each(false, true), min_walkers: each(1, 3, 6)).is_empty()
+  has_areas = each(false, true)
+  min_walkers = each(1, 3, 6)
+  full = surveyed(seed, has_areas).growth
+  expect surveyed(seed, has_areas, min_walkers).broken_quiet_rules(full, min_walkers).is_empty()
 }
 
 test "the order of trips doesn't change which trails stay" (seed: u32) {

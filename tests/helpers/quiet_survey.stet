@@ -3,24 +3,13 @@ part of survey
 
 // `full` is the same park's result at a `min_walkers` of 0.
 pub fn Survey.broken_quiet_rules(self, full: Growth, min_walkers: Int) -> List<Text> {
-  checks = [
+  @broken_common_rules(full.network) + failed([
     ("changes_only_the_graph", Growth { ..@growth, network: full.network } == full),
     ("keeps_node_numbers", @growth.network.destination_nodes == full.network.destination_nodes),
     ("has_right_steps", @has_right_steps(full.network, min_walkers)),
     ("has_nodes_in_order", @growth.network.nodes.map(node => Int(node.kind)).is_sorted()),
     ("is_tidy", @is_tidy()),
-    ("joins_walked_trips", @joins_walked_trips()),
-    ("has_medians", @has_medians(full.network)),
-    ("counts_its_followers", @counts_its_followers()),
-    ("has_right_nodes", @has_right_nodes()),
-    ("has_right_trails", @has_right_trails()),
-    ("has_corners_in_order", @has_corners_in_order()),
-    ("lists_trails_once", @lists_trails_once()),
-    ("keeps_paving_apart", @keeps_paving_apart()),
-    ("has_right_kerbs", @has_right_kerbs()),
-  ]
-
-  checks.filter(((_, holds)) => not holds).map(((name, _)) => "{name}")
+  ])
 }
 
 // No trail goes through a node, or steps out and back.

@@ -1,6 +1,7 @@
-// Helpers that turn a seed into a small, crowded park, and put such a park in its plain form.
-import footworn { Area, Cell, Grid, Park, Rules, SoftGround, Surface, Trip, Wear }
+// Helpers that turn a seed into a small, crowded park, survey it or put it in its plain form.
+import footworn { Area, Cell, Grid, Park, Rules, SoftGround, Surface, Trip, Walkers, Wear, grow }
 import random
+import ./survey { Survey }
 
 // A whole park comes from one seed, since generated lists are mostly too short to fill one.
 pub fn random_park(seed: u32, has_areas: Bool, min_side: Int = 1) -> (Park, Rules) {
@@ -68,6 +69,13 @@ fn random_surface(edit rng: random.Rng) -> Surface {
     path_cost: 1 + rng.below(3),
     mud_cost: if rng.below(3) == 0 { 1 + rng.below(20) } else { none },
   })
+}
+
+// Grows a seed's park, for the checks on its graph. Most are large enough to have junctions.
+pub fn surveyed(seed: u32, has_areas: Bool, min_walkers: Walkers = 0) -> Survey {
+  (park, drawn) = random_park(seed, has_areas, min_side: if seed % 3 == 0 { 1 } else { 9 })
+  rules = Rules { ..drawn, min_walkers }
+  Survey(park, rules, grow(park, rules, max_rounds: if seed % 2 == 0 { 1 } else { 20 }))
 }
 
 // Adds up the trips between the same cells, and leaves out those with no walkers.

@@ -41,13 +41,20 @@ pub fn Survey.new(park: Park, rules: Rules, growth: Growth) -> Survey {
   Survey { park, growth, obstacles, paved, surviving: Set.of(surviving), diagonals }
 }
 
+// The names of the rules that a full graph breaks.
 pub fn Survey.broken_rules(self) -> List<Text> {
-  checks = [
-    ("joins_walked_trips", @joins_walked_trips()),
+  @broken_common_rules(@growth.network) + failed([
     ("joins_what_survives", @joins_what_survives()),
     ("keeps_every_way_around", @keeps_every_way_around()),
     ("follows_narrow_paths", @follows_narrow_paths()),
-    ("has_medians", @has_medians(@growth.network)),
+  ])
+}
+
+// These hold at any `min_walkers`. `full` is the graph with no trail left out.
+fn Survey.broken_common_rules(self, full: Network) -> List<Text> {
+  failed([
+    ("joins_walked_trips", @joins_walked_trips()),
+    ("has_medians", @has_medians(full)),
     ("counts_its_followers", @counts_its_followers()),
     ("has_right_nodes", @has_right_nodes()),
     ("has_right_trails", @has_right_trails()),
@@ -55,8 +62,10 @@ pub fn Survey.broken_rules(self) -> List<Text> {
     ("lists_trails_once", @lists_trails_once()),
     ("keeps_paving_apart", @keeps_paving_apart()),
     ("has_right_kerbs", @has_right_kerbs()),
-  ]
+  ])
+}
 
+fn failed(checks: [(Str, Bool)]) -> List<Text> {
   checks.filter(((_, holds)) => not holds).map(((name, _)) => "{name}")
 }
 
