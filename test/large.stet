@@ -1,7 +1,7 @@
 // Grows parks that are far larger than the other tests', checks their graphs, and prints how long
 // each one takes.
 import footworn { Cell, Grid, Growth, Park, Rules, Trip, Wear, grow }
-import ./helpers/scenes { campus, check_graph, patchwork, scattered }
+import ./helpers/scenes { campus, check_graph, patchwork, scattered, switchbacks }
 
 fn timed(name: Str, park: Park, rules: Rules = Rules {}) -> Growth {
   start = Clock.monotonic()
@@ -20,31 +20,13 @@ fn village(side: Int, houses: Int) -> Park {
   Park { width: side, height: side, destinations: scattered(side, 3 + houses), trips }
 }
 
-// One corridor that winds through every other row. `side` has to be odd.
-fn maze(side: Int) -> Park {
-  var obstacles = List<Cell>()
-  for y in 1..side by 2 {
-    for x in 0..side - 1 {
-      obstacles.push(Cell(if y % 4 == 1 { x } else { x + 1 }, y))
-    }
-  }
-
-  destinations: List<Cell> = [Cell(0, 0), Cell(side - 1, side - 1)]
-  Park {
-    width: side,
-    height: side,
-    obstacles,
-    destinations,
-    trips: [Trip { from: 0, to: 1, walkers: 64 }],
-  }
-}
-
 fn main() {
   side = if Env.args() is [arg] { arg.to_int() else panic("give a side, in cells") } else { 200 }
   _ = timed("campus", campus(side))
   _ = timed("village", village(side, 500))
   _ = timed("patchwork", patchwork(campus(side), 30, 1))
-  if timed("maze", maze(side / 2 * 2 + 1)).network.trails.size != 1 {
+  odd = side / 2 * 2 + 1
+  if timed("maze", switchbacks(odd, odd, walkers: 64)).network.trails.size != 1 {
     panic("a maze has one trail")
   }
 

@@ -3,6 +3,7 @@
 import footworn { Area, Cell, Park, Rules, SoftGround, Trip, Walkers, grow }
 import random
 import unix
+import ./helpers/scenes { switchbacks }
 
 // Unlike the clock, this stands still while other programs have the processor.
 fn cpu_time() -> Duration { 1us * (unix.Process.read_clock(:thread) / 1_000) }
@@ -95,19 +96,6 @@ fn one_place_is_searched_once(there: Walkers, back: Walkers) -> Bool {
   took = time_of(well_and_houses(1_000, there, back))
   fair = time_of(well_and_houses(2, 1, 1)) * 2
   keeps_up("2,000 trips to a well, of {there} and {back} walkers,", took, fair)
-}
-
-// One corridor that winds through every other row. `height` has to be odd.
-fn switchbacks(width: Int, height: Int) -> Park {
-  var obstacles = List<Cell>()
-  for y in 1..height by 2 {
-    for x in 0..width - 1 {
-      obstacles.push(Cell(if y % 4 == 1 { x } else { x + 1 }, y))
-    }
-  }
-
-  destinations: List<Cell> = [Cell(0, 0), Cell(width - 1, height - 1)]
-  Park { width, height, obstacles, destinations, trips: [Trip { from: 0, to: 1 }] }
 }
 
 // A narrow strip with a trip from end to end, past walls that stick out from alternate sides. They

@@ -1,5 +1,5 @@
-// The parks that large.stet and tangled.stet both use, and their check on a graph.
-import footworn { Area, Cell, Growth, Park, Rules, SoftGround, Surface, Trip }
+// The parks that several scripts use, and their check on a graph.
+import footworn { Area, Cell, Growth, Park, Rules, SoftGround, Surface, Trip, Walkers }
 import random
 import ../../tests/helpers/survey { Survey }
 
@@ -36,4 +36,17 @@ pub fn patchwork(take park: Park, paved_percent: Int, seed: u64) -> Park {
   }
 
   park
+}
+
+// One corridor that winds through every other row. `height` has to be odd.
+pub fn switchbacks(width: Int, height: Int, walkers: Walkers = 1) -> Park {
+  var obstacles = List<Cell>()
+  for y in 1..height by 2 {
+    for x in 0..width - 1 {
+      obstacles.push(Cell(if y % 4 == 1 { x } else { x + 1 }, y))
+    }
+  }
+
+  destinations: List<Cell> = [Cell(0, 0), Cell(width - 1, height - 1)]
+  Park { width, height, obstacles, destinations, trips: [Trip { from: 0, to: 1, walkers }] }
 }
