@@ -1,11 +1,28 @@
-// The parks that several scripts use, and their check on a graph.
-import footworn { Area, Cell, Growth, Park, Rules, SoftGround, Surface, Trip, Walkers }
+// The parks that several scripts use, and their checks on a graph.
+import footworn { Area, Cell, Growth, Park, Rules, SoftGround, Surface, Trip, Walkers, grow }
 import random
 import ../../tests/helpers/survey { Survey }
 
 pub fn check_graph(name: Str, park: Park, rules: Rules, growth: Growth) {
   broken = Survey(park, rules, growth).broken_rules()
   if not broken.is_empty() { panic("{name} breaks {broken}") }
+}
+
+// Grows a park until it settles, prints how long that took, and checks its graph.
+pub fn timed(name: Str, park: Park, rules: Rules = Rules {}) -> Growth {
+  start = Clock.monotonic()
+  growth = grow(park, rules)
+  took = Clock.monotonic() - start
+  Console.print("{name}: {growth.rounds} rounds, {growth.network.trails.size} trails, {took}")
+  if growth.outcome != :settled { panic("{name} didn't settle") }
+  if growth.routes.any(route => route is :unreachable) { panic("{name} lost a trip") }
+  check_graph(name, park, rules, growth)
+  growth
+}
+
+// A large park's side is 200 cells, unless the script's argument gives another.
+pub fn large_side() -> Int {
+  if Env.args() is [arg] { arg.to_int() else panic("give a side, in cells") } else { 200 }
 }
 
 pub fn scattered(side: Int, count: Int) -> List<Cell> {
