@@ -5,13 +5,12 @@ pub module
 must only panic explicitly
 must terminate
 
-import ./src/flows { Flow, adds_cutters, cutters, is_flow }
+import ./src/cut_corners { adds_cutters, cutters }
+import ./src/flows { Flow, is_flow }
 import ./src/grid
 import ./src/ground as grounds { Ground }
 import ./src/lawn as lawns { Lawn, Round, Run }
-import ./src/legs as leg_lists {
-  Leg, are_walked_legs, empty_legs, has_leg, traffic_overflows, walked_legs,
-}
+import ./src/legs as leg_lists { Leg, are_walked_legs, empty_legs, has_leg, walked_legs }
 import ./src/network as networks { cells_of, full_graph, is_trail_of, is_trodden_walk, network_for }
 import ./src/park as parks { are_same_trips }
 import ./src/routes as routing { Routes, corner_cutters, crossings }
@@ -19,6 +18,7 @@ import ./src/rules as rule_book
 import ./src/search { cost_overflows }
 import ./src/surface as surfaces
 import ./src/terrain { terrain_of }
+import ./src/traffic { traffic_overflows }
 
 part src/proofs/order, src/proofs/outcome, src/proofs/sketch, src/proofs/trips
 

@@ -2,11 +2,12 @@
 import splitmix
 import ./grid { Cell, Grid }
 import ./ground { max_safe_cells }
-import ./legs { Leg, traffic_overflows }
+import ./legs { Leg }
 import ./routes { Routes }
 import ./rules { Wear }
 import ./search { cost_overflows }
 import ./terrain { Terrain }
+import ./traffic { traffic_overflows }
 
 part proofs/lawn
 

@@ -1,15 +1,13 @@
 // Turns a park's trips into legs, which keep no trace of how the trips were written down.
 import ./grid { Cell }
 import ./park { Park, Trip, are_same_trips }
+import ./traffic { Crowd, traffic_overflows }
 
 part proofs/legs
 
 // Those who walk between two cells, in either direction. Legs that share a hub share one search,
 // and ties are broken from the start.
 pub data Leg { hub: Cell, start: Cell, walkers: Crowd }
-
-// Unlike one trip's walkers, this can hold the total of many.
-pub type Crowd = Int where it >= 0
 
 Leg is Ordered
 
@@ -86,9 +84,6 @@ fn toward_hubs(legs: [Leg]) -> List<Leg> {
 }
 
 fn Leg.reversed(self) -> Leg { Leg { hub: @start, start: @hub, walkers: @walkers } }
-
-// It takes more than 2^31 trips to get here.
-pub fn traffic_overflows() -> never { panic("a sum of walkers doesn't fit in an Int") }
 
 // They're the legs of the park's plain form, each with its busier end as the hub.
 pub spec fn are_walked_legs(legs: [Leg], park: Park) -> Bool {

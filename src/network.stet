@@ -1,12 +1,15 @@
 // Turns the surviving paths into a graph of trails between destinations, junctions and kerbs.
 import ./corners { are_corners, corners_of }
-import ./flows { Flow, adds_cutters, find_gaps, is_flow, with_cut_corners }
+import ./cut_corners { adds_cutters, with_cut_corners }
+import ./flows { Flow, is_flow }
 import ./forest as forests { Forest }
+import ./gaps { find_gaps }
 import ./grid { Cell, Grid, Region }
 import ./ground { Ground }
-import ./legs { Leg, has_leg, traffic_overflows }
+import ./legs { Leg, has_leg }
 import ./rules { Walkers, Wear }
 import ./skeleton { Skeleton, is_surviving_walk }
+import ./traffic { traffic_overflows }
 import ./web as webs { Web, has_step, keeps_joins, keeps_to, walks_join, walks_never_leave }
 
 part kerbs, quiet, proofs/network, proofs/joins, proofs/kerbs, proofs/quiet

@@ -1,10 +1,12 @@
 // Routes all of a round's trips over one piece of ground.
-import ./flows as flow_lists { Flow, add_walkers, cuts_corner, cutters, is_flow }
+import ./cut_corners { cuts_corner, cutters }
+import ./flows { Flow, is_flow }
 import ./grid { Cell, Grid }
 import ./ground { Ground, Route, max_safe_cells }
-import ./legs as leg_lists { Leg, traffic_overflows, trip_legs, walkers_between }
+import ./legs as leg_lists { Leg, trip_legs, walkers_between }
 import ./park { Park, Trip }
 import ./search { Search, cost_overflows }
+import ./traffic { add_walkers, traffic_overflows }
 
 part proofs/routes
 

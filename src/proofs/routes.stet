@@ -64,7 +64,7 @@ pub proof fn flows_carry_the_cutters(
     Int(cuts_corner(flows[i].cells, graph, cell))
       == found.cuts_between(leg.start, leg.hub, graph, cell)
   } by {
-    flow_lists.corners_are_cut_both_ways(flows[i].cells, graph, cell)
+    cut_corners.corners_are_cut_both_ways(flows[i].cells, graph, cell)
   }
 
   prove cutters(flows, graph, cell)
@@ -77,7 +77,7 @@ pub proof fn flows_carry_the_cutters(
     listed[i].walkers * found.cuts_between(listed[i].start, listed[i].hub, graph, cell)
       == trip.walkers * cuts(routes[i], graph, cell)
   } by {
-    flow_lists.corners_are_cut_both_ways(cells_on(routes[i]), graph, cell)
+    cut_corners.corners_are_cut_both_ways(cells_on(routes[i]), graph, cell)
   }
 }
 
