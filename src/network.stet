@@ -105,13 +105,13 @@ pub fn full_graph(
   is_worn = wear.combine(traffic, (level, walkers) => walkers > 0 or 2 * level >= max_wear)
   survives = is_worn.combine(is_paved, (worn, paved) => worn or paved)
   gaps = find_gaps(ground, survives, traffic, flows)
-  skeleton = Skeleton.new(ground, survives, traffic, gaps, destinations)
   prove every walk: List<Cell>, from: Cell, to: Cell {
     if is_trodden_walk(ground, traffic, flows, walk, from, to) {
       is_surviving_walk(ground, survives, gaps, walk, from, to)
     }
   }
 
+  skeleton = Skeleton.new(ground, survives, traffic, gaps, destinations)
   prove every cell: Cell {
     if skeleton.has(cell) {
       wear.has(cell)

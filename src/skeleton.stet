@@ -1,11 +1,13 @@
 // Thins the surviving ground down to lines that are one cell wide, and keeps what they connect.
 import ./grid { Cell, Grid, Region }
 import ./ground { Ground }
+import ./steps { Steps }
 
 part proofs/skeleton
 
-// `gaps` are the diagonal steps that no trail takes, each with its left cell first.
-pub type Skeleton { pub readonly ground: Ground, gaps: Set<(Cell, Cell)>, is_trail: Grid<Bool> }
+// `gaps` are the diagonal steps that no trail takes.
+pub type Skeleton { pub readonly ground: read Ground, gaps: Steps, is_trail: Grid<Bool> }
+  claim @gaps.fit(@ground.efforts) and @gaps.are_diagonal()
 
 // Cells are taken away in this order. `layer` counts inward from the edge of the worn ground, so
 // that what's left of an evenly used patch is its middle.
@@ -18,10 +20,11 @@ pub fn Skeleton.new(
   ground: Ground,
   survives: Grid<Bool>,
   traffic: Grid<Int>,
-  gaps: Set<(Cell, Cell)>,
+  take gaps: Steps,
   destinations: [Cell],
 ) -> Skeleton {
   proved require survives.has_shape_of(ground.efforts) and traffic.has_shape_of(ground.efforts)
+  proved require gaps.fit(ground.efforts) and gaps.are_diagonal()
   claim result.ground == ground
   claim every cell: Cell {
     if result.has(cell) { ground.effort(cell) > 0 and survives.at(cell) }
@@ -36,7 +39,7 @@ pub fn Skeleton.new(
   claim every walk: List<Cell>, from: Cell, to: Cell {
     if destinations.has(from)
         and destinations.has(to)
-        and is_surviving_walk(ground, survives, gaps, walk, from, to) {
+        and is_surviving_walk(ground, survives, old gaps, walk, from, to) {
       result.joins(from, to)
     }
   }
@@ -78,12 +81,9 @@ pub fn Skeleton.around(self, cell: Cell) -> List<Cell> {
   cell.neighbors().filter(next => @has(next) and @can_step(cell, next))
 }
 
+// Only a diagonal can be a gap, which saves looking the others up.
 inline fn Skeleton.can_step(self, from: Cell, to: Cell) -> Bool {
-  @ground.can_step(from, to) and not is_gap(@gaps, from, to)
-}
-
-inline fn is_gap(gaps: Set<(Cell, Cell)>, a: Cell, b: Cell) -> Bool {
-  a.x != b.x and a.y != b.y and gaps.has(if a.x < b.x { (a, b) } else { (b, a) })
+  @ground.can_step(from, to) and (from.x == to.x or from.y == to.y or not @gaps.has(from, to))
 }
 
 // The cells that a trail goes on to. A diagonal doesn't count if the trail also goes around that
@@ -165,7 +165,7 @@ fn Skeleton.flood(edit self, survives: Grid<Bool>, destinations: [Cell]) {
 
     if @has(cell) or not survives.at(cell) { continue }
     @is_trail.set(cell, true)
-    pending.extend(cell.neighbors().filter(next => @ground.can_step(cell, next) and not @has(next)))
+    pending.extend(cell.neighbors().filter(next => not @has(next) and @can_step(cell, next)))
   }
 }
 
@@ -327,7 +327,7 @@ fn Skeleton.is_connected_around(self, center: Cell) -> Bool {
 }
 
 pub spec fn Skeleton.is_step(self, a: Cell, b: Cell) -> Bool {
-  @has(a) and @has(b) and @ground.is_step(a, b) and not is_gap(@gaps, a, b)
+  @has(a) and @has(b) and @ground.is_step(a, b) and not @gaps.hold(a, b)
 }
 
 pub spec fn Skeleton.is_link(self, a: Cell, b: Cell) -> Bool {
@@ -352,14 +352,14 @@ pub spec fn Skeleton.has_two_links_at_most(self, cell: Cell) -> Bool {
 pub spec fn is_surviving_walk(
   ground: Ground,
   survives: Grid<Bool>,
-  gaps: Set<(Cell, Cell)>,
+  gaps: Steps,
   walk: [Cell],
   from: Cell,
   to: Cell,
 ) -> Bool {
   ground.is_walk(walk, from, to)
     and (every cell in walk { survives.has(cell) and survives.at(cell) })
-    and every at in 1..walk.size { not is_gap(gaps, walk[at - 1], walk[at]) }
+    and every at in 1..walk.size { not gaps.hold(walk[at - 1], walk[at]) }
 }
 
 pub spec fn Skeleton.joins(self, a: Cell, b: Cell) -> Bool {

@@ -3,8 +3,13 @@ import ./drawings { sketch_of }
 // Rows are separated by spaces, and what's left is drawn with o.
 fn thinned(rows: Str) -> Text {
   sketch = sketch_of(rows.replace(" ", "\n"))
-  skeleton =
-    Skeleton.new(sketch.ground, sketch.survives, sketch.traffic, Set(), sketch.destinations)
+  skeleton = Skeleton.new(
+    sketch.ground,
+    sketch.survives,
+    sketch.traffic,
+    Steps(sketch.traffic),
+    sketch.destinations,
+  )
   List
     .filled_by(sketch.traffic.height, y => {
       var row = ""

@@ -12,7 +12,7 @@ pub fn Steps.new<T: Plain>(area: Grid<T>) -> Steps {
   Steps { ways: Grid.filled(area.width, area.height, [false; 4]) }
 }
 
-pub fn Steps.has(self, a: Cell, b: Cell) -> Bool {
+pub inline fn Steps.has(self, a: Cell, b: Cell) -> Bool {
   proved require @can_hold(a, b)
   claim result == @hold(a, b)
   claim never panics
@@ -29,18 +29,31 @@ pub fn Steps.add_walk(edit self, cells: [Cell]) {
 
   claim never panics
 
-  for at in 1..cells.size { @add(cells[at - 1], cells[at]) }
+  for at in 1..cells.size { @set(cells[at - 1], cells[at], is_held: true) }
 }
 
-fn Steps.add(edit self, from: Cell, to: Cell) {
+pub fn Steps.remove_walk(edit self, cells: [Cell]) {
+  proved require every at in 1..cells.size { @can_hold(cells[at - 1], cells[at]) }
+  claim @fit(old @ways)
+  claim every a: Cell, b: Cell {
+    @hold(a, b) == ((old self).hold(a, b) and not takes_step(cells, a, b))
+  }
+
+  claim never panics
+
+  for at in 1..cells.size { @set(cells[at - 1], cells[at], is_held: false) }
+}
+
+fn Steps.set(edit self, from: Cell, to: Cell, is_held: Bool) {
   proved require @can_hold(from, to)
   claim @fit(old @ways)
   claim every a: Cell, b: Cell {
-    @hold(a, b) == ((old self).hold(a, b) or (a == from and b == to) or (a == to and b == from))
+    is_same_step = (a == from and b == to) or (a == to and b == from)
+    @hold(a, b) == if is_same_step { is_held } else { (old self).hold(a, b) }
   }
 
   var ways = @ways.at(min(from, to))
-  ways[way_between(from, to)] = true
+  ways[way_between(from, to)] = is_held
   @ways.set(min(from, to), ways)
 }
 
@@ -61,6 +74,12 @@ pub spec fn Steps.hold(self, a: Cell, b: Cell) -> Bool {
   opaque
 
   @can_hold(a, b) and @ways.at(min(a, b))[way_between(a, b)]
+}
+
+pub spec fn Steps.are_diagonal(self) -> Bool {
+  every a: Cell, b: Cell {
+    if @hold(a, b) { a.x != b.x and a.y != b.y }
+  }
 }
 
 // In one direction or the other.

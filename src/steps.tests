@@ -10,3 +10,11 @@ test "a set has just the step that was added, in both directions" {
     }
   }
 }
+
+test "removing a walk takes out just its steps, whichever way it goes" {
+  (a, b, c) = (Cell(0, 0), Cell(1, 1), Cell(1, 0))
+  var steps = Steps(Grid.filled(2, 2, 0))
+  steps.add_walk([a, b, c, a])
+  steps.remove_walk(each([a, b, c], [c, b, a]))
+  expect not steps.has(a, b) and not steps.has(b, c) and steps.has(c, a)
+}

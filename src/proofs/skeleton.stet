@@ -24,7 +24,11 @@ spec fn is_queued(queue: [Candidate], cell: Cell) -> Bool {
 // Each surviving cell that's one step away has been added, or is waiting to be.
 spec fn Skeleton.is_flooded(self, survives: Grid<Bool>, pending: [Cell]) -> Bool {
   every a: Cell, b: Cell {
-    if @has(a) and @ground.is_step(a, b) and survives.has(b) and survives.at(b) {
+    if @has(a)
+        and @ground.is_step(a, b)
+        and not @gaps.hold(a, b)
+        and survives.has(b)
+        and survives.at(b) {
       @has(b) or pending.has(b)
     }
   }
