@@ -103,12 +103,12 @@ test "a park with several faults is refused for the first of them" {
 test "a short trail doesn't report the traffic of the roads at its ends" {
   places = [(0, 0), (20, 0), (0, 2), (20, 2), (10, 0), (10, 2)]
   park = park_of(21, 3, places, [(0, 1, 100), (2, 3, 100), (4, 5, 1)])
-  (max_rounds, gap_wear) = each((1, 4), (1_000, 255))
+  (max_rounds, link_wear) = each((1, 4), (1_000, 255))
   trails = grow(park, max_rounds: max_rounds).network.trails
   expect trails.size == 5
   expect trails.count(trail => trail.walkers == 100 and trail.wear == 255) == 4
-  gap = trails.first_where(trail => trail.cells == [Cell(10, 0), Cell(10, 1), Cell(10, 2)])
-  expect gap?.walkers == 1 and gap?.wear == gap_wear
+  link = trails.first_where(trail => trail.cells == [Cell(10, 0), Cell(10, 1), Cell(10, 2)])
+  expect link?.walkers == 1 and link?.wear == link_wear
 }
 
 test "a trail doesn't count those who stay at its nodes" {

@@ -185,11 +185,12 @@ spec fn is_between(a: Cell, b: Cell, cell: Cell) -> Bool {
 spec fn offset(a: Cell, b: Cell, cell: Cell) -> Int {
   opaque
 
-  gap((cell.x - a.x) * (b.y - a.y), (cell.y - a.y) * (b.x - a.x))
+  apart((cell.x - a.x) * (b.y - a.y), (cell.y - a.y) * (b.x - a.x))
 }
 
-spec fn steps(a: Cell, b: Cell) -> Int { gap(a.x, b.x) + gap(a.y, b.y) }
+spec fn steps(a: Cell, b: Cell) -> Int { apart(a.x, b.x) + apart(a.y, b.y) }
 
-spec fn gap(a: Int, b: Int) -> Int {
+// How far apart two numbers are.
+spec fn apart(a: Int, b: Int) -> Int {
   if a < b { b - a } else { a - b }
 }

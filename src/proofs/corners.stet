@@ -11,15 +11,16 @@ spec fn is_crossed(a: Cell, b: Cell, cell: Cell) -> Bool {
 spec fn drift(a: Cell, b: Cell, cell: Cell) -> Int {
   opaque
 
-  claim if is_between(a, b, cell) { offset(a, b, cell) == gap(result, 0) }
+  claim if is_between(a, b, cell) { offset(a, b, cell) == apart(result, 0) }
 
-  gap(a.x, cell.x) * gap(a.y, b.y) - gap(a.y, cell.y) * gap(a.x, b.x)
+  apart(a.x, cell.x) * apart(a.y, b.y) - apart(a.y, cell.y) * apart(a.x, b.x)
 }
 
 proof fn step_follows_line(a: Cell, b: Cell, here: Cell, next: Cell, lead: Int) {
   require is_crossed(a, b, here) and here != b
   require lead
-    == (2 * gap(a.x, here.x) + 1) * gap(a.y, b.y) - (2 * gap(a.y, here.y) + 1) * gap(a.x, b.x)
+    == (2 * apart(a.x, here.x) + 1) * apart(a.y, b.y)
+      - (2 * apart(a.y, here.y) + 1) * apart(a.x, b.x)
   require next.x == here.x + if lead <= 0 { direction(a.x, b.x) } else { 0 }
   require next.y == here.y + if lead >= 0 { direction(a.y, b.y) } else { 0 }
   claim is_crossed(a, b, next) and steps(next, b) < steps(here, b)
@@ -34,7 +35,7 @@ proof fn step_follows_line(a: Cell, b: Cell, here: Cell, next: Cell, lead: Int) 
     drifts_are_apart(a, b, Cell { x: here.x, y: next.y }, cell)
   }
 
-  prove lead == 2 * drift(a, b, here) + gap(a.y, b.y) - gap(a.x, b.x)
+  prove lead == 2 * drift(a, b, here) + apart(a.y, b.y) - apart(a.x, b.x)
   prove if here.y == b.y { lead < 0 }
 
   drift_of_step(a, b, here, next)
@@ -45,17 +46,17 @@ spec fn direction(from: Int, to: Int) -> Int {
 }
 
 proof fn drift_of_step(a: Cell, b: Cell, here: Cell, next: Cell) {
-  require next.x == here.x or gap(a.x, next.x) == gap(a.x, here.x) + 1
-  require next.y == here.y or gap(a.y, next.y) == gap(a.y, here.y) + 1
+  require next.x == here.x or apart(a.x, next.x) == apart(a.x, here.x) + 1
+  require next.y == here.y or apart(a.y, next.y) == apart(a.y, here.y) + 1
   claim drift(a, b, next)
     == drift(a, b, here)
-      + (if next.x == here.x { 0 } else { gap(a.y, b.y) })
-      - (if next.y == here.y { 0 } else { gap(a.x, b.x) })
+      + (if next.x == here.x { 0 } else { apart(a.y, b.y) })
+      - (if next.y == here.y { 0 } else { apart(a.x, b.x) })
 }
 
 // So of the cells that are equally many steps along, the line touches at most two.
 proof fn drifts_are_apart(a: Cell, b: Cell, one: Cell, other: Cell) {
-  claim if steps(a, one) == steps(a, other) and gap(a.x, one.x) > gap(a.x, other.x) {
+  claim if steps(a, one) == steps(a, other) and apart(a.x, one.x) > apart(a.x, other.x) {
     drift(a, b, one) >= drift(a, b, other) + steps(a, b)
   }
 }

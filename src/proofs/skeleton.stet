@@ -60,17 +60,17 @@ spec fn Skeleton.keeps_joins_of(self, whole: Skeleton) -> Bool {
   }
 }
 
-spec fn Skeleton.only_leaves_by(self, gap: Cell, region: Region) -> Bool {
+spec fn Skeleton.only_leaves_by(self, gone: Cell, region: Region) -> Bool {
   opaque
 
   every a: Cell, b: Cell {
-    if @is_step(a, b) and a != gap and b != gap { not region.splits(a, b) }
+    if @is_step(a, b) and a != gone and b != gone { not region.splits(a, b) }
   }
 }
 
-spec fn Skeleton.joins_without(self, gap: Cell, a: Cell, b: Cell) -> Bool {
+spec fn Skeleton.joins_without(self, gone: Cell, a: Cell, b: Cell) -> Bool {
   every region: Region {
-    if @only_leaves_by(gap, region) { not region.splits(a, b) }
+    if @only_leaves_by(gone, region) { not region.splits(a, b) }
   }
 }
 
@@ -109,33 +109,34 @@ proof fn dead_end_has_way_past(skeleton: Skeleton, cell: Cell) {
   }
 }
 
-proof fn removal_keeps_joins(whole: Skeleton, rest: Skeleton, gap: Cell) {
-  require whole.has_way_past(gap) and rest.ground == whole.ground and rest.gaps == whole.gaps
-  require every cell: Cell { rest.has(cell) == (whole.has(cell) and cell != gap) }
+proof fn removal_keeps_joins(whole: Skeleton, rest: Skeleton, gone: Cell) {
+  require whole.has_way_past(gone) and rest.ground == whole.ground and rest.gaps == whole.gaps
+  require every cell: Cell { rest.has(cell) == (whole.has(cell) and cell != gone) }
   claim rest.keeps_joins_of(whole)
 
   prove every a: Cell, b: Cell, region: Region {
-    if whole.joins(a, b) and a != gap and b != gap and rest.never_leaves(region) {
+    if whole.joins(a, b) and a != gone and b != gone and rest.never_leaves(region) {
       not region.splits(a, b)
     }
   } by {
-    way_past_keeps_a_join(whole, gap, region, a, b)
+    way_past_keeps_a_join(whole, gone, region, a, b)
   }
 }
 
-// Putting the gap on the same side as the cells around it gives a region that no step leaves.
-proof fn way_past_keeps_a_join(skeleton: Skeleton, gap: Cell, region: Region, a: Cell, b: Cell) {
-  require skeleton.has_way_past(gap) and skeleton.only_leaves_by(gap, region)
-  require skeleton.joins(a, b) and a != gap and b != gap
+// Putting the cell that goes on the same side as the cells around it gives a region that no step
+// leaves.
+proof fn way_past_keeps_a_join(skeleton: Skeleton, gone: Cell, region: Region, a: Cell, b: Cell) {
+  require skeleton.has_way_past(gone) and skeleton.only_leaves_by(gone, region)
+  require skeleton.joins(a, b) and a != gone and b != gone
   claim not region.splits(a, b)
 
-  if any near in region.cells { skeleton.is_step(gap, near) } {
+  if any near in region.cells { skeleton.is_step(gone, near) } {
     prove every near: Cell {
-      if skeleton.is_step(gap, near) { region.cells.has(near) }
+      if skeleton.is_step(gone, near) { region.cells.has(near) }
     }
 
-    prove skeleton.never_leaves(Region { cells: region.cells + [gap] })
+    prove skeleton.never_leaves(Region { cells: region.cells + [gone] })
   } else {
-    prove skeleton.never_leaves(Region { cells: region.cells.filter(cell => cell != gap) })
+    prove skeleton.never_leaves(Region { cells: region.cells.filter(cell => cell != gone) })
   }
 }
