@@ -7,11 +7,12 @@ must terminate
 
 import ./src/cut_corners { adds_cutters, cutters }
 import ./src/flows { Flow, is_flow }
+import ./src/graph as graphs { full_graph, is_trodden_walk, network_for }
 import ./src/grid
 import ./src/ground as grounds { Ground }
 import ./src/lawn as lawns { Lawn, Round, Run }
 import ./src/legs as leg_lists { Leg, are_walked_legs, empty_legs, has_leg, walked_legs }
-import ./src/network as networks { cells_of, full_graph, is_trail_of, is_trodden_walk, network_for }
+import ./src/network as networks { cells_of, is_trail_of }
 import ./src/park as parks { are_same_trips }
 import ./src/routes as routing { Routes, corner_cutters, crossings }
 import ./src/rules as rule_book

@@ -1,5 +1,5 @@
 // Cuts trails where they step on or off paving. Here a trail is just its cells.
-part of network
+part of graph
 
 // Adds a node for each kerb, and returns the pieces that those cut the walks into.
 fn with_kerbs(

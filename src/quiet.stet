@@ -1,50 +1,5 @@
 // Leaves the quiet trails out of a network, and tidies what's left.
-part of network
-
-// The full graph, less its quiet trails.
-pub fn network_for(
-  ground: Ground,
-  is_paved: Grid<Bool>,
-  wear: Grid<Wear>,
-  max_wear: Wear,
-  traffic: Grid<Int>,
-  flows: [Flow],
-  destinations: [Cell],
-  legs: [Leg],
-  min_walkers: Walkers,
-) -> Network {
-  proved require wear.has_shape_of(ground.efforts) and traffic.has_shape_of(ground.efforts)
-  proved require is_paved.has_shape_of(ground.efforts)
-  proved require every walkers in traffic.values { walkers >= 0 }
-  proved require every flow in flows { ground.has_steps(flow.cells) }
-  claim result.has_nodes_at(destinations) and result.lists_trails_once()
-  claim every trail in result.trails { is_trail_of(result, ground, trail) }
-  claim every trail in result.trails { trail.keeps_paving_apart(is_paved) }
-  claim if full_graph(
-    ground, is_paved, wear, max_wear, traffic, flows, destinations,
-  ) returns whole {
-    result.keeps_to_trails_of(whole.network)
-      and (min_walkers > 0 or result == whole.network)
-      and every trail in result.trails { trail.has_medians_of(is_paved, wear, whole.counts) }
-  }
-
-  // However quiet its trails are, a leg that was trodden from end to end is joined.
-  claim every walk: List<Cell>, from: Cell, to: Cell {
-    if destinations.has(from)
-        and destinations.has(to)
-        and has_leg(legs, from, to)
-        and is_trodden_walk(ground, traffic, flows, walk, from, to) {
-      result.joins(from, to)
-    }
-  }
-
-  claim never panics except [traffic_overflows]
-  claim terminates
-
-  FullGraph { network, counts } =
-    full_graph(ground, is_paved, wear, max_wear, traffic, flows, destinations)
-  without_quiet_trails(network, min_walkers, legs, ground, is_paved, wear, counts, destinations)
-}
+part of graph
 
 fn without_quiet_trails(
   take full: Network,
@@ -277,11 +232,4 @@ fn remaining_nodes(destinations: [Cell], web: Web, kerbs: Set<Cell>, walks: [Lis
   }
 
   nodes
-}
-
-// Every step of its trails is a step of one of the other's, in one direction or the other.
-pub spec fn Network.keeps_to_trails_of(self, other: Network) -> Bool {
-  opaque
-
-  every cells in cells_of(@trails) { keeps_to(cells, cells_of(other.trails)) }
 }

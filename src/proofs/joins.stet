@@ -1,5 +1,5 @@
 // Why the trails join whatever the skeleton joins.
-part of network
+part of graph
 
 spec fn is_whole_stretch(skeleton: Skeleton, nodes: Nodes, cells: [Cell]) -> Bool {
   opaque

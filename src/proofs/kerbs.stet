@@ -1,5 +1,5 @@
 // Why the pieces of trails are trails too, and each is all paving or has none between its ends.
-part of network
+part of graph
 
 spec fn Nodes.are_indexed(self) -> Bool {
   every at, node in @list { @by_cell.get(node.cell) == at }

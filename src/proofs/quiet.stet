@@ -1,5 +1,5 @@
 // Why walks that keep to the full graph's steps are trails too.
-part of network
+part of graph
 
 // No fork is merged into any of them.
 spec fn Nodes.are_centers(self) -> Bool {

@@ -1,5 +1,5 @@
 // Why following a trail always leads to a node.
-part of network
+part of graph
 
 // Each cell that belongs to a node is that node's own, or one step from it.
 spec fn Nodes.are_on(self, skeleton: Skeleton) -> Bool {
