@@ -7,21 +7,22 @@ must terminate
 
 import ./src/cut_corners { adds_cutters, cutters }
 import ./src/flows { Flow, is_flow }
-import ./src/graph as graphs { full_graph, is_trodden_walk, network_for }
+import ./src/graph as graphs { full_graph, network_for }
 import ./src/grid
 import ./src/ground as grounds { Ground }
-import ./src/lawn as lawns { Lawn, Round, Run }
+import ./src/lawn as lawns { Ending, Lawn }
 import ./src/legs as leg_lists { Leg, are_walked_legs, empty_legs, has_leg, walked_legs }
 import ./src/network as networks { cells_of, is_trail_of }
 import ./src/park as parks { are_same_trips }
 import ./src/routes as routing { Routes, corner_cutters, crossings }
 import ./src/rules as rule_book
 import ./src/search { cost_overflows }
+import ./src/site { Site }
 import ./src/surface as surfaces
 import ./src/terrain { terrain_of }
 import ./src/traffic { traffic_overflows }
 
-part src/proofs/order, src/proofs/outcome, src/proofs/sketch, src/proofs/trips
+part src/proofs/min_walkers, src/proofs/order, src/proofs/outcome, src/proofs/trips
 
 pub type Cell = grid.Cell
 pub type Grid<T: Plain> = grid.Grid<T>
@@ -104,17 +105,8 @@ pub fn grow(park: Park, rules: Rules = Rules {}, max_rounds: RoundCount = 1_000)
   // A trail takes its wear and walkers from the cells between its nodes. Walkers count on the cells
   // that they tread, and on those at which they cut a corner of the full graph.
   claim if succeeds
-      and lawn_of(park, rules).run(start_of(park, rules), max_rounds) returns same_run
-      and terrain_of(park, rules).ground(same_run.before) returns same_ground
-      and full_graph(
-        same_ground,
-        terrain_of(park, rules).paved_cells(),
-        result.wear,
-        rules.max_wear,
-        result.traffic,
-        same_run.last.routes.flows(lawn_of(park, rules).legs),
-        park.destinations,
-      ) returns full {
+      and ending_of(park, rules, max_rounds) returns ending
+      and full_graph(ending.site, park.destinations) returns full {
     are_counts_on(cells_of(full.network.trails), full.counts, park, result.routes, result.traffic)
       and every trail in result.network.trails {
         trail.has_medians_of(terrain_of(park, rules).paved_cells(), result.wear, full.counts)
@@ -179,59 +171,28 @@ pub fn grow(park: Park, rules: Rules = Rules {}, max_rounds: RoundCount = 1_000)
   }
 
   // The trips reach the run only through `lawn_of`, which is why only their totals matter.
-  claim if succeeds
-      and lawn_of(park, rules).run(start_of(park, rules), max_rounds) returns same_run
-      and terrain_of(park, rules).ground(same_run.before) returns same_ground {
-    reports(result, same_run)
-      and same_run.last.routes.extended(same_ground, empty_legs(park))
-        .gives_all(result.routes, park)
-      and result.network == network_for(
-        same_ground,
-        terrain_of(park, rules).paved_cells(),
-        result.wear,
-        rules.max_wear,
-        result.traffic,
-        same_run.last.routes.flows(lawn_of(park, rules).legs),
-        park.destinations,
-        lawn_of(park, rules).legs,
-        rules.min_walkers,
-      )
+  claim if succeeds {
+    ending_of(park, rules, max_rounds) returns _
+      and is_made_from(result, ending_of(park, rules, max_rounds), park, rules.min_walkers)
   }
 
   park.check(rules)
+  Ending { outcome, rounds, routes: walked, site } = ending_of(park, rules, max_rounds)
+  network = network_for(site, park.destinations, rules.min_walkers)
+  routes = routes_of_trips(park, walked, site)
+  proof walked_trips_are_joined(network, park, routes, site)
+
+  Site { wear, traffic, .. } = take site
+  Growth { outcome, rounds, wear, traffic, routes, network }
+}
+
+// The trips reach the rounds only through the lawn's legs, which is why only their totals matter.
+fn ending_of(park: Park, rules: Rules, max_rounds: RoundCount) -> Ending {
+  proved require park.is_valid(rules)
+
   lawn = lawn_of(park, rules)
-  run = lawn.run(lawn.terrain.paved_over(park.starting_wear()), max_rounds)
-  ground = lawn.terrain.ground(run.before)
-  Round { routes: last_routes, traffic, wear } = take run.last
-  flows = last_routes.flows(lawn.legs)
-  is_paved = lawn.terrain.paved_cells()
-  network = network_for(
-    ground, is_paved, wear, rules.max_wear, traffic, flows, park.destinations, lawn.legs,
-    rules.min_walkers,
-  )
-
-  // Empty trips wear nothing, so only the last round needs their routes.
-  spec walked = last_routes
-  empty = empty_legs(park)
-  found = last_routes.extended(ground, empty)
-  proof routing.every_trip_has_a_route(park, lawn.legs, empty, walked, found)
-  routes = routes_of_trips(park, found)
-  prove every cell: Cell {
-    walked.walkers_at(lawn.legs, cell) == crossings(park.trips, routes, cell)
-  } by {
-    routing.legs_carry_the_walkers(park, lawn.legs, walked, found, routes, cell)
-  }
-
-  proof counts_are_of_trips(park, lawn.legs, walked, found, routes, flows, traffic)
-  prove every i, trip in park.trips {
-    if trip.walkers > 0 and routes[i] is :completed(walk) { is_flow(walk, flows) }
-  } by {
-    routing.walked_trips_are_flows(park, lawn.legs, walked, found, routes, flows, i)
-  }
-
-  proof walked_trips_are_joined(network, park, routes, ground, traffic, flows, lawn.legs)
-
-  Growth { outcome: run.outcome, rounds: run.rounds, wear, traffic, routes, network }
+  start = lawn.terrain.paved_over(park.starting_wear())
+  lawn.finish(start, max_rounds)
 }
 
 fn lawn_of(park: Park, rules: Rules) -> Lawn {
@@ -250,17 +211,23 @@ fn start_of(park: Park, rules: Rules) -> Grid<Wear> {
   terrain_of(park, rules).paved_over(park.starting_wear())
 }
 
-fn routes_of_trips(park: Park, routes: Routes) -> List<Route> {
-  proved require every trip in park.trips {
-    park.lists(trip) and routes.joins(park.destinations[trip.from], park.destinations[trip.to])
-  }
+// Empty trips wear nothing, so only the last round needs their routes, and they're found here.
+fn routes_of_trips(park: Park, take walked: Routes, site: Site) -> List<Route> {
+  proved require park.lists_its_trips() and are_walked_legs(site.legs, park)
+  proved require walked.have_left(site)
+  claim are_best(result, park, site.ground) and have_left(result, park, site)
+  claim are_taken_from(result, old walked, park, site)
 
-  claim routes.gives_all(result, park)
-  claim every ground: Ground {
-    if routes.are_best(ground) { are_best(result, park, ground) }
-  }
+  spec before = walked
+  empty = empty_legs(park)
+  found = walked.extended(site.ground, empty)
+  proof routing.every_trip_has_a_route(park, site.legs, empty, before, found)
+  routes = park.trips.map(trip => {
+    found.between(park.destinations[trip.from], park.destinations[trip.to])
+  })
 
-  park.trips.map(trip => routes.between(park.destinations[trip.from], park.destinations[trip.to]))
+  proof trips_have_left_the_site(park, site, before, found, routes)
+  routes
 }
 
 spec fn is_layout_of(park: Park, ground: Ground) -> Bool {
@@ -308,9 +275,21 @@ spec fn joins_walked_trips(network: Network, park: Park, routes: [Route]) -> Boo
   }
 }
 
-spec fn reports(growth: Growth, run: Run) -> Bool {
-  growth.outcome == run.outcome
-    and growth.rounds == run.rounds
-    and growth.wear == run.last.wear
-    and growth.traffic == run.last.traffic
+// Nothing else goes into a result. The laws in src/proofs compare two calls by this.
+spec fn is_made_from(growth: Growth, ending: Ending, park: Park, min_walkers: Walkers) -> Bool {
+  growth.outcome == ending.outcome
+    and growth.rounds == ending.rounds
+    and growth.wear == ending.site.wear
+    and growth.traffic == ending.site.traffic
+    and ending.site.is_sound()
+    and network_for(ending.site, park.destinations, min_walkers) returns _
+    and growth.network == network_for(ending.site, park.destinations, min_walkers)
+    and are_taken_from(growth.routes, ending.routes, park, ending.site)
+}
+
+spec fn are_taken_from(routes: [Route], walked: Routes, park: Park, site: Site) -> Bool {
+  walked.are_best(site.ground)
+    and park.lists_its_trips()
+    and walked.extended(site.ground, empty_legs(park)) returns _
+    and walked.extended(site.ground, empty_legs(park)).gives_all(routes, park)
 }

@@ -2,6 +2,8 @@
 import ./flows { Flow }
 import ./grid { Cell, Grid }
 import ./ground { Effort, Ground }
+import ./rules { Wear }
+import ./site { Site }
 
 // # is an obstacle, a digit is an effort, and anything else has an effort of 9.
 pub fn ground_of(drawing: Str) -> Ground {
@@ -19,15 +21,11 @@ pub fn ground_of(drawing: Str) -> Ground {
 // A drawing of trails, in which D is a destination, and o and O have one and two walkers. P is a
 // paved destination, p is paving with one walker, and = is paving with none. Q and q are P and p
 // with two walkers.
-pub data Sketch {
-  ground: Ground,
-  is_paved: Grid<Bool>,
-  survives: Grid<Bool>,
-  traffic: Grid<Int>,
-  destinations: List<Cell>,
-}
+pub data Drawing { site: Site, destinations: List<Cell> }
 
-pub fn sketch_of(drawing: Str) -> Sketch {
+// Rows are separated by spaces. Each walker leaves a wear of 10, out of 20.
+pub fn drawing_of(rows: Str) -> Drawing {
+  drawing = rows.replace(" ", "\n")
   ground = ground_of(drawing)
   var traffic = Grid.filled(ground.efforts.width, ground.efforts.height, 0)
   var is_paved = Grid.filled(ground.efforts.width, ground.efforts.height, false)
@@ -43,16 +41,18 @@ pub fn sketch_of(drawing: Str) -> Sketch {
     }
   }
 
-  survives = traffic.combine(is_paved, (walkers, paved) => walkers > 0 or paved)
-  Sketch { ground, is_paved, survives, traffic, destinations }
+  wear = traffic.combine(is_paved, (walkers, paved) => Wear(if paved { 0 } else { walkers * 10 }))
+  flows = diagonals(ground, traffic)
+  site = Site { ground, is_paved, wear, max_wear: 20, traffic, legs: [], flows }
+  Drawing { site, destinations }
 }
 
 // A drawing shows no routes, so every diagonal step between walked cells counts as taken.
-pub fn Sketch.diagonals(self) -> List<Flow> {
-  walked = @traffic.cells_where(walkers => walkers > 0)
+fn diagonals(ground: Ground, traffic: Grid<Int>) -> List<Flow> {
+  walked = traffic.cells_where(walkers => walkers > 0)
   walked.flat_map(cell => {
     walked
-      .filter(next => next.x == cell.x + 1 and next.y != cell.y and @ground.can_step(cell, next))
+      .filter(next => next.x == cell.x + 1 and next.y != cell.y and ground.can_step(cell, next))
       .map(next => Flow { cells: [cell, next], walkers: 0 })
   })
 }

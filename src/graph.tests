@@ -1,24 +1,8 @@
-import ./drawings { Sketch, sketch_of }
+import ./drawings { Drawing, drawing_of }
 
-// Rows are separated by spaces.
 fn network_on(rows: Str, min_walkers: Walkers = 0) -> Network {
-  sketch = sketch_of(rows.replace(" ", "\n"))
-  wear = sketch.traffic.combine(sketch.is_paved, (walkers, paved) => {
-    Wear(if paved { 0 } else { walkers * 10 })
-  })
-
-  Sketch { ground, is_paved, traffic, destinations, .. } = sketch
-  network_for(
-    ground,
-    is_paved,
-    wear,
-    20,
-    traffic,
-    sketch.diagonals(),
-    destinations,
-    [],
-    min_walkers,
-  )
+  Drawing { site, destinations } = drawing_of(rows)
+  network_for(site, destinations, min_walkers)
 }
 
 fn Network.ends(self) -> List<(Int, Int)> { @trails.map(trail => (trail.from, trail.to)) }
@@ -50,11 +34,11 @@ test "paths on the two sides of a diagonal fence don't meet" {
 }
 
 test "a path that nobody walks survives while it's half worn" {
-  sketch = sketch_of("D..D")
+  Drawing { site, destinations } = drawing_of("D..D")
   level = each(9, 10)
   wear = Grid<Wear>.filled(4, 1, level)
   traffic = Grid.filled(4, 1, 0)
-  full = full_graph(sketch.ground, sketch.is_paved, wear, 20, traffic, [], sketch.destinations)
+  full = full_graph(Site { ..site, wear, traffic }, destinations)
   expect full.network.trails.size == if level == 10 { 1 } else { 0 }
 }
 

@@ -6,6 +6,7 @@ import ./legs { Leg }
 import ./routes { Routes }
 import ./rules { Wear }
 import ./search { cost_overflows }
+import ./site { Site }
 import ./terrain { Terrain }
 import ./traffic { traffic_overflows }
 
@@ -26,6 +27,29 @@ pub type Outcome =
 
 // `before` is the wear that the last round began with.
 pub data Run { before: Grid<Wear>, last: Round, rounds: RoundCount, outcome: Outcome }
+
+// All that `grow` makes its result from. `routes` are those of the site's legs, in the last round.
+pub data Ending { outcome: Outcome, rounds: RoundCount, routes: Routes, site: Site }
+
+// Runs, and gathers what the last round left.
+pub fn Lawn.finish(take self, take start: Grid<Wear>, max_rounds: RoundCount) -> Ending {
+  proved require @fits(start)
+  claim result.site.is_sound() and result.routes.have_left(result.site)
+
+  Run { before, last, rounds, outcome } = @run(start, max_rounds)
+  Round { routes, traffic, wear } = take last
+  site = Site {
+    ground: @terrain.ground(before),
+    is_paved: @terrain.paved_cells(),
+    wear,
+    max_wear: @terrain.max_wear,
+    traffic,
+    flows: routes.flows(@legs),
+    legs: @legs,
+  }
+
+  Ending { outcome, rounds, routes, site }
+}
 
 pub fn Lawn.walk(self, wear: Grid<Wear>) -> Round {
   proved require @fits(wear)

@@ -2,35 +2,22 @@
 part of graph
 
 fn without_quiet_trails(
-  take full: Network,
-  min_walkers: Walkers,
-  legs: [Leg],
-  ground: Ground,
-  is_paved: Grid<Bool>,
-  wear: Grid<Wear>,
-  counts: Grid<Int>,
+  take full: FullGraph,
+  site: Site,
   destinations: [Cell],
+  min_walkers: Walkers,
 ) -> Network {
-  proved require wear.has_shape_of(ground.efforts) and counts.has_shape_of(ground.efforts)
-  proved require is_paved.has_shape_of(ground.efforts)
-  proved require every walkers in counts.values { walkers >= 0 }
-  proved require full.has_nodes_at(destinations) and full.lists_trails_once()
-  proved require every trail in full.trails { is_trail_of(full, ground, trail) }
-  proved require every trail in full.trails { trail.has_medians_of(is_paved, wear, counts) }
-  proved require every trail in full.trails { trail.keeps_paving_apart(is_paved) }
-  claim result.has_nodes_at(destinations) and result.lists_trails_once()
-  claim every trail in result.trails { is_trail_of(result, ground, trail) }
-  claim every trail in result.trails { trail.has_medians_of(is_paved, wear, counts) }
-  claim every trail in result.trails { trail.keeps_paving_apart(is_paved) }
-  claim if min_walkers == 0 { result == old full }
-  claim result.keeps_to_trails_of(old full)
+  proved require full.is_on(site, destinations)
+  claim is_laid_on(result, site, destinations) and is_measured_by(result, site, old full.counts)
+  claim if min_walkers == 0 { result == old full.network }
+  claim result.keeps_to_trails_of(old full.network)
 
   // No leg is parted.
   claim every a: Cell, b: Cell {
-    if has_leg(legs, a, b)
+    if has_leg(site.legs, a, b)
         and destinations.has(a)
         and destinations.has(b)
-        and (old full).joins(a, b) {
+        and (old full.network).joins(a, b) {
       result.joins(a, b)
     }
   }
@@ -38,23 +25,24 @@ fn without_quiet_trails(
   claim never panics
   claim terminates
 
-  prove every trail in full.trails { trail.cells.size >= 2 and trail.walkers >= 0 } by {
-    medians_need_a_step(trail, is_paved, wear, counts)
+  FullGraph { network, counts } = take full
+  prove every trail in network.trails { trail.cells.size >= 2 and trail.walkers >= 0 } by {
+    medians_need_a_step(trail, site.is_paved, site.wear, counts)
   }
 
-  prove full.keeps_to_trails_of(full)
-  if full.trails.all(trail => trail.walkers >= min_walkers) { return full }
+  prove network.keeps_to_trails_of(network)
+  if network.trails.all(trail => trail.walkers >= min_walkers) { return network }
 
-  spec source = cells_of(full.trails)
-  proof steps_are_on_the_ground(full, ground)
-  var web = kept_trails(full.trails, min_walkers, legs, destinations)
+  spec source = cells_of(network.trails)
+  proof steps_are_on_the_ground(network, site.ground)
+  var web = kept_trails(network.trails, min_walkers, site.legs, destinations)
   places = Set.of(destinations)
   web.drop_dead_ends(places)
   web.join_pairs(places)
-  kerbs = forking_kerbs(web, full.nodes, is_paved)
-  settle_junctions(edit web, full.nodes, kerbs, places)
+  kerbs = forking_kerbs(web, network.nodes, site.is_paved)
+  settle_junctions(edit web, network.nodes, kerbs, places)
   prove every a: Cell, b: Cell {
-    if has_leg(legs, a, b)
+    if has_leg(site.legs, a, b)
         and destinations.has(a)
         and destinations.has(b)
         and walks_join(source, a, b) {
@@ -62,9 +50,9 @@ fn without_quiet_trails(
     }
   }
 
-  walks = cut_web(web, ground, is_paved)
+  walks = cut_web(web, site)
   nodes = remaining_nodes(destinations, web, kerbs, walks)
-  trails = walks.map(cells => trail_along(cells, nodes, ground, is_paved, wear, counts))
+  trails = walks.map(cells => trail_along(cells, nodes, site, counts))
   prove cells_of(trails) == walks
   Network {
     trails,
@@ -158,17 +146,16 @@ fn settle_junctions(edit web: Web, nodes: [Node], kerbs: Set<Cell>, destinations
 }
 
 // The pieces that the kerbs along its walks cut a web into.
-fn cut_web(web: Web, ground: Ground, is_paved: Grid<Bool>) -> List<List<Cell>> {
-  proved require is_paved.has_shape_of(ground.efforts)
+fn cut_web(web: Web, site: Site) -> List<List<Cell>> {
   proved require every a: Cell, b: Cell {
-    if has_step(web.source, a, b) { ground.is_step(a, b) }
+    if has_step(web.source, a, b) { site.ground.is_step(a, b) }
   }
 
   claim every piece in result {
     piece.size >= 2
       and keeps_to(piece, web.source)
-      and is_unmixed(piece, is_paved)
-      and ground.is_walk(piece, piece[0], piece[piece.size - 1])
+      and is_unmixed(piece, site.is_paved)
+      and site.ground.is_walk(piece, piece[0], piece[piece.size - 1])
   }
 
   claim every a: Cell, b: Cell {
@@ -179,20 +166,20 @@ fn cut_web(web: Web, ground: Ground, is_paved: Grid<Bool>) -> List<List<Cell>> {
   claim never panics
 
   prove every cells in web.walks {
-    every cell in cells { is_paved.has(cell) }
+    every cell in cells { site.is_paved.has(cell) }
   } by {
-    walk_is_on_the_ground(cells, web.source, ground)
+    walk_is_on_the_ground(cells, web.source, site.ground)
   }
 
-  kerbs = find_kerbs(web.walks, is_paved)
+  kerbs = find_kerbs(web.walks, site.is_paved)
   pieces = cut_at_kerbs(web.walks, kerbs)
   prove every piece in pieces {
     piece.size >= 2
       and keeps_to(piece, web.source)
-      and is_unmixed(piece, is_paved)
-      and ground.is_walk(piece, piece[0], piece[piece.size - 1])
+      and is_unmixed(piece, site.is_paved)
+      and site.ground.is_walk(piece, piece[0], piece[piece.size - 1])
   } by {
-    piece_is_unmixed(web.walks, is_paved, kerbs, piece)
+    piece_is_unmixed(web.walks, site.is_paved, kerbs, piece)
   }
 
   pieces

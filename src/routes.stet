@@ -6,6 +6,7 @@ import ./ground { Ground, Route, max_safe_cells }
 import ./legs as leg_lists { Leg, trip_legs, walkers_between }
 import ./park { Park, Trip }
 import ./search { Search, cost_overflows }
+import ./site { Site }
 import ./traffic { add_walkers, traffic_overflows }
 
 part proofs/routes
@@ -98,6 +99,16 @@ pub spec fn Routes.are_for(self, legs: [Leg]) -> Bool {
   opaque
 
   every leg in legs { @joins(leg.start, leg.hub) }
+}
+
+// They're the best for the site's legs, and its traffic and flows come from them.
+pub spec fn Routes.have_left(self, site: Site) -> Bool {
+  @are_best(site.ground)
+    and @are_for(site.legs)
+    and @are_flows(site.flows, site.legs)
+    and every cell: Cell {
+      if site.traffic.has(cell) { site.traffic.at(cell) == @walkers_at(site.legs, cell) }
+    }
 }
 
 pub spec fn Routes.include(self, earlier: Routes) -> Bool {

@@ -23,6 +23,7 @@ pub fn Skeleton.new(
   take gaps: Steps,
   destinations: [Cell],
 ) -> Skeleton {
+  from ground
   proved require survives.has_shape_of(ground.efforts) and traffic.has_shape_of(ground.efforts)
   proved require gaps.fit(ground.efforts) and gaps.are_diagonal()
   claim result.ground == ground

@@ -1,19 +1,14 @@
-import ./drawings { sketch_of }
+import ./drawings { Drawing, drawing_of }
 
 // Rows are separated by spaces, and what's left is drawn with o.
 fn thinned(rows: Str) -> Text {
-  sketch = sketch_of(rows.replace(" ", "\n"))
-  skeleton = Skeleton.new(
-    sketch.ground,
-    sketch.survives,
-    sketch.traffic,
-    Steps(sketch.traffic),
-    sketch.destinations,
-  )
+  Drawing { site, destinations } = drawing_of(rows)
+  gaps = Steps(site.traffic)
+  skeleton = Skeleton.new(site.ground, site.surviving_cells(), site.traffic, gaps, destinations)
   List
-    .filled_by(sketch.traffic.height, y => {
+    .filled_by(site.traffic.height, y => {
       var row = ""
-      for x in 0..sketch.traffic.width {
+      for x in 0..site.traffic.width {
         row.push(if skeleton.has(Cell(x, y)) { 'o' } else { '.' })
       }
 

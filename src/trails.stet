@@ -1,25 +1,19 @@
 // Makes a trail of a walk, by giving it its corners, wear and walkers.
 part of graph
 
-fn trail_along(
-  cells: [Cell],
-  nodes: Nodes,
-  ground: Ground,
-  is_paved: Grid<Bool>,
-  wear: Grid<Wear>,
-  counts: Grid<Int>,
-) -> Trail {
-  proved require wear.has_shape_of(ground.efforts) and counts.has_shape_of(ground.efforts)
-  proved require is_paved.has_shape_of(ground.efforts)
-  proved require cells.size >= 2 and ground.is_walk(cells, cells[0], cells[cells.size - 1])
+// `counts` has each cell's walkers.
+fn trail_along(cells: [Cell], nodes: Nodes, site: Site, counts: Grid<Int>) -> Trail {
+  proved require site.can_count(counts)
+  proved require cells.size >= 2 and site.ground.is_walk(cells, cells[0], cells[cells.size - 1])
   proved require nodes.by_cell.has(cells[0]) and nodes.by_cell.has(cells[cells.size - 1])
-  proved require is_unmixed(cells, is_paved)
-  claim result.cells == cells and are_corners(ground, result.corners, cells)
-  claim result.has_medians_of(is_paved, wear, counts)
-  claim result.keeps_paving_apart(is_paved)
+  proved require is_unmixed(cells, site.is_paved)
+  claim result.cells == cells and are_corners(site.ground, result.corners, cells)
+  claim result.has_medians_of(site.is_paved, site.wear, counts)
+  claim result.keeps_paving_apart(site.is_paved)
   claim result.from == nodes.by_cell[cells[0]] and result.to == nodes.by_cell[cells[cells.size - 1]]
   claim never panics
 
+  Site { ground, is_paved, wear, .. } = site
   prove every cell in cells { ground.effort(cell) > 0 }
 
   // A node's cell has the walkers of every trail that meets there.

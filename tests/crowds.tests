@@ -20,7 +20,7 @@ fn bottom_way() -> Route {
 }
 
 // Leaves out the two lists that have an item for each trip or each destination.
-fn sketch(take growth: Growth) -> Growth {
+fn without_lists(take growth: Growth) -> Growth {
   growth.routes.clear()
   growth.network.destination_nodes.clear()
   growth
@@ -39,15 +39,16 @@ test "two trips of one walker are the same as one trip of two" {
   growth = grow(hedge_park(places, [(0, 1, 6), (0, 2, 1), (2, 0, 1), (1, 3, 2)]))
   expect growth.outcome == :settled and growth.rounds == 33 and growth.routes[0] == top_way()
   expect growth.traffic.at(Cell(0, 0)) == 8 and growth.traffic.at(Cell(0, 1)) == 2
-  expect sketch(growth) == sketch(grow(hedge_park(places, [(0, 1, 6), (0, 2, 2), (1, 3, 2)])))
+  expect without_lists(growth)
+    == without_lists(grow(hedge_park(places, [(0, 1, 6), (0, 2, 2), (1, 3, 2)])))
 }
 
 test "trips between the same cells add up, whichever destinations name them" {
   places = [(0, 0), (4, 2), (0, 1), (4, 1)]
   growth = grow(hedge_park(places + [(0, 0)], [(0, 1, 6), (0, 2, 1), (4, 2, 1), (1, 3, 2)]))
   expect growth.routes[0] == top_way()
-  expect sketch(growth)
-    == sketch(grow(hedge_park(places, [(0, 1, 6), (0, 2, 1), (2, 0, 1), (1, 3, 2)])))
+  expect without_lists(growth)
+    == without_lists(grow(hedge_park(places, [(0, 1, 6), (0, 2, 1), (2, 0, 1), (1, 3, 2)])))
 }
 
 test "a second trip that has walkers does decide a tie" {
@@ -104,7 +105,7 @@ test "however a crowd is written down, it gives the results of its plain form" (
   for max_rounds in [1, 30] {
     expected = grow(plain, rules, max_rounds)
     growth = grow(messy, rules, max_rounds)
-    expect sketch(growth) == sketch(expected)
+    expect without_lists(growth) == without_lists(expected)
 
     // Trips between the same two cells take the same route, even if they're empty.
     var routes = Map<(Cell, Cell), Route>()

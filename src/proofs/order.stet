@@ -18,30 +18,9 @@ fn only_the_crowd_matters(
   claim succeeds and result
 
   rewritten = Park { ..park, destinations, trips }
-
-  // Both calls take their results from this one run.
-  lawn = lawn_of(park, rules)
-  other_lawn = lawn_of(rewritten, rules)
-  proof leg_lists.same_walkers_give_same_legs(lawn.legs, park, other_lawn.legs, rewritten)
-  prove identical(lawn, other_lawn)
-  run = lawn.run(start_of(park, rules), max_rounds)
-  other_run = other_lawn.run(start_of(rewritten, rules), max_rounds)
-  prove identical(run, other_run)
-  flows = run.last.routes.flows(lawn.legs)
-  other_flows = other_run.last.routes.flows(other_lawn.legs)
-  prove identical(flows, other_flows)
-  ground = terrain_of(park, rules).ground(run.before)
-  other_ground = terrain_of(rewritten, rules).ground(other_run.before)
-  prove identical(ground, other_ground)
-  is_paved = terrain_of(park, rules).paved_cells()
-  other_is_paved = terrain_of(rewritten, rules).paved_cells()
-  prove identical(is_paved, other_is_paved)
-
-  // The calls come last, since their many claims slow every step that follows.
+  _ = shared_lawn(park, rewritten, rules)
   a = grow(park, rules, max_rounds)
-  prove reports(a, run)
   b = grow(rewritten, rules, max_rounds)
-  prove reports(b, run)
   proof_only(
     a.outcome == b.outcome
       and a.rounds == b.rounds
@@ -65,35 +44,20 @@ fn order_of_trips_never_matters(
 
   shuffled = Park { ..park, trips }
   proof leg_lists.legs_ignore_order(park, shuffled)
-
-  // Both calls take their routes from this one run.
-  lawn = lawn_of(park, rules)
-  other_lawn = lawn_of(shuffled, rules)
-  proof leg_lists.same_walkers_give_same_legs(lawn.legs, park, other_lawn.legs, shuffled)
-  prove identical(lawn, other_lawn)
-  run = lawn.run(start_of(park, rules), max_rounds)
-  other_run = other_lawn.run(start_of(shuffled, rules), max_rounds)
-  prove identical(run, other_run)
-  flows = run.last.routes.flows(lawn.legs)
-  other_flows = other_run.last.routes.flows(other_lawn.legs)
-  prove identical(flows, other_flows)
-  ground = terrain_of(park, rules).ground(run.before)
-  other_ground = terrain_of(shuffled, rules).ground(other_run.before)
-  prove identical(ground, other_ground)
-  found = (copy run.last.routes).extended(ground, empty_legs(park))
-  other_found = other_run.last.routes.extended(other_ground, empty_legs(shuffled))
-  prove identical(found, other_found)
-  is_paved = terrain_of(park, rules).paved_cells()
-  other_is_paved = terrain_of(shuffled, rules).paved_cells()
-  prove identical(is_paved, other_is_paved)
-
+  _ = shared_lawn(park, shuffled, rules)
   a = grow(park, rules, max_rounds)
-  prove reports(a, run)
-  prove found.gives_all(a.routes, park)
   b = grow(shuffled, rules, max_rounds)
-  prove reports(b, run)
+
+  // Both calls take their routes from these.
+  ending = ending_of(park, rules, max_rounds)
+  other = ending_of(shuffled, rules, max_rounds)
+  prove identical(ending, other)
+  found = ending.routes.extended(ending.site.ground, empty_legs(park))
+  other_found = other.routes.extended(other.site.ground, empty_legs(shuffled))
+  prove identical(found, other_found)
+  prove found.gives_all(a.routes, park)
   prove found.gives_all(b.routes, shuffled)
-  proof reports_are_alike(a, park, b, shuffled, run, found)
+  proof same_routes_are_alike(a, park, b, shuffled, found)
   proof_only(are_alike(a, park, b, shuffled))
 }
 
@@ -120,15 +84,27 @@ spec fn is_same_way(a: Route, a_ends: (Cell, Cell), b: Route, b_ends: (Cell, Cel
   if b_ends == a_ends { b == a } else { b_ends != (a_ends.1, a_ends.0) or b.is_reverse_of(a) }
 }
 
-proof fn reports_are_alike(
-  a: Growth,
-  a_park: Park,
-  b: Growth,
-  b_park: Park,
-  run: Run,
-  found: Routes,
-) {
-  require reports(a, run) and reports(b, run) and a.network == b.network
+proof fn same_routes_are_alike(a: Growth, a_park: Park, b: Growth, b_park: Park, found: Routes) {
+  require a.outcome == b.outcome and a.rounds == b.rounds
+  require a.wear == b.wear and a.traffic == b.traffic and a.network == b.network
   require found.gives_all(a.routes, a_park) and found.gives_all(b.routes, b_park)
   claim are_alike(a, a_park, b, b_park)
+}
+
+// Two parks with the same ground and the same crowd have one lawn. So from the same wear, their
+// rounds have one ending.
+fn shared_lawn(park: Park, other: Park, rules: Rules) -> Lawn {
+  proved require park.is_valid(rules) and other.is_valid(rules)
+  proved require other
+    == Park { ..park, destinations: other.destinations, trips: other.trips, wear: other.wear }
+  proved require every a: Cell, b: Cell {
+    park.walkers_between(a, b) == other.walkers_between(a, b)
+  }
+
+  claim identical(result, lawn_of(park, rules)) and identical(result, lawn_of(other, rules))
+
+  lawn = lawn_of(park, rules)
+  other_lawn = lawn_of(other, rules)
+  proof leg_lists.same_walkers_give_same_legs(lawn.legs, park, other_lawn.legs, other)
+  lawn
 }

@@ -17,29 +17,13 @@ fn settled_routes_stay_settled(
   b = grow(worn, rules, more_rounds)
 
   // The second call walks the first one's last round again.
-  lawn = lawn_of(park, rules)
-  worn_lawn = lawn_of(worn, rules)
-  proof leg_lists.same_walkers_give_same_legs(lawn.legs, park, worn_lawn.legs, worn)
-  prove identical(lawn, worn_lawn)
-  next_start = start_of(worn, rules)
-  prove next_start == a.wear
-  prove lawn.fits(start_of(park, rules))  // Without this, it takes a long search.
-  run = lawn.run(start_of(park, rules), max_rounds)
-  next_run = worn_lawn.run(next_start, more_rounds)
-  ground = terrain_of(park, rules).ground(run.before)
-  next_ground = terrain_of(worn, rules).ground(next_run.before)
-  prove reports(a, run)
-  prove reports(b, next_run)
-  prove lawn.wear_after(a.wear, 0) == a.wear and lawn.wear_after(a.wear, 1) == a.wear
-  prove next_run.rounds == 1
-  prove identical(next_run.last, run.last)
-  flows = run.last.routes.flows(lawn.legs)
-  next_flows = next_run.last.routes.flows(worn_lawn.legs)
-  prove identical(flows, next_flows)
-  prove identical(ground, next_ground)
-  found = run.last.routes.extended(ground, empty_legs(park))
-  next_found = next_run.last.routes.extended(next_ground, empty_legs(worn))
-  prove identical(found, next_found)
+  _ = shared_lawn(park, worn, rules)
+  prove has_unworn_paving(worn, rules, a.wear)
+  prove start_of(worn, rules) == a.wear
+  prove b.rounds == 1
+  ending = ending_of(park, rules, max_rounds)
+  next = ending_of(worn, rules, more_rounds)
+  prove identical(next.site, ending.site) and identical(next.routes, ending.routes)
   prove b.network == a.network
   prove every i in 0..a.routes.size { b.routes[i] == a.routes[i] }
   proof_only(b == Growth { ..a, rounds: 1 })
@@ -60,9 +44,7 @@ fn alternating_routes_keep_alternating(
   worn = Park { ..park, wear: copy a.wear }
   b = grow(worn, rules, more_rounds)
 
-  lawn = lawn_of(park, rules)
-  worn_lawn = lawn_of(worn, rules)
-  proof leg_lists.same_walkers_give_same_legs(lawn.legs, park, worn_lawn.legs, worn)
+  lawn = shared_lawn(park, worn, rules)
   next_start = start_of(worn, rules)
   prove next_start == a.wear
   proof lawns.period_lasts(lawn, a.wear, period, b.rounds)

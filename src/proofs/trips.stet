@@ -1,30 +1,60 @@
 // Why a trip that was walked leaves a way for the trails to follow, and counts on their corners.
 part of footworn
 
-proof fn walked_trips_are_joined(
-  network: Network,
+// The site's traffic, flows and cut corners are those of the park's own trips, on these routes.
+spec fn have_left(routes: [Route], park: Park, site: Site) -> Bool {
+  routes.size == park.trips.size
+    and (every cell: Cell {
+      if site.traffic.has(cell) { site.traffic.at(cell) == crossings(park.trips, routes, cell) }
+    })
+    and (every i, trip in park.trips {
+      if trip.walkers > 0 and routes[i] is :completed(walk) { is_flow(walk, site.flows) }
+    })
+    and every graph: List<List<Cell>>, counts: Grid<Int> {
+      if adds_cutters(counts, site.traffic, site.flows, graph) {
+        are_counts_on(graph, counts, park, routes, site.traffic)
+      }
+    }
+}
+
+proof fn trips_have_left_the_site(
   park: Park,
+  site: Site,
+  walked: Routes,
+  found: Routes,
   routes: [Route],
-  ground: Ground,
-  traffic: Grid<Int>,
-  flows: [Flow],
-  legs: [Leg],
 ) {
-  require park.lists_its_trips() and are_walked_legs(legs, park)
-  require are_best(routes, park, ground) and traffic.has_shape_of(ground.efforts)
-  require every cell: Cell {
-    if traffic.has(cell) { traffic.at(cell) == crossings(park.trips, routes, cell) }
+  require are_walked_legs(site.legs, park) and walked.have_left(site)
+  require found.include(walked) and found.gives_all(routes, park)
+  claim have_left(routes, park, site)
+
+  prove every cell: Cell {
+    walked.walkers_at(site.legs, cell) == crossings(park.trips, routes, cell)
+  } by {
+    routing.legs_carry_the_walkers(park, site.legs, walked, found, routes, cell)
   }
 
-  require every i, trip in park.trips {
-    if trip.walkers > 0 and routes[i] is :completed(walk) { is_flow(walk, flows) }
+  prove every i, trip in park.trips {
+    if trip.walkers > 0 and routes[i] is :completed(walk) { is_flow(walk, site.flows) }
+  } by {
+    routing.walked_trips_are_flows(park, site.legs, walked, found, routes, site.flows, i)
   }
 
+  prove every graph: List<List<Cell>>, cell: Cell {
+    cutters(site.flows, graph, cell) == corner_cutters(park.trips, routes, graph, cell)
+  } by {
+    routing.flows_carry_the_cutters(park, site.legs, walked, found, routes, site.flows, graph, cell)
+  }
+}
+
+proof fn walked_trips_are_joined(network: Network, park: Park, routes: [Route], site: Site) {
+  require park.lists_its_trips() and are_walked_legs(site.legs, park)
+  require are_best(routes, park, site.ground) and have_left(routes, park, site)
   require every walk: List<Cell>, from: Cell, to: Cell {
     if park.destinations.has(from)
         and park.destinations.has(to)
-        and has_leg(legs, from, to)
-        and is_trodden_walk(ground, traffic, flows, walk, from, to) {
+        and has_leg(site.legs, from, to)
+        and site.is_trodden(walk, from, to) {
       network.joins(from, to)
     }
   }
@@ -33,22 +63,15 @@ proof fn walked_trips_are_joined(
 
   prove every i, trip in park.trips {
     if trip.walkers > 0 {
-      has_leg(legs, park.destinations[trip.from], park.destinations[trip.to])
+      has_leg(site.legs, park.destinations[trip.from], park.destinations[trip.to])
     }
   } by {
-    leg_lists.walked_trip_has_a_leg(legs, park, i)
+    leg_lists.walked_trip_has_a_leg(site.legs, park, i)
   }
 
   prove every i, trip in park.trips {
     if trip.walkers > 0 and routes[i] is :completed(walk) {
-      is_trodden_walk(
-        ground,
-        traffic,
-        flows,
-        walk,
-        park.destinations[trip.from],
-        park.destinations[trip.to],
-      )
+      site.is_trodden(walk, park.destinations[trip.from], park.destinations[trip.to])
     }
   } by {
     if routes[i] is :completed(cells) {
@@ -63,28 +86,4 @@ proof fn walkers_are_counted(trips: [Trip], routes: [Route], at: Int, cell: Cell
   require routes.size == trips.size and 0 <= at < trips.size and trips[at].walkers > 0
   require routes[at] is :completed(walk) and walk.has(cell)
   claim crossings(trips, routes, cell) > 0
-}
-
-proof fn counts_are_of_trips(
-  park: Park,
-  legs: [Leg],
-  walked: Routes,
-  found: Routes,
-  routes: [Route],
-  flows: [Flow],
-  traffic: Grid<Int>,
-) {
-  require are_walked_legs(legs, park) and walked.are_for(legs) and walked.are_flows(flows, legs)
-  require found.include(walked) and found.gives_all(routes, park)
-  claim every graph: List<List<Cell>>, counts: Grid<Int> {
-    if adds_cutters(counts, traffic, flows, graph) {
-      are_counts_on(graph, counts, park, routes, traffic)
-    }
-  }
-
-  prove every graph: List<List<Cell>>, cell: Cell {
-    cutters(flows, graph, cell) == corner_cutters(park.trips, routes, graph, cell)
-  } by {
-    routing.flows_carry_the_cutters(park, legs, walked, found, routes, flows, graph, cell)
-  }
 }
