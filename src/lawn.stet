@@ -35,6 +35,10 @@ pub data Ending { outcome: Outcome, rounds: RoundCount, routes: Routes, site: Si
 pub fn Lawn.finish(take self, take start: Grid<Wear>, max_rounds: RoundCount) -> Ending {
   proved require @fits(start)
   claim result.site.is_sound() and result.routes.have_left(result.site)
+  claim (old self).fits(result.site.wear)
+  claim if result.outcome is :settled {
+    result.site.ground == (old @terrain).ground(result.site.wear)
+  }
 
   Run { before, last, rounds, outcome } = @run(start, max_rounds)
   Round { routes, traffic, wear } = take last

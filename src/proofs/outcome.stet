@@ -23,7 +23,11 @@ fn settled_routes_stay_settled(
   prove b.rounds == 1
   ending = ending_of(park, rules, max_rounds)
   next = ending_of(worn, rules, more_rounds)
-  prove identical(next.site, ending.site) and identical(next.routes, ending.routes)
+  prove next.outcome is :settled and next.site.wear == ending.site.wear
+  prove identical(next.routes, ending.routes)
+  prove next.site.ground == ending.site.ground
+  prove next.site.flows == ending.site.flows
+  prove identical(next.site, ending.site)
   prove b.network == a.network
   prove every i in 0..a.routes.size { b.routes[i] == a.routes[i] }
   proof_only(b == Growth { ..a, rounds: 1 })
