@@ -198,21 +198,8 @@ pub fn Web.move_ends(edit self, from: Cell, to: Cell) {
       }
     }
 
-    @move_ends_of(at, from, to)
+    @move_ends_of(at, from, to, may_grow: true)
   }
-}
-
-fn Web.move_ends_of(edit self, at: Int, from: Cell, to: Cell) {
-  proved require 0 <= at < @walks.size and has_step(@source, from, to)
-  claim @is_like(old self, at) and is_moved((old @walks)[at], @walks[at], from, to)
-
-  var cells = @remove(at)
-  for _ in 0..2 {
-    if cells.last() == from { step_to(edit cells, to) }
-    cells.reverse()
-  }
-
-  @put(at, cells)
 }
 
 // The walks that leave this end by way of `fork` end there instead, and one new walk takes that
@@ -223,7 +210,7 @@ pub fn Web.branch_at(edit self, end: Cell, fork: Cell) {
   claim every places: Set<Cell> { keeps_joins(old @walks, @walks, places) }
   claim never panics
 
-  for at in @walks_at(end) { @shorten(at, end, fork) }
+  for at in @walks_at(end) { @move_ends_of(at, end, fork, may_grow: false) }
 
   spec shortened = @walks
   @walks.push([])
@@ -233,13 +220,22 @@ pub fn Web.branch_at(edit self, end: Cell, fork: Cell) {
   }
 }
 
-fn Web.shorten(edit self, at: Int, end: Cell, fork: Cell) {
-  proved require 0 <= at < @walks.size
-  claim @is_like(old self, at) and is_near((old @walks)[at], @walks[at], end, fork)
+// Moves each of a walk's ends that's on `from` to `to`. The walk gets a step shorter if it leads
+// that way, and otherwise a step longer, or is left alone if it mustn't grow.
+fn Web.move_ends_of(edit self, at: Int, from: Cell, to: Cell, may_grow: Bool) {
+  proved require 0 <= at < @walks.size and has_step(@source, from, to)
+  claim @is_like(old self, at) and is_near((old @walks)[at], @walks[at], from, to)
+  claim if may_grow { is_moved((old @walks)[at], @walks[at], from, to) }
 
   var cells = @remove(at)
+
+  // `step_to` works on the last cell, so each end has its turn at being that. The second reversal
+  // gives the walk its direction back.
   for _ in 0..2 {
-    if cells.last() == end and cells.get(cells.size - 2) == fork { _ = cells.pop() }
+    if cells.last() == from and (may_grow or cells.get(cells.size - 2) == to) {
+      step_to(edit cells, to)
+    }
+
     cells.reverse()
   }
 
