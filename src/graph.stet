@@ -14,9 +14,11 @@ import ./rules { Walkers, Wear }
 import ./site { Site }
 import ./skeleton { Skeleton, is_surviving_walk }
 import ./traffic { traffic_overflows }
-import ./web as webs { Web, has_step, keeps_joins, keeps_to, walks_join, walks_never_leave }
+import ./web as webs {
+  Web, has_step, keeps_joins, keeps_other_joins, keeps_to, walks_join, walks_never_leave,
+}
 
-part nodes, walks, kerbs, trails, quiet
+part nodes, walks, kerbs, trails, quiet, tidy
 part proofs/walks, proofs/joins, proofs/kerbs, proofs/quiet
 
 // The network with no trail left out. `counts` has the walkers who trod each cell or cut its

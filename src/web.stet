@@ -278,6 +278,13 @@ pub spec fn keeps_joins(before: [List<Cell>], after: [List<Cell>], places: Set<C
   }
 }
 
+// Only this cell may have been parted from others.
+pub spec fn keeps_other_joins(before: [List<Cell>], after: [List<Cell>], cell: Cell) -> Bool {
+  every places: Set<Cell> {
+    if not places.has(cell) { keeps_joins(before, after, places) }
+  }
+}
+
 pub spec fn walks_join(walks: [List<Cell>], a: Cell, b: Cell) -> Bool {
   opaque
 
