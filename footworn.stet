@@ -111,7 +111,6 @@ pub fn grow(park: Park, rules: Rules = Rules {}, max_rounds: RoundCount = 1_000)
   Ending { outcome, rounds, routes: walked, site } = ending_of(park, rules, max_rounds)
   network = network_for(site, park.destinations, rules.min_walkers)
   routes = routes_of_trips(park, walked, site)
-  prove is_layout_of(park, site.ground)
   proof walked_trips_are_joined(network, park, routes, site)
 
   Site { wear, traffic, .. } = take site
@@ -121,6 +120,11 @@ pub fn grow(park: Park, rules: Rules = Rules {}, max_rounds: RoundCount = 1_000)
 // The trips reach the rounds only through the lawn's legs, which is why only their totals matter.
 fn ending_of(park: Park, rules: Rules, max_rounds: RoundCount) -> Ending {
   proved require park.is_valid(rules)
+  claim is_wear_of(park, rules, result.site.wear) and is_layout_of(park, result.site.ground)
+  claim if lawn_of(park, rules) returns lawn and start_of(park, rules) returns start {
+    lawn.wear_after(start, result.rounds - 1) is some(before)
+      and is_worn_from(before, result.site.traffic, result.site.wear, park, rules)
+  }
 
   lawn = lawn_of(park, rules)
   start = lawn.terrain.paved_over(park.starting_wear())

@@ -35,10 +35,20 @@ pub data Ending { outcome: Outcome, rounds: RoundCount, routes: Routes, site: Si
 pub fn Lawn.finish(take self, take start: Grid<Wear>, max_rounds: RoundCount) -> Ending {
   proved require @fits(start)
   claim result.site.is_sound() and result.routes.have_left(result.site)
-  claim (old self).fits(result.site.wear)
-  claim if result.outcome is :settled {
-    result.site.ground == (old @terrain).ground(result.site.wear)
-  }
+  claim result.site.legs == old @legs and result.site.is_paved == (old @terrain).paved_cells()
+  claim result.site.max_wear == old @terrain.max_wear and (old self).fits(result.site.wear)
+  claim (old self).wear_after(old start, result.rounds) == result.site.wear
+  claim if (old self).wear_after(old start, 1) == old start { result.rounds == 1 }
+
+  // The last round began with the wear that the others left.
+  claim (old self).wear_after(old start, result.rounds - 1) is some(before)
+    and (old self).fits(before)
+    and result.site.ground == (old @terrain).ground(before)
+    and (old @terrain).wears_to(before, result.site.traffic, result.site.wear)
+    and (result.outcome is :settled) == (result.site.wear == before)
+    and (old self).round_from(before) is some(round)
+    and identical(result.routes, round.routes)
+    and result.site.traffic == round.traffic
 
   Run { before, last, rounds, outcome } = @run(start, max_rounds)
   Round { routes, traffic, wear } = take last

@@ -23,18 +23,28 @@ spec fn follows_last_round(
   start: Grid<Wear>,
 ) -> Bool {
   lawn.wear_after(start, growth.rounds - 1) is some(before)
-    and before.has_shape_of(growth.wear)
-    and rules.allows(before)
     and are_best_over(before, growth.routes, park, lawn)
     and (growth.outcome is not :settled or are_best_over(growth.wear, growth.routes, park, lawn))
-    and every cell: Cell {
-      if park.has(cell) {
-        before.has(cell)
-          and growth.traffic.has(cell)
-          and growth.wear.at(cell) == park.surface_at(cell, rules)
-            .wear_after(before.at(cell), growth.traffic.at(cell), rules.max_wear)
-      }
+    and is_worn_from(before, growth.traffic, growth.wear, park, rules)
+}
+
+spec fn is_worn_from(
+  before: Grid<Wear>,
+  traffic: Grid<Int>,
+  wear: Grid<Wear>,
+  park: Park,
+  rules: Rules,
+) -> Bool {
+  opaque
+
+  before.has_shape_of(wear) and rules.allows(before) and every cell: Cell {
+    if park.has(cell) {
+      before.has(cell)
+        and traffic.has(cell)
+        and wear.at(cell) == park.surface_at(cell, rules)
+          .wear_after(before.at(cell), traffic.at(cell), rules.max_wear)
     }
+  }
 }
 
 spec fn are_best_over(wear: Grid<Wear>, routes: [Route], park: Park, lawn: Lawn) -> Bool {

@@ -17,16 +17,19 @@ fn settled_routes_stay_settled(
   b = grow(worn, rules, more_rounds)
 
   // The second call walks the first one's last round again.
-  _ = shared_lawn(park, worn, rules)
+  lawn = shared_lawn(park, worn, rules)
   prove has_unworn_paving(worn, rules, a.wear)
   prove start_of(worn, rules) == a.wear
-  prove b.rounds == 1
+  prove lawn.wear_after(a.wear, 1) == a.wear
   ending = ending_of(park, rules, max_rounds)
   next = ending_of(worn, rules, more_rounds)
+  prove next.rounds == 1
   prove next.outcome is :settled and next.site.wear == ending.site.wear
   prove identical(next.routes, ending.routes)
   prove next.site.ground == ending.site.ground
   prove next.site.flows == ending.site.flows
+  prove next.site.traffic == ending.site.traffic
+  prove next.site.is_paved == ending.site.is_paved
   prove identical(next.site, ending.site)
   prove b.network == a.network
   prove every i in 0..a.routes.size { b.routes[i] == a.routes[i] }
