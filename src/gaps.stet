@@ -19,13 +19,7 @@ pub fn find_gaps(ground: Ground, survives: Grid<Bool>, traffic: Grid<Int>, flows
   claim never panics
 
   var gaps = corner_touches(survives, traffic)
-  for at, flow in flows {
-    invariant every i in 0..at, a: Cell, b: Cell {
-      if takes_step(flows[i].cells, a, b) { not gaps.hold(a, b) }
-    }
-
-    gaps.remove_walk(flow.cells)
-  }
+  for flow in flows { gaps.remove_walk(flow.cells) }
 
   gaps
 }

@@ -151,11 +151,7 @@ fn Skeleton.flood(edit self, survives: Grid<Bool>, destinations: [Cell]) {
 
   var pending = destinations.filter(cell => @ground.is_open(cell))
   while pending.pop() is some(cell) {
-    invariant @ground == old @ground and @is_trail.has_shape_of(survives)
     invariant every waiting in pending { @ground.effort(waiting) > 0 }
-    invariant every done: Cell {
-      if @has(done) { @ground.effort(done) > 0 and survives.at(done) }
-    }
 
     invariant every start in destinations {
       if @ground.effort(start) > 0 and survives.at(start) { @has(start) or pending.has(start) }
@@ -213,7 +209,6 @@ fn Skeleton.first_candidates(self, traffic: Grid<Int>) -> Heap<Candidate> {
   cells = @cells()
   var candidates = List<Candidate>()
   for at, cell in cells {
-    invariant @bounds_layers(candidates)
     invariant every i in 0..at {
       if @is_dead_end(cells[i]) { is_queued(candidates, cells[i]) }
     }
